@@ -1,0 +1,67 @@
+// Chooses the order of a batch: as many jobs as possible, and then as little reserve as possible.
+import ./jobs { Job, peak }
+import ./search
+
+// `reserve` is how much of the reserve has been spent by the order's tightest moment. `is_best` is
+// false if a search was cut short, so that a better plan may exist.
+pub data Plan { order: List<Size>, reserve: Int, is_best: Bool }
+
+// How much reserve it takes to do these jobs in this order, starting with `room`.
+pub fn reserve_for(jobs: [Job], order: [Size], room: Int) -> Int {
+  if order.is_empty() { 0 } else { max(peak(jobs, order) - room, 0) }
+}
+
+// The search is too clever to trust, so each of its plans goes through this check.
+fn is_safe(jobs: [Job], order: [Size], room: Int) -> Bool {
+  var is_done = List.filled(jobs.size, false), left = room
+  for id in order {
+    job = jobs[id]
+    if is_done[id] or job.need > left or not job.after.all(first => is_done[first]) { return false }
+    is_done[id] = true
+    left += job.frees - job.need
+  }
+
+  true
+}
+
+pub fn plan(jobs: [Job], room: Int, spendable: Size) -> Plan {
+  claim is_safe(jobs, result.order, room + result.reserve)
+  claim 0 <= result.reserve <= spendable
+
+  chosen = cheapest_longest(jobs, room, spendable)
+  if not (0 <= chosen.reserve <= spendable and is_safe(jobs, chosen.order, room + chosen.reserve)) {
+    panic("the search made a plan that isn't safe")
+  }
+
+  chosen
+}
+
+// Finds the longest order with the whole reserve, and then looks for one as long that needs less.
+fn cheapest_longest(jobs: [Job], room: Int, spendable: Size) -> Plan {
+  search.Found { order, is_best } = search.longest_order(jobs, room + spendable)
+  var best = Plan { reserve: reserve_for(jobs, order, room), order, is_best }
+  var too_little = -1, tries = 0
+  while too_little + 1 < best.reserve {
+    // Usually the reserve isn't needed at all, or else the order in hand is the cheapest. So those
+    // two are tried between the steps of a binary search.
+    allowed = if tries == 0 {
+      0
+    } else if tries % 2 == 1 {
+      best.reserve - 1
+    } else {
+      (too_little + best.reserve) / 2
+    }
+
+    tries += 1
+    found = search.longest_order(jobs, room + allowed, at_least: best.order.size)
+    if found.order.size >= best.order.size {
+      best.reserve = reserve_for(jobs, found.order, room)
+      best.order = found.order
+    } else {
+      too_little = allowed
+      best.is_best = best.is_best and found.is_best
+    }
+  }
+
+  best
+}

@@ -1,0 +1,38 @@
+import random
+import ./model
+
+test "the reserve isn't touched if some order does without it" {
+  jobs = [Job { need: 10, frees: 10 }, Job { need: 2, frees: 10 }]
+  expect plan(jobs, 2, 100) == Plan { order: [1, 0], reserve: 0, is_best: true }
+}
+
+test "only the missing amount is taken from the reserve" {
+  jobs = [Job { need: 10, frees: 10 }, Job { need: 2, frees: 7 }]
+  expect plan(jobs, 2, 100) == Plan { order: [1, 0], reserve: 3, is_best: true }
+}
+
+test "a reserve that's too small to help isn't touched" {
+  jobs = [Job { need: 10, frees: 10 }]
+  expect plan(jobs, 2, 7) == Plan { order: [], reserve: 0, is_best: true }
+}
+
+test "no order does more jobs, or as many with less reserve" (seed: u32) {
+  var rng = random.new(seed)
+  for round in 0..20 {
+    jobs = model.random_jobs(edit rng, 2 + round % 5, 30, rng.below(10))
+    (room, spendable) = (rng.below(20) - 2, rng.below(60))
+    chosen = plan(jobs, room, spendable)
+    expect chosen.is_best and model.can_be_followed(jobs, chosen.order, room + chosen.reserve)
+    expect chosen.order.size == model.most_possible(jobs, room + spendable)
+    if chosen.reserve > 0 {
+      expect model.most_possible(jobs, room + chosen.reserve - 1) < chosen.order.size
+    }
+  }
+}
+
+test "the check refuses a repeat, a broken ordering and a copy with no room" {
+  jobs = [Job { need: 2, frees: 5 }, Job { need: 5, frees: 5, after: [0] }]
+  expect is_safe(jobs, [0, 1], 2)
+  expect not is_safe(jobs, [0, 0], 9) and not is_safe(jobs, [1, 0], 9)
+  expect not is_safe(jobs, [0, 1], 1)
+}
