@@ -33,15 +33,36 @@ pub fn longest_order(
   at_least: Int = 0,
   effort: Int = usual_effort,
 ) -> Found {
-  var followers = List.filled(jobs.size, List<Size>())
-  for id, job in jobs {
-    for first in job.after { followers[first].push(id) }
-  }
+  forward = search_forward(jobs, room, at_least, effort)
+  if forward.is_best { return forward }
 
+  backward = search_backward(jobs, room, effort)
+  if backward.order.size == jobs.size { return backward }
+
+  // Ruling out the whole batch settles the matter if nothing less was wanted.
+  is_settled = backward.is_best and max(at_least, forward.order.size + 1) == jobs.size
+  Found { order: forward.order, is_best: is_settled }
+}
+
+// Looks only for an order of all the jobs, from the last to the first. A batch that grows is
+// tightest at its end, which a forward search reaches only after trying every beginning. Run
+// backward, it's the same problem with each job's need and frees swapped.
+fn search_backward(jobs: [Job], room: Int, effort: Int) -> Found {
+  followers = followers_of(jobs)
+  undoings = List.filled_by(jobs.size, id => {
+    Job { need: jobs[id].frees, frees: jobs[id].need, after: followers[id] }
+  })
+
+  var found = search_forward(undoings, room + jobs.sum(job => job.gain()), jobs.size, effort)
+  found.order.reverse()
+  found
+}
+
+fn search_forward(jobs: [Job], room: Int, at_least: Int, effort: Int) -> Found {
   var search = Search {
     jobs,
     ranked_ids: ranked(jobs),
-    followers,
+    followers: followers_of(jobs),
     wanted: at_least,
     effort_left: effort,
   }
@@ -49,7 +70,17 @@ pub fn longest_order(
   start = Position { order: [], is_open: List.filled(jobs.size, true), room }
   search.offer(search.greedy_order(start, most_that_fit(jobs, search.ranked_ids, room)))
   search.visit(search.with_gains(start))
-  Found { order: search.greedy_order(start, search.best), is_best: not search.was_cut_short }
+  order = search.greedy_order(start, search.best)
+  Found { is_best: order.size == jobs.size or not search.was_cut_short, order }
+}
+
+fn followers_of(jobs: [Job]) -> List<List<Size>> {
+  var followers = List.filled(jobs.size, List<Size>())
+  for id, job in jobs {
+    for first in job.after { followers[first].push(id) }
+  }
+
+  followers
 }
 
 fn Position.is_ready(self, jobs: [Job], id: Size) -> Bool {

@@ -45,3 +45,15 @@ test "a search that's cut short says so, and leaves out nothing that still fits"
     }
   }
 }
+
+test "searching backward finds a whole order just when there is one" (seed: u32) {
+  var rng = random.new(seed)
+  for round in 0..20 {
+    jobs = model.random_jobs(edit rng, 2 + round % 5, 10, rng.below(14))
+    room = rng.below(20)
+    found = search_backward(jobs, room, usual_effort)
+    is_whole = found.order.size == jobs.size
+    expect found.is_best and is_whole == (model.most_possible(jobs, room) == jobs.size)
+    expect not is_whole or model.can_be_followed(jobs, found.order, room)
+  }
+}
