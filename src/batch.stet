@@ -1,0 +1,69 @@
+// The files of a batch, and how far each has got.
+//
+// None of this is saved, since there may be no room for a journal. A run finds out what an earlier
+// one did by comparing each file with its new version.
+import ./folders { Folders, NewVersion }
+import ./jobs { Job }
+import ./orderings { Item }
+
+pub type State =
+  | to_replace(NewVersion)
+  | to_confirm  // It has the new bytes, but a run that was killed may not have synced them.
+  | failed(reason: Text)
+
+// `after` has the positions of the entries that must be done first, which all come before this one.
+pub data Entry { name: Text, after: List<Size>, state: State }
+
+pub type Batch { pub readonly entries: List<Entry> }
+
+// The replacements that could still be made. Job `id` is for the entry at `positions[id]`.
+pub data Pending { jobs: List<Job> = [], positions: List<Size> = [] }
+
+pub fn survey(folders: Folders, items: [Item]) -> Batch {
+  var entries = List<Entry>()
+  for item in items {
+    state = examine(folders, item.name) catch e { State.failed(e.unquoted()) }
+    entries.push(Entry { name: item.name, after: item.after, state })
+  }
+
+  Batch { entries }
+}
+
+fn examine(folders: Folders, name: Str) -> State {
+  if folders.examine(name) is some(version) { :to_replace(version) } else { :to_confirm }
+}
+
+// Measures each original afresh, and returns the jobs that aren't held up by a failure.
+pub fn Batch.pending(edit self, folders: Folders) -> Pending {
+  // For each entry, the jobs that its followers have to wait for, or none if they never can go. An
+  // entry that needs no job passes on what it waits for, so a chain holds across an unchanged file.
+  var pending = Pending {}, gates = List<List<Size>?>()
+  for position in 0..@entries.size {
+    edit entry = @entries[position]
+    gates.push(none)
+    after = all_gates(gates, entry.after) else continue
+    match entry.state {
+      :to_replace(version) => {
+        need = version.need
+        frees = folders.frees(entry.name) catch e {
+          entry.state = :failed(e.unquoted())
+          continue
+        }
+
+        gates[position] = [pending.jobs.size]
+        pending.jobs.push(Job { need, frees, after })
+        pending.positions.push(position)
+      }
+      :to_confirm => gates[position] = after
+      :failed(_) => {}
+    }
+  }
+
+  pending
+}
+
+fn all_gates(gates: [List<Size>?], positions: [Size]) -> List<Size>? {
+  var ids = Set<Size>()
+  for position in positions { ids.extend(try gates[position]) }
+  ids.keys()
+}

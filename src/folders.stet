@@ -1,0 +1,102 @@
+// The folder of new versions and the folder of originals. A file is known by its path below both,
+// and no symbolic link below either is followed.
+import file_details
+import file_trees
+import io
+import system { FileKind, FsError }
+import unix { DiskSpace, FileInfo, Metadata }
+import ./blocks { BlockSize, Layout }
+
+pub type Folders {
+  source: io.Folder,
+  target: io.Folder,
+  target_path: Path,
+  pub readonly device: Int,
+  pub readonly block: BlockSize,
+}
+
+// Why a run won't start.
+pub data Refusal { message: Text }
+
+// A source file as it was when it was measured. `need` is the space that its copy takes.
+pub data NewVersion { stat: io.Stat, layout: Layout, need: Size }
+
+pub fn Folders.new(source: Path, take target_path: Path, take target: io.Folder) -> Folders {
+  metadata = file_details.metadata_of(target)
+  Folders {
+    source: io.Folder.open_to_read(source),
+    target,
+    target_path,
+    device: metadata.device,
+    block: metadata.block_size,
+  }
+}
+
+// Returns the names of the batch's files, which are all those in the source folder.
+pub fn Folders.names(self, source_path: Path) -> List<Text> {
+  real_source = io.real_path(source_path).trim_suffix("/") + "/"
+  real_target = io.real_path(@target_path).trim_suffix("/") + "/"
+  var names = List<Text>()
+  for entry in @source.walk(enter: _ => true) {
+    if entry.stat.kind is :folder { continue }
+    if entry.stat.kind is not :file {
+      fail @source.error(entry.name, why_not_a_file(entry.stat.kind))
+    }
+
+    if file_trees.is_unfinished(split_name(entry.name).1) {
+      fail Refusal { message: "{@source.name_of(entry.name)} is named like an unfinished copy" }
+    }
+
+    if (real_target + entry.name).starts_with(real_source) {
+      fail Refusal { message: "{@target.name_of(entry.name)} is inside the folder of new versions" }
+    }
+
+    names.push(entry.name)
+  }
+
+  names.sorted()
+}
+
+pub fn Folders.space(self) -> DiskSpace {
+  match FileInfo.disk_space(@target_path) {
+    :ok(space) => if space.total > 0 { space } else { fail @target.error("", :unsupported) }
+    :failed(reason) => fail @target.error("", reason)
+  }
+}
+
+// Measures a file's new version, or returns none if the target has those bytes already.
+pub fn Folders.examine(self, name: Str) -> NewVersion? {
+  _ = @original(name)
+  source = @source.open(name)
+  stat = source.stat()
+  if blocks.have_same_bytes(source, @target.open(name)) { return none }
+  layout = blocks.layout_of(source, @block)
+  NewVersion { stat, layout, need: blocks.space_for_copy(source, layout) }
+}
+
+// The space that replacing this file should give back, as things stand now.
+pub fn Folders.frees(self, name: Str) -> Size {
+  // Linux only tells of writers, and not to every user. Space that a reader holds fails to appear.
+  blocks.freed_by_replacing(@original(name), @target.is_open_for_writing(name) == true)
+}
+
+fn Folders.original(self, name: Str) -> Metadata {
+  original = file_details.metadata_in(@target, name) else fail @target.error(name, :missing)
+  if original.kind is not :file { fail @target.error(name, why_not_a_file(original.kind)) }
+
+  // The folder is asked and not the file, whose device on an overlay may be its layer's.
+  device = @target.with_parent(name, (folder, _) => file_details.metadata_of(folder).device)
+  if device != @device { fail @target.error(name, :cross_device) }
+  original
+}
+
+table why_not_a_file(kind: FileKind) -> FsError {
+  :folder => :is_folder
+  :link   => :link
+  else    => :not_file
+}
+
+// Splits a path into its folder, which is "" for the top one, and its last name.
+fn split_name(path: Str) -> (Str, Str) {
+  if path.cut_last('/') is (folder, some(name)) { (folder, name) } else { ("", path) }
+}

@@ -1,0 +1,32 @@
+// Sets up and inspects the simulated machine that main's tests run on. The new versions are in
+// new/, and the originals in disk/. Sizes are in blocks of 4 KiB.
+import server/scenarios { CommandResult, main_host, read_file_bytes, run_command, write_file }
+
+pub const block = 4096
+
+pub fn old_bytes(blocks: Int) -> List<u8> { List.filled(blocks * block, u8('o')) }
+pub fn new_bytes(blocks: Int) -> List<u8> { List.filled(blocks * block, u8('n')) }
+
+pub fn add_file(name: Str, old_blocks: Int, new_blocks: Int) {
+  write_file("disk/{name}", old_bytes(old_blocks))
+  write_file("new/{name}", new_bytes(new_blocks))
+}
+
+pub fn set_free(blocks: Int) {
+  main_host().edit_disk(disk => disk.free_bytes = blocks * block)
+}
+
+pub fn is_new(name: Str) -> Bool {
+  read_file_bytes("disk/{name}") == read_file_bytes("new/{name}")
+}
+
+pub fn printed(exit_code: Int, lines: [Text]) -> CommandResult {
+  CommandResult { exit_code, stdout: lines.join("\n") + "\n" }
+}
+
+// Runs a command that shouldn't start, and returns its message.
+pub fn refusal(command: Str) -> Text {
+  result = run_command(command)
+  expect result.exit_code == 2 and result.stdout == ""
+  result.stderr.trim_prefix("noroom: ").trim_end()
+}
