@@ -9,10 +9,14 @@ import ./orderings { Item }
 pub type State =
   | to_replace(NewVersion)
   | to_confirm  // It has the new bytes, but a run that was killed may not have synced them.
+  | replaced
+  | confirmed
   | failed(reason: Text)
 
 // `after` has the positions of the entries that must be done first, which all come before this one.
 pub data Entry { name: Text, after: List<Size>, state: State }
+
+pub fn Entry.is_done(self) -> Bool { @state is :replaced | :confirmed }
 
 pub type Batch { pub readonly entries: List<Entry> }
 
@@ -55,11 +59,45 @@ pub fn Batch.pending(edit self, folders: Folders) -> Pending {
         pending.positions.push(position)
       }
       :to_confirm => gates[position] = after
+      :replaced | :confirmed => gates[position] = []
       :failed(_) => {}
     }
   }
 
   pending
+}
+
+pub fn Batch.is_ready(self, position: Size) -> Bool {
+  @entries[position].after.all(first => @entries[first].is_done())
+}
+
+// Replaces a file whose turn has come, and returns the space that its new version took.
+pub fn Batch.replace(edit self, folders: Folders, position: Size) -> Size {
+  require @is_ready(position)
+
+  :to_replace(version) = @entries[position].state else panic("only a pending file is planned")
+  used = folders.replace(@entries[position].name, version)
+  @entries[position].state = :replaced
+  used
+}
+
+// Finishes each file that was new already and whose turn has come.
+pub fn Batch.confirm_ready(edit self, folders: Folders) {
+  for position in 0..@entries.size {
+    if @entries[position].state is not :to_confirm or not @is_ready(position) { continue }
+    folders.confirm(@entries[position].name) catch e {
+      @give_up(position, e.unquoted())
+      continue
+    }
+
+    @entries[position].state = :confirmed
+  }
+}
+
+pub fn Batch.give_up(edit self, position: Size, reason: Str) {
+  require not @entries[position].is_done()
+
+  @entries[position].state = :failed(reason)
 }
 
 fn all_gates(gates: [List<Size>?], positions: [Size]) -> List<Size>? {

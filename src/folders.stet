@@ -1,10 +1,11 @@
 // The folder of new versions and the folder of originals. A file is known by its path below both,
 // and no symbolic link below either is followed.
+import file_changes
 import file_details
 import file_trees
 import io
-import system { FileKind, FsError }
-import unix { DiskSpace, FileInfo, Metadata }
+import system { FileId, FileKind, FsError }
+import unix { DiskSpace, FileControl, FileInfo, Metadata }
 import ./blocks { BlockSize, Layout }
 
 pub type Folders {
@@ -78,6 +79,45 @@ pub fn Folders.examine(self, name: Str) -> NewVersion? {
 pub fn Folders.frees(self, name: Str) -> Size {
   // Linux only tells of writers, and not to every user. Space that a reader holds fails to appear.
   blocks.freed_by_replacing(@original(name), @target.is_open_for_writing(name) == true)
+}
+
+// Writes the new version beside the original, syncs it, and renames it over the original, which
+// nothing else ever touches. If this fails, the copy is removed. Returns the space that it took.
+pub fn Folders.replace(self, name: Str, version: NewVersion) -> Size {
+  source = @source.open(name)
+  options = file_changes.SaveOptions { overwrite: :read_only }
+  file_changes.with_uncommitted_file_in(@target, name, options, draft => {
+    original = draft.replaces else fail @target.error(name, :missing)
+    used = fill(draft.file, source, version.layout, original) catch FsError(reason) {
+      fail @target.error(name, reason)
+    }
+
+    if source.stat() != version.stat { fail source.error(:changed) }
+    draft.commit()
+    used
+  })
+}
+
+fn fill(draft: FileId, source: io.File, layout: Layout, original: Metadata) -> Size {
+  blocks.write_copy(source, layout, draft)
+  written = match FileInfo.stat_of(draft) {
+    :ok(metadata) => metadata
+    :failed(reason) => fail reason
+  }
+
+  // A draft inherits all of the mode but the set-ID bits. Those are only right for the same owner.
+  has_same_owner = written.user == original.user and written.group == original.group
+  if original.mode > 0o777 and has_same_owner {
+    if FileControl.chmod_in(draft, [], original.mode) is :failed(reason) { fail reason }
+  }
+
+  blocks.allocated(written)
+}
+
+// Makes sure that a file which is new already will stay so through a power cut.
+pub fn Folders.confirm(self, name: Str) {
+  @target.sync(name)
+  @target.sync(split_name(name).0)
 }
 
 fn Folders.original(self, name: Str) -> Metadata {

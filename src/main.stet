@@ -2,17 +2,19 @@
 import cli
 import io
 import system
-import ./batch
+import ./batch { Batch }
 import ./folders { Folders }
 import ./orderings
 import ./output { say, size }
 import ./planner
 import ./report
+import ./saver
 
 // Replaces a batch of files on a nearly full disk. Each file below SOURCE replaces the one with the
 // same name below TARGET, in an order that lets the early ones make room for the later ones.
 type Command =
-  | plan(source: cli.File, target: cli.File, Options)  // show the order, and change nothing
+  | plan(source: cli.File, target: cli.File, Options)   // show the order, and change nothing
+  | apply(source: cli.File, target: cli.File, Options)  // replace the files, or carry on doing so
 
 data Options {
   order: cli.File?,  // required orderings, in lines such as: first -> second
@@ -24,10 +26,14 @@ Options is cli.Cli { order as "--order FILE" }
 const files_left: u8 = 1
 const could_not_start: u8 = 2
 
+fn survey(folders: Folders, source: Path, options: Options) -> Batch {
+  required = if options.order is some(file) { io.read(file.path()) } else { [] }
+  batch.survey(folders, orderings.arrange(folders.names(source), required))
+}
+
 fn preview(source: Path, target: Path, options: Options) -> u8 {
   folders = Folders(source, target, io.Folder.open_to_read(target))
-  required = if options.order is some(file) { io.read(file.path()) } else { [] }
-  var files = batch.survey(folders, orderings.arrange(folders.names(source), required))
+  var files = survey(folders, source, options)
 
   room = folders.space().available
   pending = files.pending(folders)
@@ -40,9 +46,20 @@ fn preview(source: Path, target: Path, options: Options) -> u8 {
   if left > 0 { files_left } else { 0 }
 }
 
+fn apply(source: Path, target: Path, options: Options) -> u8 {
+  target_folder = io.Folder.open_to_edit(target)
+
+  // Two runs would each count on the same room. A lock on the folder takes no space.
+  _lock = target_folder.lock(wait: 0s)
+  folders = Folders(source, target, target_folder)
+  files = survey(folders, source, options)
+  if saver.run(folders, files) > 0 { files_left } else { 0 }
+}
+
 fn run(command: Command) -> u8 {
   match command {
     :plan(source, target, options) => preview(source.path(), target.path(), options)
+    :apply(source, target, options) => apply(source.path(), target.path(), options)
   }
 }
 

@@ -1,7 +1,7 @@
 // These tests run the real main on a simulated machine.
 import file_details
-import server/scenarios { main_host, run_command, write_file }
-import ./machine { add_file, is_new, printed, refusal, set_free }
+import server/scenarios { check_concurrent, main_host, read_file_bytes, run_command, write_file }
+import ./machine { add_file, is_new, old_bytes, printed, refusal, set_free }
 
 fn with_tool(scene: fn()) { scenarios.run(main, autostart: false, scene) }
 
@@ -85,5 +85,67 @@ test "a batch that makes no sense is refused" with scenarios {
     expect refusal("plan new nowhere") == "nowhere: no such file or folder"
     expect refusal("plan new new") == "new/a is inside the folder of new versions"
     expect run_command("--help").stdout.contains("usage")
+  })
+}
+
+test "a batch that fits only in one order is replaced, and a second run has nothing to do"
+    with scenarios {
+  with_tool(() => {
+    add_file("a", 8, 9)
+    add_file("b", 10, 4)
+    add_file("etc/c", 4, 1)
+    set_free(1)
+    expect run_command("apply new disk") == printed(0, [
+      "replaced etc/c (needs 4.0 KiB, frees 16.0 KiB)",
+      "replaced b (needs 16.0 KiB, frees 40.0 KiB)",
+      "replaced a (needs 36.0 KiB, frees 32.0 KiB)",
+      "3 replaced, 0 already new, 0 left",
+    ])
+    expect is_new("a") and is_new("b") and is_new("etc/c")
+    expect run_command("apply new disk") == printed(0, ["0 replaced, 3 already new, 0 left"])
+  })
+}
+
+test "an original isn't given up for its own replacement, even a smaller one" with scenarios {
+  with_tool(() => {
+    add_file("a", 100, 2)
+    set_free(1)
+    expect run_command("apply new disk") == printed(1, [
+      "won't fit: a (needs 8.0 KiB, 4.0 KiB short)",
+      "0 replaced, 0 already new, 1 left",
+    ])
+    expect read_file_bytes("disk/a") == old_bytes(100)
+  })
+}
+
+test "of two names for one file, the second to be replaced makes room" with scenarios {
+  with_tool(() => {
+    add_file("one", 10, 1)
+    add_file("big", 8, 8)
+    write_file("new/two", "2")
+    link("disk/one", "disk/two")
+    set_free(2)
+    expect run_command("apply new disk").exit_code == 0
+    expect is_new("one") and is_new("two") and is_new("big")
+  })
+}
+
+test "two runs at once act as if one ran after the other" with scenarios {
+  with_tool(() => {
+    add_file("a", 2, 1)
+    add_file("b", 2, 2)
+    set_free(1)
+    check_concurrent("apply new disk", "apply new disk", busy: ["it's busy"])
+  })
+}
+
+test "a run finishes and reports even if nobody reads its output" with scenarios {
+  with_tool(() => {
+    add_file("a", 2, 1)
+    add_file("b", 2, 2)
+    process = scenarios.start_command("apply new disk")
+    process.close_output()
+    expect process.wait_for_exit(1m) == 0 and is_new("a") and is_new("b")
+    expect process.stderr().ends_with("2 replaced, 0 already new, 0 left\n")
   })
 }

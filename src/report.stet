@@ -31,7 +31,7 @@ pub fn leftovers(batch: Batch, pending: Pending, order: [Size], room: Int) -> In
   for position, entry in batch.entries {
     blocker = entry.after.filter_map(first => blockers[first]).first()
     problem: Text? = match entry.state {
-      :to_confirm => none
+      :to_confirm | :replaced | :confirmed => none
       :failed(reason) => "failed: {entry.name} ({reason})"
       :to_replace(_) if planned.has(position) => none
       :to_replace(version) => if blocker is some(name) {

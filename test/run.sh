@@ -21,3 +21,24 @@ sync disk/sparse
 "$PROGRAM" plan new disk > out
 expect_line 'replace sparse (needs 8.0 KiB, frees 8.0 KiB)'
 expect_line 'replace linked (needs 4.0 KiB, frees 0 B)'
+
+# A replacement keeps the original's mode and the source's holes, and spares the other link.
+chmod 4550 disk/sparse
+cp backup backup.before
+"$PROGRAM" apply new disk > out
+expect_line '2 replaced, 0 already new, 0 left'
+diff -r new disk
+cmp backup backup.before
+[ "$(stat -c '%a %b' disk/sparse)" = '4550 16' ] || fail "got $(stat -c '%a %b' disk/sparse)"
+
+# A symbolic link isn't replaced or followed.
+ln -s ../backup disk/link; fill new/link 1
+if "$PROGRAM" apply new disk > out; then fail 'a link was replaced'; fi
+expect_line "failed: link (disk/link: it's a symbolic link, which isn't followed)"
+cmp backup backup.before
+rm disk/link new/link
+
+# A file that's open for writing won't give its space back.
+fill disk/log 64K; fill new/log 1
+"$PROGRAM" plan new disk > out 3>> disk/log
+expect_line 'replace log (needs 4.0 KiB, frees 0 B)'
