@@ -37,6 +37,10 @@ fn examine(folders: Folders, name: Str) -> State {
   if folders.examine(name) is some(version) { :to_replace(version) } else { :to_confirm }
 }
 
+pub fn Batch.names_not_failed(self) -> List<Text> {
+  @entries.filter(entry => entry.state is not :failed(_)).map(entry => entry.name)
+}
+
 // Measures each original afresh, and returns the jobs that aren't held up by a failure.
 pub fn Batch.pending(edit self, folders: Folders) -> Pending {
   // For each entry, the jobs that its followers have to wait for, or none if they never can go. An

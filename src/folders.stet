@@ -22,6 +22,13 @@ pub data Refusal { message: Text }
 // A source file as it was when it was measured. `need` is the space that its copy takes.
 pub data NewVersion { stat: io.Stat, layout: Layout, need: Size }
 
+// The files that may have an abandoned draft, and the space that those drafts hold.
+pub data Abandoned { of_files: List<Text> = [], space: Size = 0 }
+
+// A draft is the hidden copy that's written beside an original. It inherits the original's owner,
+// mode and attributes, even if that's read-only.
+const draft_options = file_changes.SaveOptions { overwrite: :read_only }
+
 pub fn Folders.new(source: Path, take target_path: Path, take target: io.Folder) -> Folders {
   metadata = file_details.metadata_of(target)
   Folders {
@@ -65,6 +72,40 @@ pub fn Folders.space(self) -> DiskSpace {
   }
 }
 
+// Finds the drafts of these files that a killed run left behind.
+pub fn Folders.abandoned(self, names: [Text]) -> Abandoned {
+  var found = Abandoned {}, drafts_by_folder = Map<Text, List<Text>>(), counted = Set<Text>()
+  for name in names {
+    (folder, base) = split_name(name)
+    if not drafts_by_folder.has(folder) { drafts_by_folder[folder] = @drafts_in(folder) }
+
+    // A draft's name has only the start of a long name in it.
+    for draft in drafts_by_folder[folder] {
+      if not split_name(draft).1.starts_with(".{base.first_bytes(32)}") { continue }
+      found.of_files.push(name)
+      if counted.has(draft) { continue }
+      counted.add(draft)
+      metadata = file_details.metadata_in(@target, draft) else continue
+      found.space += blocks.freed_by_replacing(metadata, is_held_open: false)
+    }
+  }
+
+  found
+}
+
+fn Folders.drafts_in(self, folder: Str) -> List<Text> {
+  prefix = if folder == "" { "" } else { "{folder}/" }
+  names = @target.list_names(folder).filter(name => file_trees.is_unfinished(name))
+  names.map(name => "{prefix}{name}")
+}
+
+// Starting a draft removes the abandoned one of that file, and nothing else. Don't use
+// `file_changes.remove_temps` here, which would also remove an original with a name like
+// tmp-1-2-3-4.
+pub fn Folders.remove_abandoned(self, name: Str) {
+  file_changes.with_uncommitted_file_in(@target, name, draft_options, _ => {})
+}
+
 // Measures a file's new version, or returns none if the target has those bytes already.
 pub fn Folders.examine(self, name: Str) -> NewVersion? {
   _ = @original(name)
@@ -85,8 +126,7 @@ pub fn Folders.frees(self, name: Str) -> Size {
 // nothing else ever touches. If this fails, the copy is removed. Returns the space that it took.
 pub fn Folders.replace(self, name: Str, version: NewVersion) -> Size {
   source = @source.open(name)
-  options = file_changes.SaveOptions { overwrite: :read_only }
-  file_changes.with_uncommitted_file_in(@target, name, options, draft => {
+  file_changes.with_uncommitted_file_in(@target, name, draft_options, draft => {
     original = draft.replaces else fail @target.error(name, :missing)
     used = fill(draft.file, source, version.layout, original) catch FsError(reason) {
       fail @target.error(name, reason)

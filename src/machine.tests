@@ -20,6 +20,12 @@ pub fn is_new(name: Str) -> Bool {
   read_file_bytes("disk/{name}") == read_file_bytes("new/{name}")
 }
 
+// The paths of all the files in disk/, including hidden ones.
+pub fn names_on_disk() -> List<Text> {
+  main_host()
+    .edit_disk(disk => disk.files.keys().filter(name => name.starts_with("disk/")).sorted())
+}
+
 pub fn printed(exit_code: Int, lines: [Text]) -> CommandResult {
   CommandResult { exit_code, stdout: lines.join("\n") + "\n" }
 }

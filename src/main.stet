@@ -35,7 +35,7 @@ fn preview(source: Path, target: Path, options: Options) -> u8 {
   folders = Folders(source, target, io.Folder.open_to_read(target))
   var files = survey(folders, source, options)
 
-  room = folders.space().available
+  room = folders.space().available + folders.abandoned(files.names_not_failed()).space
   pending = files.pending(folders)
   plan = planner.plan(pending.jobs, room, 0)
   say("free: {size(room)}")

@@ -1,7 +1,8 @@
 // These tests run the real main on a simulated machine.
 import file_details
+import sim
 import server/scenarios { check_concurrent, main_host, read_file_bytes, run_command, write_file }
-import ./machine { add_file, is_new, old_bytes, printed, refusal, set_free }
+import ./machine { add_file, is_new, names_on_disk, old_bytes, printed, refusal, set_free }
 
 fn with_tool(scene: fn()) { scenarios.run(main, autostart: false, scene) }
 
@@ -147,5 +148,77 @@ test "a run finishes and reports even if nobody reads its output" with scenarios
     process.close_output()
     expect process.wait_for_exit(1m) == 0 and is_new("a") and is_new("b")
     expect process.stderr().ends_with("2 replaced, 0 already new, 0 left\n")
+  })
+}
+
+// The orderings go against the order that room alone would choose. Only one copy fits at a time, so
+// a second run can't finish unless it removes what the first left.
+fn set_up_chain() {
+  add_file("etc/first", 2, 2)
+  add_file("second", 2, 2)
+  add_file("var/third", 3, 1)
+  write_file("order", "etc/first -> second -> var/third")
+  set_free(2)
+}
+
+fn expect_chain_is_sound() {
+  for (name, blocks) in [("etc/first", 2), ("second", 2), ("var/third", 3)] {
+    expect is_new(name) or read_file_bytes("disk/{name}") == old_bytes(blocks)
+  }
+
+  expect is_new("etc/first") or not is_new("second")
+  expect is_new("second") or not is_new("var/third")
+}
+
+test "whatever fails, files are whole and in order, and the next run finishes" with scenarios {
+  with_tool(() => {
+    set_up_chain()
+    first = simulate(() => run_command("apply new disk --order order"))
+    expect_chain_is_sound()
+    scenarios.power_loss()
+    expect_chain_is_sound()
+    if first.exit_code == 0 { expect is_new("var/third") }
+
+    expect run_command("apply new disk --order order").exit_code == 0
+    scenarios.power_loss()
+    expect is_new("etc/first") and is_new("second") and is_new("var/third")
+    expect names_on_disk() == ["disk/etc/first", "disk/second", "disk/var/third"]
+  })
+}
+
+test "after a kill at any point, the next run syncs what was done before it goes on"
+    with scenarios {
+  set_time_limit(120s)
+  with_tool(() => {
+    set_up_chain()
+    operation = each(1..=200)
+    (_, killed) = sim.pause_at_file_operation(
+      operation,
+      1m,
+      () => run_command("apply new disk --order order"),
+      _ => scenarios.kill(),
+    )
+
+    if operation == 200 { expect killed is none }  // So no operation was left out.
+    expect run_command("plan new disk --order order").exit_code == 0
+    expect run_command("apply new disk --order order").exit_code == 0
+    expect names_on_disk() == ["disk/etc/first", "disk/second", "disk/var/third"]
+    scenarios.power_loss()
+    expect is_new("etc/first") and is_new("second") and is_new("var/third")
+  })
+}
+
+test "files that only look temporary are left alone" with scenarios {
+  with_tool(() => {
+    add_file("tmp-248537155-2277392687-3421962181-478116478", 9, 9)
+    add_file("a", 1, 1)
+    write_file("disk/.other.68b25b8fe9692db4.saving~", "someone else's")
+    set_free(1)
+    before = names_on_disk()
+    expect run_command("apply new disk").exit_code == 1
+    expect names_on_disk() == before
+
+    write_file("new/.a.68b25b8fe9692db4.saving~", "half")
+    expect refusal("apply new disk").ends_with("is named like an unfinished copy")
   })
 }

@@ -10,6 +10,10 @@ type Saver { folders: read Folders, batch: Batch }
 // Replaces all the files that can be replaced, reports on the others, and returns their number.
 pub fn run(folders: Folders, take batch: Batch) -> Int {
   var saver = Saver { folders, batch }
+  for name in folders.abandoned(saver.batch.names_not_failed()).of_files {
+    folders.remove_abandoned(name) catch e { say("note: a draft may be left ({e.unquoted()})") }
+  }
+
   left = saver.replace_all()
   replaced = saver.batch.entries.count(entry => entry.state is :replaced)
   say("{replaced} replaced, {saver.batch.entries.size - replaced - left} already new, {left} left")
