@@ -5,8 +5,9 @@ import file_details
 import file_trees
 import io
 import system { FileId, FileKind, FsError }
-import unix { DiskSpace, FileControl, FileInfo, Metadata }
+import unix { FileControl, FileInfo, Metadata }
 import ./blocks { BlockSize, Layout }
+import ./output { Refusal }
 
 pub type Folders {
   source: io.Folder,
@@ -15,9 +16,6 @@ pub type Folders {
   pub readonly device: Int,
   pub readonly block: BlockSize,
 }
-
-// Why a run won't start.
-pub data Refusal { message: Text }
 
 // A source file as it was when it was measured. `need` is the space that its copy takes.
 pub data NewVersion { stat: io.Stat, layout: Layout, need: Size }
@@ -63,13 +61,6 @@ pub fn Folders.names(self, source_path: Path) -> List<Text> {
   }
 
   names.sorted()
-}
-
-pub fn Folders.space(self) -> DiskSpace {
-  match FileInfo.disk_space(@target_path) {
-    :ok(space) => if space.total > 0 { space } else { fail @target.error("", :unsupported) }
-    :failed(reason) => fail @target.error("", reason)
-  }
 }
 
 // Finds the drafts of these files that a killed run left behind.

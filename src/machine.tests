@@ -16,6 +16,10 @@ pub fn set_free(blocks: Int) {
   main_host().edit_disk(disk => disk.free_bytes = blocks * block)
 }
 
+pub fn blocks_in(path: Str) -> Int {
+  (read_file_bytes(path) else panic("it's missing")).size / block
+}
+
 pub fn is_new(name: Str) -> Bool {
   read_file_bytes("disk/{name}") == read_file_bytes("new/{name}")
 }

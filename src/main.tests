@@ -2,7 +2,9 @@
 import file_details
 import sim
 import server/scenarios { check_concurrent, main_host, read_file_bytes, run_command, write_file }
-import ./machine { add_file, is_new, names_on_disk, old_bytes, printed, refusal, set_free }
+import ./machine {
+  add_file, block, blocks_in, is_new, names_on_disk, old_bytes, printed, refusal, set_free,
+}
 
 fn with_tool(scene: fn()) { scenarios.run(main, autostart: false, scene) }
 
@@ -220,5 +222,33 @@ test "files that only look temporary are left alone" with scenarios {
 
     write_file("new/.a.68b25b8fe9692db4.saving~", "half")
     expect refusal("apply new disk").ends_with("is named like an unfinished copy")
+  })
+}
+
+test "a reserve is made as far as there's room, and the rest is owed until there is"
+    with scenarios {
+  with_tool(() => {
+    set_free(6)
+    expect run_command("reserve spare 40K") == printed(3, ["reserve: 16.0 KiB of 40.0 KiB is owed"])
+    set_free(9)
+    expect run_command("reserve spare") == printed(0, ["reserve: whole at 40.0 KiB"])
+    expect run_command("reserve spare 8K") == printed(0, ["reserve: whole at 8.0 KiB"])
+    expect blocks_in("spare") == 2
+  })
+}
+
+test "only a file of zeros or one with a label can be a reserve" with scenarios {
+  with_tool(() => {
+    write_file("ballast", List.filled(3 * block, u8(0)))
+    expect run_command("reserve ballast") == printed(0, ["reserve: whole at 12.0 KiB"])
+    link("ballast", "twin")
+    expect refusal("reserve ballast") == "ballast has another hard link, so it can't be a reserve"
+
+    data = List.filled(3 * block, u8(0)) + [1]
+    write_file("database", data)
+    expect refusal("reserve database 4K") == "database holds data, so it can't be a reserve"
+    expect read_file_bytes("database") == data
+    expect refusal("reserve nothing") == "nothing: no such file or folder"
+    expect run_command("reserve spare 0").exit_code == 2
   })
 }

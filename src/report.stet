@@ -3,8 +3,17 @@ import ./batch { Batch, Pending }
 import ./jobs { Job }
 import ./output { say, size }
 import ./planner { Plan }
+import ./reserve { Level }
 
 pub fn costs(job: Job) -> Text { "needs {size(job.need)}, frees {size(job.frees)}" }
+
+pub fn reserve_level(level: Level) {
+  if level.owed() > 0 {
+    say("reserve: {size(level.owed())} of {size(level.full)} is owed")
+  } else {
+    say("reserve: whole at {size(level.full)}")
+  }
+}
 
 // Prints a plan's steps, and returns the room that's left after them.
 pub fn steps(batch: Batch, pending: Pending, plan: Plan, take room: Int) -> Int {

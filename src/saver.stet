@@ -1,15 +1,16 @@
 // Carries out a batch: plans, follows the plan for as long as it holds, and plans again.
 import ./batch { Batch, Pending }
 import ./folders { Folders }
+import ./gauge
 import ./output { say }
 import ./planner { Plan }
 import ./report
 
-type Saver { folders: read Folders, batch: Batch }
+type Saver { folders: read Folders, target: Path, batch: Batch }
 
 // Replaces all the files that can be replaced, reports on the others, and returns their number.
-pub fn run(folders: Folders, take batch: Batch) -> Int {
-  var saver = Saver { folders, batch }
+pub fn run(folders: Folders, take target: Path, take batch: Batch) -> Int {
+  var saver = Saver { folders, target, batch }
   for name in folders.abandoned(saver.batch.names_not_failed()).of_files {
     folders.remove_abandoned(name) catch e { say("note: a draft may be left ({e.unquoted()})") }
   }
@@ -20,7 +21,7 @@ pub fn run(folders: Folders, take batch: Batch) -> Int {
   left
 }
 
-fn Saver.room(self) -> Int { @folders.space().available }
+fn Saver.room(self) -> Int { gauge.space_at(@target).available }
 
 fn Saver.replace_all(edit self) -> Int {
   loop {

@@ -1,0 +1,111 @@
+// The emergency reserve: a file that holds space so that it can be given up later.
+//
+// It begins with a label that gives its full size, and its first block is never spent. So what's
+// owed can always be worked out from the file alone, and recording a debt takes no space.
+import file_details
+import io
+import system { Disk }
+import unix { Metadata }
+import ./blocks { BlockSize }
+import ./output { Refusal }
+
+const label_start = "noroom reserve "
+const label_digits = 20
+const label_size = label_start.size + label_digits + 1
+const zeros_per_write = 1 << 20
+
+// What a reserve should hold and what it does, in bytes.
+pub data Level { full: Size, held: Size, block: BlockSize }
+
+pub fn Level.owed(self) -> Size { max(@full - @held, 0) }
+pub fn Level.spendable(self) -> Size { max(@held - @block, 0) }
+
+pub type Reserve { file: io.File, full: Size, block: BlockSize, has_label: Bool }
+
+// Accepts a file with a label, or one that's all zeros, as fallocate makes. Any other may be
+// somebody's data, and shrinking it would destroy that.
+pub fn Reserve.new(take file: io.File) -> Reserve {
+  metadata = file_details.metadata_of(file)
+  if metadata.kind is not :file { fail Refusal { message: "{file.name} isn't a regular file" } }
+  if metadata.links > 1 {
+    fail Refusal { message: "{file.name} has another hard link, so it can't be a reserve" }
+  }
+
+  head = file.read_exact(0, min(metadata.size, label_size)) else fail file.error(:changed)
+  labeled_size = read_label(head)
+  full = labeled_size else held_by(metadata)
+  if labeled_size is none and not is_blank(file, head, full) {
+    fail Refusal { message: "{file.name} holds data, so it can't be a reserve" }
+  }
+
+  Reserve { file, full, block: metadata.block_size, has_label: labeled_size is not none }
+}
+
+pub fn Reserve.metadata(self) -> Metadata { file_details.metadata_of(@file) }
+
+pub fn Reserve.level(self) -> Level {
+  Level { full: @full, held: held_by(@metadata()), block: @block }
+}
+
+// Changes what the reserve should hold. `rebuild` then fills it.
+pub fn Reserve.set_full_size(edit self, size: Size) {
+  full = size.round_up(@block)
+  @file.write_at(0, label(full))
+  @file.sync()
+  (@full, @has_label) = (full, true)
+  if @file.size() > full { @file.resize(full) }
+}
+
+// Takes back what's owed, as far as `room` and the disk allow.
+pub fn Reserve.rebuild(self, room: Int) {
+  metadata = @metadata()
+  goal = min(@full, held_by(metadata) + room)
+  var at = if blocks.is_sparse(metadata) { 0 } else { metadata.size }, longest_step = goal
+  while at < @full {
+    step = min(goal - @level().held, longest_step) / @block * @block
+    if step <= 0 { break }
+    end = at.round_up(@block) + step
+    @allocate(at, end) catch io.Error { reason: :full, .. } {
+      // The disk's own records take some of the room that it reports.
+      longest_step = step / 2
+      continue
+    }
+
+    at = end
+  }
+
+  @file.sync()
+}
+
+fn Reserve.allocate(self, start: Int, end: Int) {
+  :failed(reason) = Disk.reserve(@file.handle, start, end - start) else return
+  if reason != :unsupported { fail @file.error(reason) }
+  for at in max(start, label_size)..end by zeros_per_write {
+    @file.write_at(at, List.filled(min(zeros_per_write, end - at), u8(0)))
+  }
+}
+
+// Holes hold nothing, and the blocks that map a large file are no part of its size.
+fn held_by(file: Metadata) -> Size {
+  min(file.size, blocks.allocated(file)).round_up(file.block_size)
+}
+
+fn label(full: Size) -> Text { "{label_start}{full.zero_pad(label_digits)}\n" }
+
+fn read_label(head: [u8]) -> Size? {
+  digits = try (try head.strip_prefix(label_start)).strip_suffix("\n")
+  if digits.size != label_digits { return none }
+  Size.of(try digits.parse_digits(10))
+}
+
+// Whether the file is all zeros, apart from whatever a failed write left of its label.
+fn is_blank(file: io.File, head: [u8], full: Size) -> Bool {
+  start_of_label = head[..head.find_or_end(0)]
+  var is_zeros = true
+  if not label(full).bytes.starts_with(start_of_label) { return false }
+  file.read_with(
+    at: start_of_label.size,
+    chunk => is_zeros = is_zeros and blocks.is_all_zeros(chunk),
+  )
+  is_zeros
+}
