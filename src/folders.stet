@@ -151,6 +151,24 @@ pub fn Folders.confirm(self, name: Str) {
   @target.sync(split_name(name).0)
 }
 
+// Fails unless shrinking this file would make room in the target, and harm none of the batch.
+pub fn Folders.check_reserve(self, reserve: Metadata, names: [Text]) {
+  if reserve.device != @device { fail Refusal { message: "the reserve is on another disk" } }
+  for name in names {
+    if is_at(@target, name, reserve) or is_at(@source, name, reserve) {
+      fail Refusal { message: "the reserve is {name}, which is part of the batch" }
+    }
+  }
+}
+
+fn is_at(folder: io.Folder, name: Str, file: Metadata) -> Bool {
+  found = file_details.metadata_in(folder, name) catch io.Error { reason: :link | :denied, .. } {
+    none
+  }
+
+  found is some(metadata) and metadata.is_same_file(file)
+}
+
 fn Folders.original(self, name: Str) -> Metadata {
   original = file_details.metadata_in(@target, name) else fail @target.error(name, :missing)
   if original.kind is not :file { fail @target.error(name, why_not_a_file(original.kind)) }

@@ -20,6 +20,11 @@ pub fn blocks_in(path: Str) -> Int {
   (read_file_bytes(path) else panic("it's missing")).size / block
 }
 
+// Makes a reserve called spare, which has a block for its label and `blocks` to spend.
+pub fn add_reserve(blocks: Int) {
+  expect run_command("reserve spare {(blocks + 1) * block}").exit_code == 0
+}
+
 pub fn is_new(name: Str) -> Bool {
   read_file_bytes("disk/{name}") == read_file_bytes("new/{name}")
 }

@@ -7,9 +7,8 @@ import ./batch { Batch }
 import ./folders { Folders }
 import ./gauge
 import ./orderings
-import ./output { say, size }
-import ./planner
-import ./report
+import ./output
+import ./report { Outcome }
 import ./reserve { Reserve }
 import ./saver
 
@@ -21,11 +20,12 @@ type Command =
   | reserve(file: cli.File, size: ByteCount?)  // make a reserve, or pay back what it's owed
 
 data Options {
-  order: cli.File?,  // required orderings, in lines such as: first -> second
+  order: cli.File?,    // required orderings, in lines such as: first -> second
+  reserve: cli.File?,  // a reserve file that may be shrunk if it has to be
 }
 
 Command is cli.Cli
-Options is cli.Cli { order as "--order FILE" }
+Options is cli.Cli { order as "--order FILE", reserve as "--reserve FILE" }
 
 // A size such as 512M.
 data ByteCount { bytes: Size }
@@ -41,38 +41,33 @@ ByteCount is FromText {
   }
 }
 
-const files_left: u8 = 1
 const could_not_start: u8 = 2
-const reserve_owed: u8 = 3
 
-fn survey(folders: Folders, source: Path, options: Options) -> Batch {
+fn survey(folders: Folders, source: Path, options: Options, reserve: Reserve?) -> Batch {
+  names = folders.names(source)
+  if reserve is some(spare) { folders.check_reserve(spare.metadata(), names) }
   required = if options.order is some(file) { io.read(file.path()) } else { [] }
-  batch.survey(folders, orderings.arrange(folders.names(source), required))
+  batch.survey(folders, orderings.arrange(names, required))
 }
 
-fn preview(source: Path, target: Path, options: Options) -> u8 {
+fn preview(source: Path, target: Path, options: Options) -> Outcome {
   folders = Folders(source, target, io.Folder.open_to_read(target))
-  var files = survey(folders, source, options)
-
-  room = gauge.space_at(target).available + folders.abandoned(files.names_not_failed()).space
+  reserve = options.reserve.map(file => Reserve(io.open(file.path())))
+  var files = survey(folders, source, options, reserve)
   pending = files.pending(folders)
-  plan = planner.plan(pending.jobs, room, 0)
-  say("free: {size(room)}")
-  room_after = report.steps(files, pending, plan, room)
-  left = report.leftovers(files, pending, plan.order, room_after)
-  already_new = files.entries.size - plan.order.size - left
-  say("{plan.order.size} to replace, {already_new} already new, {left} left")
-  if left > 0 { files_left } else { 0 }
+  room = gauge.space_at(target).available + folders.abandoned(files.names_not_failed()).space
+  report.preview(files, pending, room, reserve?.level())
 }
 
-fn apply(source: Path, target: Path, options: Options) -> u8 {
+fn apply(source: Path, target: Path, options: Options) -> Outcome {
   target_folder = io.Folder.open_to_edit(target)
 
   // Two runs would each count on the same room. A lock on the folder takes no space.
   _lock = target_folder.lock(wait: 0s)
   folders = Folders(source, target, target_folder)
-  files = survey(folders, source, options)
-  if saver.run(folders, copy target, files) > 0 { files_left } else { 0 }
+  reserve = options.reserve.map(file => open_reserve(file.path(), create: false))
+  files = survey(folders, source, options, reserve)
+  saver.run(folders, copy target, files, reserve)
 }
 
 fn open_reserve(path: Path, create: Bool) -> Reserve {
@@ -81,7 +76,7 @@ fn open_reserve(path: Path, create: Bool) -> Reserve {
   Reserve(file)
 }
 
-fn fill_reserve(path: Path, full: ByteCount?) -> u8 {
+fn fill_reserve(path: Path, full: ByteCount?) -> Outcome {
   if full?.bytes == 0 {
     fail output.Refusal { message: "a reserve's size can't be 0" }
   }
@@ -91,10 +86,10 @@ fn fill_reserve(path: Path, full: ByteCount?) -> u8 {
   reserve.rebuild(gauge.space_at(path).available)
   level = reserve.level()
   report.reserve_level(level)
-  if level.owed() > 0 { reserve_owed } else { 0 }
+  Outcome { is_all_new: true, is_reserve_whole: level.owed() == 0 }
 }
 
-fn run(command: Command) -> u8 {
+fn run(command: Command) -> Outcome {
   match command {
     :plan(source, target, options) => preview(source.path(), target.path(), options)
     :apply(source, target, options) => apply(source.path(), target.path(), options)
@@ -104,7 +99,7 @@ fn run(command: Command) -> u8 {
 
 fn main() -> u8 {
   command = cli.read<Command>("noroom") catch e { return cli.report(e) }
-  run(command) catch e {
+  run(command).exit_code() catch e {
     message = match e {
       io.Error(problem) => problem.unquoted()
       orderings.Problem(problem) => problem.message()

@@ -3,7 +3,8 @@ import file_details
 import sim
 import server/scenarios { check_concurrent, main_host, read_file_bytes, run_command, write_file }
 import ./machine {
-  add_file, block, blocks_in, is_new, names_on_disk, old_bytes, printed, refusal, set_free,
+  add_file, add_reserve, block, blocks_in, is_new, names_on_disk, old_bytes, printed, refusal,
+  set_free,
 }
 
 fn with_tool(scene: fn()) { scenarios.run(main, autostart: false, scene) }
@@ -250,5 +251,109 @@ test "only a file of zeros or one with a label can be a reserve" with scenarios 
     expect read_file_bytes("database") == data
     expect refusal("reserve nothing") == "nothing: no such file or folder"
     expect run_command("reserve spare 0").exit_code == 2
+  })
+}
+
+test "the reserve is left alone if the batch fits without it" with scenarios {
+  with_tool(() => {
+    add_file("a", 8, 8)
+    add_file("b", 10, 1)
+    add_reserve(20)
+    set_free(1)
+    expect run_command("apply new disk --reserve spare") == printed(0, [
+      "replaced b (needs 4.0 KiB, frees 40.0 KiB)",
+      "replaced a (needs 32.0 KiB, frees 32.0 KiB)",
+      "reserve: whole at 84.0 KiB",
+      "2 replaced, 0 already new, 0 left",
+    ])
+  })
+}
+
+test "just what's missing is spent, when it's needed, and then rebuilt" with scenarios {
+  with_tool(() => {
+    add_file("a", 8, 8)
+    add_file("b", 3, 1)
+    add_reserve(20)
+    set_free(1)
+    expect run_command("plan new disk --reserve spare") == printed(0, [
+      "free: 4.0 KiB",
+      "replace b (needs 4.0 KiB, frees 12.0 KiB)",
+      "spend 20.0 KiB of the reserve",
+      "replace a (needs 32.0 KiB, frees 32.0 KiB)",
+      "reserve: whole at 84.0 KiB",
+      "2 to replace, 0 already new, 0 left",
+    ])
+    expect run_command("apply new disk --reserve spare") == printed(0, [
+      "replaced b (needs 4.0 KiB, frees 12.0 KiB)",
+      "spending 20.0 KiB of the reserve",
+      "replaced a (needs 32.0 KiB, frees 32.0 KiB)",
+      "reserve: whole at 84.0 KiB",
+      "2 replaced, 0 already new, 0 left",
+    ])
+    expect blocks_in("spare") == 21
+  })
+}
+
+test "what a batch keeps of a plain ballast file is owed, until a later run has room"
+    with scenarios {
+  with_tool(() => {
+    add_file("a", 2, 5)
+    write_file("spare", List.filled(10 * block, u8(0)))
+    set_free(0)
+    owed = "reserve: 12.0 KiB of 40.0 KiB is owed\n"
+    for command in ["plan", "apply", "apply"] {
+      result = run_command("{command} new disk --reserve spare")
+      expect result.exit_code == 3 and result.stdout.contains(owed)
+    }
+
+    set_free(3)
+    expect run_command("apply new disk --reserve spare").exit_code == 0
+    expect is_new("a") and blocks_in("spare") == 10
+  })
+}
+
+test "a reserve is refused if it's in the batch or on another disk" with scenarios {
+  with_tool(() => {
+    add_file("a", 1, 1)
+    for name in ["disk/a", "far/spare"] { write_file(name, List.filled(4 * block, u8(0))) }
+    main_host().edit_disk(disk => disk.mount("far"))
+    expect refusal("apply new disk --reserve disk/a")
+      == "the reserve is a, which is part of the batch"
+    expect refusal("apply new disk --reserve far/spare") == "the reserve is on another disk"
+  })
+}
+
+test "two batches that share a reserve take turns" with scenarios {
+  with_tool(() => {
+    for name in ["one/a", "two/a"] { add_file(name, 2, 2) }
+    add_reserve(2)
+    set_free(0)
+    check_concurrent(
+      "apply new/one disk/one --reserve spare",
+      "apply new/two disk/two --reserve spare",
+      busy: ["it's busy"],
+    )
+  })
+}
+
+test "whatever fails, spent reserve is rebuilt or reported, and never forgotten" with scenarios {
+  with_tool(() => {
+    set_up_chain()
+    write_file("spare", List.filled(4 * block, u8(0)))
+    set_free(0)
+    first = simulate(() => run_command("apply new disk --order order --reserve spare"))
+    expect_chain_is_sound()
+    was_killed = first.exit_code > 128
+    if not was_killed and blocks_in("spare") < 4 {
+      expect first.exit_code is 3 | 4
+      expect first.stdout.contains("owed") or first.stderr.contains("owed")  // if stdout failed
+    }
+
+    scenarios.power_loss()
+    expect_chain_is_sound()
+    if first.exit_code == 0 { expect is_new("var/third") and blocks_in("spare") == 4 }
+    expect run_command("apply new disk --order order --reserve spare").exit_code == 0
+    scenarios.power_loss()
+    expect is_new("var/third") and blocks_in("spare") == 4
   })
 }

@@ -5,6 +5,20 @@ import ./output { say, size }
 import ./planner { Plan }
 import ./reserve { Level }
 
+pub data Outcome { is_all_new: Bool, is_reserve_whole: Bool }
+
+pub fn Outcome.exit_code(self) -> u8 {
+  claim (result == 0) == (@is_all_new and @is_reserve_whole)
+  claim (result >= 3) == not @is_reserve_whole
+
+  match (@is_all_new, @is_reserve_whole) {
+    (true, true) => 0
+    (false, true) => 1
+    (true, false) => 3
+    (false, false) => 4
+  }
+}
+
 pub fn costs(job: Job) -> Text { "needs {size(job.need)}, frees {size(job.frees)}" }
 
 pub fn reserve_level(level: Level) {
@@ -15,25 +29,47 @@ pub fn reserve_level(level: Level) {
   }
 }
 
-// Prints a plan's steps, and returns the room that's left after them.
-pub fn steps(batch: Batch, pending: Pending, plan: Plan, take room: Int) -> Int {
-  for id in plan.order {
-    job = pending.jobs[id]
-    say("replace {batch.entries[pending.positions[id]].name} ({costs(job)})")
-    room += job.gain()
-  }
-
-  if not plan.is_best {
-    say("note: the search was cut short, so a better order may exist")
-  }
-
-  room
+pub fn cut_short() {
+  say("note: the search was cut short, so a better order may exist")
 }
 
-// Prints why each file is left once the jobs in `order` are done too, and returns how many are.
-// `room` is all that there is by then.
-pub fn leftovers(batch: Batch, pending: Pending, order: [Size], room: Int) -> Int {
-  planned = Set.of(order.map(id => pending.positions[id]))
+// Prints what a run would do if the disk behaved as measured, and returns how it would end.
+pub fn preview(batch: Batch, pending: Pending, room: Int, reserve: Level?) -> Outcome {
+  spendable = reserve?.spendable() else 0
+  plan = planner.plan(pending.jobs, room, spendable)
+  say("free: {size(room)}")
+  steps(batch, pending, plan, room)
+
+  // This is negative if the batch keeps some of the reserve.
+  room_after = room + plan.order.sum(id => pending.jobs[id].gain())
+  var is_reserve_whole = true
+  if reserve is some(level) {
+    held = min(level.full, level.held + room_after.floor_div(level.block) * level.block)
+    reserve_level(Level { ..level, held })
+    is_reserve_whole = held == level.full
+  }
+
+  left = leftovers(batch, plan.order.map(id => pending.positions[id]), room_after + spendable)
+  already_new = batch.entries.size - plan.order.size - left
+  say("{plan.order.size} to replace, {already_new} already new, {left} left")
+  Outcome { is_all_new: left == 0, is_reserve_whole }
+}
+
+fn steps(batch: Batch, pending: Pending, plan: Plan, take room: Int) {
+  for id in plan.order {
+    job = pending.jobs[id]
+    if job.need > room { say("spend {size(job.need - room)} of the reserve") }
+    say("replace {batch.entries[pending.positions[id]].name} ({costs(job)})")
+    room = max(room, job.need) + job.gain()
+  }
+
+  if not plan.is_best { cut_short() }
+}
+
+// Prints why each file is left once the entries at `positions` are done too, and returns how many
+// are. `room` is all that there is by then, with the reserve's, or none if the run was stopped.
+pub fn leftovers(batch: Batch, positions: [Size], room: Int?) -> Int {
+  planned = Set.of(positions)
 
   // For each entry, the unfinished file that holds up its followers.
   var blockers = List<Text?>(), count = 0
@@ -45,8 +81,10 @@ pub fn leftovers(batch: Batch, pending: Pending, order: [Size], room: Int) -> In
       :to_replace(_) if planned.has(position) => none
       :to_replace(version) => if blocker is some(name) {
         "held back: {entry.name} (must follow {name})"
+      } else if room is some(all) {
+        "won't fit: {entry.name} (needs {size(version.need)}, {size(version.need - all)} short)"
       } else {
-        "won't fit: {entry.name} (needs {size(version.need)}, {size(version.need - room)} short)"
+        "not reached: {entry.name}"
       }
     }
 

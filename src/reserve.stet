@@ -56,6 +56,29 @@ pub fn Reserve.set_full_size(edit self, size: Size) {
   if @file.size() > full { @file.resize(full) }
 }
 
+// Gives up `amount`, in whole blocks, by cutting off the end of the file.
+pub fn Reserve.spend(edit self, amount: Size) {
+  // The label has to be on the disk first, or a crash would forget the debt. One that reads back
+  // may not be, if its sync failed, so it's written again unless the disk has no room even for
+  // that.
+  @file.write_at(0, label(@full)) catch e {
+    if not (@has_label and e.reason is :full) { fail e }
+  }
+
+  @file.sync()
+  @has_label = true
+
+  // Cutting off a hole frees nothing, so this measures after each cut.
+  goal = @level().held - amount.round_up(@block)
+  loop {
+    (length, excess) = (@file.size().round_up(@block), @level().held - goal)
+    if excess <= 0 or length <= @block { break }
+    @file.resize(max(length - excess, @block))
+  }
+
+  @file.sync()
+}
+
 // Takes back what's owed, as far as `room` and the disk allow.
 pub fn Reserve.rebuild(self, room: Int) {
   metadata = @metadata()
