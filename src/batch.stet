@@ -2,9 +2,13 @@
 //
 // None of this is saved, since there may be no room for a journal. A run finds out what an earlier
 // one did by comparing each file with its new version.
+import ./blocks { BlockSize }
 import ./folders { Folders, NewVersion }
 import ./jobs { Job }
 import ./orderings { Item }
+
+const first_margin_blocks = 4
+const last_margin_blocks = 256
 
 pub type State =
   | to_replace(NewVersion)
@@ -14,7 +18,8 @@ pub type State =
   | failed(reason: Text)
 
 // `after` has the positions of the entries that must be done first, which all come before this one.
-pub data Entry { name: Text, after: List<Size>, state: State }
+// `margin` is the extra room that's left for a file once the disk has refused it.
+pub data Entry { name: Text, after: List<Size>, state: State, margin: Size = 0 }
 
 pub fn Entry.is_done(self) -> Bool { @state is :replaced | :confirmed }
 
@@ -59,7 +64,7 @@ pub fn Batch.pending(edit self, folders: Folders) -> Pending {
         }
 
         gates[position] = [pending.jobs.size]
-        pending.jobs.push(Job { need, frees, after })
+        pending.jobs.push(Job { need: need + entry.margin, frees: frees + entry.margin, after })
         pending.positions.push(position)
       }
       :to_confirm => gates[position] = after
@@ -102,6 +107,17 @@ pub fn Batch.give_up(edit self, position: Size, reason: Str) {
   require not @entries[position].is_done()
 
   @entries[position].state = :failed(reason)
+}
+
+// A disk needs some blocks for its own records, and only says how many by refusing. So each refusal
+// makes the margin four times as wide, until it's clear that room isn't the trouble.
+pub fn Batch.widen_margin(edit self, position: Size, block: BlockSize) {
+  margin = max(@entries[position].margin * 4, first_margin_blocks * block)
+  if margin > last_margin_blocks * block {
+    @give_up(position, "the disk keeps refusing it for lack of room")
+  } else {
+    @entries[position].margin = margin
+  }
 }
 
 fn all_gates(gates: [List<Size>?], positions: [Size]) -> List<Size>? {

@@ -151,6 +151,10 @@ pub fn Folders.confirm(self, name: Str) {
   @target.sync(split_name(name).0)
 }
 
+// Has the disk finish its background work, which is when Btrfs and XFS free blocks. Nothing depends
+// on that succeeding, since the room is measured afterward and each file is synced by itself.
+pub fn Folders.hurry_freeing(self) { _ = FileControl.sync_filesystem(@target.handle) }
+
 // Fails unless shrinking this file would make room in the target, and harm none of the batch.
 pub fn Folders.check_reserve(self, reserve: Metadata, names: [Text]) {
   if reserve.device != @device { fail Refusal { message: "the reserve is on another disk" } }

@@ -1,5 +1,6 @@
 // Sets up and inspects the simulated machine that main's tests run on. The new versions are in
 // new/, and the originals in disk/. Sizes are in blocks of 4 KiB.
+import io
 import server/scenarios { CommandResult, main_host, read_file_bytes, run_command, write_file }
 
 pub const block = 4096
@@ -23,6 +24,14 @@ pub fn blocks_in(path: Str) -> Int {
 // Makes a reserve called spare, which has a block for its label and `blocks` to spend.
 pub fn add_reserve(blocks: Int) {
   expect run_command("reserve spare {(blocks + 1) * block}").exit_code == 0
+}
+
+// Runs a command while another program has this file open, so that its blocks can't be freed.
+pub fn run_while_open(path: Path, command: Str) -> CommandResult {
+  var held: io.File? = main_host().run_function(() => io.open(path) catch e { panic("{e}") })
+  result = run_command(command)
+  main_host().run_function(() => _ = held.take())
+  result
 }
 
 pub fn is_new(name: Str) -> Bool {

@@ -5,7 +5,7 @@ import settings
 import system
 import ./batch { Batch }
 import ./folders { Folders }
-import ./gauge
+import ./gauge { Gauge }
 import ./orderings
 import ./output
 import ./report { Outcome }
@@ -55,7 +55,7 @@ fn preview(source: Path, target: Path, options: Options) -> Outcome {
   reserve = options.reserve.map(file => Reserve(io.open(file.path())))
   var files = survey(folders, source, options, reserve)
   pending = files.pending(folders)
-  room = gauge.space_at(target).available + folders.abandoned(files.names_not_failed()).space
+  room = Gauge(target).room() + folders.abandoned(files.names_not_failed()).space
   report.preview(files, pending, room, reserve?.level())
 }
 
@@ -67,7 +67,7 @@ fn apply(source: Path, target: Path, options: Options) -> Outcome {
   folders = Folders(source, target, target_folder)
   reserve = options.reserve.map(file => open_reserve(file.path(), create: false))
   files = survey(folders, source, options, reserve)
-  saver.run(folders, copy target, files, reserve)
+  saver.run(folders, Gauge(target), files, reserve)
 }
 
 fn open_reserve(path: Path, create: Bool) -> Reserve {
@@ -83,7 +83,7 @@ fn fill_reserve(path: Path, full: ByteCount?) -> Outcome {
 
   var reserve = open_reserve(path, create: full is not none)
   if full is some(count) { reserve.set_full_size(count.bytes) }
-  reserve.rebuild(gauge.space_at(path).available)
+  reserve.rebuild(Gauge(path).room())
   level = reserve.level()
   report.reserve_level(level)
   Outcome { is_all_new: true, is_reserve_whole: level.owed() == 0 }

@@ -1,10 +1,14 @@
 // These tests run the real main on a simulated machine.
 import file_details
 import sim
-import server/scenarios { check_concurrent, main_host, read_file_bytes, run_command, write_file }
+import system { Disk }
+import unix
+import server/scenarios {
+  CommandResult, HostProcess, check_concurrent, main_host, read_file_bytes, run_command, write_file,
+}
 import ./machine {
   add_file, add_reserve, block, blocks_in, is_new, names_on_disk, old_bytes, printed, refusal,
-  set_free,
+  run_while_open, set_free,
 }
 
 fn with_tool(scene: fn()) { scenarios.run(main, autostart: false, scene) }
@@ -355,5 +359,121 @@ test "whatever fails, spent reserve is rebuilt or reported, and never forgotten"
     expect run_command("apply new disk --order order --reserve spare").exit_code == 0
     scenarios.power_loss()
     expect is_new("var/third") and blocks_in("spare") == 4
+  })
+}
+
+test "when freed space doesn't appear, the rest is planned again" with scenarios {
+  with_tool(() => {
+    add_file("held", 10, 1)
+    add_file("big", 9, 8)
+    add_file("small", 1, 2)
+    set_free(3)
+    expect run_while_open("disk/held", "apply new disk") == printed(1, [
+      "replaced held (needs 4.0 KiB, frees 40.0 KiB)",
+      "note: 40.0 KiB less is free than expected",
+      "replaced small (needs 8.0 KiB, frees 4.0 KiB)",
+      "won't fit: big (needs 32.0 KiB, 28.0 KiB short)",
+      "2 replaced, 0 already new, 1 left",
+    ])
+    expect run_command("apply new disk").exit_code == 0
+  })
+}
+
+test "the reserve makes up for space that doesn't appear" with scenarios {
+  with_tool(() => {
+    add_file("held", 10, 1)
+    add_file("big", 6, 8)
+    add_reserve(10)
+    set_free(1)
+    expect run_while_open("disk/held", "apply new disk --reserve spare") == printed(3, [
+      "replaced held (needs 4.0 KiB, frees 40.0 KiB)",
+      "note: 40.0 KiB less is free than expected",
+      "spending 32.0 KiB of the reserve",
+      "replaced big (needs 32.0 KiB, frees 24.0 KiB)",
+      "reserve: 8.0 KiB of 44.0 KiB is owed",
+      "2 replaced, 0 already new, 0 left",
+    ])
+  })
+}
+
+// Runs a command while another program does `meddle` every millisecond.
+fn run_beside(command: Str, meddle: fn(HostProcess)) -> CommandResult {
+  process = scenarios.start_command(command)
+  while process.exit_code() is none {
+    meddle(process)
+    scenarios.wait(1ms)
+  }
+
+  CommandResult { exit_code: process.wait_for_exit(1s) else -1, stdout: process.stdout() }
+}
+
+test "space that comes late is waited for, and saves the reserve" with scenarios {
+  with_tool(() => {
+    add_file("slow", 10, 1)
+    add_file("big", 8, 8)
+    add_reserve(10)
+    set_free(1)
+    var held: io.File? =
+      main_host().run_function(() => io.open("disk/slow") catch e { panic("{e}") })
+    release_at = Clock.monotonic() + 600ms
+    result = run_beside("apply new disk --reserve spare", _ => {
+      if Clock.monotonic() > release_at { main_host().run_function(() => held = none) }
+    })
+
+    expect result.exit_code == 0 and not result.stdout.contains("spending")
+  })
+}
+
+test "a runaway writer doesn't get the whole reserve" with scenarios {
+  with_tool(() => {
+    add_file("a", 2, 2)
+    add_reserve(100)
+    set_free(0)
+    result = run_beside("apply new disk --reserve spare", _ => set_free(0))
+    expect result.exit_code == 4 and blocks_in("spare") == 97
+    expect result.stdout.contains("going on without the reserve (shrinking it makes no room)")
+    expect read_file_bytes("disk/a") == old_bytes(2)
+  })
+}
+
+test "a disk that refuses what should fit is given a margin" with scenarios {
+  with_tool(() => {
+    add_file("a", 2, 2)
+    add_reserve(10)
+    set_free(2)
+    Disk.reserve.answer_next(:failed(:full))
+    expect run_command("apply new disk --reserve spare") == printed(0, [
+      "note: the disk had no room for a after all",
+      "spending 16.0 KiB of the reserve",
+      "replaced a (needs 8.0 KiB, frees 8.0 KiB)",
+      "reserve: whole at 44.0 KiB",
+      "1 replaced, 0 already new, 0 left",
+    ])
+  })
+}
+
+test "a disk that always refuses is given up on" with scenarios {
+  with_tool(() => {
+    add_file("a", 2, 2)
+    for _ in 0..5 { Disk.reserve.answer_next(:failed(:full)) }
+    result = run_command("apply new disk")
+    expect result.exit_code == 1 and result.stdout.count("no room for a") == 5
+    expect result.stdout.contains("failed: a (the disk keeps refusing it for lack of room)")
+    expect names_on_disk() == ["disk/a"] and read_file_bytes("disk/a") == old_bytes(2)
+  })
+}
+
+test "a disk with no free inodes isn't given any reserve" with scenarios {
+  with_tool(() => {
+    add_file("a", 2, 2)
+    add_reserve(10)
+    no_inodes = unix.DiskSpace { total: 1 << 20, free: 0, available: 0, files: 99, files_free: 0 }
+    for _ in 0..3 { unix.FileInfo.disk_space.answer_next(:ok(no_inodes)) }
+    expect run_command("apply new disk --reserve spare") == printed(1, [
+      "stopped: the disk has no free inodes, and each copy needs one",
+      "reserve: whole at 44.0 KiB",
+      "not reached: a",
+      "0 replaced, 0 already new, 1 left",
+    ])
   })
 }

@@ -11,6 +11,14 @@ pub fn reserve_for(jobs: [Job], order: [Size], room: Int) -> Int {
   if order.is_empty() { 0 } else { max(peak(jobs, order) - room, 0) }
 }
 
+// Whether to go on with this plan at `step`, having found `room` where it predicted `predicted`.
+// One that does everything without the reserve can't be bettered, so it stands while it fits. Any
+// other is only the best for the room that it predicted.
+pub fn Plan.still_holds(self, jobs: [Job], step: Size, predicted: Int, room: Int) -> Bool {
+  if @reserve == 0 and @order.size == jobs.size { return peak(jobs, @order[step..]) <= room }
+  room == predicted and jobs[@order[step]].need <= room
+}
+
 // The search is too clever to trust, so each of its plans goes through this check.
 fn is_safe(jobs: [Job], order: [Size], room: Int) -> Bool {
   var is_done = List.filled(jobs.size, false), left = room

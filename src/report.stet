@@ -1,6 +1,5 @@
 // Words a plan, and what's left of a batch.
 import ./batch { Batch, Pending }
-import ./jobs { Job }
 import ./output { say, size }
 import ./planner { Plan }
 import ./reserve { Level }
@@ -19,7 +18,7 @@ pub fn Outcome.exit_code(self) -> u8 {
   }
 }
 
-pub fn costs(job: Job) -> Text { "needs {size(job.need)}, frees {size(job.frees)}" }
+pub fn costs(need: Size, frees: Size) -> Text { "needs {size(need)}, frees {size(frees)}" }
 
 pub fn reserve_level(level: Level) {
   if level.owed() > 0 {
@@ -59,7 +58,7 @@ fn steps(batch: Batch, pending: Pending, plan: Plan, take room: Int) {
   for id in plan.order {
     job = pending.jobs[id]
     if job.need > room { say("spend {size(job.need - room)} of the reserve") }
-    say("replace {batch.entries[pending.positions[id]].name} ({costs(job)})")
+    say("replace {batch.entries[pending.positions[id]].name} ({costs(job.need, job.frees)})")
     room = max(room, job.need) + job.gain()
   }
 
@@ -82,7 +81,8 @@ pub fn leftovers(batch: Batch, positions: [Size], room: Int?) -> Int {
       :to_replace(version) => if blocker is some(name) {
         "held back: {entry.name} (must follow {name})"
       } else if room is some(all) {
-        "won't fit: {entry.name} (needs {size(version.need)}, {size(version.need - all)} short)"
+        need = version.need + entry.margin
+        "won't fit: {entry.name} (needs {size(need)}, {size(need - all)} short)"
       } else {
         "not reached: {entry.name}"
       }

@@ -56,8 +56,8 @@ pub fn Reserve.set_full_size(edit self, size: Size) {
   if @file.size() > full { @file.resize(full) }
 }
 
-// Gives up `amount`, in whole blocks, by cutting off the end of the file.
-pub fn Reserve.spend(edit self, amount: Size) {
+// Gives up `amount`, in whole blocks, by cutting off the end of the file. Returns what it gave up.
+pub fn Reserve.spend(edit self, amount: Size) -> Int {
   // The label has to be on the disk first, or a crash would forget the debt. One that reads back
   // may not be, if its sync failed, so it's written again unless the disk has no room even for
   // that.
@@ -69,7 +69,8 @@ pub fn Reserve.spend(edit self, amount: Size) {
   @has_label = true
 
   // Cutting off a hole frees nothing, so this measures after each cut.
-  goal = @level().held - amount.round_up(@block)
+  held_before = @level().held
+  goal = held_before - amount.round_up(@block)
   loop {
     (length, excess) = (@file.size().round_up(@block), @level().held - goal)
     if excess <= 0 or length <= @block { break }
@@ -77,6 +78,7 @@ pub fn Reserve.spend(edit self, amount: Size) {
   }
 
   @file.sync()
+  held_before - @level().held
 }
 
 // Takes back what's owed, as far as `room` and the disk allow.

@@ -1,34 +1,42 @@
 // Carries out a batch: plans, follows the plan for as long as it holds, and plans again.
 import ./batch { Batch, Pending }
 import ./folders { Folders }
-import ./gauge
+import ./gauge { Gauge }
+import ./jobs { Job }
 import ./output { say, size }
 import ./planner { Plan }
 import ./report { Outcome }
 import ./reserve { Reserve }
 
+// If shrinking the reserve makes no room this many times in a row, a snapshot or a runaway writer
+// is getting it, and the rest is kept.
+const max_wasted_spends = 2
+
 type Saver {
   folders: read Folders,
-  target: Path,
+  gauge: Gauge,
   batch: Batch,
   reserve: Reserve?,
   trusts_reserve: Bool = true,
+  wasted_spends: Int = 0,
 }
 
 // Replaces all the files that can be replaced, pays the reserve back, and reports what's left.
 pub fn run(
   folders: Folders,
-  take target: Path,
+  take gauge: Gauge,
   take batch: Batch,
   take reserve: Reserve?,
 ) -> Outcome {
-  for name in folders.abandoned(batch.names_not_failed()).of_files {
+  abandoned = folders.abandoned(batch.names_not_failed())
+  gauge.record(abandoned.space)
+  for name in abandoned.of_files {
     folders.remove_abandoned(name) catch e { say("note: a draft may be left ({e.unquoted()})") }
   }
 
   // From here on reserve may be spent, so no failure can be allowed to skip the ending.
-  var saver = Saver { folders, target, batch, reserve }
-  last_room: Int? = saver.replace_all() catch e {
+  var saver = Saver { folders, gauge, batch, reserve }
+  last_room = saver.replace_all() catch e {
     say("stopped: {e.unquoted()}")
     none
   }
@@ -45,62 +53,111 @@ pub fn run(
   Outcome { is_all_new: saver.batch.entries.all(entry => entry.is_done()), is_reserve_whole }
 }
 
-fn Saver.room(self) -> Int { gauge.space_at(@target).available }
-
 fn Saver.spendable(self) -> Size {
   if @trusts_reserve and @reserve is some(reserve) { reserve.level().spendable() } else { 0 }
 }
 
-// Returns all the room that there is, with the reserve's, once no file fits in it.
-fn Saver.replace_all(edit self) -> Int {
+// Waits for any space that's overdue, and returns the room that there is then.
+fn Saver.settled_room(edit self) -> Int {
+  folders = @folders
+  missing = @gauge.settle(() => folders.hurry_freeing())
+  if missing > 0 { say("note: {size(missing)} less is free than expected") }
+  @gauge.room()
+}
+
+// Returns all the room that there is, with the reserve's, once no file fits in it. Returns none if
+// it stops for another reason.
+fn Saver.replace_all(edit self) -> Int? {
   loop {
     @batch.confirm_ready(@folders)
     pending = @batch.pending(@folders)
-    (room, spendable) = (@room(), @spendable())
-    plan = planner.plan(pending.jobs, room, spendable)
-    first = plan.order.first() else return room + spendable
-
-    // Reserve is only ever spent here, for the first step of a plan that's freshly measured.
-    if pending.jobs[first].need > room {
-      if not plan.is_best { report.cut_short() }
-      if not @spend(pending.jobs[first].need - room) { continue }
+    if pending.jobs.is_empty() { return none }
+    if @gauge.is_out_of_inodes() {
+      say("stopped: the disk has no free inodes, and each copy needs one")
+      return none
     }
 
-    @follow(pending, plan)
+    room = @settled_room()
+    spendable = @spendable()
+    plan = planner.plan(pending.jobs, room, spendable)
+    first = plan.order.first() else return room + spendable
+    need = pending.jobs[first].need
+
+    // Reserve is only ever spent here, for the first step of a plan that's freshly measured.
+    if need > room {
+      if not plan.is_best { report.cut_short() }
+      if not @make_room(pending.positions[first], need, room) { continue }
+    }
+
+    @follow(pending, plan, max(room, need))
   }
 }
 
-// Takes the plan's steps until one fails or needs more reserve.
-fn Saver.follow(edit self, pending: Pending, plan: Plan) {
+// Takes the plan's steps until one fails, or it's time for a new plan.
+fn Saver.follow(edit self, pending: Pending, plan: Plan, take room: Int) {
   for step, id in plan.order {
     position = pending.positions[id]
     @batch.confirm_ready(@folders)
     if not @batch.is_ready(position) { return }
-    if step > 0 and pending.jobs[id].need > @room() { return }
-    _ = @batch.replace(@folders, position) catch e { return @batch.give_up(position, e.unquoted()) }
-    say("replaced {@batch.entries[position].name} ({report.costs(pending.jobs[id])})")
+    if step > 0 and not plan.still_holds(pending.jobs, step, room, @gauge.room()) { return }
+    if not @replace(position, pending.jobs[id]) { return }
+    room += pending.jobs[id].gain()
   }
 }
 
-// Returns whether the reserve could be shrunk.
-fn Saver.spend(edit self, amount: Size) -> Bool {
-  edit reserve = @reserve else panic("a plan spends nothing if there's no reserve")
+// Returns whether the file was replaced.
+fn Saver.replace(edit self, position: Size, job: Job) -> Bool {
+  name = copy @batch.entries[position].name
+  margin = @batch.entries[position].margin
+  used = @batch.replace(@folders, position) catch e {
+    if e.reason is :full {
+      say("note: the disk had no room for {name} after all")
+      @batch.widen_margin(position, @folders.block)
+    } else {
+      @batch.give_up(position, e.unquoted())
+    }
 
-  // This comes first, so that it's been said even if the run is killed.
-  say("spending {size(amount)} of the reserve")
-  reserve.spend(amount) catch e {
-    say("note: going on without the reserve ({e.unquoted()})")
-    @trusts_reserve = false
     return false
   }
 
+  @gauge.record(job.frees - margin - used)
+  say("replaced {name} ({report.costs(job.need - margin, job.frees - margin)})")
   true
 }
 
+// Shrinks the reserve to bring `room` up to a file's `need`, and returns whether that worked.
+fn Saver.make_room(edit self, position: Size, need: Size, room: Int) -> Bool {
+  edit reserve = @reserve else panic("a plan spends nothing if there's no reserve")
+
+  // This comes first, so that it's been said even if the run is killed.
+  say("spending {size(need - room)} of the reserve")
+  released = reserve.spend(need - room) catch e {
+    @distrust_reserve(e.unquoted())
+    return false
+  }
+
+  @gauge.record(released)
+  var room_now = @gauge.room()
+  if room_now < need { room_now = @settled_room() }
+  @wasted_spends = if room_now > room { 0 } else { @wasted_spends + 1 }
+  if @wasted_spends >= max_wasted_spends { @distrust_reserve("shrinking it makes no room") }
+
+  // If something else took a part, it's likely to again.
+  if room < room_now < need { @batch.widen_margin(position, @folders.block) }
+  room_now >= need
+}
+
+fn Saver.distrust_reserve(edit self, reason: Str) {
+  say("note: going on without the reserve ({reason})")
+  @trusts_reserve = false
+}
+
 // Rebuilds the reserve, whichever run spent it, and returns whether it's whole.
-fn Saver.pay_back(self) -> Bool {
-  reserve = @reserve else return true
-  reserve.rebuild(@room())
+fn Saver.pay_back(edit self) -> Bool {
+  reserve = @reserve.take() else return true
+  var room = @gauge.room()
+  if room < reserve.level().owed() { room = @settled_room() }
+  reserve.rebuild(room)
   level = reserve.level()
   report.reserve_level(level)
   level.owed() == 0
