@@ -22,10 +22,14 @@ type Command =
 data Options {
   order: cli.File?,    // required orderings, in lines such as: first -> second
   reserve: cli.File?,  // a reserve file that may be shrunk if it has to be
+  room: ByteCount?,    // start with no more than this free, as under a quota or in a drill
 }
 
 Command is cli.Cli
-Options is cli.Cli { order as "--order FILE", reserve as "--reserve FILE" }
+
+Options is cli.Cli {
+  order as "--order FILE", reserve as "--reserve FILE", room as "--room SIZE"
+}
 
 // A size such as 512M.
 data ByteCount { bytes: Size }
@@ -55,7 +59,8 @@ fn preview(source: Path, target: Path, options: Options) -> Outcome {
   reserve = options.reserve.map(file => Reserve(io.open(file.path())))
   var files = survey(folders, source, options, reserve)
   pending = files.pending(folders)
-  room = Gauge(target).room() + folders.abandoned(files.names_not_failed()).space
+  room =
+    Gauge(target, options.room?.bytes).room() + folders.abandoned(files.names_not_failed()).space
   report.preview(files, pending, room, reserve?.level())
 }
 
@@ -67,7 +72,7 @@ fn apply(source: Path, target: Path, options: Options) -> Outcome {
   folders = Folders(source, target, target_folder)
   reserve = options.reserve.map(file => open_reserve(file.path(), create: false))
   files = survey(folders, source, options, reserve)
-  saver.run(folders, Gauge(target), files, reserve)
+  saver.run(folders, Gauge(target, options.room?.bytes), files, reserve)
 }
 
 fn open_reserve(path: Path, create: Bool) -> Reserve {
