@@ -2,6 +2,7 @@
 import cli
 import io
 import settings
+import sockets
 import system
 import ./batch { Batch }
 import ./folders { Folders }
@@ -70,9 +71,11 @@ fn apply(source: Path, target: Path, options: Options) -> Outcome {
   // Two runs would each count on the same room. A lock on the folder takes no space.
   _lock = target_folder.lock(wait: 0s)
   folders = Folders(source, target, target_folder)
-  reserve = options.reserve.map(file => open_reserve(file.path(), create: false))
+  var reserve = options.reserve.map(file => open_reserve(file.path(), create: false))
   files = survey(folders, source, options, reserve)
-  saver.run(folders, Gauge(target, options.room?.bytes), files, reserve)
+  sockets.receive_signals([:int, :term, :hup], signals => {
+    saver.run(folders, signals, Gauge(target, options.room?.bytes), files, reserve.take())
+  })
 }
 
 fn open_reserve(path: Path, create: Bool) -> Reserve {

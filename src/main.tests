@@ -477,3 +477,21 @@ test "a disk with no free inodes isn't given any reserve" with scenarios {
     ])
   })
 }
+
+test "a signal stops the run between files, and the reserve is rebuilt" with scenarios {
+  with_tool(() => {
+    add_reserve(4)
+    set_up_chain()
+    set_free(0)
+    var is_sent = false
+    result = run_beside("apply new disk --order order --reserve spare", process => {
+      if is_sent or not process.stdout().contains("replaced") { return }
+      process.signal(:int)
+      is_sent = true
+    })
+
+    expect result.exit_code == 1 and is_new("etc/first") and blocks_in("spare") == 5
+    expect result.stdout.contains("stopped: by a signal\nreserve: whole at 20.0 KiB\n")
+    expect result.stdout.contains("var/third")
+  })
+}

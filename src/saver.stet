@@ -1,4 +1,5 @@
 // Carries out a batch: plans, follows the plan for as long as it holds, and plans again.
+import sockets { SignalQueue }
 import ./batch { Batch, Pending }
 import ./folders { Folders }
 import ./gauge { Gauge }
@@ -14,16 +15,19 @@ const max_wasted_spends = 2
 
 type Saver {
   folders: read Folders,
+  signals: read SignalQueue,
   gauge: Gauge,
   batch: Batch,
   reserve: Reserve?,
   trusts_reserve: Bool = true,
   wasted_spends: Int = 0,
+  is_stopping: Bool = false,
 }
 
 // Replaces all the files that can be replaced, pays the reserve back, and reports what's left.
 pub fn run(
   folders: Folders,
+  signals: SignalQueue,
   take gauge: Gauge,
   take batch: Batch,
   take reserve: Reserve?,
@@ -35,7 +39,7 @@ pub fn run(
   }
 
   // From here on reserve may be spent, so no failure can be allowed to skip the ending.
-  var saver = Saver { folders, gauge, batch, reserve }
+  var saver = Saver { folders, signals, gauge, batch, reserve }
   last_room = saver.replace_all() catch e {
     say("stopped: {e.unquoted()}")
     none
@@ -51,6 +55,12 @@ pub fn run(
   replaced = saver.batch.entries.count(entry => entry.state is :replaced)
   say("{replaced} replaced, {saver.batch.entries.size - replaced - left} already new, {left} left")
   Outcome { is_all_new: saver.batch.entries.all(entry => entry.is_done()), is_reserve_whole }
+}
+
+// A signal stops the run between two files, so that it can still pay the reserve back.
+fn Saver.should_stop(edit self) -> Bool {
+  if @signals.next(wait: 0s) is not none { @is_stopping = true }
+  @is_stopping
 }
 
 fn Saver.spendable(self) -> Size {
@@ -72,6 +82,11 @@ fn Saver.replace_all(edit self) -> Int? {
     @batch.confirm_ready(@folders)
     pending = @batch.pending(@folders)
     if pending.jobs.is_empty() { return none }
+    if @should_stop() {
+      say("stopped: by a signal")
+      return none
+    }
+
     if @gauge.is_out_of_inodes() {
       say("stopped: the disk has no free inodes, and each copy needs one")
       return none
@@ -98,7 +113,7 @@ fn Saver.follow(edit self, pending: Pending, plan: Plan, take room: Int) {
   for step, id in plan.order {
     position = pending.positions[id]
     @batch.confirm_ready(@folders)
-    if not @batch.is_ready(position) { return }
+    if @should_stop() or not @batch.is_ready(position) { return }
     if step > 0 and not plan.still_holds(pending.jobs, step, room, @gauge.room()) { return }
     if not @replace(position, pending.jobs[id]) { return }
     room += pending.jobs[id].gain()
