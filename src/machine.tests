@@ -18,7 +18,7 @@ pub fn set_free(blocks: Int) {
 }
 
 pub fn blocks_in(path: Str) -> Int {
-  (read_file_bytes(path) else panic("it's missing")).size / block
+  (read_file_bytes(path) else panic("it's missing")).size.ceil_div(block)
 }
 
 // Makes a reserve called spare, which has a block for its label and `blocks` to spend.

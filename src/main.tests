@@ -1,11 +1,14 @@
 // These tests run the real main on a simulated machine.
 import file_details
+import random
 import sim
 import system { Disk }
 import unix
 import server/scenarios {
   CommandResult, HostProcess, check_concurrent, main_host, read_file_bytes, run_command, write_file,
 }
+import ./jobs { Job }
+import ./model
 import ./machine {
   add_file, add_reserve, block, blocks_in, is_new, names_on_disk, old_bytes, printed, refusal,
   run_while_open, set_free,
@@ -350,7 +353,10 @@ test "whatever fails, spent reserve is rebuilt or reported, and never forgotten"
     was_killed = first.exit_code > 128
     if not was_killed and blocks_in("spare") < 4 {
       expect first.exit_code is 3 | 4
-      expect first.stdout.contains("owed") or first.stderr.contains("owed")  // if stdout failed
+
+      // A line goes to standard error if standard output fails. If both do, only the code can tell.
+      is_mute = unix.Stderr.write.calls.any(call => call.result is :failed(_))
+      expect first.stdout.contains("owed") or first.stderr.contains("owed") or is_mute
     }
 
     scenarios.power_loss()
@@ -493,5 +499,57 @@ test "a signal stops the run between files, and the reserve is rebuilt" with sce
     expect result.exit_code == 1 and is_new("etc/first") and blocks_in("spare") == 5
     expect result.stdout.contains("stopped: by a signal\nreserve: whole at 20.0 KiB\n")
     expect result.stdout.contains("var/third")
+  })
+}
+
+// Puts a job's file on the machine, with a second link if it frees nothing. Sizes are in blocks.
+fn add_job(id: Int, job: Job) {
+  add_file("f{id}", if job.frees == 0 { 3 } else { job.frees }, job.need)
+  if job.frees == 0 { link("disk/f{id}", "./link{id}") }
+}
+
+// The rest of each line that begins with `start`, up to the next space.
+fn words_after(start: Str, text: Str) -> List<Text> {
+  text.lines().filter_map(line => line.strip_prefix(start)?.cut(' ').0)
+}
+
+test "a run replaces as many files as any order could, with the least reserve" (seed: u32)
+    with scenarios {
+  var rng = random.new(seed)
+  jobs = model.random_jobs(edit rng, 5, 8, rng.below(8))
+  (room, spendable) = (rng.below(5), rng.below(10))
+  most = model.most_possible(jobs, room + spendable)
+  var least_reserve = 0
+  while model.most_possible(jobs, room + least_reserve) < most { least_reserve += 1 }
+
+  with_tool(() => {
+    var lines = ""
+    for id, job in jobs {
+      add_job(id, job)
+      for first in job.after { lines.add("f{first} -> f{id}\n") }
+    }
+
+    write_file("order", lines)
+    add_reserve(spendable)
+    set_free(room)
+    planned = run_command("plan new disk --order order --reserve spare")
+    result = run_command("apply new disk --order order --reserve spare")
+
+    order: List<Size> =
+      words_after("replaced f", result.stdout).map(id => Size(id.to_int() else panic("an id")))
+    spent_kib =
+      words_after("spending ", result.stdout).sum(kib => kib.to_float() else panic("a size"))
+    expect order.size == most and spent_kib == F64(4 * least_reserve)
+    expect model.can_be_followed(jobs, order, room + least_reserve)
+    for id in 0..jobs.size {
+      expect is_new("f{id}") == order.has(id)
+      expect order.has(id) != result.stdout.contains(": f{id} (")
+    }
+
+    owed = max(order.sum(id => jobs[id].need - jobs[id].frees) - room, 0)
+    expect blocks_in("spare") == spendable + 1 - owed
+    expect result.stdout.contains("reserve: {4 * owed}.0 KiB of") == (owed > 0)
+    expect (result.exit_code == 0) == (most == jobs.size and owed == 0)
+    expect words_after("replace f", planned.stdout).size == most
   })
 }

@@ -1,0 +1,48 @@
+#!/bin/sh
+# Kills the built program at each system call that changes the disk, and makes each of those calls
+# fail for lack of space. Every file must stay whole and in order, and the next run must finish.
+set -eu
+
+if ! strace -o /dev/null true 2> /dev/null; then
+  echo "strace can't be run here" > "$SKIP_FILE"
+  exit 0
+fi
+
+fail() { echo "$fault: $1"; cat out; exit 1; }
+is_new() { cmp -s "new/$1" "disk/$1"; }
+
+mkdir -p new/etc old/etc
+for name in etc/first second third; do
+  head -c 64K /dev/urandom > "new/$name"
+  head -c 64K /dev/urandom > "old/$name"
+done
+echo 'third -> second -> etc/first' > order
+
+try_fault() {
+  rm -rf disk ballast; cp -r old disk; fallocate -l 1M ballast
+  strace -f -o trace -e "inject=$fault" \
+    "$PROGRAM" apply new disk --order order --reserve ballast --room 0 > out 2>&1 || true
+
+  for name in etc/first second third; do
+    is_new $name || cmp -s "old/$name" "disk/$name" || fail "$name is neither old nor new"
+  done
+  if is_new second && ! is_new third; then fail 'second went before third'; fi
+  if is_new etc/first && ! is_new second; then fail 'etc/first went before second'; fi
+
+  "$PROGRAM" apply new disk --order order --reserve ballast > out || fail "the next run failed"
+  diff -r new disk || fail 'the next run left differences'
+  [ "$(stat -c %s ballast)" = 1048576 ] || fail "the reserve wasn't rebuilt"
+}
+
+for call in fallocate pwrite64 ftruncate fsync renameat; do
+  for effect in signal=KILL error=ENOSPC; do
+    count=0
+    while :; do
+      fault=$call:$effect:when=$((count + 1))
+      try_fault
+      grep -qE 'killed by SIGKILL|INJECTED' trace || break
+      count=$((count + 1))
+    done
+    [ $count -gt 0 ] || fail 'the program never made that call'
+  done
+done
