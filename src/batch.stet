@@ -24,6 +24,12 @@ pub data Entry { name: Text, after: List<Size>, state: State, margin: Size = 0 }
 pub fn Entry.is_done(self) -> Bool { @state is :replaced | :confirmed }
 
 pub type Batch { pub readonly entries: List<Entry> }
+  // No file is done unless all those that must come before it are.
+  claim every entry in @entries {
+    if entry.is_done() {
+      every first in entry.after { first < @entries.size and @entries[first].is_done() }
+    }
+  }
 
 // The replacements that could still be made. Job `id` is for the entry at `positions[id]`.
 pub data Pending { jobs: List<Job> = [], positions: List<Size> = [] }
@@ -83,6 +89,12 @@ pub fn Batch.is_ready(self, position: Size) -> Bool {
 // Replaces a file whose turn has come, and returns the space that its new version took.
 pub fn Batch.replace(edit self, folders: Folders, position: Size) -> Size {
   require @is_ready(position)
+  claim before Folders.replace(_, name, _) {
+    name == (old @entries)[position].name
+      and every first in (old @entries)[position].after { (old @entries)[first].is_done() }
+  }
+
+  claim if succeeds { Folders.replace returned _ } else { identical(self, old self) }
 
   :to_replace(version) = @entries[position].state else panic("only a pending file is planned")
   used = folders.replace(@entries[position].name, version)

@@ -109,6 +109,8 @@ pub fn Folders.examine(self, name: Str) -> NewVersion? {
 
 // The space that replacing this file should give back, as things stand now.
 pub fn Folders.frees(self, name: Str) -> Size {
+  claim if succeeds and result > 0 { last Folders.original returned file and file.links <= 1 }
+
   // Linux only tells of writers, and not to every user. Space that a reader holds fails to appear.
   blocks.freed_by_replacing(@original(name), @target.is_open_for_writing(name) == true)
 }
@@ -116,6 +118,9 @@ pub fn Folders.frees(self, name: Str) -> Size {
 // Writes the new version beside the original, syncs it, and renames it over the original, which
 // nothing else ever touches. If this fails, the copy is removed. Returns the space that it took.
 pub fn Folders.replace(self, name: Str, version: NewVersion) -> Size {
+  claim before file_changes.PendingFile.commit(_) { blocks.write_copy returned _ }
+  claim if succeeds { file_changes.PendingFile.commit returned _ }
+
   source = @source.open(name)
   file_changes.with_uncommitted_file_in(@target, name, draft_options, draft => {
     original = draft.replaces else fail @target.error(name, :missing)
@@ -147,6 +152,10 @@ fn fill(draft: FileId, source: io.File, layout: Layout, original: Metadata) -> S
 
 // Makes sure that a file which is new already will stay so through a power cut.
 pub fn Folders.confirm(self, name: Str) {
+  claim if succeeds {
+    io.Folder.sync.calls.size == 2 and io.Folder.sync never failed
+  }
+
   @target.sync(name)
   @target.sync(split_name(name).0)
 }

@@ -1,9 +1,11 @@
 // Reads the command line, opens what it names, and turns the outcome into an exit code.
 import cli
+import file_changes
 import io
 import settings
 import sockets
 import system
+import unix
 import ./batch { Batch }
 import ./folders { Folders }
 import ./gauge { Gauge }
@@ -12,6 +14,34 @@ import ./output
 import ./report { Outcome }
 import ./reserve { Reserve }
 import ./saver
+
+// Nothing removes, renames or cuts a file by its name. Apart from locking and syncing, the program
+// can only start a draft, give a draft its name, and change a file that it has open for writing.
+claim never uses files except [
+  files.read,
+  io.Folder.open_to_edit,
+  io.Folder.lock,
+  io.File.lock,
+  io.Folder.sync,
+  io.File.sync,
+  unix.FileControl.sync_filesystem,
+  file_changes.with_uncommitted_file_in,
+  file_changes.PendingFile.commit,
+  io.open_to_write,
+  io.File.write_at,
+  io.File.resize,
+  system.Disk.write_at,
+  system.Disk.resize,
+  system.Disk.reserve,
+  unix.FileControl.chmod_in,
+]
+
+// Other than a draft, only the reserve is ever opened for writing.
+claim never uses io.open_to_write except [open_reserve]
+
+// The only way to replace a file is through the batch, which keeps the orderings.
+claim never uses file_changes.PendingFile.commit except [Folders.replace]
+claim never uses Folders.replace except [Batch.replace]
 
 // Replaces a batch of files on a nearly full disk. Each file below SOURCE replaces the one with the
 // same name below TARGET, in an order that lets the early ones make room for the later ones.
@@ -56,6 +86,8 @@ fn survey(folders: Folders, source: Path, options: Options, reserve: Reserve?) -
 }
 
 fn preview(source: Path, target: Path, options: Options) -> Outcome {
+  claim never uses files except [files.read]
+
   folders = Folders(source, target, io.Folder.open_to_read(target))
   reserve = options.reserve.map(file => Reserve(io.open(file.path())))
   var files = survey(folders, source, options, reserve)

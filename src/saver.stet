@@ -169,6 +169,12 @@ fn Saver.distrust_reserve(edit self, reason: Str) {
 
 // Rebuilds the reserve, whichever run spent it, and returns whether it's whole.
 fn Saver.pay_back(edit self) -> Bool {
+  claim if succeeds and old @reserve is not none {
+    Reserve.rebuild returned _
+      and last report.reserve_level(level) returned _
+      and result == (level.held >= level.full)
+  }
+
   reserve = @reserve.take() else return true
   var room = @gauge.room()
   if room < reserve.level().owed() { room = @settled_room() }
