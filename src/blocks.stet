@@ -71,7 +71,12 @@ pub fn have_same_bytes(first: io.File, second: io.File) -> Bool {
   true
 }
 
-pub fn is_all_zeros(bytes: [u8]) -> Bool { bytes.all(byte => byte == 0) }
+// This has no early exit, so that it compiles to vector code. It sees every hole of a sparse file.
+pub fn is_all_zeros(bytes: [u8]) -> Bool {
+  var bits: u8 = 0
+  for byte in bytes { bits |= byte }
+  bits == 0
+}
 
 // Calls `f` with the offset and the bytes of each part of the file that isn't left as a hole.
 fn each_stored_run<E>(file: io.File, layout: Layout, f: fn(Size, [u8]) fails E) {
