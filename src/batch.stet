@@ -88,7 +88,7 @@ pub fn Batch.is_ready(self, position: Size) -> Bool {
 
 // Replaces a file whose turn has come, and returns the space that its new version took.
 pub fn Batch.replace(edit self, folders: Folders, position: Size) -> Size {
-  require @is_ready(position)
+  proved require @is_ready(position)
   claim before Folders.replace(_, name, _) {
     name == (old @entries)[position].name
       and every first in (old @entries)[position].after { (old @entries)[first].is_done() }

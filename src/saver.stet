@@ -122,6 +122,8 @@ fn Saver.follow(edit self, pending: Pending, plan: Plan, take room: Int) {
 
 // Returns whether the file was replaced.
 fn Saver.replace(edit self, position: Size, job: Job) -> Bool {
+  proved require @batch.is_ready(position)
+
   name = copy @batch.entries[position].name
   margin = @batch.entries[position].margin
   used = @batch.replace(@folders, position) catch e {
