@@ -14,3 +14,38 @@ SPEC.md is a brief. These are the readings that the owner might want changed.
 4. **My reserve is spent only when necessary,** and no more of it than the batch needs.
 5. **I'm never left short without being told.** Any reserve that was spent is rebuilt or reported as owed, even if the run that spent it was killed.
 6. **The report is true.** Success means that every file is new and the reserve is whole. Otherwise each file that's left is named, and running the command again carries on.
+
+## Other rules
+
+### Files
+- Only regular files that exist are replaced. One that's missing, a link, unreadable or on another disk than TARGET fails, and holds back only the files that must follow it. No folder is made.
+- The batch is refused if SOURCE holds anything but regular files and folders, or a name like a hidden copy's (`.NAME.HASH.saving~`), or if an original is inside SOURCE.
+- A file that has its new bytes already counts as done, whoever wrote them. It's synced and not rewritten, and an ordering through it still holds.
+- A new version keeps the original's mode, group, ACL and attributes, and its owner if root runs the program. Set-ID bits are kept only if the owner and group are. An original's other hard links keep the old contents.
+- A source file that changes during the run fails, and is picked up by the next run.
+- A killed run may leave one hidden copy. The next run that has that file in its batch removes it.
+
+### Orderings
+- A name is a path below SOURCE. Spaces around it are dropped, and `./` may go before it, as it has to for a line's first name if that starts with `#`. A name can't contain `->` or a line break.
+- An unknown name or a circle refuses the batch.
+
+### Room
+- A sparse source gets a hole for each block of zeros, and any other is stored in full. A sparse source is read in full, holes included.
+- An original that's open for writing counts as freeing nothing, where Linux will say so. One that's held by a reader or a snapshot is only noticed when its space fails to appear.
+- Missing space is given up to a second to appear, after a sync of the whole disk. Then the rest is planned with what's there.
+- If the disk refuses a copy that should fit, that file is planned again with a margin of 4, 16, 64 and then 256 blocks, which the reserve may pay for. After that it fails.
+- With no free inodes the run stops, and spends nothing more.
+- Root doesn't go further into ext4's reserved blocks than the disk already has, unless `--room` says so, but it reuses what it frees there.
+- `--room` is about the start of one run, and isn't remembered.
+
+### The reserve
+- It has to be on TARGET's disk, have one name, not be part of the batch, and either have a label or be all zeros. Otherwise the command is refused.
+- Its first block holds a label with its full size, and is never spent. A plain file of zeros is labeled when it's first spent, with the size of its real blocks. Holes count for nothing.
+- Every `apply` that names it pays back what's owed, whichever run spent it. `reserve FILE SIZE` sets a new full size, rounded up to whole blocks.
+- If shrinking it makes no room twice in a row, or fails, the run goes on without it.
+
+### Running
+- A second run on the same TARGET or reserve is refused as busy. `plan` takes no lock.
+- SIGINT, SIGTERM and SIGHUP stop `apply` after the file that it's copying. It still rebuilds the reserve and reports.
+- A line that can't be written to standard output goes to standard error, and the run carries on.
+- K, M and G are powers of 1,024.
