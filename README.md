@@ -50,7 +50,7 @@ The last command prints:
 - A copy takes an original's place only after the copying has finished without an error. That it has the right bytes is only tested.
 - A file is replaced only once every file that must come before it is marked done, and a replacement is marked done only after its synced rename has succeeded. Reading the orderings, and recognizing a file that's new already, are only tested.
 - An original with another hard link is measured as freeing nothing.
-- The last step with a reserve calls it whole only if the level that it reports has nothing owed. Measuring that level is only tested.
+- A run counts the reserve as whole only if it has tried to rebuild it, and the level that it then reports has nothing owed. Measuring and wording that level are only tested.
 
 **Checked on every call**
 - Each plan keeps the orderings, has room for each copy, and stays within the reserve.

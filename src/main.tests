@@ -553,3 +553,21 @@ test "a run replaces as many files as any order could, with the least reserve" (
     expect words_after("replace f", planned.stdout).size == most
   })
 }
+
+test "a new version that changes during the run waits for the next run" with scenarios {
+  with_tool(() => {
+    set_up_chain()
+    var is_changed = false
+    result = run_beside("apply new disk --order order", process => {
+      if is_changed or not process.stdout().contains("replaced") { return }
+      write_file("new/var/third", List.filled(each(9, block, 2 * block), u8(1)))
+      is_changed = true
+    })
+
+    expect result.exit_code == 1 and read_file_bytes("disk/var/third") == old_bytes(3)
+    expect result.stdout.contains(
+      "failed: var/third (new/var/third: it has changed since it was read)"
+    )
+    expect run_command("apply new disk --order order").exit_code == 0 and is_new("var/third")
+  })
+}
