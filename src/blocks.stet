@@ -71,8 +71,34 @@ pub fn have_same_bytes(first: io.File, second: io.File) -> Bool {
   true
 }
 
+pub fn has_only_zeros(file: io.File, from: Size) -> Bool {
+  claim never uses files except [files.read]
+  claim every contents: List<u8> {
+    if succeeds and io.holds(file.name, contents) {
+      result == every i in from..contents.size { contents[i] == 0 }
+    }
+  }
+
+  size = file.size()
+  var at: Int = from
+  while at < size {
+    invariant every contents: List<u8> {
+      if io.holds(file.name, contents) {
+        size == contents.size and every i in from..min(at, size) { contents[i] == 0 }
+      }
+    }
+
+    if not is_all_zeros(read_part(file, at, min(chunk_size, size - at))) { return false }
+    at += chunk_size
+  }
+
+  true
+}
+
 // This has no early exit, so that it compiles to vector code. It sees every hole of a sparse file.
-pub fn is_all_zeros(bytes: [u8]) -> Bool {
+fn is_all_zeros(bytes: [u8]) -> Bool {
+  claim result == every byte in bytes { byte == 0 }
+
   var bits: u8 = 0
   for byte in bytes { bits |= byte }
   bits == 0

@@ -25,6 +25,13 @@ pub type Reserve { file: io.File, full: Size, block: BlockSize, has_label: Bool 
 // Accepts a file with a label, or one that's all zeros, as fallocate makes. Any other may be
 // somebody's data, and shrinking it would destroy that.
 pub fn Reserve.new(take file: io.File) -> Reserve {
+  claim never uses files except [files.read]
+  claim every contents: List<u8> {
+    if succeeds and io.holds((old file).name, contents) {
+      contents.starts_with(label_start) or is_only_a_label(contents, label(result.full))
+    }
+  }
+
   metadata = file_details.metadata_of(file)
   if metadata.kind is not :file { fail Refusal { message: "{file.name} isn't a regular file" } }
   if metadata.links > 1 {
@@ -123,14 +130,16 @@ fn read_label(head: [u8]) -> Size? {
   Size.of(try digits.parse_digits(10))
 }
 
+// Whether each byte is a zero, or else is the one that this label has in that place.
+spec fn is_only_a_label(contents: [u8], text: [u8]) -> Bool {
+  every i in 0..contents.size {
+    contents[i] == 0 or (i < text.size and contents[i] == text[i])
+  }
+}
+
 // Whether the file is all zeros, apart from whatever a failed write left of its label.
 fn is_blank(file: io.File, head: [u8], full: Size) -> Bool {
   start_of_label = head[..head.find_or_end(0)]
-  var is_zeros = true
-  if not label(full).bytes.starts_with(start_of_label) { return false }
-  file.read_with(
-    at: start_of_label.size,
-    chunk => is_zeros = is_zeros and blocks.is_all_zeros(chunk),
-  )
-  is_zeros
+  label(full).bytes.starts_with(start_of_label)
+    and blocks.has_only_zeros(file, from: start_of_label.size)
 }

@@ -25,3 +25,26 @@ test "a disk that can't allocate gets zeros written to it" {
   expect Reserve(io.open("spare")).level() == Level { full: 16384, held: 16384, block: 4096 }
   expect read_label(io.read("spare")[..label_size]) == 16384
 }
+
+fn reserve_of(bytes: [u8]) -> Reserve {
+  io.save("spare", bytes)
+  Reserve(io.open("spare"))
+}
+
+test "one byte of data anywhere in a large file keeps it from being a reserve" {
+  mib = 1 << 20
+  var bytes = List.filled(2 * mib + 5, u8(0))
+  expect reserve_of(bytes).level().held == 2 * mib + 4096
+
+  bytes[each(0, 1, label_size - 1, label_size, 4096, mib - 1, mib, 2 * mib, 2 * mib + 4)] = 1
+  expect reserve_of(bytes) fails Refusal { message: "spare holds data, so it can't be a reserve" }
+}
+
+test "a label that was only partly written is allowed, if zeros follow it" {
+  written = label(8192).bytes[..each(1..label_size)]
+  var bytes = written + List.filled(8192 - written.size, u8(0))
+  expect reserve_of(bytes).level() == Level { full: 8192, held: 8192, block: 4096 }
+
+  bytes[written.size] = '!'
+  expect reserve_of(bytes) fails Refusal { .. }
+}
