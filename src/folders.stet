@@ -166,11 +166,24 @@ pub fn Folders.hurry_freeing(self) { _ = FileControl.sync_filesystem(@target.han
 
 // Fails unless shrinking this file would make room in the target, and harm none of the batch.
 pub fn Folders.check_reserve(self, reserve: Metadata, names: [Text]) {
+  claim if succeeds {
+    reserve.device == @device and every name in names {
+      is_not_at(@target, name, reserve) and is_not_at(@source, name, reserve)
+    }
+  }
+
   if reserve.device != @device { fail Refusal { message: "the reserve is on another disk" } }
   for name in names {
     if is_at(@target, name, reserve) or is_at(@source, name, reserve) {
       fail Refusal { message: "the reserve is {name}, which is part of the batch" }
     }
+  }
+}
+
+// Whether this name has been looked up in this folder, and didn't lead to the file.
+spec fn is_not_at(folder: io.Folder, name: Str, file: Metadata) -> Bool {
+  any is_at(looked_in, looked_up, sought) returned false {
+    identical(looked_in, folder) and looked_up == name and sought == file
   }
 }
 

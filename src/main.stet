@@ -79,6 +79,14 @@ ByteCount is FromText {
 const could_not_start: u8 = 2
 
 fn survey(folders: Folders, source: Path, options: Options, reserve: Reserve?) -> Batch {
+  // A reserve is checked against every file of the batch.
+  claim before orderings.arrange(names, _) {
+    reserve is none
+      or any Folders.check_reserve(_, file, checked) returned _ {
+        checked == names and Reserve.metadata returned file
+      }
+  }
+
   names = folders.names(source)
   if reserve is some(spare) { folders.check_reserve(spare.metadata(), names) }
   required = if options.order is some(file) { io.read(file.path()) } else { [] }

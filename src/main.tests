@@ -330,6 +330,22 @@ test "a reserve is refused if it's in the batch or on another disk" with scenari
   })
 }
 
+test "a new version or an original that's all zeros isn't spent as the reserve" with scenarios {
+  with_tool(() => {
+    add_file("a", 2, 2)
+    add_file("var/swap", 4, 4)
+    zeros = List.filled(4 * block, u8(0))
+    path = "{each("new", "disk")}/var/swap"
+    write_file(path, zeros)
+    set_free(0)
+
+    // The reserve is known by what it is, and not by how its name is spelled.
+    expect refusal("{each("plan", "apply")} new disk --reserve {each("", "disk/../")}{path}")
+      == "the reserve is var/swap, which is part of the batch"
+    expect read_file_bytes(path) == zeros
+  })
+}
+
 test "two batches that share a reserve take turns" with scenarios {
   with_tool(() => {
     for name in ["one/a", "two/a"] { add_file(name, 2, 2) }
