@@ -135,6 +135,15 @@ pub fn Folders.replace(self, name: Str, version: NewVersion) -> Size {
 }
 
 fn fill(draft: FileId, source: io.File, layout: Layout, original: Metadata) -> Size {
+  // Set-ID bits never pass to another owner or group, whose rights they would hand out.
+  claim before FileControl.chmod_in(file, _, mode) {
+    last FileInfo.stat_of(draft) returned :ok(written)
+      and file == draft
+      and written.user == original.user
+      and written.group == original.group
+      and mode == original.mode
+  }
+
   blocks.write_copy(source, layout, draft)
   written = match FileInfo.stat_of(draft) {
     :ok(metadata) => metadata

@@ -39,6 +39,13 @@ claim never uses files except [
 // Other than a draft, only the reserve is ever opened for writing.
 claim never uses io.open_to_write except [open_reserve]
 
+// Apart from what a draft inherits, a mode is set in just one place, which guards the set-ID bits.
+claim never uses unix.FileControl.chmod_in except [
+  folders.fill,
+  file_changes.with_uncommitted_file_in,
+  file_changes.PendingFile.commit,
+]
+
 // The only way to replace a file is through the batch, which keeps the orderings.
 claim never uses file_changes.PendingFile.commit except [Folders.replace]
 claim never uses Folders.replace except [Batch.replace]

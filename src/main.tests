@@ -141,6 +141,32 @@ test "of two names for one file, the second to be replaced makes room" with scen
   })
 }
 
+// Has `runner`, who is in the group with that number, replace a set-ID program. Returns the new
+// version's owner, group and mode.
+fn replace_program(runner: Int, owner: Int, group: Int) -> (Int, Int, Int) {
+  add_file("program", 1, 1)
+  main_host().run_function(() => {
+    file_details.chown("disk/program", owner, group) catch e { panic("{e}") }
+    file_details.chmod("disk/program", 0o6755) catch e { panic("{e}") }
+  })
+
+  main_host().edit_disk(disk => (disk.user, disk.group) = (runner, runner))
+  expect run_command("apply new disk").exit_code == 0 and is_new("program")
+  main_host().run_function(() => {
+    program = file_details.metadata_of(io.open("disk/program")) catch e { panic("{e}") }
+    (program.user, program.group, program.mode)
+  })
+}
+
+test "set-ID bits are kept only if both the owner and the group are" with scenarios {
+  with_tool(() => match each(0..4) {
+    0 => expect replace_program(runner: 0, owner: 8, group: 9) == (8, 9, 0o6755)
+    1 => expect replace_program(runner: 7, owner: 7, group: 7) == (7, 7, 0o6755)
+    2 => expect replace_program(runner: 7, owner: 8, group: 7) == (7, 7, 0o755)
+    else => expect replace_program(runner: 7, owner: 7, group: 9) == (7, 7, 0o755)
+  })
+}
+
 test "two runs at once act as if one ran after the other" with scenarios {
   with_tool(() => {
     add_file("a", 2, 1)
