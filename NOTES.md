@@ -23,7 +23,7 @@ SPEC.md is a brief. These are the readings that the owner might want changed.
 - A file that has its new bytes already counts as done, whoever wrote them. It's synced and not rewritten, and an ordering through it still holds.
 - A new version keeps the original's mode, group, ACL and attributes, and its owner if root runs the program. Set-ID bits are kept only if the owner and group are. An original's other hard links keep the old contents.
 - A source file that changes during the run fails, and is picked up by the next run.
-- A killed run may leave one hidden copy. The next run that has that file in its batch removes it.
+- A killed run may leave one hidden copy. The next run that could replace that file removes it, and counts its space only once it's gone. `plan` assumes that it will go.
 
 ### Orderings
 - A name is a path below SOURCE. Spaces around it are dropped, and `./` may go before it, as it has to for a line's first name if that starts with `#`. A name can't contain `->` or a line break.

@@ -27,6 +27,9 @@ pub data Abandoned { of_files: List<Text> = [], space: Size = 0 }
 // mode and attributes, even if that's read-only.
 const draft_options = file_changes.SaveOptions { overwrite: :read_only }
 
+// A draft's name has room for 222 bytes of its file's name, which is cut between two characters.
+const shortest_cut_name = 219
+
 pub fn Folders.new(source: Path, take target_path: Path, take target: io.Folder) -> Folders {
   metadata = file_details.metadata_of(target)
   Folders {
@@ -69,10 +72,8 @@ pub fn Folders.abandoned(self, names: [Text]) -> Abandoned {
   for name in names {
     (folder, base) = split_name(name)
     if not drafts_by_folder.has(folder) { drafts_by_folder[folder] = @drafts_in(folder) }
-
-    // A draft's name has only the start of a long name in it.
     for draft in drafts_by_folder[folder] {
-      if not split_name(draft).1.starts_with(".{base.first_bytes(32)}") { continue }
+      if not is_draft_of(split_name(draft).1, base) { continue }
       found.of_files.push(name)
       if counted.has(draft) { continue }
       counted.add(draft)
@@ -82,6 +83,13 @@ pub fn Folders.abandoned(self, names: [Text]) -> Abandoned {
   }
 
   found
+}
+
+// A draft is called .NAME.HASH.saving~, with only the start of a NAME that's too long for that.
+fn is_draft_of(draft: Str, base: Str) -> Bool {
+  middle = draft.strip_prefix(".")?.strip_suffix(".saving~") else return false
+  (start, _) = middle.cut_last('.')
+  start == base or (start.size >= shortest_cut_name and base.starts_with(start))
 }
 
 fn Folders.drafts_in(self, folder: Str) -> List<Text> {

@@ -1,5 +1,6 @@
 // Sets up and inspects the simulated machine that main's tests run on. The new versions are in
 // new/, and the originals in disk/. Sizes are in blocks of 4 KiB.
+import file_changes
 import io
 import server/scenarios { CommandResult, main_host, read_file_bytes, run_command, write_file }
 
@@ -24,6 +25,26 @@ pub fn blocks_in(path: Str) -> Int {
 // Makes a reserve called spare, which has a block for its label and `blocks` to spend.
 pub fn add_reserve(blocks: Int) {
   expect run_command("reserve spare {(blocks + 1) * block}").exit_code == 0
+}
+
+// Leaves a draft of this file in disk/, as a killed run would, and returns its path.
+pub fn add_draft(name: Str, blocks: Int) -> Text {
+  others = names_on_disk()
+  path = main_host().run_function(() => {
+    file_changes.with_uncommitted_file_in(
+      io.Folder.open_to_edit("disk"),
+      name,
+      file_changes.SaveOptions {},
+      _ => {
+        names_on_disk().first_where(found => not others.has(found)) else panic("a draft has a name")
+      },
+    ) catch e {
+      panic("{e}")
+    }
+  })
+
+  write_file(path, new_bytes(blocks))
+  path
 }
 
 // Runs a command while another program has this file open, so that its blocks can't be freed.

@@ -10,8 +10,8 @@ import server/scenarios {
 import ./jobs { Job }
 import ./model
 import ./machine {
-  add_file, add_reserve, block, blocks_in, is_new, names_on_disk, old_bytes, printed, refusal,
-  run_while_open, set_free,
+  add_draft, add_file, add_reserve, block, blocks_in, is_new, names_on_disk, old_bytes, printed,
+  refusal, run_while_open, set_free,
 }
 
 fn with_tool(scene: fn()) { scenarios.run(main, autostart: false, scene) }
@@ -256,6 +256,54 @@ test "files that only look temporary are left alone" with scenarios {
 
     write_file("new/.a.68b25b8fe9692db4.saving~", "half")
     expect refusal("apply new disk").ends_with("is named like an unfinished copy")
+  })
+}
+
+test "a run that resumes with --room gains just what the abandoned drafts held" with scenarios {
+  with_tool(() => {
+    // A draft's name has only the start of a name that's this long.
+    long = "é".repeat(120)
+    add_file("etc/a", 7, 7)
+    add_file(long, 7, 7)
+    _ = add_draft("etc/a", 2)
+    _ = add_draft(long, 3)
+    left = [
+      "won't fit: etc/a (needs 28.0 KiB, 4.0 KiB short)",
+      "won't fit: {long} (needs 28.0 KiB, 4.0 KiB short)",
+    ]
+    expect run_command("plan new disk --room 4K")
+      == printed(1, ["free: 24.0 KiB", left[0], left[1], "0 to replace, 0 already new, 2 left"])
+    expect run_command("apply new disk --room 4K")
+      == printed(1, [left[0], left[1], "0 replaced, 0 already new, 2 left"])
+    expect names_on_disk() == ["disk/etc/a", "disk/{long}"]
+  })
+}
+
+test "the draft of a file that isn't in the batch isn't counted as room" with scenarios {
+  with_tool(() => {
+    add_file("app", 2, 2)
+    other = each("app.conf", "apple")
+    write_file("disk/{other}", "x")
+    draft = add_draft(other, 9)
+    left = "won't fit: app (needs 8.0 KiB, 8.0 KiB short)"
+    expect run_command("plan new disk --room 0")
+      == printed(1, ["free: 0 B", left, "0 to replace, 0 already new, 1 left"])
+    expect run_command("apply new disk --room 0")
+      == printed(1, [left, "0 replaced, 0 already new, 1 left"])
+    expect blocks_in(draft) == 9
+  })
+}
+
+test "a draft that can't be removed isn't counted as room" with scenarios {
+  with_tool(() => {
+    add_file("etc/a", 2, 2)
+    add_file("b", 2, 2)
+    draft = add_draft("etc/a", 9)
+    main_host().run_function(() => file_details.chmod("disk/etc", 0o555) catch e { panic("{e}") })
+    result = run_command("apply new disk --room 0")
+    expect result.exit_code == 1 and result.stdout.starts_with("note: a draft may be left (")
+    expect result.stdout.contains("won't fit: b (needs 8.0 KiB, 8.0 KiB short)")
+    expect blocks_in(draft) == 9
   })
 }
 

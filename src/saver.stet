@@ -32,11 +32,7 @@ pub fn run(
   take batch: Batch,
   take reserve: Reserve?,
 ) -> Outcome {
-  abandoned = folders.abandoned(batch.names_not_failed())
-  gauge.record(abandoned.space)
-  for name in abandoned.of_files {
-    folders.remove_abandoned(name) catch e { say("note: a draft may be left ({e.unquoted()})") }
-  }
+  gauge.record(remove_drafts(folders, batch.names_not_failed()))
 
   // From here on reserve may be spent, so no failure can be allowed to skip the ending.
   var saver = Saver { folders, signals, gauge, batch, reserve }
@@ -55,6 +51,16 @@ pub fn run(
   replaced = saver.batch.entries.count(entry => entry.state is :replaced)
   say("{replaced} replaced, {saver.batch.entries.size - replaced - left} already new, {left} left")
   Outcome { is_all_new: saver.batch.entries.all(entry => entry.is_done()), is_reserve_whole }
+}
+
+// Removes what killed runs left of these files' drafts, and returns the space of those that went.
+fn remove_drafts(folders: Folders, names: [Text]) -> Int {
+  abandoned = folders.abandoned(names)
+  for name in abandoned.of_files {
+    folders.remove_abandoned(name) catch e { say("note: a draft may be left ({e.unquoted()})") }
+  }
+
+  abandoned.space - folders.abandoned(abandoned.of_files).space
 }
 
 // A signal stops the run between two files, so that it can still pay the reserve back.
