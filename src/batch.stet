@@ -3,7 +3,7 @@
 // None of this is saved, since there may be no room for a journal. A run finds out what an earlier
 // one did by comparing each file with its new version.
 import ./blocks { BlockSize }
-import ./folders { Folders, NewVersion }
+import ./folders { Folders, NewVersion, Swap }
 import ./jobs { Job }
 import ./orderings { Item }
 
@@ -86,8 +86,8 @@ pub fn Batch.is_ready(self, position: Size) -> Bool {
   @entries[position].after.all(first => @entries[first].is_done())
 }
 
-// Replaces a file whose turn has come, and returns the space that its new version took.
-pub fn Batch.replace(edit self, folders: Folders, position: Size) -> Size {
+// Replaces a file whose turn has come.
+pub fn Batch.replace(edit self, folders: Folders, position: Size) -> Swap {
   proved require @is_ready(position)
   claim before Folders.replace(_, name, _) {
     name == (old @entries)[position].name
@@ -97,9 +97,9 @@ pub fn Batch.replace(edit self, folders: Folders, position: Size) -> Size {
   claim if succeeds { Folders.replace returned _ } else { identical(self, old self) }
 
   :to_replace(version) = @entries[position].state else panic("only a pending file is planned")
-  used = folders.replace(@entries[position].name, version)
+  swap = folders.replace(@entries[position].name, version)
   @entries[position].state = :replaced
-  used
+  swap
 }
 
 // Finishes each file that was new already and whose turn has come.

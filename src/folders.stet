@@ -20,6 +20,9 @@ pub type Folders {
 // A source file as it was when it was measured. `need` is the space that its copy takes.
 pub data NewVersion { stat: io.Stat, layout: Layout, need: Size }
 
+// The space that a new version took, and the space that its original should give back.
+pub data Swap { used: Size, freed: Size }
+
 // The files that may have an abandoned draft, and the space that those drafts hold.
 pub data Abandoned { of_files: List<Text> = [], space: Size = 0 }
 
@@ -124,8 +127,8 @@ pub fn Folders.frees(self, name: Str) -> Size {
 }
 
 // Writes the new version beside the original, syncs it, and renames it over the original, which
-// nothing else ever touches. If this fails, the copy is removed. Returns the space that it took.
-pub fn Folders.replace(self, name: Str, version: NewVersion) -> Size {
+// nothing else ever touches. If this fails, the copy is removed.
+pub fn Folders.replace(self, name: Str, version: NewVersion) -> Swap {
   claim before file_changes.PendingFile.commit(_) { blocks.write_copy returned _ }
   claim if succeeds { file_changes.PendingFile.commit returned _ }
 
@@ -137,8 +140,11 @@ pub fn Folders.replace(self, name: Str, version: NewVersion) -> Size {
     }
 
     if source.stat() != version.stat { fail source.error(:changed) }
+
+    // The original may have gained or lost a link since it was measured for the plan.
+    freed = @frees(name)
     draft.commit()
-    used
+    Swap { used, freed }
   })
 }
 

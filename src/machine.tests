@@ -18,6 +18,13 @@ pub fn set_free(blocks: Int) {
   main_host().edit_disk(disk => disk.free_bytes = blocks * block)
 }
 
+// Leaves a run this much room, and returns the option that it needs. A drill has a roomy disk, so
+// nothing but the run's own count keeps it within the room.
+pub fn limit_room(blocks: Int, is_drill: Bool) -> Text {
+  set_free(if is_drill { 10_000 } else { blocks })
+  if is_drill { "--room {blocks * block}" } else { "" }
+}
+
 pub fn blocks_in(path: Str) -> Int {
   (read_file_bytes(path) else panic("it's missing")).size.ceil_div(block)
 }

@@ -10,8 +10,8 @@ import server/scenarios {
 import ./jobs { Job }
 import ./model
 import ./machine {
-  add_draft, add_file, add_reserve, block, blocks_in, is_new, names_on_disk, old_bytes, printed,
-  refusal, run_while_open, set_free,
+  add_draft, add_file, add_reserve, block, blocks_in, is_new, limit_room, names_on_disk, old_bytes,
+  printed, refusal, run_while_open, set_free,
 }
 
 fn with_tool(scene: fn()) { scenarios.run(main, autostart: false, scene) }
@@ -135,8 +135,7 @@ test "of two names for one file, the second to be replaced makes room" with scen
     add_file("big", 8, 8)
     write_file("new/two", "2")
     link("disk/one", "disk/two")
-    set_free(2)
-    expect run_command("apply new disk").exit_code == 0
+    expect run_command("apply new disk {limit_room(2, is_drill: each(false, true))}").exit_code == 0
     expect is_new("one") and is_new("two") and is_new("big")
   })
 }
@@ -548,6 +547,46 @@ test "a disk that refuses what should fit is given a margin" with scenarios {
   })
 }
 
+test "a margin isn't counted as space that was freed" with scenarios {
+  with_tool(() => {
+    add_file("a", 2, 2)
+    add_file("big", 7, 7)
+    Disk.reserve.answer_next(:failed(:full))
+    expect run_command("apply new disk {limit_room(6, is_drill: each(false, true))}")
+      == printed(1, [
+        "note: the disk had no room for a after all",
+        "replaced a (needs 8.0 KiB, frees 8.0 KiB)",
+        "won't fit: big (needs 28.0 KiB, 4.0 KiB short)",
+        "1 replaced, 0 already new, 1 left",
+      ])
+  })
+}
+
+test "a file that gets another hard link during the run frees nothing" with scenarios {
+  with_tool(() => {
+    add_file("a", 1, 1)
+    add_file("b", 1, 1)
+    add_file("linked", 10, 1)
+    add_file("big", 8, 8)
+    write_file("order", "a -> b -> linked")
+    room = limit_room(1, is_drill: each(false, true))
+    var is_linked = false
+    result = run_beside("apply new disk --order order {room}", process => {
+      if is_linked or not process.stdout().contains("replaced") { return }
+      link("disk/linked", "backup")
+      is_linked = true
+    })
+
+    expect result == printed(1, [
+      "replaced a (needs 4.0 KiB, frees 4.0 KiB)",
+      "replaced b (needs 4.0 KiB, frees 4.0 KiB)",
+      "replaced linked (needs 4.0 KiB, frees 0 B)",
+      "won't fit: big (needs 32.0 KiB, 32.0 KiB short)",
+      "3 replaced, 0 already new, 1 left",
+    ])
+  })
+}
+
 test "a disk that always refuses is given up on" with scenarios {
   with_tool(() => {
     add_file("a", 2, 2)
@@ -603,8 +642,10 @@ fn words_after(start: Str, text: Str) -> List<Text> {
   text.lines().filter_map(line => line.strip_prefix(start)?.cut(' ').0)
 }
 
-test "a run replaces as many files as any order could, with the least reserve" (seed: u32)
-    with scenarios {
+test "a run replaces as many files as any order could, with the least reserve" (
+  seed: u32,
+  is_drill: Bool,
+) with scenarios {
   var rng = random.new(seed)
   jobs = model.random_jobs(edit rng, 5, 8, rng.below(8))
   (room, spendable) = (rng.below(5), rng.below(10))
@@ -621,9 +662,13 @@ test "a run replaces as many files as any order could, with the least reserve" (
 
     write_file("order", lines)
     add_reserve(spendable)
-    set_free(room)
-    planned = run_command("plan new disk --order order --reserve spare")
-    result = run_command("apply new disk --order order --reserve spare")
+
+    // A killed run's draft may hold some of the room.
+    in_draft = rng.below(room + 1)
+    if in_draft > 0 { _ = add_draft("f{rng.below(jobs.size)}", in_draft) }
+    options = "--order order --reserve spare {limit_room(room - in_draft, is_drill)}"
+    planned = run_command("plan new disk {options}")
+    result = run_command("apply new disk {options}")
 
     order: List<Size> =
       words_after("replaced f", result.stdout).map(id => Size(id.to_int() else panic("an id")))

@@ -130,9 +130,19 @@ fn Saver.follow(edit self, pending: Pending, plan: Plan, take room: Int) {
 fn Saver.replace(edit self, position: Size, job: Job) -> Bool {
   proved require @batch.is_ready(position)
 
+  // The run credits itself with what was measured for this file, and never with its margin.
+  claim before Gauge.record(_, gain) {
+    last Folders.frees(_, measured) returned freed
+      and last folders.fill returned used
+      and measured == (old @batch.entries)[position].name
+      and gain == freed - used
+  }
+
+  claim Gauge.record.calls.size == if result { 1 } else { 0 }
+
   name = copy @batch.entries[position].name
   margin = @batch.entries[position].margin
-  used = @batch.replace(@folders, position) catch e {
+  swap = @batch.replace(@folders, position) catch e {
     if e.reason is :full {
       say("note: the disk had no room for {name} after all")
       @batch.widen_margin(position, @folders.block)
@@ -143,8 +153,8 @@ fn Saver.replace(edit self, position: Size, job: Job) -> Bool {
     return false
   }
 
-  @gauge.record(job.frees - margin - used)
-  say("replaced {name} ({report.costs(job.need - margin, job.frees - margin)})")
+  @gauge.record(swap.freed - swap.used)
+  say("replaced {name} ({report.costs(job.need - margin, swap.freed)})")
   true
 }
 
