@@ -52,12 +52,32 @@ pub fn Batch.names_not_failed(self) -> List<Text> {
   @entries.filter(entry => entry.state is not :failed(_)).map(entry => entry.name)
 }
 
+// Whether this job asks for the room that the entry's copy needs, and gains just what its original
+// was measured to free, less that copy. So a margin is asked for, but is neither gained nor lost.
+spec fn is_measured(job: Job, entry: Entry) -> Bool {
+  entry.state is :to_replace(version)
+    and job.need == version.need + entry.margin
+    and any Folders.frees(_, name) returned freed {
+      name == entry.name and job.frees - job.need == freed - version.need
+    }
+}
+
 // Measures each original afresh, and returns the jobs that aren't held up by a failure.
 pub fn Batch.pending(edit self, folders: Folders) -> Pending {
+  claim result.jobs.size == result.positions.size
+  claim every id, position in result.positions {
+    position < @entries.size and is_measured(result.jobs[id], @entries[position])
+  }
+
   // For each entry, the jobs that its followers have to wait for, or none if they never can go. An
   // entry that needs no job passes on what it waits for, so a chain holds across an unchanged file.
   var pending = Pending {}, gates = List<List<Size>?>()
   for position in 0..@entries.size {
+    invariant pending.jobs.size == pending.positions.size
+    invariant every id, earlier in pending.positions {
+      earlier < position and is_measured(pending.jobs[id], @entries[earlier])
+    }
+
     edit entry = @entries[position]
     gates.push(none)
     after = all_gates(gates, entry.after) else continue

@@ -120,7 +120,9 @@ pub fn Folders.examine(self, name: Str) -> NewVersion? {
 
 // The space that replacing this file should give back, as things stand now.
 pub fn Folders.frees(self, name: Str) -> Size {
-  claim if succeeds and result > 0 { last Folders.original returned file and file.links <= 1 }
+  claim if succeeds and result > 0 {
+    last Folders.original(_, name) returned file and file.links <= 1 and result == file.blocks * 512
+  }
 
   // Linux only tells of writers, and not to every user. Space that a reader holds fails to appear.
   blocks.freed_by_replacing(@original(name), @target.is_open_for_writing(name) == true)
@@ -219,6 +221,12 @@ fn is_at(folder: io.Folder, name: Str, file: Metadata) -> Bool {
 }
 
 fn Folders.original(self, name: Str) -> Metadata {
+  claim if succeeds {
+    any file_details.metadata_in(folder, path) returned found {
+      identical(folder, @target) and path == name and found == result
+    }
+  }
+
   original = file_details.metadata_in(@target, name) else fail @target.error(name, :missing)
   if original.kind is not :file { fail @target.error(name, why_not_a_file(original.kind)) }
 

@@ -11,6 +11,7 @@ import ./folders { Folders }
 import ./gauge { Gauge }
 import ./orderings
 import ./output
+import ./planner
 import ./report { Outcome }
 import ./reserve { Reserve }
 import ./saver
@@ -49,6 +50,11 @@ claim never uses unix.FileControl.chmod_in except [
 // The only way to replace a file is through the batch, which keeps the orderings.
 claim never uses file_changes.PendingFile.commit except [Folders.replace]
 claim never uses Folders.replace except [Batch.replace]
+
+// The planner is only ever given the jobs as they were last measured.
+claim before planner.plan(jobs, _, _) {
+  last Batch.pending returned pending and jobs == pending.jobs
+}
 
 // Replaces a batch of files on a nearly full disk. Each file below SOURCE replaces the one with the
 // same name below TARGET, in an order that lets the early ones make room for the later ones.
