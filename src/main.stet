@@ -40,6 +40,10 @@ claim never uses files except [
 // Other than a draft, only the reserve is ever opened for writing.
 claim never uses io.open_to_write except [open_reserve]
 
+// It's cut in just two places, each of which saves its label first.
+claim never uses io.File.resize except [Reserve.spend, Reserve.set_full_size]
+claim never uses Reserve.set_full_size except [fill_reserve]
+
 // Apart from what a draft inherits, a mode is set in just one place, which guards the set-ID bits.
 claim never uses unix.FileControl.chmod_in except [
   folders.fill,

@@ -20,7 +20,7 @@ pub data Level { full: Size, held: Size, block: BlockSize }
 pub fn Level.owed(self) -> Size { max(@full - @held, 0) }
 pub fn Level.spendable(self) -> Size { max(@held - @block, 0) }
 
-pub type Reserve { file: io.File, full: Size, block: BlockSize, has_label: Bool }
+pub type Reserve { file: io.File, full: Size, block: BlockSize }
 
 // Accepts a file with a label, or one that's all zeros, as fallocate makes. Any other may be
 // somebody's data, and shrinking it would destroy that.
@@ -45,7 +45,7 @@ pub fn Reserve.new(take file: io.File) -> Reserve {
     fail Refusal { message: "{file.name} holds data, so it can't be a reserve" }
   }
 
-  Reserve { file, full, block: metadata.block_size, has_label: labeled_size is not none }
+  Reserve { file, full, block: metadata.block_size }
 }
 
 pub fn Reserve.metadata(self) -> Metadata { file_details.metadata_of(@file) }
@@ -54,38 +54,77 @@ pub fn Reserve.level(self) -> Level {
   Level { full: @full, held: held_by(@metadata()), block: @block }
 }
 
+// Whether a label with this size has been written or read back, and synced after every write.
+spec fn is_label_saved(full: Size) -> Bool {
+  is_written = any io.File.write_at(_, at, bytes) returned _ {
+    at == 0 and bytes == label(full).bytes
+  }
+
+  is_read_back = any io.File.read_exact(_, at, _) returned head {
+    at == 0 and head is some(bytes) and bytes == label(full).bytes
+  }
+
+  (is_written or is_read_back)
+    and last io.File.sync returned _
+    and after io.File.write_at returned _ { io.File.sync returned _ }
+}
+
 // Changes what the reserve should hold. `rebuild` then fills it.
 pub fn Reserve.set_full_size(edit self, size: Size) {
+  claim before io.File.resize(_, length) { length >= size and is_label_saved(length) }
+
   full = size.round_up(@block)
   @file.write_at(0, label(full))
   @file.sync()
-  (@full, @has_label) = (full, true)
+  @full = full
   if @file.size() > full { @file.resize(full) }
 }
 
 // Gives up `amount`, in whole blocks, by cutting off the end of the file. Returns what it gave up.
-pub fn Reserve.spend(edit self, amount: Size) -> Int {
-  // The label has to be on the disk first, or a crash would forget the debt. One that reads back
-  // may not be, if its sync failed, so it's written again unless the disk has no room even for
-  // that.
+pub fn Reserve.spend(self, amount: Size) -> Int {
+  // The label has to be on the disk first, or a crash would forget the debt.
+  claim before io.File.resize(_, _) { is_label_saved(@full) }
+
+  // It aims to give up what was asked, and less than a block more.
+  claim Reserve.shrink_to.calls.size <= 1
+  claim before Reserve.shrink_to(_, goal) {
+    last Reserve.level returned level and amount <= level.held - goal < amount + @block
+  }
+
+  claim never uses io.File.resize except [Reserve.shrink_to]
+
+  // A label that reads back may not be on the disk, if its sync failed. So it's written again,
+  // unless the disk has no room even for that.
   @file.write_at(0, label(@full)) catch e {
-    if not (@has_label and e.reason is :full) { fail e }
+    if not (e.reason is :full and @has_label()) { fail e }
   }
 
   @file.sync()
-  @has_label = true
-
-  // Cutting off a hole frees nothing, so this measures after each cut.
   held_before = @level().held
-  goal = held_before - amount.round_up(@block)
+  @shrink_to(held_before - amount.round_up(@block))
+  @file.sync()
+  held_before - @level().held
+}
+
+fn Reserve.has_label(self) -> Bool {
+  @file.read_exact(0, label_size) is some(head) and head == label(@full).bytes
+}
+
+// Cutting off a hole frees nothing, so this measures after each cut.
+fn Reserve.shrink_to(self, goal: Int) {
+  // A cut spares the label's block, and takes off no more than the file holds beyond the goal.
+  claim before io.File.resize(_, length) {
+    last io.File.size returned size
+      and last Reserve.level returned level
+      and length >= @block
+      and size - length <= level.held - goal
+  }
+
   loop {
     (length, excess) = (@file.size().round_up(@block), @level().held - goal)
     if excess <= 0 or length <= @block { break }
     @file.resize(max(length - excess, @block))
   }
-
-  @file.sync()
-  held_before - @level().held
 }
 
 // Takes back what's owed, as far as `room` and the disk allow.

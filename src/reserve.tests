@@ -48,3 +48,32 @@ test "a label that was only partly written is allowed, if zeros follow it" {
   bytes[written.size] = '!'
   expect reserve_of(bytes) fails Refusal { .. }
 }
+
+test "a spend gives up what was asked in whole blocks, but never the label's block" {
+  reserve = empty_reserve(5)
+  reserve.rebuild(1 << 20)
+  (amount, blocks) = each((0, 0), (1, 1), (4096, 1), (4097, 2), (4 * 4096, 4), (1 << 30, 4))
+  expect reserve.spend(amount) == blocks * 4096
+  expect Reserve(io.open("spare")).level().owed() == blocks * 4096
+}
+
+test "a power cut during a plain file's first spend doesn't lose the debt" {
+  io.save("spare", List.filled(4 * 4096, u8(0)))
+  reserve = Reserve(io.open_to_write("spare"))
+  Disk.power_loss_after = each(0..=4)
+  _ = reserve.spend(8192) catch _ { 0 }
+  Disk.restart(each(0..10))
+  expect Reserve(io.open("spare")).level().full == 4 * 4096
+}
+
+test "with no room to write its label, a reserve is spent only if it has one already" {
+  io.save("spare", List.filled(4 * 4096, u8(0)))
+  reserve = Reserve(io.open_to_write("spare"))
+  Disk.write_at.answer_next(:failed(:full))
+  expect reserve.spend(4096) fails io.Error { reason: :full, .. }
+  expect reserve.level().owed() == 0
+
+  expect reserve.spend(4096) == 4096
+  Disk.write_at.answer_next(:failed(:full))
+  expect reserve.spend(4096) == 4096
+}
