@@ -42,6 +42,7 @@ claim never uses io.open_to_write except [open_reserve]
 
 // It's cut in just two places, each of which saves its label first.
 claim never uses io.File.resize except [Reserve.spend, Reserve.set_full_size]
+claim never uses Reserve.spend except [saver.Saver.replace_all]
 claim never uses Reserve.set_full_size except [fill_reserve]
 
 // Apart from what a draft inherits, a mode is set in just one place, which guards the set-ID bits.

@@ -19,10 +19,28 @@ pub fn Plan.still_holds(self, jobs: [Job], step: Size, predicted: Int, room: Int
   room == predicted and jobs[@order[step]].need <= room
 }
 
+// Whether this job is new, follows all that it must, and fits in what the jobs before it have left.
+spec fn may_follow(jobs: [Job], done: [Size], id: Size, room: Int) -> Bool {
+  id < jobs.size
+    and not done.has(id)
+    and (every first in jobs[id].after { done.has(first) })
+    and jobs[id].need <= room_after(jobs, done, room)
+}
+
+spec fn room_after(jobs: [Job], done: [Size], room: Int) -> Int {
+  room + done.sum(id => if id < jobs.size { jobs[id].frees - jobs[id].need } else { 0 })
+}
+
 // The search is too clever to trust, so each of its plans goes through this check.
 fn is_safe(jobs: [Job], order: [Size], room: Int) -> Bool {
+  claim result == every at, id in order { may_follow(jobs, order[..at], id, room) }
+
   var is_done = List.filled(jobs.size, false), left = room
-  for id in order {
+  for at, id in order {
+    invariant is_done.size == jobs.size and left == room_after(jobs, order[..at], room)
+    invariant every other in 0..jobs.size { is_done[other] == order[..at].has(other) }
+    invariant every step in 0..at { may_follow(jobs, order[..step], order[step], room) }
+
     job = jobs[id]
     if is_done[id] or job.need > left or not job.after.all(first => is_done[first]) { return false }
     is_done[id] = true
@@ -33,7 +51,10 @@ fn is_safe(jobs: [Job], order: [Size], room: Int) -> Bool {
 }
 
 pub fn plan(jobs: [Job], room: Int, spendable: Size) -> Plan {
-  claim is_safe(jobs, result.order, room + result.reserve)
+  claim every at, id in result.order {
+    may_follow(jobs, result.order[..at], id, room + result.reserve)
+  }
+
   claim 0 <= result.reserve <= spendable
 
   chosen = cheapest_longest(jobs, room, spendable)

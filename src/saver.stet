@@ -84,6 +84,15 @@ fn Saver.settled_room(edit self) -> Int {
 // Returns all the room that there is, with the reserve's, once no file fits in it. Returns none if
 // it stops for another reason.
 fn Saver.replace_all(edit self) -> Int? {
+  // A spend is just what the latest plan's first file lacks, of the room that was last measured.
+  claim before Reserve.spend(_, amount) {
+    last planner.plan(planned, room, _) returned plan
+      and last Gauge.room returned room
+      and plan.order.first() is some(first)
+      and amount == planned[first].need - room
+      and 0 < amount <= plan.reserve
+  }
+
   loop {
     @batch.confirm_ready(@folders)
     pending = @batch.pending(@folders)
@@ -160,7 +169,7 @@ fn Saver.replace(edit self, position: Size, job: Job) -> Bool {
 
 // Shrinks the reserve to bring `room` up to a file's `need`, and returns whether that worked.
 fn Saver.make_room(edit self, position: Size, need: Size, room: Int) -> Bool {
-  edit reserve = @reserve else panic("a plan spends nothing if there's no reserve")
+  reserve = @reserve else panic("a plan spends nothing if there's no reserve")
 
   // This comes first, so that it's been said even if the run is killed.
   say("spending {size(need - room)} of the reserve")
