@@ -47,5 +47,6 @@ SPEC.md is a brief. These are the readings that the owner might want changed.
 ### Running
 - A second run on the same TARGET or reserve is refused as busy. `plan` takes no lock.
 - SIGINT, SIGTERM and SIGHUP stop `apply` after the file that it's copying. It still rebuilds the reserve and reports.
+- If a bug stops `apply` while it's planning or copying, it says so, and still rebuilds the reserve and reports. The files that it had replaced are then counted as already new, and `--room` counts from its starting figure.
 - A line that can't be written to standard output goes to standard error, and the run carries on.
 - K, M and G are powers of 1,024.

@@ -44,6 +44,11 @@ pub fn survey(folders: Folders, items: [Item]) -> Batch {
   Batch { entries }
 }
 
+// Finds out from the disk how far each file has got, as the next run would.
+pub fn Batch.surveyed_again(self, folders: Folders) -> Batch {
+  survey(folders, @entries.map(entry => Item { name: entry.name, after: entry.after }))
+}
+
 fn examine(folders: Folders, name: Str) -> State {
   if folders.examine(name) is some(version) { :to_replace(version) } else { :to_confirm }
 }

@@ -56,10 +56,12 @@ claim never uses unix.FileControl.chmod_in except [
 claim never uses file_changes.PendingFile.commit except [Folders.replace]
 claim never uses Folders.replace except [Batch.replace]
 
-// The planner is only ever given the jobs as they were last measured.
-claim before planner.plan(jobs, _, _) {
-  last Batch.pending returned pending and jobs == pending.jobs
-}
+// Files are replaced and reserve is spent only in the part of a run that a panic can't escape.
+claim never uses Folders.replace except [saver.carry_out]
+claim never uses Reserve.spend except [saver.carry_out]
+
+// Only these two plan, and each claims to give the planner the jobs as they were last measured.
+claim never uses planner.plan except [preview, saver.Saver.replace_all]
 
 // Replaces a batch of files on a nearly full disk. Each file below SOURCE replaces the one with the
 // same name below TARGET, in an order that lets the early ones make room for the later ones.
@@ -113,6 +115,9 @@ fn survey(folders: Folders, source: Path, options: Options, reserve: Reserve?) -
 
 fn preview(source: Path, target: Path, options: Options) -> Outcome {
   claim never uses files except [files.read]
+  claim before planner.plan(planned, _, _) {
+    last Batch.pending returned pending and planned == pending.jobs
+  }
 
   folders = Folders(source, target, io.Folder.open_to_read(target))
   reserve = options.reserve.map(file => Reserve(io.open(file.path())))
@@ -129,10 +134,10 @@ fn apply(source: Path, target: Path, options: Options) -> Outcome {
   // Two runs would each count on the same room. A lock on the folder takes no space.
   _lock = target_folder.lock(wait: 0s)
   folders = Folders(source, target, target_folder)
-  var reserve = options.reserve.map(file => open_reserve(file.path(), create: false))
+  reserve = options.reserve.map(file => open_reserve(file.path(), create: false))
   files = survey(folders, source, options, reserve)
   sockets.receive_signals([:int, :term, :hup], signals => {
-    saver.run(folders, signals, Gauge(target, options.room?.bytes), files, reserve.take())
+    saver.run(folders, signals, Gauge(target, options.room?.bytes), files, reserve)
   })
 }
 
@@ -156,6 +161,9 @@ fn fill_reserve(path: Path, full: ByteCount?) -> Outcome {
 }
 
 fn run(command: Command) -> Outcome {
+  // A failure becomes exit code 2, which says that nothing was replaced or spent.
+  claim if fails { saver.carry_out never called }
+
   match command {
     :plan(source, target, options) => preview(source.path(), target.path(), options)
     :apply(source, target, options) => apply(source.path(), target.path(), options)

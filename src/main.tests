@@ -631,6 +631,50 @@ test "a signal stops the run between files, and the reserve is rebuilt" with sce
   })
 }
 
+// Runs the chain with no room, and has the planner panic once reserve has been spent, by giving it
+// more room than its arithmetic can hold.
+fn run_with_panic() -> CommandResult {
+  sim.allow_panics(1)
+  var is_set = false
+  run_beside("apply new disk --order order --reserve spare", process => {
+    if is_set or not process.stdout().contains("replaced") { return }
+    most = Int.max_value()
+    absurd = unix.DiskSpace { total: most, free: most, available: most, files: 9, files_free: 9 }
+    for _ in 0..4 { unix.FileInfo.disk_space.answer_next(:ok(absurd)) }
+    is_set = true
+  })
+}
+
+test "after a panic, spent reserve is rebuilt, and each file that's left is named" with scenarios {
+  with_tool(() => {
+    add_reserve(4)
+    set_up_chain()
+    set_free(0)
+    expect run_with_panic() == printed(1, [
+      "spending 8.0 KiB of the reserve",
+      "replaced etc/first (needs 8.0 KiB, frees 8.0 KiB)",
+      "stopped: by a bug in noroom",
+      "reserve: whole at 20.0 KiB",
+      "not reached: second",
+      "held back: var/third (must follow second)",
+      "0 replaced, 1 already new, 2 left",
+    ])
+    expect blocks_in("spare") == 5
+  })
+}
+
+test "after a panic, spent reserve that can't be rebuilt is reported as owed" with scenarios {
+  with_tool(() => {
+    add_reserve(4)
+    set_up_chain()
+    write_file("disk/etc/first", old_bytes(1))
+    set_free(0)
+    result = run_with_panic()
+    expect result.exit_code == 4 and blocks_in("spare") == 4
+    expect result.stdout.contains("by a bug in noroom\nreserve: 4.0 KiB of 20.0 KiB is owed\n")
+  })
+}
+
 // Puts a job's file on the machine, with a second link if it frees nothing. Sizes are in blocks.
 fn add_job(id: Int, job: Job) {
   add_file("f{id}", if job.frees == 0 { 3 } else { job.frees }, job.need)

@@ -1,5 +1,6 @@
 // Carries out a batch: plans, follows the plan for as long as it holds, and plans again.
 import sockets { SignalQueue }
+import tasks
 import ./batch { Batch, Pending }
 import ./folders { Folders }
 import ./gauge { Gauge }
@@ -18,39 +19,70 @@ type Saver {
   signals: read SignalQueue,
   gauge: Gauge,
   batch: Batch,
-  reserve: Reserve?,
+  reserve: read Reserve?,
   trusts_reserve: Bool = true,
   wasted_spends: Int = 0,
   is_stopping: Bool = false,
 }
+
+// How far a run got. `last_room` is what `Saver.replace_all` returned.
+data Progress { gauge: Gauge, batch: Batch, last_room: Int? }
 
 // Replaces all the files that can be replaced, pays the reserve back, and reports what's left.
 pub fn run(
   folders: Folders,
   signals: SignalQueue,
   take gauge: Gauge,
-  take batch: Batch,
-  take reserve: Reserve?,
+  batch: Batch,
+  reserve: Reserve?,
 ) -> Outcome {
-  gauge.record(remove_drafts(folders, batch.names_not_failed()))
-
-  // From here on reserve may be spent, so no failure can be allowed to skip the ending.
-  var saver = Saver { folders, signals, gauge, batch, reserve }
-  last_room = saver.replace_all() catch e {
-    say("stopped: {e.unquoted()}")
-    none
+  // A run that fails has done nothing, and any other ends by trying to pay the reserve back.
+  claim if fails { carry_out never called }
+  claim if succeeds {
+    pay_back called and result.is_reserve_whole == (last pay_back returned true)
   }
 
-  saver.batch.confirm_ready(folders)
-  is_reserve_whole = saver.pay_back() catch e {
+  claim before pay_back(_, _, _) { carry_out returned _ }
+  claim carry_out.calls.size <= 1
+
+  gauge.record(remove_drafts(folders, batch.names_not_failed()))
+
+  // From here on reserve may be spent, so nothing can be allowed to skip the ending.
+  progress = carry_out(folders, signals, gauge, batch, reserve)
+  is_reserve_whole = pay_back(folders, progress?.gauge else gauge, reserve) catch e {
     say("reserve: some may be owed ({e.unquoted()})")
     false
   }
 
-  left = report.leftovers(saver.batch, [], last_room)
-  replaced = saver.batch.entries.count(entry => entry.state is :replaced)
-  say("{replaced} replaced, {saver.batch.entries.size - replaced - left} already new, {left} left")
-  Outcome { is_all_new: saver.batch.entries.all(entry => entry.is_done()), is_reserve_whole }
+  var files = copy progress?.batch else batch.surveyed_again(folders)
+  files.confirm_ready(folders)
+  left = report.leftovers(files, [], progress?.last_room)
+  replaced = files.entries.count(entry => entry.state is :replaced)
+  say("{replaced} replaced, {files.entries.size - replaced - left} already new, {left} left")
+  Outcome { is_all_new: files.entries.all(entry => entry.is_done()), is_reserve_whole }
+}
+
+// Does the planning, spending and copying in a task of its own, so that a panic ends only that.
+// Then it returns none, since the task's records are lost with it.
+fn carry_out(
+  folders: Folders,
+  signals: SignalQueue,
+  gauge: Gauge,
+  batch: Batch,
+  reserve: Reserve?,
+) -> Progress? {
+  tasks.isolated(() => {
+    var saver = Saver { folders, signals, gauge, batch, reserve }
+    last_room = saver.replace_all() catch e {
+      say("stopped: {e.unquoted()}")
+      none
+    }
+
+    Progress { gauge: saver.gauge, batch: saver.batch, last_room }
+  }) catch tasks.StopReport(_) {
+    say("stopped: by a bug in noroom")
+    return none
+  }
 }
 
 // Removes what killed runs left of these files' drafts, and returns the space of those that went.
@@ -74,16 +106,19 @@ fn Saver.spendable(self) -> Size {
 }
 
 // Waits for any space that's overdue, and returns the room that there is then.
-fn Saver.settled_room(edit self) -> Int {
-  folders = @folders
-  missing = @gauge.settle(() => folders.hurry_freeing())
+fn settled_room(folders: Folders, edit gauge: Gauge) -> Int {
+  missing = gauge.settle(() => folders.hurry_freeing())
   if missing > 0 { say("note: {size(missing)} less is free than expected") }
-  @gauge.room()
+  gauge.room()
 }
 
 // Returns all the room that there is, with the reserve's, once no file fits in it. Returns none if
 // it stops for another reason.
 fn Saver.replace_all(edit self) -> Int? {
+  claim before planner.plan(planned, _, _) {
+    last Batch.pending returned pending and planned == pending.jobs
+  }
+
   // A spend is just what the latest plan's first file lacks, of the room that was last measured.
   claim before Reserve.spend(_, amount) {
     last planner.plan(planned, room, _) returned plan
@@ -107,7 +142,7 @@ fn Saver.replace_all(edit self) -> Int? {
       return none
     }
 
-    room = @settled_room()
+    room = settled_room(@folders, edit @gauge)
     spendable = @spendable()
     plan = planner.plan(pending.jobs, room, spendable)
     first = plan.order.first() else return room + spendable
@@ -180,7 +215,7 @@ fn Saver.make_room(edit self, position: Size, need: Size, room: Int) -> Bool {
 
   @gauge.record(released)
   var room_now = @gauge.room()
-  if room_now < need { room_now = @settled_room() }
+  if room_now < need { room_now = settled_room(@folders, edit @gauge) }
   @wasted_spends = if room_now > room { 0 } else { @wasted_spends + 1 }
   if @wasted_spends >= max_wasted_spends { @distrust_reserve("shrinking it makes no room") }
 
@@ -195,16 +230,16 @@ fn Saver.distrust_reserve(edit self, reason: Str) {
 }
 
 // Rebuilds the reserve, whichever run spent it, and returns whether it's whole.
-fn Saver.pay_back(edit self) -> Bool {
-  claim if succeeds and old @reserve is not none {
+fn pay_back(folders: Folders, take gauge: Gauge, spare: Reserve?) -> Bool {
+  claim if succeeds and spare is not none {
     Reserve.rebuild returned _
       and last report.reserve_level(level) returned _
       and result == (level.held >= level.full)
   }
 
-  reserve = @reserve.take() else return true
-  var room = @gauge.room()
-  if room < reserve.level().owed() { room = @settled_room() }
+  reserve = spare else return true
+  var room = gauge.room()
+  if room < reserve.level().owed() { room = settled_room(folders, edit gauge) }
   reserve.rebuild(room)
   level = reserve.level()
   report.reserve_level(level)
