@@ -31,14 +31,25 @@ pub type Batch { pub readonly entries: List<Entry> }
     }
   }
 
+  // No step drops a file or an ordering.
+  claim every method {
+    @entries.size == (old @entries).size and every at, entry in @entries {
+      entry.name == (old @entries)[at].name and entry.after == (old @entries)[at].after
+    }
+  }
+
 // The replacements that could still be made. Job `id` is for the entry at `positions[id]`.
 pub data Pending { jobs: List<Job> = [], positions: List<Size> = [] }
 
 pub fn survey(folders: Folders, items: [Item]) -> Batch {
+  claim result.entries.size == items.size
+  claim every at, entry in result.entries {
+    entry.name == items[at].name and entry.after == items[at].after and not entry.is_done()
+  }
+
   var entries = List<Entry>()
   for item in items {
-    state = examine(folders, item.name) catch e { State.failed(e.unquoted()) }
-    entries.push(Entry { name: item.name, after: item.after, state })
+    entries.push(Entry { name: item.name, after: item.after, state: examine(folders, item.name) })
   }
 
   Batch { entries }
@@ -50,7 +61,10 @@ pub fn Batch.surveyed_again(self, folders: Folders) -> Batch {
 }
 
 fn examine(folders: Folders, name: Str) -> State {
-  if folders.examine(name) is some(version) { :to_replace(version) } else { :to_confirm }
+  claim if result is :to_confirm { Folders.examine(_, name) returned none }
+
+  found = folders.examine(name) catch e { return :failed(e.unquoted()) }
+  if found is some(version) { :to_replace(version) } else { :to_confirm }
 }
 
 pub fn Batch.names_not_failed(self) -> List<Text> {
@@ -129,6 +143,13 @@ pub fn Batch.replace(edit self, folders: Folders, position: Size) -> Swap {
 
 // Finishes each file that was new already and whose turn has come.
 pub fn Batch.confirm_ready(edit self, folders: Folders) {
+  claim every at, entry in @entries {
+    if entry.is_done() and not (old @entries)[at].is_done() {
+      (old @entries)[at].state is :to_confirm
+        and any Folders.confirm(_, name) returned _ { name == entry.name }
+    }
+  }
+
   for position in 0..@entries.size {
     if @entries[position].state is not :to_confirm or not @is_ready(position) { continue }
     folders.confirm(@entries[position].name) catch e {

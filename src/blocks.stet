@@ -61,11 +61,25 @@ pub fn write_copy(source: io.File, layout: Layout, draft: FileId) {
 }
 
 pub fn have_same_bytes(first: io.File, second: io.File) -> Bool {
+  claim never uses files except [files.read]
+  claim every a: List<u8>, b: List<u8> {
+    if succeeds and io.holds(first.name, a) and io.holds(second.name, b) { result == (a == b) }
+  }
+
   size = first.size()
   if second.size() != size { return false }
-  for at in 0..size by chunk_size {
+  var at = 0
+  while at < size {
+    invariant at >= 0
+    invariant every a: List<u8>, b: List<u8> {
+      if io.holds(first.name, a) and io.holds(second.name, b) {
+        a.size == size and b.size == size and every i in 0..min(at, size) { a[i] == b[i] }
+      }
+    }
+
     count = min(chunk_size, size - at)
     if read_part(first, at, count) != read_part(second, at, count) { return false }
+    at += chunk_size
   }
 
   true

@@ -108,8 +108,20 @@ pub fn Folders.remove_abandoned(self, name: Str) {
   file_changes.with_uncommitted_file_in(@target, name, draft_options, _ => {})
 }
 
+spec fn was_opened(file: io.File, folder: io.Folder, name: Str) -> Bool {
+  any io.Folder.open(opened_in, path) returned opened {
+    identical(opened_in, folder) and path == name and identical(opened, file)
+  }
+}
+
 // Measures a file's new version, or returns none if the target has those bytes already.
 pub fn Folders.examine(self, name: Str) -> NewVersion? {
+  claim if succeeds and result is none {
+    any blocks.have_same_bytes(first, second) returned true {
+      was_opened(first, @source, name) and was_opened(second, @target, name)
+    }
+  }
+
   _ = @original(name)
   source = @source.open(name)
   stat = source.stat()
@@ -175,10 +187,18 @@ fn fill(draft: FileId, source: io.File, layout: Layout, original: Metadata) -> S
   blocks.allocated(written)
 }
 
+spec fn was_synced(folder: io.Folder, name: Str) -> Bool {
+  any io.Folder.sync(synced_in, path) returned _ { identical(synced_in, folder) and path == name }
+}
+
 // Makes sure that a file which is new already will stay so through a power cut.
 pub fn Folders.confirm(self, name: Str) {
   claim if succeeds {
     io.Folder.sync.calls.size == 2 and io.Folder.sync never failed
+  }
+
+  claim if succeeds {
+    was_synced(@target, name) and was_synced(@target, split_name(name).0)
   }
 
   @target.sync(name)
