@@ -68,6 +68,14 @@ fn steps(batch: Batch, pending: Pending, plan: Plan, take room: Int) {
 // Prints why each file is left once the entries at `positions` are done too, and returns how many
 // are. `room` is all that there is by then, with the reserve's, or none if the run was stopped.
 pub fn leftovers(batch: Batch, positions: [Size], room: Int?) -> Int {
+  claim result == range_list(0, batch.entries.size).count(at => match batch.entries[at].state {
+    :failed(_) => true
+    :to_replace(_) => not positions.has(at)
+    :to_confirm | :replaced | :confirmed => false
+  })
+
+  claim say.calls.size == result
+
   planned = Set.of(positions)
 
   // For each entry, the unfinished file that holds up its followers.

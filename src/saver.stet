@@ -45,6 +45,14 @@ pub fn run(
   claim before pay_back(_, _, _) { carry_out returned _ }
   claim carry_out.calls.size <= 1
 
+  // It succeeds only if every file that it was given is done.
+  claim if succeeds {
+    last report.leftovers(ended, _, _) returned _
+      and ended.entries.size == batch.entries.size
+      and result.is_all_new
+        == every entry in ended.entries { entry.state is :replaced | :confirmed }
+  }
+
   gauge.record(remove_drafts(folders, batch.names_not_failed()))
 
   // From here on reserve may be spent, so nothing can be allowed to skip the ending.
@@ -71,6 +79,8 @@ fn carry_out(
   batch: Batch,
   reserve: Reserve?,
 ) -> Progress? {
+  claim if result is some(progress) { progress.batch.entries.size == batch.entries.size }
+
   tasks.isolated(() => {
     var saver = Saver { folders, signals, gauge, batch, reserve }
     last_room = saver.replace_all() catch e {
@@ -115,6 +125,7 @@ fn settled_room(folders: Folders, edit gauge: Gauge) -> Int {
 // Returns all the room that there is, with the reserve's, once no file fits in it. Returns none if
 // it stops for another reason.
 fn Saver.replace_all(edit self) -> Int? {
+  claim @batch.entries.size == (old @batch).entries.size
   claim before planner.plan(planned, _, _) {
     last Batch.pending returned pending and planned == pending.jobs
   }
