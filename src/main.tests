@@ -419,6 +419,37 @@ test "a new version or an original that's all zeros isn't spent as the reserve" 
   })
 }
 
+test "a reserve is refused if it's missing, a device, or in use by another run" with scenarios {
+  with_tool(() => {
+    add_file("a", 2, 2)
+    expect refusal("apply new disk --reserve spare") == "spare: no such file or folder"
+    expect read_file_bytes("spare") is none
+    expect refusal("reserve /dev/null 4K") == "/dev/null isn't a regular file"
+
+    add_reserve(2)
+    var lock: io.Lock? = main_host().run_function(() => io.lock("spare") catch e { panic("{e}") })
+    for command in ["apply new disk --reserve spare", "reserve spare"] {
+      expect refusal(command).contains("it's busy")
+    }
+
+    main_host().run_function(() => _ = lock.take())
+    expect run_command("apply new disk --reserve spare").exit_code == 0
+  })
+}
+
+test "every command reports a debt of a single block" with scenarios {
+  with_tool(() => {
+    add_file("a", 1, 2)
+    add_reserve(2)
+    set_free(0)
+    batch = "new disk --reserve spare"
+    for command in ["plan {batch}", "apply {batch}", "reserve spare"] {
+      result = run_command(command)
+      expect result.exit_code == 3 and result.stdout.contains("4.0 KiB of 12.0 KiB is owed")
+    }
+  })
+}
+
 test "two batches that share a reserve take turns" with scenarios {
   with_tool(() => {
     for name in ["one/a", "two/a"] { add_file(name, 2, 2) }
@@ -502,20 +533,52 @@ fn run_beside(command: Str, meddle: fn(HostProcess)) -> CommandResult {
   CommandResult { exit_code: process.wait_for_exit(1s) else -1, stdout: process.stdout() }
 }
 
+// Applies the batch while another program keeps disk/slow open for the first 600 ms.
+fn apply_with_late_space() -> CommandResult {
+  var held: io.File? = main_host().run_function(() => io.open("disk/slow") catch e { panic("{e}") })
+  release_at = Clock.monotonic() + 600ms
+  run_beside("apply new disk --reserve spare", _ => {
+    if Clock.monotonic() > release_at { main_host().run_function(() => held = none) }
+  })
+}
+
 test "space that comes late is waited for, and saves the reserve" with scenarios {
   with_tool(() => {
     add_file("slow", 10, 1)
     add_file("big", 8, 8)
     add_reserve(10)
     set_free(1)
-    var held: io.File? =
-      main_host().run_function(() => io.open("disk/slow") catch e { panic("{e}") })
-    release_at = Clock.monotonic() + 600ms
-    result = run_beside("apply new disk --reserve spare", _ => {
-      if Clock.monotonic() > release_at { main_host().run_function(() => held = none) }
-    })
-
+    result = apply_with_late_space()
     expect result.exit_code == 0 and not result.stdout.contains("spending")
+    expect unix.FileControl.sync_filesystem called
+  })
+}
+
+test "space that comes late is waited for, before any reserve is reported as owed" with scenarios {
+  with_tool(() => {
+    add_file("slow", 2, 2)
+    add_reserve(2)
+    set_free(0)
+    result = apply_with_late_space()
+    expect result.exit_code == 0 and blocks_in("spare") == 3
+  })
+}
+
+test "reserve whose space comes late is waited for, and not spent again" with scenarios {
+  with_tool(() => {
+    add_file("a", 2, 2)
+    add_reserve(10)
+    set_free(0)
+
+    // Four of these measurements come before the spend, and the rest are after it.
+    full = unix.DiskSpace { total: 1 << 20, free: 0, available: 0, files: 9, files_free: 9 }
+    for _ in 0..10 { unix.FileInfo.disk_space.answer_next(:ok(full)) }
+    expect run_command("apply new disk --reserve spare") == printed(0, [
+      "spending 8.0 KiB of the reserve",
+      "replaced a (needs 8.0 KiB, frees 8.0 KiB)",
+      "reserve: whole at 44.0 KiB",
+      "1 replaced, 0 already new, 0 left",
+    ])
   })
 }
 
@@ -621,7 +684,7 @@ test "a signal stops the run between files, and the reserve is rebuilt" with sce
     var is_sent = false
     result = run_beside("apply new disk --order order --reserve spare", process => {
       if is_sent or not process.stdout().contains("replaced") { return }
-      process.signal(:int)
+      process.signal(each(:int, :term, :hup))
       is_sent = true
     })
 

@@ -36,3 +36,14 @@ test "the check refuses a repeat, a broken ordering and a copy with no room" {
   expect not is_safe(jobs, [0, 0], 9) and not is_safe(jobs, [1, 0], 9)
   expect not is_safe(jobs, [0, 1], 1)
 }
+
+test "a plan stands only while the room that's found still suits it" {
+  jobs = [Job { need: 1, frees: 9 }, Job { need: 2, frees: 2 }, Job { need: 8, frees: 8 }]
+  whole = Plan { order: [0, 1, 2], reserve: 0, is_best: true }
+  expect whole.still_holds(jobs, 1, predicted: 9, room: 8)
+  expect not whole.still_holds(jobs, 1, predicted: 9, room: 7)
+
+  part = Plan { ..whole, order: [0, 1] }
+  expect part.still_holds(jobs, 1, predicted: 9, room: 9)
+  expect not part.still_holds(jobs, 1, predicted: 9, room: each(8, 10))
+}

@@ -34,6 +34,8 @@ pub fn cut_short() {
 
 // Prints what a run would do if the disk behaved as measured, and returns how it would end.
 pub fn preview(batch: Batch, pending: Pending, room: Int, reserve: Level?) -> Outcome {
+  claim last planner.plan returned plan and (plan.is_best or cut_short called)
+
   spendable = reserve?.spendable() else 0
   plan = planner.plan(pending.jobs, room, spendable)
   say("free: {size(room)}")

@@ -77,3 +77,16 @@ test "with no room to write its label, a reserve is spent only if it has one alr
   Disk.write_at.answer_next(:failed(:full))
   expect reserve.spend(4096) == 4096
 }
+
+test "neither holes nor the blocks that map a file count as held" {
+  file = empty_reserve(1).metadata()
+  expect held_by(Metadata { ..file, size: 1 << 30, blocks: 16 }) == 8192
+  expect held_by(Metadata { ..file, size: 8192, blocks: 24 }) == 8192
+}
+
+test "what's only like a label isn't one" {
+  expect read_label("noroom reserve 00000000000000008192\n") == 8192
+  expect read_label("noroom reserve 8192\n") is none
+  expect read_label("noroom reserve 0000000000000000819x\n") is none
+  expect read_label("noroom reserve 99999999999999999999\n") is none
+}

@@ -137,6 +137,7 @@ fn Saver.replace_all(edit self) -> Int? {
       and plan.order.first() is some(first)
       and amount == planned[first].need - room
       and 0 < amount <= plan.reserve
+      and (plan.is_best or report.cut_short called)
   }
 
   loop {

@@ -46,3 +46,11 @@ for call in fallocate pwrite64 ftruncate fsync renameat; do
     [ $count -gt 0 ] || fail 'the program never made that call'
   done
 done
+
+# On a disk that can't allocate, copies are still made, and the reserve is filled around its label.
+fault=fallocate:error=EOPNOTSUPP
+try_fault
+grep -qx '0 replaced, 3 already new, 0 left' out || fail 'the first run left files'
+truncate -s 4K ballast; truncate -s 1M ballast
+strace -f -o trace -e "inject=$fault" "$PROGRAM" reserve ballast > out || fail 'holes are owed'
+grep -aqx 'noroom reserve 0*1048576' ballast || fail 'the label was lost'

@@ -61,3 +61,9 @@ if "$PROGRAM" apply new disk --reserve holey --room 0 > out; then fail 'holes we
 expect_line 'spending 128.0 KiB of the reserve'
 expect_line "won't fit: b (needs 4.0 MiB, 3.9 MiB short)"
 expect_line 'reserve: 64.0 KiB of 132.0 KiB is owed'
+
+# A rebuild fills the holes in a reserve.
+"$PROGRAM" reserve gappy 64K > out
+truncate -s 4K gappy; truncate -s 64K gappy
+"$PROGRAM" reserve gappy > out || fail 'the holes are still owed'
+[ "$(stat -c '%s %b' gappy)" = '65536 128' ] || fail "got $(stat -c '%s %b' gappy)"
