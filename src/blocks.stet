@@ -46,6 +46,13 @@ pub fn space_for_copy(source: io.File, layout: Layout) -> Size {
 
 // Writes a copy of `source` to the empty file `draft`.
 pub fn write_copy(source: io.File, layout: Layout, draft: FileId) {
+  // Only the draft is changed, and no failure to size it or write to it is overlooked.
+  claim before Disk.write_at(file, _, _) { file == draft }
+  claim before Disk.resize(file, size) { file == draft and size == layout.size }
+  claim if succeeds {
+    Disk.write_at never returned :failed(_) and Disk.resize never returned :failed(_)
+  }
+
   if layout.has_holes {
     if Disk.resize(draft, layout.size) is :failed(reason) { fail reason }
   } else if layout.size > 0 {

@@ -172,6 +172,10 @@ fn fill(draft: FileId, source: io.File, layout: Layout, original: Metadata) -> S
       and mode == original.mode
   }
 
+  claim if succeeds {
+    last FileInfo.stat_of(draft) returned :ok(written) and result == written.blocks * 512
+  }
+
   blocks.write_copy(source, layout, draft)
   written = match FileInfo.stat_of(draft) {
     :ok(metadata) => metadata

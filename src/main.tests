@@ -20,6 +20,10 @@ fn link(from: Path, at: Path) {
   main_host().run_function(() => file_details.make_hard_link(from, at) catch e { panic("{e}") })
 }
 
+fn chmod(path: Path, mode: Int) {
+  main_host().run_function(() => file_details.chmod(path, mode) catch e { panic("{e}") })
+}
+
 test "a plan lets early files make room for later ones, and changes nothing" with scenarios {
   with_tool(() => {
     add_file("a", 8, 9)
@@ -87,6 +91,52 @@ test "a file with no original on this disk fails, and holds back its followers" 
   })
 }
 
+test "a source folder with a link in it is refused, so that no file is quietly skipped"
+    with scenarios {
+  with_tool(() => {
+    add_file("a", 1, 1)
+    write_file("disk/b", "old")
+    main_host().run_function(() => file_details.make_symlink("a", "new/b") catch e { panic("{e}") })
+    expect refusal("apply new disk") == "new/b: it's a symbolic link, which isn't followed"
+    expect not is_new("a")
+  })
+}
+
+test "a folder that can't be read fails only its own files, even with a reserve to check"
+    with scenarios {
+  with_tool(() => {
+    add_file("a", 1, 1)
+    add_file("private/b", 1, 1)
+    add_reserve(1)
+    chmod("disk/private", 0)
+    expect run_command("apply new disk --reserve spare") == printed(1, [
+      "replaced a (needs 4.0 KiB, frees 4.0 KiB)",
+      "reserve: whole at 8.0 KiB",
+      "failed: private/b (disk/private/b: access is denied)",
+      "1 replaced, 0 already new, 1 left",
+    ])
+  })
+}
+
+test "a file's name can't forge a line of the report" with scenarios {
+  with_tool(() => {
+    add_file("a\nreserve: whole", 1, 1)
+    expect run_command("apply new disk").stdout.lines().size == 2
+  })
+}
+
+test "a file that's new already but can't be synced holds back its followers" with scenarios {
+  with_tool(() => {
+    add_file("first", 0, 0)
+    add_file("second", 1, 1)
+    write_file("order", "first -> second")
+    main_host().edit_disk(disk => disk.failing_syncs = 1)
+    result = run_command("apply new disk --order order")
+    expect result.exit_code == 1 and result.stdout.starts_with("failed: first (")
+    expect result.stdout.contains("held back: second (must follow first)") and not is_new("second")
+  })
+}
+
 test "a batch that makes no sense is refused" with scenarios {
   with_tool(() => {
     add_file("a", 1, 1)
@@ -146,9 +196,9 @@ fn replace_program(runner: Int, owner: Int, group: Int) -> (Int, Int, Int) {
   add_file("program", 1, 1)
   main_host().run_function(() => {
     file_details.chown("disk/program", owner, group) catch e { panic("{e}") }
-    file_details.chmod("disk/program", 0o6755) catch e { panic("{e}") }
   })
 
+  chmod("disk/program", 0o6755)
   main_host().edit_disk(disk => (disk.user, disk.group) = (runner, runner))
   expect run_command("apply new disk").exit_code == 0 and is_new("program")
   main_host().run_function(() => {
@@ -163,6 +213,37 @@ test "set-ID bits are kept only if both the owner and the group are" with scenar
     1 => expect replace_program(runner: 7, owner: 7, group: 7) == (7, 7, 0o6755)
     2 => expect replace_program(runner: 7, owner: 8, group: 7) == (7, 7, 0o755)
     else => expect replace_program(runner: 7, owner: 7, group: 9) == (7, 7, 0o755)
+  })
+}
+
+test "a read-only original is replaced too" with scenarios {
+  with_tool(() => {
+    add_file("a", 1, 1)
+    chmod("disk/a", 0o444)
+    expect run_command("apply new disk").exit_code == 0 and is_new("a")
+  })
+}
+
+// The lock is on TARGET, so it doesn't keep these two apart.
+test "two runs whose targets overlap never leave a mixed file" with scenarios {
+  set_time_limit(120s)
+  with_tool(() => {
+    add_file("etc/a", 1, 2)
+    other = List.filled(3 * block, u8('x'))
+    write_file("other/a", other)
+    operation = each(1..=80)
+    (_, second) = sim.pause_at_file_operation(
+      operation,
+      1m,
+      () => run_command("apply new disk"),
+      _ => {
+        expect run_command("apply other disk/etc").exit_code == 0
+        expect read_file_bytes("disk/etc/a") == other
+      },
+    )
+
+    if operation == 80 { expect second is none }  // So no operation was left out.
+    expect is_new("etc/a") or read_file_bytes("disk/etc/a") == other
   })
 }
 
@@ -293,12 +374,24 @@ test "the draft of a file that isn't in the batch isn't counted as room" with sc
   })
 }
 
+test "a draft frees nothing if it has another link, and counts once if two names could own it"
+    with scenarios {
+  with_tool(() => {
+    long = "x".repeat(240)
+    for name in ["a", "{long}1", "{long}2"] { add_file(name, 9, 9) }
+    link(system.any_path(add_draft("a", 5)), "backup")
+    _ = add_draft("{long}1", 2)
+    expect run_command("plan new disk --room 0").stdout.starts_with("free: 8.0 KiB\n")
+    expect run_command("apply new disk --room 0").stdout.count("28.0 KiB short") == 3
+  })
+}
+
 test "a draft that can't be removed isn't counted as room" with scenarios {
   with_tool(() => {
     add_file("etc/a", 2, 2)
     add_file("b", 2, 2)
     draft = add_draft("etc/a", 9)
-    main_host().run_function(() => file_details.chmod("disk/etc", 0o555) catch e { panic("{e}") })
+    chmod("disk/etc", 0o555)
     result = run_command("apply new disk --room 0")
     expect result.exit_code == 1 and result.stdout.starts_with("note: a draft may be left (")
     expect result.stdout.contains("won't fit: b (needs 8.0 KiB, 8.0 KiB short)")

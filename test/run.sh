@@ -31,6 +31,13 @@ diff -r new disk
 cmp backup backup.before
 [ "$(stat -c '%a %b' disk/sparse)" = '4550 16' ] || fail "got $(stat -c '%a %b' disk/sparse)"
 
+# It keeps the original's attributes, if this disk has them.
+fill new/linked 2
+if python3 -c 'import os; os.setxattr("disk/linked", "user.tag", b"kept")' 2> /dev/null; then
+  "$PROGRAM" apply new disk > out
+  python3 -c 'import os; assert os.getxattr("disk/linked", "user.tag") == b"kept"'
+fi
+
 # A symbolic link isn't replaced or followed.
 ln -s ../backup disk/link; fill new/link 1
 if "$PROGRAM" apply new disk > out; then fail 'a link was replaced'; fi
