@@ -15,6 +15,7 @@ import ./planner
 import ./report { Outcome }
 import ./reserve { Reserve }
 import ./saver
+import ./blocks
 
 // Nothing removes, renames or cuts a file by its name. Apart from locking and syncing, the program
 // can only start a draft, give a draft its name, and change a file that it has open for writing.
@@ -42,6 +43,9 @@ claim never uses io.open_to_write except [open_reserve]
 
 // It's cut in just two places, each of which saves its label first.
 claim never uses io.File.resize except [Reserve.spend, Reserve.set_full_size]
+claim never uses system.Disk.resize except [io.File.resize, blocks.write_copy]
+
+// Only a plan spends it, and only the reserve command changes its full size.
 claim never uses Reserve.spend except [saver.Saver.replace_all]
 claim never uses Reserve.set_full_size except [fill_reserve]
 

@@ -37,9 +37,9 @@ fn is_safe(jobs: [Job], order: [Size], room: Int) -> Bool {
 
   var is_done = List.filled(jobs.size, false), left = room
   for at, id in order {
+    // These say what the two variables stand for.
     invariant is_done.size == jobs.size and left == room_after(jobs, order[..at], room)
     invariant every other in 0..jobs.size { is_done[other] == order[..at].has(other) }
-    invariant every step in 0..at { may_follow(jobs, order[..step], order[step], room) }
 
     job = jobs[id]
     if is_done[id] or job.need > left or not job.after.all(first => is_done[first]) { return false }

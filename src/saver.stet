@@ -42,7 +42,7 @@ pub fn run(
     pay_back called and result.is_reserve_whole == (last pay_back returned true)
   }
 
-  claim before pay_back(_, _, _) { carry_out returned _ }
+  claim before pay_back(_, _, spare) { carry_out returned _ and identical(spare, reserve) }
   claim carry_out.calls.size <= 1
 
   // It succeeds only if every file that it was given is done.
