@@ -23,7 +23,7 @@ SPEC.md is a brief. These are the readings that the owner might want changed.
 - A file that has its new bytes already counts as done, whoever wrote them. It's synced and not rewritten, and an ordering through it still holds.
 - A new version keeps the original's mode, group, ACL and attributes, and its owner if root runs the program. Set-ID bits are kept only if the owner and group are. An original's other hard links keep the old contents.
 - A source file that changes during the run fails, and is picked up by the next run.
-- A killed run may leave one hidden copy. The next run that could replace that file removes it, and counts its space only once it's gone. `plan` assumes that it will go.
+- A killed run may leave one hidden copy. The next run that could replace that file removes it, and counts its space only once it's gone. `plan` assumes that it will go, and can't tell apart the copies of files whose names share their first 219 bytes.
 
 ### Orderings
 - A name is a path below SOURCE. Spaces around it are dropped, and `./` may go before it, as it has to for a line's first name if that starts with `#`. A name can't contain `->` or a line break.
@@ -36,16 +36,16 @@ SPEC.md is a brief. These are the readings that the owner might want changed.
 - If the disk refuses a copy that should fit, that file is planned again with a margin of 4, 16, 64 and then 256 blocks, which the reserve may pay for. After that it fails.
 - With no free inodes the run stops, and spends nothing more.
 - Root doesn't go further into ext4's reserved blocks than the disk already has, unless `--room` says so, but it reuses what it frees there.
-- `--room` is about the start of one run, and isn't remembered.
+- `--room` is about the start of one run, and isn't remembered. From there the run keeps its own count, by what each original frees at the moment it's replaced. So it can't see that a reader still holds a file's space, unless the disk itself runs short.
 
 ### The reserve
-- It has to be on TARGET's disk, have one name, not be part of the batch, and either have a label or be all zeros. Otherwise the command is refused.
+- It has to be on TARGET's disk, have one name, not be part of the batch, and either have a label or be all zeros, apart from the start of a label whose write failed. Otherwise the command is refused.
 - Its first block holds a label with its full size, and is never spent. A plain file of zeros is labeled when it's first spent, with the size of its real blocks. Holes count for nothing.
 - Every `apply` that names it pays back what's owed, whichever run spent it. `reserve FILE SIZE` sets a new full size, rounded up to whole blocks.
 - If shrinking it makes no room twice in a row, or fails, the run goes on without it.
 
 ### Running
-- A second run on the same TARGET or reserve is refused as busy. `plan` takes no lock.
+- A second run on the same TARGET or reserve is refused as busy. One on a folder above or below TARGET isn't, and the last to replace a file wins. `plan` takes no lock.
 - SIGINT, SIGTERM and SIGHUP stop `apply` after the file that it's copying. It still rebuilds the reserve and reports.
 - If a bug stops `apply` while it's planning or copying, it says so, and still rebuilds the reserve and reports. The files that it had replaced are then counted as already new, and `--room` counts from its starting figure.
 - A line that can't be written to standard output goes to standard error, and the run carries on.

@@ -46,19 +46,37 @@ The last command prints:
 ## How sure it is
 
 **Proved**
+
+The proofs are about the calls that the program makes. They take it that the disk does as it's told, and those about a file's contents assume that nothing changes the file while it's read.
+
+*Files*
 - The program never removes or truncates a file by its name. Apart from its own hidden copies, it opens only the reserve for writing. `plan` changes nothing.
-- A copy takes an original's place only after the copying has finished without an error. That it has the right bytes is only tested.
-- A file is replaced only once every file that must come before it is marked done, and a replacement is marked done only after its synced rename has succeeded. Reading the orderings, and recognizing a file that's new already, are only tested.
-- An original with another hard link is measured as freeing nothing.
-- A run counts the reserve as whole only if it has tried to rebuild it, and the level that it then reports has nothing owed. Measuring and wording that level are only tested.
+- A copy takes an original's place only after the copying has finished, with no write having failed. That it has the right bytes is only tested.
+- A file is replaced only once every file that must come before it is marked done. A file is marked done only after its synced rename has succeeded, or after it has been found equal to its new version and synced. Reading the orderings is only tested.
+- The program restores set-ID bits only on a copy that has the original's owner and group. That it does restore them, and that a copy starts without them, are only tested.
+
+*Room*
+- An original with another hard link is measured as freeing nothing, and no original as freeing more than its real blocks. The planner is given that figure for each file.
+- After each replacement, a run credits itself with what the original is then measured to free, less the copy's real blocks. The rest of the count behind `--room`, including abandoned copies and the reserve, is only tested. So is measuring what a copy will need.
+
+*The reserve*
+- A file is accepted as a reserve only if it begins as a label does, or is all zeros apart from a partly written label. `plan` and `apply` look for it under each of the batch's names, in both folders, and go on only if it's on TARGET's disk and isn't found. Recognizing it under a name is only tested.
+- A spend asks for just what the latest plan's first file lacks, rounded up to a block. No cut takes off more than is still to be given up, or touches the first block. Measuring what the reserve holds is only tested.
+- A label with the full size is written and synced before the reserve is cut. If there's no room to write it again, one that reads back is synced instead. That a label reads back as the same size is only tested.
+- Unless it's killed or panics in its last steps, a run that may have spent anything ends by trying to pay the reserve back, and doesn't exit with 2. It counts the reserve as whole only if the level that it then reports has nothing owed. That a rebuild takes back all that it can, and the report's wording, are only tested.
+
+*The report*
+- `apply` exits with 0 only if every file is marked done and the reserve counts as whole. It prints a line for each file that failed or is still to be replaced. What those lines say is only tested.
+- If the search was cut short, `plan` says so, as does `apply` before it spends.
 
 **Checked on every call**
-- Each plan keeps the orderings, has room for each copy, and stays within the reserve.
+- Each plan keeps the orderings, has room for each copy, and stays within the reserve. The check is proved to test just that. A plan that failed it would stop the run with a panic.
 
 **Tested**
-- A run replaces as many files as any order could, with the least reserve. It's compared with a model that tries every order. With many orderings the search may be cut short, and then `plan` says so, as does `apply` before it spends.
-- After a kill, a power cut or a disk error, each file is wholly old or new, the orderings hold, a debt is remembered, and the next run finishes. So too with two runs at once.
-- It plans again when freed space doesn't appear or the disk refuses a copy, and it refuses a reserve that holds data or is part of the batch.
-- The scripts in test/ try sparse files, hard links, the reserve and real kills on a real disk. Full disks are only simulated, or imitated with `--room` and injected errors.
+- A run replaces as many files as any order could, with the least reserve, unless the search was cut short. It's compared with a model that tries every order, on a full disk and with `--room`.
+- After a kill, a power cut or a disk error, each file is wholly old or new, the orderings hold, a debt is remembered, and the next run finishes. So too with two runs at once. Runs whose targets overlap are only tested to leave each file whole.
+- After a panic in planning, spending or copying, the reserve is still rebuilt or reported as owed, and the files that are left are named. The test makes the planner panic.
+- It plans again when freed space doesn't appear or the disk refuses a copy.
+- The scripts in test/ try sparse files, hard links, the reserve and real kills on a real disk. Full disks are only simulated, or imitated with `--room` and injected errors. Users other than the one who runs the tests are only simulated.
 
 NOTES.md has the finer rules.
