@@ -60,7 +60,7 @@ The proofs are about the calls that the program makes. They take it that the dis
 - After each replacement, a run credits itself with what the original is then measured to free, less the copy's real blocks. The rest of the count behind `--room`, including abandoned copies and the reserve, is only tested. So is measuring what a copy will need.
 
 *The reserve*
-- A file is accepted as a reserve only if it begins as a label does, or is all zeros apart from a partly written label. `plan` and `apply` look for it under each of the batch's names, in both folders, and go on only if it's on TARGET's disk and isn't found. Recognizing it under a name is only tested.
+- A file is accepted as a reserve only if it begins as a label does, or is all zeros apart from a partly written label. `apply` looks for it under each of the batch's names, in both folders, and goes on only if it's on TARGET's disk and isn't found. Recognizing it under a name is only tested.
 - A spend asks for just what the latest plan's first file lacks, rounded up to a block. No cut takes off more than is still to be given up, or touches the first block. Measuring what the reserve holds is only tested.
 - A label with the full size is written and synced before the reserve is cut. If there's no room to write it again, one that reads back is synced instead. That a label reads back as the same size is only tested.
 - Unless it's killed or panics in its last steps, a run that may have spent anything ends by trying to pay the reserve back, and doesn't exit with 2. It counts the reserve as whole only if the level that it then reports has nothing owed. That a rebuild takes back all that it can, and the report's wording, are only tested.

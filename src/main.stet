@@ -133,6 +133,13 @@ fn preview(source: Path, target: Path, options: Options) -> Outcome {
 }
 
 fn apply(source: Path, target: Path, options: Options) -> Outcome {
+  // A run gets the batch that was surveyed, and the reserve that was checked against it.
+  claim before saver.run(_, _, _, given, spare) {
+    any survey(_, _, _, checked) returned found {
+      identical(found, given) and identical(checked, spare)
+    }
+  }
+
   target_folder = io.Folder.open_to_edit(target)
 
   // Two runs would each count on the same room. A lock on the folder takes no space.
@@ -176,6 +183,8 @@ fn run(command: Command) -> Outcome {
 }
 
 fn main() -> u8 {
+  claim every saver.run returned outcome { result == outcome.exit_code() }
+
   command = cli.read<Command>("noroom") catch e { return cli.report(e) }
   run(command).exit_code() catch e {
     message = match e {

@@ -8,6 +8,7 @@ pub data Outcome { is_all_new: Bool, is_reserve_whole: Bool }
 
 pub fn Outcome.exit_code(self) -> u8 {
   claim (result == 0) == (@is_all_new and @is_reserve_whole)
+  claim result != 2  // That one means that the command didn't start.
   claim (result >= 3) == not @is_reserve_whole
 
   match (@is_all_new, @is_reserve_whole) {
