@@ -485,6 +485,23 @@ test "what a batch keeps of a plain ballast file is owed, until a later run has 
   })
 }
 
+test "a reserve that was made larger by hand is rebuilt to that size" with scenarios {
+  with_tool(() => {
+    add_file("a", 8, 8)
+    add_reserve(3)
+    labeled = read_file_bytes("spare") else panic("it was just made")
+    write_file("spare", labeled + List.filled(12 * block, u8(0)))
+    set_free(0)
+    expect run_command("apply new disk --reserve spare") == printed(0, [
+      "spending 32.0 KiB of the reserve",
+      "replaced a (needs 32.0 KiB, frees 32.0 KiB)",
+      "reserve: whole at 64.0 KiB",
+      "1 replaced, 0 already new, 0 left",
+    ])
+    expect blocks_in("spare") == 16
+  })
+}
+
 test "a reserve is refused if it's in the batch or on another disk" with scenarios {
   with_tool(() => {
     add_file("a", 1, 1)
