@@ -32,6 +32,11 @@ pub fn Reserve.new(take file: io.File) -> Reserve {
     }
   }
 
+  // All that it holds is to be kept, so no part of it can be spent without being owed.
+  claim if succeeds {
+    last file_details.metadata_of returned found and result.full >= held_by(found)
+  }
+
   metadata = file_details.metadata_of(file)
   if metadata.kind is not :file { fail Refusal { message: "{file.name} isn't a regular file" } }
   if metadata.links > 1 {

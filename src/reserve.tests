@@ -57,6 +57,24 @@ test "a spend gives up what was asked in whole blocks, but never the label's blo
   expect Reserve(io.open("spare")).level().owed() == blocks * 4096
 }
 
+type Blocks = Int where 1 <= it <= 12
+
+test "whatever a spend gives up is owed, whatever the label said" (
+  labeled: Blocks?,
+  held: Blocks,
+  asked: Blocks,
+) {
+  head = if labeled is some(blocks) { label(blocks * 4096) } else { "" }
+  io.save("spare", concat([head, List.filled(held * 4096 - head.size, u8(0))]))
+  reserve = Reserve(io.open_to_write("spare"))
+  owed_before = reserve.level().owed()
+  expect owed_before == max((labeled else 0) - held, 0) * 4096
+
+  _ = reserve.spend(asked * 4096)
+  given_up = held * 4096 - io.read("spare").size
+  expect Reserve(io.open("spare")).level().owed() == owed_before + given_up
+}
+
 test "a power cut during a plain file's first spend doesn't lose the debt" {
   io.save("spare", List.filled(4 * 4096, u8(0)))
   reserve = Reserve(io.open_to_write("spare"))
