@@ -40,7 +40,7 @@ SPEC.md is a brief. These are the readings that the owner might want changed.
 
 ### The reserve
 - It has to be on TARGET's disk, have one name, not be part of the batch, and either have a label or be all zeros, apart from the start of a label whose write failed. Otherwise the command is refused.
-- Its first block holds a label with its full size, and is never spent. A plain file of zeros is labeled when it's first spent, with the size of its real blocks. Holes count for nothing.
+- Its first block holds a label with its full size, and is never spent. A plain file of zeros is labeled when it's first spent, with the size of its real blocks. So is one that has been made larger than its label says. Holes count for nothing.
 - Every `apply` that names it pays back what's owed, whichever run spent it. `reserve FILE SIZE` sets a new full size, rounded up to whole blocks.
 - If shrinking it makes no room twice in a row, or fails, the run goes on without it.
 

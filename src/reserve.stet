@@ -45,7 +45,7 @@ pub fn Reserve.new(take file: io.File) -> Reserve {
 
   head = file.read_exact(0, min(metadata.size, label_size)) else fail file.error(:changed)
   labeled_size = read_label(head)
-  full = labeled_size else held_by(metadata)
+  full = max(labeled_size else 0, held_by(metadata))
   if labeled_size is none and not is_blank(file, head, full) {
     fail Refusal { message: "{file.name} holds data, so it can't be a reserve" }
   }
