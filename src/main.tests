@@ -704,6 +704,32 @@ test "a runaway writer doesn't get the whole reserve" with scenarios {
   })
 }
 
+// Applies the batch while another program takes up to `blocks` whenever the reserve has shrunk.
+fn apply_beside_writer(blocks: Int) -> CommandResult {
+  var held = blocks_in("spare")
+  run_beside("apply new disk --reserve spare", _ => main_host().edit_disk(disk => {
+    held_before = replace(edit held, disk.files["spare"].size / block)
+    if held < held_before { disk.free_bytes = max(disk.free_bytes - blocks * block, 0) }
+  }))
+}
+
+test "a log that takes a block of each spend doesn't stop the batch" with scenarios {
+  with_tool(() => {
+    for name in ["a", "b"] { add_file(name, 1, 1) }
+    add_reserve(100)
+    set_free(0)
+    expect apply_beside_writer(1) == printed(3, [
+      "spending 4.0 KiB of the reserve",
+      "note: 4.0 KiB less is free than expected",
+      "spending 20.0 KiB of the reserve",
+      "replaced a (needs 4.0 KiB, frees 4.0 KiB)",
+      "replaced b (needs 4.0 KiB, frees 4.0 KiB)",
+      "reserve: 8.0 KiB of 404.0 KiB is owed",
+      "2 replaced, 0 already new, 0 left",
+    ])
+  })
+}
+
 test "a disk that refuses what should fit is given a margin" with scenarios {
   with_tool(() => {
     add_file("a", 2, 2)
