@@ -730,6 +730,26 @@ test "a log that takes a block of each spend doesn't stop the batch" with scenar
   })
 }
 
+test "a writer that takes a little of each spend costs no file, and only what it took is owed" (
+  seed: u32,
+) with scenarios {
+  var rng = random.new(seed)
+  jobs = model.random_jobs(edit rng, 3, 8, 0)
+  appetite = 1 + rng.below(16)
+  with_tool(() => {
+    for id, job in jobs { add_job(id, job) }
+    add_reserve(400)
+    set_free(0)
+    result = apply_beside_writer(appetite)
+    for id in 0..jobs.size { expect is_new("f{id}") }
+
+    growth = jobs.sum(job => job.need - job.frees)
+    owed = 401 - blocks_in("spare")
+    expect owed <= max(growth + appetite * result.stdout.count("spending"), 0)
+    expect result.exit_code == if owed > 0 { 3 } else { 0 }
+  })
+}
+
 test "a disk that refuses what should fit is given a margin" with scenarios {
   with_tool(() => {
     add_file("a", 2, 2)
