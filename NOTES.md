@@ -42,7 +42,7 @@ SPEC.md is a brief. These are the readings that the owner might want changed.
 - It has to be on TARGET's disk, have one name, not be part of the batch, and either have a label or be all zeros, apart from the start of a label whose write failed. Otherwise the command is refused.
 - Its first block holds a label with its full size, and is never spent. A plain file of zeros is labeled when it's first spent, with the size of its real blocks. So is one that has been made larger than its label says. Holes count for nothing.
 - Every `apply` that names it pays back what's owed, whichever run spent it. `reserve FILE SIZE` sets a new full size, rounded up to whole blocks.
-- If shrinking it makes no room twice in a row, or fails, the run goes on without it.
+- If a spend falls short because something else took its space, the next one adds a cushion: 4 blocks, then four times as much each time, or what went missing if that's more. The widest is 256 blocks, or an eighth of what's left of the reserve if that's less, but at least 4. If that falls short too, or shrinking it fails, the run goes on without it.
 
 ### Running
 - A second run on the same TARGET or reserve is refused as busy. One on a folder above or below TARGET isn't, and the last to replace a file wins. `plan` takes no lock.

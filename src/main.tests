@@ -698,8 +698,8 @@ test "a runaway writer doesn't get the whole reserve" with scenarios {
     add_reserve(100)
     set_free(0)
     result = run_beside("apply new disk --reserve spare", _ => set_free(0))
-    expect result.exit_code == 4 and blocks_in("spare") == 97
-    expect result.stdout.contains("going on without the reserve (shrinking it makes no room)")
+    expect result.exit_code == 4 and blocks_in("spare") == 101 - 2 - 6 - 13
+    expect result.stdout.contains("without the reserve (shrinking it keeps making too little room)")
     expect read_file_bytes("disk/a") == old_bytes(2)
   })
 }
@@ -723,6 +723,7 @@ test "a log that takes a block of each spend doesn't stop the batch" with scenar
       "note: 4.0 KiB less is free than expected",
       "spending 20.0 KiB of the reserve",
       "replaced a (needs 4.0 KiB, frees 4.0 KiB)",
+      "note: 4.0 KiB less is free than expected",
       "replaced b (needs 4.0 KiB, frees 4.0 KiB)",
       "reserve: 8.0 KiB of 404.0 KiB is owed",
       "2 replaced, 0 already new, 0 left",
@@ -747,6 +748,16 @@ test "a writer that takes a little of each spend costs no file, and only what it
     owed = 401 - blocks_in("spare")
     expect owed <= max(growth + appetite * result.stdout.count("spending"), 0)
     expect result.exit_code == if owed > 0 { 3 } else { 0 }
+  })
+}
+
+test "a writer that takes over a MiB of each spend gets just two" with scenarios {
+  with_tool(() => {
+    for name in ["a", "b", "c"] { add_file(name, 400, 400) }
+    add_reserve(3000)
+    set_free(0)
+    result = apply_beside_writer(each(300, 3000))
+    expect result.exit_code == 4 and result.stdout.count("spending") == 2
   })
 }
 

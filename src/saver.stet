@@ -2,6 +2,7 @@
 import sockets { SignalQueue }
 import tasks
 import ./batch { Batch, Pending }
+import ./cushions
 import ./folders { Folders }
 import ./gauge { Gauge }
 import ./jobs { Job }
@@ -10,10 +11,6 @@ import ./planner { Plan }
 import ./report { Outcome }
 import ./reserve { Reserve }
 
-// If shrinking the reserve makes no room this many times in a row, a snapshot or a runaway writer
-// is getting it, and the rest is kept.
-const max_wasted_spends = 2
-
 type Saver {
   folders: read Folders,
   signals: read SignalQueue,
@@ -21,7 +18,7 @@ type Saver {
   batch: Batch,
   reserve: read Reserve?,
   trusts_reserve: Bool = true,
-  wasted_spends: Int = 0,
+  cushion: Size = 0,  // how much the next spend leaves for other writers
   is_stopping: Bool = false,
 }
 
@@ -125,22 +122,28 @@ fn settled_room(folders: Folders, edit gauge: Gauge) -> Int {
 // Returns all the room that there is, with the reserve's, once no file fits in it. Returns none if
 // it stops for another reason.
 fn Saver.replace_all(edit self) -> Int? {
+  proved require @cushion == 0
   claim @batch.entries.size == (old @batch).entries.size
   claim before planner.plan(planned, _, _) {
     last Batch.pending returned pending and planned == pending.jobs
   }
 
   // A spend is just what the latest plan's first file lacks, of the room that was last measured.
+  // Only after one has fallen short may it be more, by up to 256 blocks.
   claim before Reserve.spend(_, amount) {
     last planner.plan(planned, room, _) returned plan
       and last Gauge.room returned room
       and plan.order.first() is some(first)
-      and amount == planned[first].need - room
-      and 0 < amount <= plan.reserve
+      and 0 < planned[first].need - room <= plan.reserve
+      and 0 <= amount - (planned[first].need - room) <= 256 * old @folders.block
+      and (amount == planned[first].need - room or last Saver.make_room returned false)
       and (plan.is_best or report.cut_short called)
   }
 
   loop {
+    invariant @cushion <= 256 * old @folders.block
+    invariant @cushion == 0 or last Saver.make_room returned false
+
     @batch.confirm_ready(@folders)
     pending = @batch.pending(@folders)
     if pending.jobs.is_empty() { return none }
@@ -163,7 +166,7 @@ fn Saver.replace_all(edit self) -> Int? {
     // Reserve is only ever spent here, for the first step of a plan that's freshly measured.
     if need > room {
       if not plan.is_best { report.cut_short() }
-      if not @make_room(pending.positions[first], need, room) { continue }
+      if not @make_room(need, room, spendable) { continue }
     }
 
     @follow(pending, plan, max(room, need))
@@ -215,12 +218,13 @@ fn Saver.replace(edit self, position: Size, job: Job) -> Bool {
 }
 
 // Shrinks the reserve to bring `room` up to a file's `need`, and returns whether that worked.
-fn Saver.make_room(edit self, position: Size, need: Size, room: Int) -> Bool {
+fn Saver.make_room(edit self, need: Size, room: Int, spendable: Size) -> Bool {
   reserve = @reserve else panic("a plan spends nothing if there's no reserve")
+  amount = min(need - room + @cushion, spendable)
 
   // This comes first, so that it's been said even if the run is killed.
-  say("spending {size(need - room)} of the reserve")
-  released = reserve.spend(need - room) catch e {
+  say("spending {size(amount)} of the reserve")
+  released = reserve.spend(amount) catch e {
     @distrust_reserve(e.unquoted())
     return false
   }
@@ -228,12 +232,18 @@ fn Saver.make_room(edit self, position: Size, need: Size, room: Int) -> Bool {
   @gauge.record(released)
   var room_now = @gauge.room()
   if room_now < need { room_now = settled_room(@folders, edit @gauge) }
-  @wasted_spends = if room_now > room { 0 } else { @wasted_spends + 1 }
-  if @wasted_spends >= max_wasted_spends { @distrust_reserve("shrinking it makes no room") }
+  if room_now >= need {
+    @cushion = 0
+    return true
+  }
 
-  // If something else took a part, it's likely to again.
-  if room < room_now < need { @batch.widen_margin(position, @folders.block) }
-  room_now >= need
+  lost = room + released - room_now
+  match cushions.widened(@cushion, lost, spendable - released, @folders.block) {
+    some(wider) => @cushion = wider
+    none => @distrust_reserve("shrinking it keeps making too little room")
+  }
+
+  false
 }
 
 fn Saver.distrust_reserve(edit self, reason: Str) {
