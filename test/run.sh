@@ -38,6 +38,15 @@ if python3 -c 'import os; os.setxattr("disk/linked", "user.tag", b"kept")' 2> /d
   python3 -c 'import os; assert os.getxattr("disk/linked", "user.tag") == b"kept"'
 fi
 
+# A program keeps its right to listen on a low port, if this user may give one.
+fill new/linked 3
+net_bind='bytes.fromhex("01000002 00040000") + bytes(12)'
+if python3 -c "import os; os.setxattr('disk/linked', 'security.capability', $net_bind)" 2> /dev/null
+then
+  "$PROGRAM" apply new disk > out
+  python3 -c "import os; assert os.getxattr('disk/linked', 'security.capability') == $net_bind"
+fi
+
 # A symbolic link isn't replaced or followed.
 ln -s ../backup disk/link; fill new/link 1
 if "$PROGRAM" apply new disk > out; then fail 'a link was replaced'; fi
