@@ -31,21 +31,28 @@ diff -r new disk
 cmp backup backup.before
 [ "$(stat -c '%a %b' disk/sparse)" = '4550 16' ] || fail "got $(stat -c '%a %b' disk/sparse)"
 
-# It keeps the original's attributes, if this disk has them.
+# It keeps all of the original's attributes, of each kind that this disk and this user can have.
+attributes() {
+  python3 -c 'import os, sys; f = sys.argv[1]
+print(sorted((name, os.getxattr(f, name)) for name in os.listxattr(f)))' "$1"
+}
+python3 - <<'PYTHON'
+import contextlib, os, struct
+acl = [(1, 6, -1), (2, 4, os.getuid()), (4, 4, -1), (16, 4, -1), (32, 4, -1)]
+for name, value in {
+    "user.tag": b"kept",
+    "trusted.tag": b"kept",
+    "security.tag": b"kept",
+    "security.capability": struct.pack("<5I", 0x02000001, 1 << 10, 0, 0, 0),  # net_bind_service
+    "system.posix_acl_access": b"\2\0\0\0" + b"".join(struct.pack("<HHi", *row) for row in acl),
+}.items():
+    with contextlib.suppress(OSError):
+        os.setxattr("disk/linked", name, value)
+PYTHON
+before=$(attributes disk/linked)
 fill new/linked 2
-if python3 -c 'import os; os.setxattr("disk/linked", "user.tag", b"kept")' 2> /dev/null; then
-  "$PROGRAM" apply new disk > out
-  python3 -c 'import os; assert os.getxattr("disk/linked", "user.tag") == b"kept"'
-fi
-
-# A program keeps its right to listen on a low port, if this user may give one.
-fill new/linked 3
-net_bind='bytes.fromhex("01000002 00040000") + bytes(12)'
-if python3 -c "import os; os.setxattr('disk/linked', 'security.capability', $net_bind)" 2> /dev/null
-then
-  "$PROGRAM" apply new disk > out
-  python3 -c "import os; assert os.getxattr('disk/linked', 'security.capability') == $net_bind"
-fi
+"$PROGRAM" apply new disk > out
+[ "$(attributes disk/linked)" = "$before" ] || fail "got $(attributes disk/linked), not $before"
 
 # A symbolic link isn't replaced or followed.
 ln -s ../backup disk/link; fill new/link 1
