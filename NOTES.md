@@ -21,7 +21,7 @@ SPEC.md is a brief. These are the readings that the owner might want changed.
 - Only regular files that exist are replaced. One that's missing, a link, unreadable or on another disk than TARGET fails, and holds back only the files that must follow it. No folder is made.
 - The batch is refused if SOURCE holds anything but regular files and folders, or a name like a hidden copy's (`.NAME.HASH.saving~`), or if an original is inside SOURCE.
 - A file that has its new bytes already counts as done, whoever wrote them. It's synced and not rewritten, and an ordering through it still holds.
-- A new version keeps the original's mode, group, ACL and attributes, and its owner if root runs the program. Set-ID bits are kept only if the owner and group are. An original's other hard links keep the old contents.
+- A new version keeps the original's mode, ACL and extended attributes, but not its `chattr` flags. It keeps its owner and its `setcap` capabilities if root runs the program. It keeps its group too, unless the user can't give it that group: then the file fails if the group had rights of its own. Set-ID bits are kept only if the owner and group are. An original's other hard links keep the old contents.
 - A source file that changes during the run fails, and is picked up by the next run.
 - A killed run may leave one hidden copy. The next run that could replace that file removes it, and counts its space only once it's gone. `plan` assumes that it will go, and can't tell apart the copies of files whose names share their first 219 bytes.
 

@@ -30,6 +30,9 @@ pub data Abandoned { of_files: List<Text> = [], space: Size = 0 }
 // mode and attributes, even if that's read-only.
 const draft_options = file_changes.SaveOptions { overwrite: :read_only }
 
+// The attribute in which `setcap` keeps a program's privileges. A draft doesn't inherit it.
+const capabilities_attribute = "security.capability"
+
 // A draft's name has room for 222 bytes of its file's name, which is cut between two characters.
 const shortest_cut_name = 219
 
@@ -149,7 +152,8 @@ pub fn Folders.replace(self, name: Str, version: NewVersion) -> Swap {
   source = @source.open(name)
   file_changes.with_uncommitted_file_in(@target, name, draft_options, draft => {
     original = draft.replaces else fail @target.error(name, :missing)
-    used = fill(draft.file, source, version.layout, original) catch FsError(reason) {
+    capabilities = @capabilities(name, original)
+    used = fill(draft.file, source, version.layout, original, capabilities) catch FsError(reason) {
       fail @target.error(name, reason)
     }
 
@@ -162,7 +166,26 @@ pub fn Folders.replace(self, name: Str, version: NewVersion) -> Swap {
   })
 }
 
-fn fill(draft: FileId, source: io.File, layout: Layout, original: Metadata) -> Size {
+// Reads the capabilities of the very file whose owner and mode a draft has inherited.
+fn Folders.capabilities(self, name: Str, original: Metadata) -> List<u8>? {
+  file = @target.open(name)
+  found = match FileInfo.get_attribute(file.handle, capabilities_attribute) {
+    :ok(bytes) => bytes
+    :failed(:missing | :unsupported) => return none
+    :failed(reason) => fail file.error(reason)
+  }
+
+  if not file_details.metadata_of(file).is_same_file(original) { fail file.error(:changed) }
+  found
+}
+
+fn fill(
+  draft: FileId,
+  source: io.File,
+  layout: Layout,
+  original: Metadata,
+  capabilities: List<u8>?,
+) -> Size {
   // Set-ID bits never pass to another owner or group, whose rights they would hand out.
   claim before FileControl.chmod_in(file, _, mode) {
     last FileInfo.stat_of(draft) returned :ok(written)
@@ -177,6 +200,13 @@ fn fill(draft: FileId, source: io.File, layout: Layout, original: Metadata) -> S
   }
 
   blocks.write_copy(source, layout, draft)
+
+  // A write would clear these, so they come after the last. Only root may grant them.
+  if capabilities is some(bytes) {
+    outcome = FileControl.set_attribute(draft, capabilities_attribute, bytes)
+    if outcome is :failed(reason) and reason != :denied { fail reason }
+  }
+
   written = match FileInfo.stat_of(draft) {
     :ok(metadata) => metadata
     :failed(reason) => fail reason

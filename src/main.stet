@@ -36,6 +36,7 @@ claim never uses files except [
   system.Disk.resize,
   system.Disk.reserve,
   unix.FileControl.chmod_in,
+  unix.FileControl.set_attribute,
 ]
 
 // Other than a draft, only the reserve is ever opened for writing.
@@ -51,6 +52,13 @@ claim never uses Reserve.set_full_size except [fill_reserve]
 
 // Apart from what a draft inherits, a mode is set in just one place, which guards the set-ID bits.
 claim never uses unix.FileControl.chmod_in except [
+  folders.fill,
+  file_changes.with_uncommitted_file_in,
+  file_changes.PendingFile.commit,
+]
+
+// Likewise for an attribute.
+claim never uses unix.FileControl.set_attribute except [
   folders.fill,
   file_changes.with_uncommitted_file_in,
   file_changes.PendingFile.commit,

@@ -216,6 +216,28 @@ test "set-ID bits are kept only if both the owner and the group are" with scenar
   })
 }
 
+test "a file fails if its group has rights of its own and can't be kept" with scenarios {
+  with_tool(() => {
+    add_file("a", 1, 1)
+    main_host().run_function(() => file_details.chown("disk/a", 7, 9) catch e { panic("{e}") })
+    chmod("disk/a", 0o640)
+    main_host().edit_disk(disk => (disk.user, disk.group) = (7, 7))
+    expect run_command("apply new disk").exit_code == 1 and not is_new("a")
+  })
+}
+
+test "a user who may not grant capabilities still replaces the file, but other errors fail it"
+    with scenarios {
+  with_tool(() => {
+    add_file("a", 1, 1)
+    reason: system.FsError = each(:denied, :other)
+    unix.FileInfo.get_attribute.answer_next(:ok([1, 0, 0, 2]))
+    unix.FileControl.set_attribute.answer_next(:failed(reason))
+    _ = run_command("apply new disk")
+    expect is_new("a") == (reason is :denied)
+  })
+}
+
 test "a read-only original is replaced too" with scenarios {
   with_tool(() => {
     add_file("a", 1, 1)
