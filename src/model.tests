@@ -40,3 +40,10 @@ pub fn random_jobs(edit rng: random.Rng, count: Int, largest: Int, orderings: In
 
   jobs
 }
+
+// Makes a batch in which most files grow. With dozens of them, the search is often cut short.
+pub fn growing_jobs(seed: Int, count: Int, largest: Int, growth: Int, orderings: Int) -> List<Job> {
+  var rng = random.new(seed)
+  random_jobs(edit rng, count, largest, orderings)
+    .map(job => Job { ..job, need: job.need + growth })
+}

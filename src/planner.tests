@@ -30,6 +30,14 @@ test "no order does more jobs, or as many with less reserve" (seed: u32) {
   }
 }
 
+test "a cheaper order that turns up late is carried on as far as the reserve allows" {
+  jobs = model.growing_jobs(seed: 4, count: 70, largest: 30, growth: 8, orderings: 40)
+  chosen = plan(jobs, 0, 150)
+  for id in 0..jobs.size {
+    expect not model.can_be_followed(jobs, chosen.order + [id], 150)
+  }
+}
+
 test "the check refuses a repeat, a broken ordering and a copy with no room" {
   jobs = [Job { need: 2, frees: 5 }, Job { need: 5, frees: 5, after: [0] }]
   expect is_safe(jobs, [0, 1], 2)
