@@ -50,14 +50,14 @@ fn is_safe(jobs: [Job], order: [Size], room: Int) -> Bool {
   true
 }
 
-pub fn plan(jobs: [Job], room: Int, spendable: Size) -> Plan {
+pub fn plan(jobs: [Job], room: Int, spendable: Size, effort: Int = search.usual_effort) -> Plan {
   claim every at, id in result.order {
     may_follow(jobs, result.order[..at], id, room + result.reserve)
   }
 
   claim 0 <= result.reserve <= spendable
 
-  chosen = cheapest_longest(jobs, room, spendable)
+  chosen = cheapest_longest(jobs, room, spendable, effort)
   if not (0 <= chosen.reserve <= spendable and is_safe(jobs, chosen.order, room + chosen.reserve)) {
     panic("the search made a plan that isn't safe")
   }
@@ -66,8 +66,8 @@ pub fn plan(jobs: [Job], room: Int, spendable: Size) -> Plan {
 }
 
 // Finds the longest order with the whole reserve, and then looks for one as long that needs less.
-fn cheapest_longest(jobs: [Job], room: Int, spendable: Size) -> Plan {
-  search.Found { order, is_best } = search.longest_order(jobs, room + spendable)
+fn cheapest_longest(jobs: [Job], room: Int, spendable: Size, effort: Int) -> Plan {
+  search.Found { order, is_best } = search.longest_order(jobs, room + spendable, effort: effort)
   var best = Plan { reserve: reserve_for(jobs, order, room), order, is_best }
   var too_little = -1, tries = 0
   while too_little + 1 < best.reserve {
@@ -82,7 +82,7 @@ fn cheapest_longest(jobs: [Job], room: Int, spendable: Size) -> Plan {
     }
 
     tries += 1
-    found = search.longest_order(jobs, room + allowed, at_least: best.order.size)
+    found = search.longest_order(jobs, room + allowed, at_least: best.order.size, effort: effort)
     if found.order.size >= best.order.size {
       best.reserve = reserve_for(jobs, found.order, room)
       best.order = found.order

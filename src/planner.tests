@@ -38,6 +38,18 @@ test "a cheaper order that turns up late is carried on as far as the reserve all
   }
 }
 
+test "however soon the search is cut short, a job that's left out can't be added" (seed: u32) {
+  var rng = random.new(seed)
+  for effort in [0, 100, 1000] {
+    jobs = model.growing_jobs(rng.below(1 << 30), count: 16, largest: 30, growth: 6, orderings: 10)
+    (room, spendable) = (rng.below(10), rng.below(90))
+    chosen = plan(jobs, room, spendable, effort: effort)
+    for id in 0..jobs.size {
+      expect not model.can_be_followed(jobs, chosen.order + [id], room + spendable)
+    }
+  }
+}
+
 test "the check refuses a repeat, a broken ordering and a copy with no room" {
   jobs = [Job { need: 2, frees: 5 }, Job { need: 5, frees: 5, after: [0] }]
   expect is_safe(jobs, [0, 1], 2)

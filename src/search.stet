@@ -5,7 +5,7 @@
 import ./jobs { Job, most_that_fit, ranked }
 
 // Each position that's tried costs one unit for each job. This much takes a fraction of a second.
-const usual_effort = 4_000_000
+pub const usual_effort = 4_000_000
 
 // `is_best` is false if the search ran out of effort, so that a longer order may exist.
 pub data Found { order: List<Size>, is_best: Bool }
