@@ -84,8 +84,9 @@ fn cheapest_longest(jobs: [Job], room: Int, spendable: Size, effort: Int) -> Pla
     tries += 1
     found = search.longest_order(jobs, room + allowed, at_least: best.order.size, effort: effort)
     if found.order.size >= best.order.size {
-      best.reserve = reserve_for(jobs, found.order, room)
-      best.order = found.order
+      // If the first search was cut short, this order may go further with the whole reserve.
+      best.order = search.greedy_order(jobs, room + spendable, preferred: found.order)
+      best.reserve = reserve_for(jobs, best.order, room)
     } else {
       too_little = allowed
       best.is_best = best.is_best and found.is_best

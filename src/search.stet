@@ -67,10 +67,9 @@ fn search_forward(jobs: [Job], room: Int, at_least: Int, effort: Int) -> Found {
     effort_left: effort,
   }
 
-  start = Position { order: [], is_open: List.filled(jobs.size, true), room }
-  search.offer(search.greedy_order(start, most_that_fit(jobs, search.ranked_ids, room)))
-  search.visit(search.with_gains(start))
-  order = search.greedy_order(start, search.best)
+  search.offer(greedy_order(jobs, room, most_that_fit(jobs, search.ranked_ids, room)))
+  search.visit(search.with_gains(Position.start(jobs, room)))
+  order = greedy_order(jobs, room, search.best)
   Found { is_best: order.size == jobs.size or not search.was_cut_short, order }
 }
 
@@ -81,6 +80,10 @@ fn followers_of(jobs: [Job]) -> List<List<Size>> {
   }
 
   followers
+}
+
+fn Position.start(jobs: [Job], room: Int) -> Position {
+  Position { order: [], is_open: List.filled(jobs.size, true), room }
 }
 
 fn Position.is_ready(self, jobs: [Job], id: Size) -> Bool {
@@ -111,11 +114,12 @@ fn Search.offer(edit self, order: [Size]) {
 }
 
 // Keeps doing the first job that can be done, going by `preferred` and then by rank.
-fn Search.greedy_order(self, take position: Position, preferred: [Size]) -> List<Size> {
+pub fn greedy_order(jobs: [Job], room: Int, preferred: [Size]) -> List<Size> {
   is_preferred = Set.of(preferred)
-  var queue = preferred + @ranked_ids.filter(id => not is_preferred.has(id))
-  while queue.find_where(id => position.can_do(@jobs, id)) is some(at) {
-    position.do(@jobs, queue.remove(at))
+  var position = Position.start(jobs, room)
+  var queue = preferred + ranked(jobs).filter(id => not is_preferred.has(id))
+  while queue.find_where(id => position.can_do(jobs, id)) is some(at) {
+    position.do(jobs, queue.remove(at))
   }
 
   position.order
