@@ -760,7 +760,7 @@ test "a writer that takes a little of each spend costs no file, and only what it
   jobs = model.random_jobs(edit rng, 3, 8, 0)
   appetite = 1 + rng.below(16)
   with_tool(() => {
-    for id, job in jobs { add_job(id, job) }
+    add_jobs(jobs)
     add_reserve(400)
     set_free(0)
     result = apply_beside_writer(appetite)
@@ -933,6 +933,17 @@ fn add_job(id: Int, job: Job) {
   if job.frees == 0 { link("disk/f{id}", "./link{id}") }
 }
 
+// Puts the jobs' files on the machine, with their orderings in a file called order.
+fn add_jobs(jobs: [Job]) {
+  var lines = ""
+  for id, job in jobs {
+    add_job(id, job)
+    for first in job.after { lines.add("f{first} -> f{id}\n") }
+  }
+
+  write_file("order", lines)
+}
+
 // The rest of each line that begins with `start`, up to the next space.
 fn words_after(start: Str, text: Str) -> List<Text> {
   text.lines().filter_map(line => line.strip_prefix(start)?.cut(' ').0)
@@ -950,13 +961,7 @@ test "a run replaces as many files as any order could, with the least reserve" (
   while model.most_possible(jobs, room + least_reserve) < most { least_reserve += 1 }
 
   with_tool(() => {
-    var lines = ""
-    for id, job in jobs {
-      add_job(id, job)
-      for first in job.after { lines.add("f{first} -> f{id}\n") }
-    }
-
-    write_file("order", lines)
+    add_jobs(jobs)
     add_reserve(spendable)
 
     // A killed run's draft may hold some of the room.
@@ -982,6 +987,17 @@ test "a run replaces as many files as any order could, with the least reserve" (
     expect result.stdout.contains("reserve: {4 * owed}.0 KiB of") == (owed > 0)
     expect (result.exit_code == 0) == (most == jobs.size and owed == 0)
     expect words_after("replace f", planned.stdout).size == most
+  })
+}
+
+test "a run with no reserve says so too, if a better order may exist" with scenarios {
+  set_time_limit(120s)
+  with_tool(() => {
+    // A longer search fits 31 of these.
+    add_jobs(model.growing_jobs(seed: 31, count: 48, largest: 12, growth: 4, orderings: 24))
+    set_free(40)
+    result = run_command("apply new disk --order order")
+    expect result.exit_code == 1 and result.stdout.count("the search was cut short") == 1
   })
 }
 
