@@ -140,6 +140,9 @@ fn Saver.replace_all(edit self) -> Int? {
       and (plan.is_best or report.cut_short called)
   }
 
+  // No file is replaced by a plan that may not be the best, unless the user has been told.
+  claim before Saver.follow(_, _, plan, _) { plan.is_best or report.cut_short called }
+
   loop {
     invariant @cushion <= 256 * old @folders.block
     invariant @cushion == 0 or last Saver.make_room returned false
