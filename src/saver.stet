@@ -143,7 +143,9 @@ fn Saver.replace_all(edit self) -> Int? {
   // No file is replaced by a plan that may not be the best, unless the user has been told.
   claim before Saver.follow(_, _, plan, _) { plan.is_best or report.cut_short called }
 
+  var has_warned = false
   loop {
+    invariant not has_warned or report.cut_short called
     invariant @cushion <= 256 * old @folders.block
     invariant @cushion == 0 or last Saver.make_room returned false
 
@@ -164,14 +166,14 @@ fn Saver.replace_all(edit self) -> Int? {
     spendable = @spendable()
     plan = planner.plan(pending.jobs, room, spendable)
     first = plan.order.first() else return room + spendable
-    need = pending.jobs[first].need
-
-    // Reserve is only ever spent here, for the first step of a plan that's freshly measured.
-    if need > room {
-      if not plan.is_best { report.cut_short() }
-      if not @make_room(need, room, spendable) { continue }
+    if not plan.is_best and not has_warned {
+      report.cut_short()
+      has_warned = true
     }
 
+    // Reserve is only ever spent here, for the first step of a plan that's freshly measured.
+    need = pending.jobs[first].need
+    if need > room and not @make_room(need, room, spendable) { continue }
     @follow(pending, plan, max(room, need))
   }
 }
