@@ -50,7 +50,13 @@ fn is_safe(jobs: [Job], order: [Size], room: Int) -> Bool {
   true
 }
 
-pub fn plan(jobs: [Job], room: Int, spendable: Size, effort: Int = search.usual_effort) -> Plan {
+pub fn plan(
+  jobs: [Job],
+  room: Int,
+  spendable: Size,
+  _earlier: [Size] = [],
+  effort: Int = search.usual_effort,
+) -> Plan {
   claim every at, id in result.order {
     may_follow(jobs, result.order[..at], id, room + result.reserve)
   }

@@ -50,6 +50,20 @@ test "however soon the search is cut short, a job that's left out can't be added
   }
 }
 
+test "a plan is never worse than an earlier order that can still be followed" (seed: u32) {
+  var rng = random.new(seed)
+  jobs = model.growing_jobs(seed, count: 12, largest: 30, growth: 6, orderings: 8)
+  (room, spendable) = (rng.below(10), rng.below(90))
+  earlier = plan(jobs, room, spendable)
+  again = plan(jobs, room, spendable, earlier.order, effort: each(0, 100))
+  expect (again.order.size, -again.reserve) >= (earlier.order.size, -earlier.reserve)
+
+  // One that no longer fits does no harm.
+  tighter = plan(jobs, room, spendable / 2, earlier.order)
+  fresh = plan(jobs, room, spendable / 2)
+  expect (tighter.order.size, tighter.reserve) == (fresh.order.size, fresh.reserve)
+}
+
 test "the check refuses a repeat, a broken ordering and a copy with no room" {
   jobs = [Job { need: 2, frees: 5 }, Job { need: 5, frees: 5, after: [0] }]
   expect is_safe(jobs, [0, 1], 2)
