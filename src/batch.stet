@@ -41,6 +41,13 @@ pub type Batch { pub readonly entries: List<Entry> }
 // The replacements that could still be made. Job `id` is for the entry at `positions[id]`.
 pub data Pending { jobs: List<Job> = [], positions: List<Size> = [] }
 
+// The jobs for those of these entries that have one, in the same order.
+pub fn Pending.ids_of(self, positions: [Size]) -> List<Size> {
+  var ids = Map<Size, Size>()
+  for id, position in @positions { ids[position] = id }
+  positions.filter_map(position => ids.get(position))
+}
+
 pub fn survey(folders: Folders, items: [Item]) -> Batch {
   claim result.entries.size == items.size
   claim every at, entry in result.entries {

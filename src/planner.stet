@@ -50,11 +50,12 @@ fn is_safe(jobs: [Job], order: [Size], room: Int) -> Bool {
   true
 }
 
+// If the `earlier` order can still be followed, the result is at least as good.
 pub fn plan(
   jobs: [Job],
   room: Int,
   spendable: Size,
-  _earlier: [Size] = [],
+  earlier: [Size] = [],
   effort: Int = search.usual_effort,
 ) -> Plan {
   claim every at, id in result.order {
@@ -63,7 +64,7 @@ pub fn plan(
 
   claim 0 <= result.reserve <= spendable
 
-  chosen = cheapest_longest(jobs, room, spendable, effort)
+  chosen = cheapest_longest(jobs, room, spendable, earlier, effort)
   if not (0 <= chosen.reserve <= spendable and is_safe(jobs, chosen.order, room + chosen.reserve)) {
     panic("the search made a plan that isn't safe")
   }
@@ -72,9 +73,17 @@ pub fn plan(
 }
 
 // Finds the longest order with the whole reserve, and then looks for one as long that needs less.
-fn cheapest_longest(jobs: [Job], room: Int, spendable: Size, effort: Int) -> Plan {
+fn cheapest_longest(jobs: [Job], room: Int, spendable: Size, earlier: [Size], effort: Int) -> Plan {
   search.Found { order, is_best } = search.longest_order(jobs, room + spendable, effort: effort)
   var best = Plan { reserve: reserve_for(jobs, order, room), order, is_best }
+
+  // A search that's cut short may miss what an earlier one found.
+  resumed = search.greedy_order(jobs, room + spendable, preferred: earlier)
+  reserve = reserve_for(jobs, resumed, room)
+  if (resumed.size, -reserve) > (best.order.size, -best.reserve) {
+    best = Plan { order: resumed, reserve, is_best }
+  }
+
   var too_little = -1, tries = 0
   while too_little + 1 < best.reserve {
     // Usually the reserve isn't needed at all, or else the order in hand is the cheapest. So those

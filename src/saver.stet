@@ -143,7 +143,7 @@ fn Saver.replace_all(edit self) -> Int? {
   // No file is replaced by a plan that may not be the best, unless the user has been told.
   claim before Saver.follow(_, _, plan, _) { plan.is_best or report.cut_short called }
 
-  var has_warned = false
+  var has_warned = false, last_order = List<Size>()  // That order is of positions in the batch.
   loop {
     invariant not has_warned or report.cut_short called
     invariant @cushion <= 256 * old @folders.block
@@ -164,7 +164,8 @@ fn Saver.replace_all(edit self) -> Int? {
 
     room = settled_room(@folders, edit @gauge)
     spendable = @spendable()
-    plan = planner.plan(pending.jobs, room, spendable)
+    plan = planner.plan(pending.jobs, room, spendable, earlier: pending.ids_of(last_order))
+    last_order = plan.order.map(id => pending.positions[id])
     first = plan.order.first() else return room + spendable
     if not plan.is_best and not has_warned {
       report.cut_short()
