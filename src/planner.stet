@@ -50,6 +50,12 @@ fn is_safe(jobs: [Job], order: [Size], room: Int) -> Bool {
   true
 }
 
+// The effort for a run's next plan, once this many of its searches have been cut short. It plans
+// before each spend, so a batch of hundreds would take minutes. Its last plan is seldom bettered.
+pub fn effort_after(hard_plans: Int) -> Int {
+  if hard_plans < 50 { search.usual_effort } else { search.usual_effort / 100 }
+}
+
 // If the `earlier` order can still be followed, the result is at least as good.
 pub fn plan(
   jobs: [Job],

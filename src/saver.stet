@@ -143,9 +143,9 @@ fn Saver.replace_all(edit self) -> Int? {
   // No file is replaced by a plan that may not be the best, unless the user has been told.
   claim before Saver.follow(_, _, plan, _) { plan.is_best or report.cut_short called }
 
-  var has_warned = false, last_order = List<Size>()  // That order is of positions in the batch.
+  var hard_plans = 0, last_order = List<Size>()  // That order is of positions in the batch.
   loop {
-    invariant not has_warned or report.cut_short called
+    invariant hard_plans == 0 or report.cut_short called
     invariant @cushion <= 256 * old @folders.block
     invariant @cushion == 0 or last Saver.make_room returned false
 
@@ -164,12 +164,18 @@ fn Saver.replace_all(edit self) -> Int? {
 
     room = settled_room(@folders, edit @gauge)
     spendable = @spendable()
-    plan = planner.plan(pending.jobs, room, spendable, earlier: pending.ids_of(last_order))
+    plan = planner.plan(
+      pending.jobs,
+      room,
+      spendable,
+      pending.ids_of(last_order),
+      planner.effort_after(hard_plans),
+    )
     last_order = plan.order.map(id => pending.positions[id])
     first = plan.order.first() else return room + spendable
-    if not plan.is_best and not has_warned {
-      report.cut_short()
-      has_warned = true
+    if not plan.is_best {
+      if hard_plans == 0 { report.cut_short() }
+      hard_plans += 1
     }
 
     // Reserve is only ever spent here, for the first step of a plan that's freshly measured.
