@@ -865,6 +865,26 @@ test "a disk with no free inodes isn't given any reserve" with scenarios {
   })
 }
 
+// Has the disk report plenty of room and no free inodes, for the next few looks.
+fn use_up_inodes() {
+  room = 1 << 20
+  space = unix.DiskSpace { total: room, free: room, available: room, files: 99, files_free: 0 }
+  for _ in 0..3 { unix.FileInfo.disk_space.answer_next(:ok(space)) }
+}
+
+test "a plan says that a disk with no free inodes will stop the run" with scenarios {
+  with_tool(() => {
+    add_file("a", 2, 2)
+    use_up_inodes()
+    expect run_command("plan new disk") == printed(1, [
+      "free: 1.0 MiB",
+      "stopped: the disk has no free inodes, and each copy needs one",
+      "not reached: a",
+      "0 to replace, 0 already new, 1 left",
+    ])
+  })
+}
+
 test "a signal stops the run between files, and the reserve is rebuilt" with scenarios {
   with_tool(() => {
     add_reserve(4)
