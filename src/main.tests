@@ -869,7 +869,7 @@ test "a disk with no free inodes isn't given any reserve" with scenarios {
 fn use_up_inodes() {
   room = 1 << 20
   space = unix.DiskSpace { total: room, free: room, available: room, files: 99, files_free: 0 }
-  for _ in 0..3 { unix.FileInfo.disk_space.answer_next(:ok(space)) }
+  for _ in 0..9 { unix.FileInfo.disk_space.answer_next(:ok(space)) }
 }
 
 test "a plan says that a disk with no free inodes will stop the run" with scenarios {
@@ -882,6 +882,21 @@ test "a plan says that a disk with no free inodes will stop the run" with scenar
       "not reached: a",
       "0 to replace, 0 already new, 1 left",
     ])
+  })
+}
+
+test "with no free inodes, plan and apply end alike" (is_new_already: Bool, has_reserve: Bool)
+    with scenarios {
+  with_tool(() => {
+    add_file("a", 0, if is_new_already { 0 } else { 2 })
+    add_reserve(1)
+    options = if has_reserve { "--reserve spare" } else { "" }
+    for command in ["plan", "apply"] {
+      use_up_inodes()
+      result = run_command("{command} new disk {options}")
+      expect result.exit_code == if is_new_already { 0 } else { 1 }
+      expect result.stdout.contains("no free inodes") == not is_new_already
+    }
   })
 }
 
