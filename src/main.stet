@@ -135,9 +135,12 @@ fn preview(source: Path, target: Path, options: Options) -> Outcome {
   reserve = options.reserve.map(file => Reserve(io.open(file.path())))
   var files = survey(folders, source, options, reserve)
   pending = files.pending(folders)
-  room =
-    Gauge(target, options.room?.bytes).room() + folders.abandoned(files.names_not_failed()).space
-  report.preview(files, pending, room, reserve?.level())
+  var gauge = Gauge(target, options.room?.bytes)
+
+  // A run begins by removing abandoned drafts, which gives back their space and their inodes.
+  drafts = folders.abandoned(files.names_not_failed())
+  has_inodes = not (gauge.is_out_of_inodes() and drafts.of_files.is_empty())
+  report.preview(files, pending, gauge.room() + drafts.space, has_inodes, reserve?.level())
 }
 
 fn apply(source: Path, target: Path, options: Options) -> Outcome {

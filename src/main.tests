@@ -882,6 +882,10 @@ test "a plan says that a disk with no free inodes will stop the run" with scenar
       "not reached: a",
       "0 to replace, 0 already new, 1 left",
     ])
+
+    // The run would remove this first, and have its inode.
+    _ = add_draft("a", 1)
+    expect run_command("plan new disk").exit_code == 0
   })
 }
 

@@ -33,13 +33,31 @@ pub fn cut_short() {
   say("note: the search was cut short, so a better order may exist")
 }
 
+pub fn no_inodes() {
+  say("stopped: the disk has no free inodes, and each copy needs one")
+}
+
 // Prints what a run would do if the disk behaved as measured, and returns how it would end.
-pub fn preview(batch: Batch, pending: Pending, room: Int, reserve: Level?) -> Outcome {
-  claim last planner.plan returned plan and (plan.is_best or cut_short called)
+pub fn preview(
+  batch: Batch,
+  pending: Pending,
+  room: Int,
+  has_inodes: Bool,
+  reserve: Level?,
+) -> Outcome {
+  claim if has_inodes {
+    last planner.plan returned plan and (plan.is_best or cut_short called)
+  }
 
   spendable = reserve?.spendable() else 0
-  plan = planner.plan(pending.jobs, room, spendable)
+  plan = if has_inodes {
+    planner.plan(pending.jobs, room, spendable)
+  } else {
+    Plan { order: [], reserve: 0, is_best: true }
+  }
+
   say("free: {size(room)}")
+  if not has_inodes and not pending.jobs.is_empty() { no_inodes() }
   steps(batch, pending, plan, room)
 
   // This is negative if the batch keeps some of the reserve.
@@ -51,7 +69,8 @@ pub fn preview(batch: Batch, pending: Pending, room: Int, reserve: Level?) -> Ou
     is_reserve_whole = held == level.full
   }
 
-  left = leftovers(batch, plan.order.map(id => pending.positions[id]), room_after + spendable)
+  last_room: Int? = if has_inodes { room_after + spendable } else { none }
+  left = leftovers(batch, plan.order.map(id => pending.positions[id]), last_room)
   already_new = batch.entries.size - plan.order.size - left
   say("{plan.order.size} to replace, {already_new} already new, {left} left")
   Outcome { is_all_new: left == 0, is_reserve_whole }

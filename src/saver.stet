@@ -158,7 +158,7 @@ fn Saver.replace_all(edit self) -> Int? {
     }
 
     if @gauge.is_out_of_inodes() {
-      say("stopped: the disk has no free inodes, and each copy needs one")
+      report.no_inodes()
       return none
     }
 
