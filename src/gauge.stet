@@ -44,6 +44,11 @@ pub fn Gauge.room(edit self) -> Int {
   room
 }
 
+// The free space that root is leaving alone, for want of being given the room.
+pub fn Gauge.left_to_root(self) -> Int {
+  if @allowance is none { @root_floor else 0 } else { 0 }
+}
+
 // Every draft needs an inode, and no amount of reserve makes up for one.
 pub fn Gauge.is_out_of_inodes(self) -> Bool {
   space = space_at(@path)

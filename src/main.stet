@@ -125,6 +125,12 @@ fn survey(folders: Folders, source: Path, options: Options, reserve: Reserve?) -
   batch.survey(folders, orderings.arrange(names, required))
 }
 
+fn start_gauge(target: Path, options: Options) -> Gauge {
+  gauge = Gauge(target, options.room?.bytes)
+  if gauge.left_to_root() > 0 { report.left_to_root(gauge.left_to_root()) }
+  gauge
+}
+
 fn preview(source: Path, target: Path, options: Options) -> Outcome {
   claim never uses files except [files.read]
   claim before planner.plan(planned, _, _) {
@@ -135,7 +141,7 @@ fn preview(source: Path, target: Path, options: Options) -> Outcome {
   reserve = options.reserve.map(file => Reserve(io.open(file.path())))
   var files = survey(folders, source, options, reserve)
   pending = files.pending(folders)
-  var gauge = Gauge(target, options.room?.bytes)
+  var gauge = start_gauge(target, options)
 
   // A run begins by removing abandoned drafts, which gives back their space and their inodes.
   drafts = folders.abandoned(files.names_not_failed())
@@ -159,7 +165,7 @@ fn apply(source: Path, target: Path, options: Options) -> Outcome {
   reserve = options.reserve.map(file => open_reserve(file.path(), create: false))
   files = survey(folders, source, options, reserve)
   sockets.receive_signals([:int, :term, :hup], signals => {
-    saver.run(folders, signals, Gauge(target, options.room?.bytes), files, reserve)
+    saver.run(folders, signals, start_gauge(target, options), files, reserve)
   })
 }
 

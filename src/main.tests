@@ -865,11 +865,25 @@ test "a disk with no free inodes isn't given any reserve" with scenarios {
   })
 }
 
+// What a killed run had freed there can't be told from the rest, so the next run doesn't use it.
+test "root is told of the blocks that ext4 keeps for it, once no others are free" with scenarios {
+  with_tool(() => {
+    add_file("a", 2, 2)
+    kept = unix.DiskSpace { total: 1 << 30, free: 1 << 20, available: 0, files: 9, files_free: 9 }
+    (user, options) = each((0, ""), (0, "--room 0"), (7, ""))
+    unix.Process.user.answer_next(user)
+    for _ in 0..3 { unix.FileInfo.disk_space.answer_next(:ok(kept)) }
+    result = run_command("{each("plan", "apply")} new disk {options}")
+    note = "note: up to 1.0 MiB more is free for root, but is only used with --room\n"
+    expect result.stdout.starts_with(note) == (user == 0 and options == "")
+  })
+}
+
 // Has the disk report plenty of room and no free inodes, for the next few looks.
 fn use_up_inodes() {
   room = 1 << 20
   space = unix.DiskSpace { total: room, free: room, available: room, files: 99, files_free: 0 }
-  for _ in 0..9 { unix.FileInfo.disk_space.answer_next(:ok(space)) }
+  for _ in 0..3 { unix.FileInfo.disk_space.answer_next(:ok(space)) }
 }
 
 test "a plan says that a disk with no free inodes will stop the run" with scenarios {
@@ -885,6 +899,7 @@ test "a plan says that a disk with no free inodes will stop the run" with scenar
 
     // The run would remove this first, and have its inode.
     _ = add_draft("a", 1)
+    use_up_inodes()
     expect run_command("plan new disk").exit_code == 0
   })
 }
