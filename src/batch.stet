@@ -38,6 +38,12 @@ pub type Batch { pub readonly entries: List<Entry> }
     }
   }
 
+// Whether the same files are done in both, but for any at the position `apart_from`.
+spec fn are_same_done(earlier: [Entry], later: [Entry], apart_from: Size?) -> Bool {
+  earlier.size == later.size
+    and every at, entry in later { apart_from == at or entry.is_done() == earlier[at].is_done() }
+}
+
 // The replacements that could still be made. Job `id` is for the entry at `positions[id]`.
 pub data Pending { jobs: List<Job> = [], positions: List<Size> = [] }
 
@@ -90,6 +96,7 @@ spec fn is_measured(job: Job, entry: Entry) -> Bool {
 
 // Measures each original afresh, and returns the jobs that aren't held up by a failure.
 pub fn Batch.pending(edit self, folders: Folders) -> Pending {
+  claim are_same_done(old @entries, @entries, apart_from: none)
   claim result.jobs.size == result.positions.size
   claim every id, position in result.positions {
     position < @entries.size and is_measured(result.jobs[id], @entries[position])
@@ -140,6 +147,7 @@ pub fn Batch.replace(edit self, folders: Folders, position: Size) -> Swap {
       and every first in (old @entries)[position].after { (old @entries)[first].is_done() }
   }
 
+  claim are_same_done(old @entries, @entries, apart_from: position)
   claim if succeeds { Folders.replace returned _ } else { identical(self, old self) }
 
   :to_replace(version) = @entries[position].state else panic("only a pending file is planned")
@@ -170,6 +178,7 @@ pub fn Batch.confirm_ready(edit self, folders: Folders) {
 
 pub fn Batch.give_up(edit self, position: Size, reason: Str) {
   require not @entries[position].is_done()
+  claim are_same_done(old @entries, @entries, apart_from: none)
 
   @entries[position].state = :failed(reason)
 }
@@ -177,6 +186,8 @@ pub fn Batch.give_up(edit self, position: Size, reason: Str) {
 // A disk needs some blocks for its own records, and only says how many by refusing. So each refusal
 // makes the margin four times as wide, until it's clear that room isn't the trouble.
 pub fn Batch.widen_margin(edit self, position: Size, block: BlockSize) {
+  claim are_same_done(old @entries, @entries, apart_from: none)
+
   margin = max(@entries[position].margin * 4, first_margin_blocks * block)
   if margin > last_margin_blocks * block {
     @give_up(position, "the disk keeps refusing it for lack of room")
