@@ -34,3 +34,15 @@ test "a disk that doesn't keep count isn't taken for a full one" {
   FileInfo.disk_space.answer_next(:ok(DiskSpace { ..ext4(0), total: 0 }))
   expect space_at("disk") fails io.Error { reason: :unsupported, .. }
 }
+
+test "overdue room is waited for, but not while the disk is filling" {
+  is_filling = each(false, true)
+  looks: List<Int> = if is_filling { [1000, 900, 800] } else { [1000] + List.filled(21, 900) }
+  for free in looks { FileInfo.disk_space.answer_next(:ok(ext4(free))) }
+  Process.user.answer_next(1000)
+
+  var gauge = Gauge("disk")
+  start = Clock.monotonic()
+  expect gauge.settle(() => {}) == if is_filling { 200 } else { 100 }
+  expect Clock.monotonic() - start == if is_filling { look_every } else { patience }
+}

@@ -42,6 +42,9 @@ pub fn run(
   claim before pay_back(_, _, spare) { carry_out returned _ and identical(spare, reserve) }
   claim carry_out.calls.size <= 1
 
+  // However it stopped, files that are new already get their turn to be synced before the report.
+  claim before report.leftovers(_, _, _) { Batch.confirm_ready called }
+
   // It succeeds only if every file that it was given is done.
   claim if succeeds {
     last report.leftovers(ended, _, _) returned _
