@@ -6,12 +6,16 @@ SPEC.md is a brief. These are the readings that the owner might want changed.
 - **When is the reserve "necessary"?** When it lets more files be replaced, even if the whole batch still won't fit, and even if it can't all be paid back.
 - **What comes first when not everything fits?** The number of files. No file matters more than another, apart from the required orderings.
 - **Does rebuilding the reserve come before leaving space free?** Yes. It takes back as much as it's owed, even if that leaves the disk with nothing free.
+- **Should root use ext4's reserved blocks unasked?** It doesn't, and says that they're there. So on a disk that's already into them, a run after a kill can't use what the killed one freed or spent until it's given `--room`, and `noroom reserve` can't pay back from them. If root used them, it would always resume, but could take the space that other root programs rely on.
+- **Under a quota, what if a replaced file is still being read or run?** Its space doesn't come back, and `--room` can't see that. A later file that's over 256 blocks short then fails, with the reserve unspent, until a run is given the true room. The alternative is to take repeated refusals to mean that there's no room, which may spend more reserve than is needed.
+- **Should runs on nested targets lock each other out?** They don't, so two batches with the same files can both succeed and leave some of each. Locking every folder of a batch would stop that, but a batch would then be refused whenever another program had locked one of them.
+- **Are huge sparse files expected?** Their holes are read, at about a minute for 100 GiB, and a signal waits for the copy. Skipping them takes a system call that Stet can only reach through C.
 
 ## Rules that must always hold
 1. **I never lose a file.** An original is never truncated or removed to make room. Whatever stops a run, each file is wholly old or wholly new.
 2. **My orderings hold.** A file isn't replaced until every file that must come before it is new and safely on the disk, even across kills and power cuts.
 3. **Space that won't come back isn't counted on.** A file with another hard link counts as freeing nothing, and a sparse one frees only its real blocks.
-4. **My reserve is spent only when necessary,** and no more of it than the batch needs.
+4. **My reserve is spent only when necessary,** and no more of it than the batch needs, apart from a small cushion when another program is taking the space.
 5. **I'm never left short without being told.** Any reserve that was spent is rebuilt or reported as owed, even if the run that spent it was killed.
 6. **The report is true.** Success means that every file is new and the reserve is whole. Otherwise each file that's left is named, and running the command again carries on.
 
@@ -22,7 +26,7 @@ SPEC.md is a brief. These are the readings that the owner might want changed.
 - The batch is refused if SOURCE holds anything but regular files and folders, or a name like a hidden copy's (`.NAME.HASH.saving~`), or if an original is inside SOURCE.
 - A file that has its new bytes already counts as done, whoever wrote them. It's synced and not rewritten, and an ordering through it still holds.
 - A new version keeps the original's mode, ACL and extended attributes, but not its `chattr` flags. It keeps its owner and its `setcap` capabilities if root runs the program. It keeps its group too, unless the user can't give it that group: then the file fails if the group had rights of its own. Set-ID bits are kept only if the owner and group are. An original's other hard links keep the old contents.
-- A source file that changes during the run fails, and is picked up by the next run.
+- A source file that changes between the start of the run and the end of its copying fails, and is picked up by the next run. Files that were found to be new already aren't compared again.
 - A killed run may leave one hidden copy. The next run that could replace that file removes it, and counts its space only once it's gone. `plan` assumes that it will go, and can't tell apart the copies of files whose names share their first 219 bytes.
 
 ### Orderings
@@ -34,9 +38,10 @@ SPEC.md is a brief. These are the readings that the owner might want changed.
 - An original that's open for writing counts as freeing nothing, where Linux will say so. One that's held by a reader or a snapshot is only noticed when its space fails to appear.
 - Missing space is given up to a second to appear, after a sync of the whole disk. Then the rest is planned with what's there.
 - If the disk refuses a copy that should fit, that file is planned again with a margin of 4, 16, 64 and then 256 blocks, which the reserve may pay for. After that it fails.
-- With no free inodes the run stops, and spends nothing more.
-- Root doesn't go further into ext4's reserved blocks than the disk already has, unless `--room` says so, but it reuses what it frees there.
+- With no free inodes the run stops, and spends nothing more. `plan` says so too, but doesn't foresee a copy that will be denied, or the last inode being used up.
+- Root doesn't go further into ext4's reserved blocks than the disk already has, unless `--room` says so, but it reuses what it frees there. If no other blocks are free, it says how many of those are.
 - `--room` is about the start of one run, and isn't remembered. From there the run keeps its own count, by what each original frees at the moment it's replaced. So it can't see that a reader still holds a file's space, unless the disk itself runs short.
+- `apply` plans again before each spend. Once 50 of its searches have been cut short, the rest are brief.
 
 ### The reserve
 - It has to be on TARGET's disk, have one name, not be part of the batch, and either have a label or be all zeros, apart from the start of a label whose write failed. Otherwise the command is refused.

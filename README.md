@@ -10,7 +10,7 @@ Each file below SOURCE replaces the one with the same name below TARGET. Keep SO
 
 - `--order` names a file of required orderings. Each line is a chain, as in `schema.sql -> etc/app.conf -> VERSION`, and a line that starts with `#` is a comment.
 - `--reserve` names the reserve. Make one in good times with `noroom reserve FILE 1G`, or use any file of zeros, such as one from `fallocate`. `noroom reserve FILE` pays back what it's owed.
-- `--room` starts with no more than this much free. Use it under a quota, for a drill, or as root to use the blocks that ext4 keeps for root.
+- `--room` starts with no more than this much free. Use it under a quota, for a drill, or as root to use the blocks that ext4 keeps for root. A run doesn't know what a killed one freed within that room, so after a kill, give the room that there is by then.
 
 | Exit code | Meaning |
 |-|-|
@@ -50,10 +50,10 @@ The last command prints:
 The proofs are about the calls that the program makes. They take it that the disk does as it's told, and those about a file's contents assume that nothing changes the file while it's read.
 
 *Files*
-- The program never removes or truncates a file by its name. Apart from its own hidden copies, it opens only the reserve for writing. `plan` changes nothing.
+- Apart from its own hidden copies, the program never removes or truncates a file by its name, and opens only the reserve for writing. `plan` changes nothing.
 - A copy takes an original's place only after the copying has finished, with no write having failed. That it has the right bytes is only tested.
 - A file is replaced only once every file that must come before it is marked done. A file is marked done only after its synced rename has succeeded, or after it has been found equal to its new version and synced. Reading the orderings is only tested.
-- The program restores set-ID bits only on a copy that has the original's owner and group. That it does restore them, and that a copy starts without them, are only tested.
+- The program restores set-ID bits only on a copy that has the original's owner and group. That it does restore them, and that a copy starts without them, are only tested. So is keeping attributes and capabilities.
 
 *Room*
 - An original with another hard link is measured as freeing nothing, and no original as freeing more than its real blocks. The planner is given that figure for each file.
@@ -61,22 +61,23 @@ The proofs are about the calls that the program makes. They take it that the dis
 
 *The reserve*
 - A file is accepted as a reserve only if it begins as a label does, or is all zeros apart from a partly written label. `apply` looks for it under each of the batch's names, in both folders, and goes on only if it's on TARGET's disk and isn't found. Recognizing it under a name is only tested.
-- A spend asks for just what the latest plan's first file lacks, rounded up to a block. No cut takes off more than is still to be given up, or touches the first block. Measuring what the reserve holds is only tested.
+- A reserve's full size counts as no less than what it holds when it's opened.
+- A spend asks for just what the latest plan's first file lacks, rounded up to a block. Only if the spend before it fell short may it ask for more, by up to 256 blocks. No cut takes off more than is still to be given up, or touches the first block. Measuring what the reserve holds is only tested.
 - A label with the full size is written and synced before the reserve is cut. If there's no room to write it again, one that reads back is synced instead. That a label reads back as the same size is only tested.
 - Unless it's killed or panics in its last steps, a run that may have spent anything ends by trying to pay the reserve back, and doesn't exit with 2. It counts the reserve as whole only if the level that it then reports has nothing owed. That a rebuild takes back all that it can, and the report's wording, are only tested.
 
 *The report*
-- `apply` exits with 0 only if every file is marked done and the reserve counts as whole. It prints a line for each file that failed or is still to be replaced. What those lines say is only tested.
-- If the search was cut short, `plan` says so, as does `apply` before it spends.
+- `apply` exits with 0 only if every file is marked done and the reserve counts as whole. It prints a line for each file that failed or is still to be replaced. What those lines say, and finding every file below SOURCE, are only tested.
+- If the planner reports that its search was cut short, `plan` says so, as does `apply` before it acts on that plan. That the planner always reports it is only tested.
 
 **Checked on every call**
 - Each plan keeps the orderings, has room for each copy, and stays within the reserve. The check is proved to test just that. A plan that failed it would stop the run with a panic.
 
 **Tested**
-- A run replaces as many files as any order could, with the least reserve, unless the search was cut short. It's compared with a model that tries every order, on a full disk and with `--room`.
-- After a kill, a power cut or a disk error, each file is wholly old or new, the orderings hold, a debt is remembered, and the next run finishes. So too with two runs at once. Runs whose targets overlap are only tested to leave each file whole.
+- A run replaces as many files as any order could, with the least reserve, unless the search was cut short. It's compared with a model that tries every order, on a full disk and with `--room`. A search may be cut short from about three dozen files with orderings. Even then no file that still fits is left out, and a new plan is no worse than the rest of the last one, if that still fits.
+- After a kill, a power cut or a disk error, each file is wholly old or new, the orderings hold, a debt is remembered, and the next run finishes, unless it needs `--room` to see the space. So too with two runs at once. Runs whose targets overlap leave each file whole, but may leave some from each batch.
 - After a panic in planning, spending or copying, the reserve is still rebuilt or reported as owed, and the files that are left are named. The test makes the planner panic.
-- It plans again when freed space doesn't appear or the disk refuses a copy.
+- It plans again when freed space doesn't appear or the disk refuses a copy. A log that takes a little of each spend doesn't stop it, and it gives up on a writer that takes everything.
 - The scripts in test/ try sparse files, hard links, the reserve and real kills on a real disk. Full disks are only simulated, or imitated with `--room` and injected errors. Users other than the one who runs the tests are only simulated.
 
 NOTES.md has the finer rules.
