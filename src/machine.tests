@@ -2,6 +2,8 @@
 // new/, and the originals in disk/. Sizes are in blocks of 4 KiB.
 import file_changes
 import io
+import system
+import unix { DiskSpace, FileInfo }
 import server/scenarios { CommandResult, main_host, read_file_bytes, run_command, write_file }
 
 pub const block = 4096
@@ -17,6 +19,34 @@ pub fn add_file(name: Str, old_blocks: Int, new_blocks: Int) {
 pub fn set_free(blocks: Int) {
   main_host().edit_disk(disk => disk.free_bytes = blocks * block)
 }
+
+// Has the disk report its space as a real one might. What can really be written is still what
+// `set_free` gave.
+pub data Reported {
+  total: Int = 1 << 20,
+  kept_for_root: Int = 0,  // This much of what can be written isn't available to other users.
+  out_of_reach: Int = 0,   // This much more shows as free, but nobody can have it.
+}
+
+pub Reported is FileInfo {
+  forward stat, stat_of, id_of, open_parent, read_folder, read_names, read_link_in, get_attribute
+  forward read_attributes, check_access, has_writer_in, real_path_of, take_cause, forget_causes
+  forward are_new_files_private
+
+  fn disk_space(self, path: Path) -> FileInfo.disk_space {
+    answer = FileInfo.disk_space(path)
+    :ok(real) = answer else return answer
+    :ok(DiskSpace {
+      ..real,
+      total: @total * block,
+      free: real.available + @out_of_reach * block,
+      available: max(real.available - @kept_for_root * block, 0),
+    })
+  }
+}
+
+// A 4 GiB ext4 disk, which keeps 5% for root and gives 4,096 blocks to nobody.
+pub const ext4 = Reported { kept_for_root: 52_428, out_of_reach: 4096 }
 
 // Leaves a run this much room, and returns the option that it needs. A drill has a roomy disk, so
 // nothing but the run's own count keeps it within the room.

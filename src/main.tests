@@ -10,11 +10,15 @@ import server/scenarios {
 import ./jobs { Job }
 import ./model
 import ./machine {
-  add_draft, add_file, add_reserve, block, blocks_in, is_new, limit_room, names_on_disk, old_bytes,
-  printed, refusal, run_while_open, set_free,
+  Reported, add_draft, add_file, add_reserve, block, blocks_in, ext4, is_new, limit_room,
+  names_on_disk, old_bytes, printed, refusal, run_while_open, set_free,
 }
 
 fn with_tool(scene: fn()) { scenarios.run(main, autostart: false, scene) }
+
+fn with_tool_on(disk: Reported, scene: fn()) {
+  scenarios.run(() => with unix.FileInfo = disk { main() }, autostart: false, scene)
+}
 
 fn link(from: Path, at: Path) {
   main_host().run_function(() => file_details.make_hard_link(from, at) catch e { panic("{e}") })
@@ -861,6 +865,44 @@ test "a disk with no free inodes isn't given any reserve" with scenarios {
       "reserve: whole at 44.0 KiB",
       "not reached: a",
       "0 replaced, 0 already new, 1 left",
+    ])
+  })
+}
+
+test "root resumes on a full ext4 disk, with what a killed run had spent" with scenarios {
+  with_tool_on(ext4, () => {
+    add_file("a", 512, 512)
+    add_reserve(767)
+    set_free(0)
+    _ = run_beside("apply new disk --reserve spare", _ => {
+      if main_host().edit_disk(disk => disk.free_bytes > 0) { scenarios.kill() }
+    })
+
+    expect blocks_in("spare") == 256 and names_on_disk() == ["disk/a"] and not is_new("a")
+
+    whole = "reserve: whole at 3.0 MiB"
+    (command, lines): (Text, List<Text>) = each(
+      ("reserve spare", [whole]),
+      (
+        "apply new disk --reserve spare",
+        ["replaced a (needs 2.0 MiB, frees 2.0 MiB)", whole, "1 replaced, 0 already new, 0 left"],
+      ),
+    )
+    expect run_command(command) == printed(0, lines)
+  })
+}
+
+test "root doesn't count on the blocks that ext4 gives to nobody" with scenarios {
+  with_tool_on(ext4, () => {
+    add_file("a", 512, 512)
+    add_reserve(767)
+    set_free(0)
+    expect run_command("plan new disk --reserve spare").stdout.starts_with("free: 0 B\n")
+    expect run_command("apply new disk --reserve spare") == printed(0, [
+      "spending 2.0 MiB of the reserve",
+      "replaced a (needs 2.0 MiB, frees 2.0 MiB)",
+      "reserve: whole at 3.0 MiB",
+      "1 replaced, 0 already new, 0 left",
     ])
   })
 }
