@@ -1086,6 +1086,37 @@ test "a run replaces as many files as any order could, with the least reserve" (
   })
 }
 
+test "on any ext4 disk, root uses just the room that it has, even after a kill" (seed: u32)
+    with scenarios {
+  var rng = random.new(seed)
+  jobs = model.random_jobs(edit rng, 3, 8, rng.below(4))
+  (room, spendable) = (rng.below(5), rng.below(10))
+  total = 1000 + rng.below(400_000)
+  disk = Reported { total, kept_for_root: rng.below(40), out_of_reach: min(4096, total * 2 / 100) }
+  with_tool_on(disk, () => {
+    add_jobs(jobs)
+    add_reserve(spendable)
+    set_free(room)
+    batch = "new disk --order order --reserve spare"
+    expect words_after("free: ", run_command("plan {batch}").stdout)
+      == [if room == 0 { "0" } else { "{4 * room}.0" }]
+
+    _ = sim.pause_at_file_operation(
+      1 + rng.below(250),
+      1m,
+      () => run_command("apply {batch}"),
+      _ => scenarios.kill(),
+    )
+
+    // There's a note if it counts on room that isn't there.
+    expect not run_command("apply {batch}").stdout.contains("note:")
+    done = List.filled_by(jobs.size, id => id).filter(id => is_new("f{id}"))
+    expect done.size == model.most_possible(jobs, room + spendable)
+    owed = max(done.sum(id => jobs[id].need - jobs[id].frees) - room, 0)
+    expect blocks_in("spare") == spendable + 1 - owed
+  })
+}
+
 test "a run with no reserve says so too, if a better order may exist" with scenarios {
   set_time_limit(120s)
   with_tool(() => {
