@@ -6,7 +6,6 @@ SPEC.md is a brief. These are the readings that the owner might want changed.
 - **When is the reserve "necessary"?** When it lets more files be replaced, even if the whole batch still won't fit, and even if it can't all be paid back.
 - **What comes first when not everything fits?** The number of files. No file matters more than another, apart from the required orderings.
 - **Does rebuilding the reserve come before leaving space free?** Yes. It takes back as much as it's owed, even if that leaves the disk with nothing free.
-- **Should root use ext4's reserved blocks unasked?** It doesn't, and says that they're there. So on a disk that's already into them, a run after a kill can't use what the killed one freed or spent until it's given `--room`, and `noroom reserve` can't pay back from them. If root used them, it would always resume, but could take the space that other root programs rely on.
 - **Under a quota, what if a replaced file is still being read or run?** Its space doesn't come back, and `--room` can't see that. A later file that's over 256 blocks short then fails, with the reserve unspent, until a run is given the true room. The alternative is to take repeated refusals to mean that there's no room, which may spend more reserve than is needed.
 - **Should runs on nested targets lock each other out?** They don't, so two batches with the same files can both succeed and leave some of each. Locking every folder of a batch would stop that, but a batch would then be refused whenever another program had locked one of them.
 - **Are huge sparse files expected?** Their holes are read, at about a minute for 100 GiB, and a signal waits for the copy. Skipping them takes a system call that Stet can only reach through C.
@@ -18,6 +17,7 @@ SPEC.md is a brief. These are the readings that the owner might want changed.
 4. **My reserve is spent only when necessary,** and no more of it than the batch needs, apart from a small cushion when another program is taking the space.
 5. **I'm never left short without being told.** Any reserve that was spent is rebuilt or reported as owed, even if the run that spent it was killed.
 6. **The report is true.** Success means that every file is new and the reserve is whole. Otherwise each file that's left is named, and running the command again carries on.
+7. **A kill strands no space.** The same command can use whatever the killed run freed or spent, for root too, unless `--room` says less.
 
 ## Other rules
 
@@ -39,8 +39,8 @@ SPEC.md is a brief. These are the readings that the owner might want changed.
 - Missing space is given up to a second to appear, after a sync of the whole disk. Then the rest is planned with what's there.
 - If the disk refuses a copy that should fit, that file is planned again with a margin of 4, 16, 64 and then 256 blocks, which the reserve may pay for. After that it fails.
 - With no free inodes the run stops, and spends nothing more. `plan` says so too, but doesn't foresee a copy that will be denied, or the last inode being used up.
-- Root doesn't go further into ext4's reserved blocks than the disk already has, unless `--room` says so, but it reuses what it frees there. If no other blocks are free, it says how many of those are.
-- `--room` is about the start of one run, and isn't remembered. From there the run keeps its own count, by what each original frees at the moment it's replaced. So it can't see that a reader still holds a file's space, unless the disk itself runs short.
+- Root uses the blocks that are kept for it, in every command. Its room is the free blocks, less those that ext4 gives to nobody: 4,096, or 2% of the disk if that's fewer. It's never less than what's available to others, which is all that they get.
+- `--room` only lowers the room. It's about the start of one run, and isn't remembered. From there the run keeps its own count, by what each original frees at the moment it's replaced. So it can't see that a reader still holds a file's space, unless the disk itself runs short.
 - `apply` plans again before each spend. Once 50 of its searches have been cut short, the rest are brief.
 
 ### The reserve

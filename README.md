@@ -6,11 +6,11 @@ Replaces a batch of files on a Linux disk that's nearly full. Each new version i
     noroom apply SOURCE TARGET [--order FILE] [--reserve FILE] [--room SIZE]
     noroom reserve FILE [SIZE]
 
-Each file below SOURCE replaces the one with the same name below TARGET. Keep SOURCE on another disk, such as /dev/shm. `plan` shows what `apply` would do. After a kill, or once you've found more room, run the same `apply` again.
+Each file below SOURCE replaces the one with the same name below TARGET. Keep SOURCE on another disk, such as /dev/shm. `plan` shows what `apply` would do. After a kill, or once you've found more room, run the same `apply` again. Root also uses the blocks that ext4 keeps for root.
 
 - `--order` names a file of required orderings. Each line is a chain, as in `schema.sql -> etc/app.conf -> VERSION`, and a line that starts with `#` is a comment.
 - `--reserve` names the reserve. Make one in good times with `noroom reserve FILE 1G`, or use any file of zeros, such as one from `fallocate`. `noroom reserve FILE` pays back what it's owed.
-- `--room` starts with no more than this much free. Use it under a quota, for a drill, or as root to use the blocks that ext4 keeps for root. A run doesn't know what a killed one freed within that room, so after a kill, give the room that there is by then.
+- `--room` starts with no more than this much free. It only ever lowers the room, so use it under a quota or for a drill. A run doesn't know what a killed one freed within that room, so after a kill, give the room that there is by then.
 
 | Exit code | Meaning |
 |-|-|
@@ -75,7 +75,7 @@ The proofs are about the calls that the program makes. They take it that the dis
 
 **Tested**
 - A run replaces as many files as any order could, with the least reserve, unless the search was cut short. It's compared with a model that tries every order, on a full disk and with `--room`. A search may be cut short from about three dozen files with orderings. Even then no file that still fits is left out, and a new plan is no worse than the rest of the last one, if that still fits.
-- After a kill, a power cut or a disk error, each file is wholly old or new, the orderings hold, a debt is remembered, and the next run finishes, unless it needs `--room` to see the space. So too with two runs at once. Runs whose targets overlap leave each file whole, but may leave some from each batch.
+- After a kill, a power cut or a disk error, each file is wholly old or new, the orderings hold, a debt is remembered, and the next run finishes, unless `--room` hides the space. So too with two runs at once, and after a kill for root on a full ext4 disk. Runs whose targets overlap leave each file whole, but may leave some from each batch.
 - After a panic in planning, spending or copying, the reserve is still rebuilt or reported as owed, and the files that are left are named. The test makes the planner panic.
 - It plans again when freed space doesn't appear or the disk refuses a copy. A log that takes a little of each spend doesn't stop it, and it gives up on a writer that takes everything.
 - The scripts in test/ try sparse files, hard links, the reserve and real kills on a real disk. Full disks are only simulated, or imitated with `--room` and injected errors. Users other than the one who runs the tests are only simulated.

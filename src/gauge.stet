@@ -2,6 +2,7 @@
 import io
 import tasks
 import unix { DiskSpace, FileInfo, Process }
+import ./blocks { BlockSize }
 
 // How long freed space is given to appear, and how often it's looked for.
 const patience = 1s
@@ -9,31 +10,28 @@ const look_every = 50ms
 
 pub type Gauge {
   path: Path,
+  block: BlockSize,
+  is_root: Bool,
   expected: Int = 0,  // the room that there'd be if all that this run has freed had come back
   allowance: Int?,    // what's left of the room that the operator gave, if they gave one
-  root_floor: Int?,   // how many of the free bytes root leaves alone, if it uses any of its own
 }
 
 // `given` is the most room to assume at the start.
-pub fn Gauge.new(path: Path, given: Size? = none) -> Gauge {
-  space = space_at(path)
-  floor = if Process.user() == 0 { root_floor(space, given) } else { none }
-  var gauge = Gauge { path, allowance: given, root_floor: floor }
-  gauge.expected = gauge.room_in(space)
+pub fn Gauge.new(path: Path, block: BlockSize, given: Size? = none) -> Gauge {
+  var gauge = Gauge { path, block, is_root: Process.user() == 0, allowance: given }
+  gauge.expected = gauge.room_in(space_at(path))
   gauge
 }
 
-// ext4 keeps some blocks for root. Once those are being used, `available` stays at 0 whatever is
-// freed, though root can write. So root counts what's freed from then on, and digs no deeper than
-// it was at the start unless it's given the room.
-fn root_floor(space: DiskSpace, given: Size?) -> Int? {
-  if given is some(room) { return max(space.free - room, 0) }
-  if space.available == 0 { space.free } else { none }
+// The free space that ext4 holds back even from root: 4,096 blocks, or 2% of a smaller disk.
+fn kept_from_all(space: DiskSpace, block: BlockSize) -> Int {
+  min(4096, space.total / block / 50) * block
 }
 
+// `available` leaves out the blocks that are kept for root, so it may be 0 while root can write.
 fn Gauge.room_in(self, space: DiskSpace) -> Int {
   var room = space.available
-  if @root_floor is some(floor) { room = max(room, space.free - floor) }
+  if @is_root { room = max(room, space.free - kept_from_all(space, @block)) }
   if @allowance is some(allowed) { room = min(room, allowed) }
   room
 }
@@ -42,11 +40,6 @@ pub fn Gauge.room(edit self) -> Int {
   room = @room_in(space_at(@path))
   @expected = max(@expected, room)
   room
-}
-
-// The free space that root is leaving alone, for want of being given the room.
-pub fn Gauge.left_to_root(self) -> Int {
-  if @allowance is none { @root_floor else 0 } else { 0 }
 }
 
 // Every draft needs an inode, and no amount of reserve makes up for one.

@@ -125,12 +125,6 @@ fn survey(folders: Folders, source: Path, options: Options, reserve: Reserve?) -
   batch.survey(folders, orderings.arrange(names, required))
 }
 
-fn start_gauge(target: Path, options: Options) -> Gauge {
-  gauge = Gauge(target, options.room?.bytes)
-  if gauge.left_to_root() > 0 { report.left_to_root(gauge.left_to_root()) }
-  gauge
-}
-
 fn preview(source: Path, target: Path, options: Options) -> Outcome {
   claim never uses files except [files.read]
   claim before planner.plan(planned, _, _) {
@@ -141,7 +135,7 @@ fn preview(source: Path, target: Path, options: Options) -> Outcome {
   reserve = options.reserve.map(file => Reserve(io.open(file.path())))
   var files = survey(folders, source, options, reserve)
   pending = files.pending(folders)
-  var gauge = start_gauge(target, options)
+  var gauge = Gauge(target, folders.block, options.room?.bytes)
 
   // A run begins by removing abandoned drafts, which gives back their space and their inodes.
   drafts = folders.abandoned(files.names_not_failed())
@@ -165,7 +159,7 @@ fn apply(source: Path, target: Path, options: Options) -> Outcome {
   reserve = options.reserve.map(file => open_reserve(file.path(), create: false))
   files = survey(folders, source, options, reserve)
   sockets.receive_signals([:int, :term, :hup], signals => {
-    saver.run(folders, signals, start_gauge(target, options), files, reserve)
+    saver.run(folders, signals, Gauge(target, folders.block, options.room?.bytes), files, reserve)
   })
 }
 
@@ -182,7 +176,7 @@ fn fill_reserve(path: Path, full: ByteCount?) -> Outcome {
 
   var reserve = open_reserve(path, create: full is not none)
   if full is some(count) { reserve.set_full_size(count.bytes) }
-  reserve.rebuild(Gauge(path).room())
+  reserve.rebuild(Gauge(path, reserve.block).room())
   level = reserve.level()
   report.reserve_level(level)
   Outcome { is_all_new: true, is_reserve_whole: level.owed() == 0 }

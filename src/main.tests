@@ -907,17 +907,21 @@ test "root doesn't count on the blocks that ext4 gives to nobody" with scenarios
   })
 }
 
-// What a killed run had freed there can't be told from the rest, so the next run doesn't use it.
-test "root is told of the blocks that ext4 keeps for it, once no others are free" with scenarios {
-  with_tool(() => {
+test "only root has the blocks that ext4 keeps for it, and --room only lowers that" with scenarios {
+  with_tool_on(ext4, () => {
     add_file("a", 2, 2)
-    kept = unix.DiskSpace { total: 1 << 30, free: 1 << 20, available: 0, files: 9, files_free: 9 }
-    (user, options) = each((0, ""), (0, "--room 0"), (7, ""))
-    unix.Process.user.answer_next(user)
-    for _ in 0..3 { unix.FileInfo.disk_space.answer_next(:ok(kept)) }
-    result = run_command("{each("plan", "apply")} new disk {options}")
-    note = "note: up to 1.0 MiB more is free for root, but is only used with --room\n"
-    expect result.stdout.starts_with(note) == (user == 0 and options == "")
+    set_free(3)
+    (user, options, free, exit_code) = each(
+      (0, "", "12.0 KiB", 0),
+      (0, "--room 4K", "4.0 KiB", 1),
+      (0, "--room 1G", "12.0 KiB", 0),
+      (7, "", "0 B", 1),
+      (7, "--room 1G", "0 B", 1),
+    )
+    for _ in 0..2 { unix.Process.user.answer_next(user) }
+    expect run_command("plan new disk {options}").stdout.starts_with("free: {free}\n")
+    result = run_command("apply new disk {options}")
+    expect result.exit_code == exit_code and not result.stdout.contains("note:")
   })
 }
 

@@ -33,10 +33,6 @@ pub fn cut_short() {
   say("note: the search was cut short, so a better order may exist")
 }
 
-pub fn left_to_root(bytes: Int) {
-  say("note: up to {size(bytes)} more is free for root, but is only used with --room")
-}
-
 pub fn no_inodes() {
   say("stopped: the disk has no free inodes, and each copy needs one")
 }

@@ -20,7 +20,7 @@ pub data Level { full: Size, held: Size, block: BlockSize }
 pub fn Level.owed(self) -> Size { max(@full - @held, 0) }
 pub fn Level.spendable(self) -> Size { max(@held - @block, 0) }
 
-pub type Reserve { file: io.File, full: Size, block: BlockSize }
+pub type Reserve { file: io.File, full: Size, pub readonly block: BlockSize }
 
 // Accepts a file with a label, or one that's all zeros, as fallocate makes. Any other may be
 // somebody's data, and shrinking it would destroy that.
