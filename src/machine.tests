@@ -26,6 +26,7 @@ pub data Reported {
   total: Int = 1 << 20,
   kept_for_root: Int = 0,  // This much of what can be written isn't available to other users.
   out_of_reach: Int = 0,   // This much more shows as free, but nobody can have it.
+  over_quota: Int = 0,     // This much more shows as available, but is refused.
 }
 
 pub Reported is FileInfo {
@@ -39,14 +40,17 @@ pub Reported is FileInfo {
     :ok(DiskSpace {
       ..real,
       total: @total * block,
-      free: real.available + @out_of_reach * block,
-      available: max(real.available - @kept_for_root * block, 0),
+      free: real.available + (@over_quota + @out_of_reach) * block,
+      available: max(real.available + (@over_quota - @kept_for_root) * block, 0),
     })
   }
 }
 
 // A 4 GiB ext4 disk, which keeps 5% for root and gives 4,096 blocks to nobody.
 pub const ext4 = Reported { kept_for_root: 52_428, out_of_reach: 4096 }
+
+// A roomy disk, on which `set_free` gives what's left of a quota.
+pub const quota = Reported { over_quota: 100_000 }
 
 // Leaves a run this much room, and returns the option that it needs. A drill has a roomy disk, so
 // nothing but the run's own count keeps it within the room.

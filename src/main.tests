@@ -11,7 +11,7 @@ import ./jobs { Job }
 import ./model
 import ./machine {
   Reported, add_draft, add_file, add_reserve, block, blocks_in, ext4, is_new, limit_room,
-  names_on_disk, old_bytes, printed, refusal, run_while_open, set_free,
+  names_on_disk, old_bytes, printed, quota, refusal, run_while_open, set_free,
 }
 
 fn with_tool(scene: fn()) { scenarios.run(main, autostart: false, scene) }
@@ -851,6 +851,49 @@ test "a disk that always refuses is given up on" with scenarios {
     expect result.exit_code == 1 and result.stdout.count("no room for a") == 5
     expect result.stdout.contains("failed: a (the disk keeps refusing it for lack of room)")
     expect names_on_disk() == ["disk/a"] and read_file_bytes("disk/a") == old_bytes(2)
+  })
+}
+
+// What a run prints as a file is refused with no margin, and then with each wider one.
+fn refused_at_every_margin(name: Str) -> List<Text> {
+  List.filled(5, "note: the disk had no room for {name} after all")
+}
+
+test "under a quota, the reserve makes up for space that a reader still holds" with scenarios {
+  with_tool_on(quota, () => {
+    add_file("a", 1024, 1)
+    add_file("b", 768, 768)
+    add_reserve(2047)
+    set_free(1)
+    expect run_while_open("disk/a", "apply new disk --reserve spare --room 4K") == printed(
+      0,
+      ["replaced a (needs 4.0 KiB, frees 4.0 MiB)"] + refused_at_every_margin("b") + [
+        "spending 4.0 MiB of the reserve",
+        "replaced b (needs 3.0 MiB, frees 3.0 MiB)",
+        "reserve: whole at 8.0 MiB",
+        "2 replaced, 0 already new, 0 left",
+      ],
+    )
+    expect is_new("a") and is_new("b") and blocks_in("spare") == 2048
+  })
+}
+
+test "under a full quota, the reserve is spent even without --room" with scenarios {
+  with_tool_on(quota, () => {
+    (blocks, size, spent) = each((2, "8.0 KiB", "1.0 MiB"), (768, "3.0 MiB", "4.0 MiB"))
+    add_file("b", blocks, blocks)
+    add_reserve(2047)
+    set_free(0)
+    expect run_command("apply new disk --reserve spare") == printed(
+      0,
+      refused_at_every_margin("b") + [
+        "spending {spent} of the reserve",
+        "replaced b (needs {size}, frees {size})",
+        "reserve: whole at 8.0 MiB",
+        "1 replaced, 0 already new, 0 left",
+      ],
+    )
+    expect is_new("b") and blocks_in("spare") == 2048
   })
 }
 
