@@ -1164,6 +1164,33 @@ test "on any ext4 disk, root uses just the room that it has, even after a kill" 
   })
 }
 
+test "whatever a quota hides, a reserve that could hold the batch costs it no file" (
+  seed: u32,
+  is_room_given: Bool,
+) with scenarios {
+  var rng = random.new(seed)
+  largest = if rng.below(2) == 0 { 8 } else { 600 }
+  jobs = model.random_jobs(edit rng, 3, largest, rng.below(4))
+  room = rng.below(largest)
+
+  // Within a given room, a margin is only tried if the reserve could pay for it.
+  margin = if is_room_given { 256 } else { 0 }
+  spendable = jobs.sum(job => job.need) + margin + rng.below(largest)
+  with_tool_on(quota, () => {
+    add_jobs(jobs)
+    add_reserve(spendable)
+    set_free(room)
+    options = if is_room_given { "--room {room * block}" } else { "" }
+    result = run_while_open("disk/f0", "apply new disk --order order --reserve spare {options}")
+    for id in 0..jobs.size { expect is_new("f{id}") }
+
+    // The reader keeps what f0 would have freed.
+    owed = max(jobs.sum(job => job.need) - jobs[1..].sum(job => job.frees) - room, 0)
+    expect blocks_in("spare") == spendable + 1 - owed
+    expect result.exit_code == if owed > 0 { 3 } else { 0 }
+  })
+}
+
 test "a run with no reserve says so too, if a better order may exist" with scenarios {
   set_time_limit(120s)
   with_tool(() => {
