@@ -6,7 +6,6 @@ SPEC.md is a brief. These are the readings that the owner might want changed.
 - **When is the reserve "necessary"?** When it lets more files be replaced, even if the whole batch still won't fit, and even if it can't all be paid back.
 - **What comes first when not everything fits?** The number of files. No file matters more than another, apart from the required orderings.
 - **Does rebuilding the reserve come before leaving space free?** Yes. It takes back as much as it's owed, even if that leaves the disk with nothing free.
-- **Under a quota, what if a replaced file is still being read or run?** Its space doesn't come back, and `--room` can't see that. A later file that's over 256 blocks short then fails, with the reserve unspent, until a run is given the true room. The alternative is to take repeated refusals to mean that there's no room, which may spend more reserve than is needed.
 - **Should runs on nested targets lock each other out?** They don't, so two batches with the same files can both succeed and leave some of each. Locking every folder of a batch would stop that, but a batch would then be refused whenever another program had locked one of them.
 - **Are huge sparse files expected?** Their holes are read, at about a minute for 100 GiB, and a signal waits for the copy. Skipping them takes a system call that Stet can only reach through C.
 
@@ -14,8 +13,8 @@ SPEC.md is a brief. These are the readings that the owner might want changed.
 1. **I never lose a file.** An original is never truncated or removed to make room. Whatever stops a run, each file is wholly old or wholly new.
 2. **My orderings hold.** A file isn't replaced until every file that must come before it is new and safely on the disk, even across kills and power cuts.
 3. **Space that won't come back isn't counted on.** A file with another hard link counts as freeing nothing, and a sparse one frees only its real blocks.
-4. **My reserve is spent only when necessary,** and no more of it than the batch needs, apart from a small cushion when another program is taking the space.
-5. **I'm never left short without being told.** Any reserve that was spent is rebuilt or reported as owed, even if the run that spent it was killed.
+4. **My reserve is spent only when necessary.** Until a copy is refused or a spend falls short, no more of it is spent than the plan needs.
+5. **I'm never left short without being told.** Any reserve that was spent is rebuilt as far as the disk allows, and the rest is reported as owed, even if the run that spent it was killed.
 6. **The report is true.** Success means that every file is new and the reserve is whole. Otherwise each file that's left is named, and running the command again carries on.
 7. **A kill strands no space.** The same command can use whatever the killed run freed or spent, for root too, unless `--room` says less.
 
@@ -37,7 +36,8 @@ SPEC.md is a brief. These are the readings that the owner might want changed.
 - A sparse source gets a hole for each block of zeros, and any other is stored in full. A sparse source is read in full, holes included.
 - An original that's open for writing counts as freeing nothing, where Linux will say so. One that's held by a reader or a snapshot is only noticed when its space fails to appear.
 - Missing space is given up to a second to appear, after a sync of the whole disk. Then the rest is planned with what's there.
-- If the disk refuses a copy that should fit, that file is planned again with a margin of 4, 16, 64 and then 256 blocks, which the reserve may pay for. After that it fails.
+- If the disk refuses a copy that should fit, that file is planned again with a margin of 4, 16, 64 and then 256 blocks, which the reserve may pay for. If the measured room and the reserve together can't cover its next margin, it's reported as not fitting.
+- If a file is refused at the widest margin, the run takes it that nothing is free. It spends the file's need plus 256 blocks, or all that can be spent if that's less, waits for the disk to show that space, and tries once more. If the file is refused again it fails, and the run makes no more spends of this kind. With nothing to spend, after a signal or with no free inodes, it just fails. Other files still get their turn, planned by the measured room.
 - With no free inodes the run stops, and spends nothing more. `plan` says so too, but doesn't foresee a copy that will be denied, or the last inode being used up.
 - Root uses the blocks that are kept for it, in every command. Its room is the free blocks, less those that ext4 gives to nobody: 4,096, or 2% of the disk if that's fewer. It's never less than what's available to others, which is all that they get.
 - `--room` only lowers the room. It's about the start of one run, and isn't remembered. From there the run keeps its own count, by what each original frees at the moment it's replaced. So it can't see that a reader still holds a file's space, unless the disk itself runs short.

@@ -184,16 +184,14 @@ pub fn Batch.give_up(edit self, position: Size, reason: Str) {
 }
 
 // A disk needs some blocks for its own records, and only says how many by refusing. So each refusal
-// makes the margin four times as wide, until it's clear that room isn't the trouble.
-pub fn Batch.widen_margin(edit self, position: Size, block: BlockSize) {
+// makes the margin four times as wide. Returns false if it's at its widest already.
+pub fn Batch.widen_margin(edit self, position: Size, block: BlockSize) -> Bool {
   claim are_same_done(old @entries, @entries, apart_from: none)
 
   margin = max(@entries[position].margin * 4, first_margin_blocks * block)
-  if margin > last_margin_blocks * block {
-    @give_up(position, "the disk keeps refusing it for lack of room")
-  } else {
-    @entries[position].margin = margin
-  }
+  if margin > last_margin_blocks * block { return false }
+  @entries[position].margin = margin
+  true
 }
 
 fn all_gates(gates: [List<Size>?], positions: [Size]) -> List<Size>? {

@@ -42,6 +42,9 @@ pub fn Gauge.room(edit self) -> Int {
   room
 }
 
+// Starts a gauge of what the disk itself shows, which a given room may hide from this one.
+pub fn Gauge.of_whole_disk(self) -> Gauge { Gauge(@path, @block) }
+
 // Every draft needs an inode, and no amount of reserve makes up for one.
 pub fn Gauge.is_out_of_inodes(self) -> Bool {
   space = space_at(@path)

@@ -897,6 +897,92 @@ test "under a full quota, the reserve is spent even without --room" with scenari
   })
 }
 
+test "a refused file gets all of a reserve that has less than its need and margin" with scenarios {
+  with_tool_on(quota, () => {
+    add_file("a", 2, 2)
+    add_reserve(2)
+    set_free(0)
+    expect run_command("apply new disk --reserve spare") == printed(
+      0,
+      refused_at_every_margin("a") + [
+        "spending 8.0 KiB of the reserve",
+        "replaced a (needs 8.0 KiB, frees 8.0 KiB)",
+        "reserve: whole at 12.0 KiB",
+        "1 replaced, 0 already new, 0 left",
+      ],
+    )
+  })
+}
+
+test "with nothing to spend, a refused file fails, and the others get their turn" with scenarios {
+  with_tool_on(quota, () => {
+    add_file("a", 9, 9)
+    add_file("b", 1, 2)
+    add_reserve(0)
+    set_free(2)
+    expect run_command("apply new disk --reserve spare") == printed(
+      1,
+      refused_at_every_margin("a") + [
+        "replaced b (needs 8.0 KiB, frees 4.0 KiB)",
+        "reserve: whole at 4.0 KiB",
+        "failed: a (the disk keeps refusing it for lack of room)",
+        "1 replaced, 0 already new, 1 left",
+      ],
+    )
+  })
+}
+
+test "each file that a quota refuses gets a spend, for as long as that helps" with scenarios {
+  with_tool_on(quota, () => {
+    add_file("a", 2, 2)
+    add_file("b", 512, 512)
+    add_reserve(2047)
+    set_free(0)
+    result = run_command("apply new disk --reserve spare")
+    expect result.exit_code == 0 and words_after("spending ", result.stdout) == ["1.0", "3.0"]
+  })
+}
+
+test "once a spend hasn't helped a refused file, only a plan may spend" with scenarios {
+  with_tool(() => {
+    add_file("a", 2, 2)
+    add_file("b", 300, 300)
+    add_file("c", 999, 1024)
+    add_reserve(2047)
+    set_free(600)
+    for _ in 0..11 { Disk.reserve.answer_next(:failed(:full)) }
+    expect run_command("apply new disk --reserve spare") == printed(
+      1,
+      refused_at_every_margin("a")
+        + ["spending 1.0 MiB of the reserve", "note: the disk had no room for a after all"]
+        + refused_at_every_margin("b")
+        + [
+          "spending 664.0 KiB of the reserve",
+          "replaced c (needs 4.0 MiB, frees 3.9 MiB)",
+          "reserve: whole at 8.0 MiB",
+          "failed: a (the disk keeps refusing it for lack of room)",
+          "failed: b (the disk keeps refusing it for lack of room)",
+          "1 replaced, 0 already new, 2 left",
+        ],
+    )
+  })
+}
+
+test "a refused file that then fails for another reason doesn't end such spends" with scenarios {
+  with_tool(() => {
+    add_file("a", 2, 2)
+    add_file("b", 300, 300)
+    add_reserve(1000)
+    for attempt in 1..=11 {
+      Disk.reserve.answer_next(:failed(if attempt == 6 { :other } else { :full }))
+    }
+
+    result = run_command("apply new disk --reserve spare")
+    expect result.exit_code == 1 and result.stdout.count("spending") == 2
+    expect result.stdout.contains("failed: a (disk/a: ") and is_new("b")
+  })
+}
+
 test "a disk with no free inodes isn't given any reserve" with scenarios {
   with_tool(() => {
     add_file("a", 2, 2)

@@ -18,9 +18,13 @@ type Saver {
   batch: Batch,
   reserve: read Reserve?,
   trusts_reserve: Bool = true,
+  may_spend_blindly: Bool = true,
   cushion: Size = 0,  // how much the next spend leaves for other writers
   is_stopping: Bool = false,
 }
+
+// How an attempt to replace a file ended. It's `refused` if the disk had no room for the copy.
+type Attempt = replaced | refused | failed
 
 // How far a run got. `last_room` is what `Saver.replace_all` returned.
 data Progress { gauge: Gauge, batch: Batch, last_room: Int? }
@@ -181,7 +185,7 @@ fn Saver.replace_all(edit self) -> Int? {
       hard_plans += 1
     }
 
-    // Reserve is only ever spent here, for the first step of a plan that's freshly measured.
+    // A plan only spends for its first step, which is freshly measured.
     need = pending.jobs[first].need
     if need > room and not @make_room(need, room, spendable) { continue }
     @follow(pending, plan, max(room, need))
@@ -195,13 +199,14 @@ fn Saver.follow(edit self, pending: Pending, plan: Plan, take room: Int) {
     @batch.confirm_ready(@folders)
     if @should_stop() or not @batch.is_ready(position) { return }
     if step > 0 and not plan.still_holds(pending.jobs, step, room, @gauge.room()) { return }
-    if not @replace(position, pending.jobs[id]) { return }
+    attempt = @replace(position, pending.jobs[id])
+    if attempt is :refused { @answer_refusal(position, pending.jobs[id]) }
+    if attempt is not :replaced { return }
     room += pending.jobs[id].gain()
   }
 }
 
-// Returns whether the file was replaced.
-fn Saver.replace(edit self, position: Size, job: Job) -> Bool {
+fn Saver.replace(edit self, position: Size, job: Job) -> Attempt {
   proved require @batch.is_ready(position)
 
   // The run credits itself with what was measured for this file, and never with its margin.
@@ -212,39 +217,56 @@ fn Saver.replace(edit self, position: Size, job: Job) -> Bool {
       and gain == freed - used
   }
 
-  claim Gauge.record.calls.size == if result { 1 } else { 0 }
+  claim Gauge.record.calls.size == if result is :replaced { 1 } else { 0 }
 
   name = copy @batch.entries[position].name
   margin = @batch.entries[position].margin
   swap = @batch.replace(@folders, position) catch e {
     if e.reason is :full {
       say("note: the disk had no room for {name} after all")
-      @batch.widen_margin(position, @folders.block)
-    } else {
-      @batch.give_up(position, e.unquoted())
+      return :refused
     }
 
-    return false
+    @batch.give_up(position, e.unquoted())
+    return :failed
   }
 
   @gauge.record(swap.freed - swap.used)
   say("replaced {name} ({report.costs(job.need - margin, swap.freed)})")
+  :replaced
+}
+
+// Widens a refused file's margin for the next plan. If it's at its widest, the measured room is
+// wrong, as under a quota. So the file gets one more try, with all of its room from the reserve.
+fn Saver.answer_refusal(edit self, position: Size, job: Job) {
+  proved require @batch.is_ready(position)
+
+  if @batch.widen_margin(position, @folders.block) { return }
+  if @spend_blindly(job.need) {
+    if @replace(position, job) is not :refused { return }
+    @may_spend_blindly = false
+  }
+
+  @batch.give_up(position, "the disk keeps refusing it for lack of room")
+}
+
+// Spends as much of `need` as it can, as if nothing were free. Returns whether it spent anything.
+fn Saver.spend_blindly(edit self, need: Size) -> Bool {
+  amount = min(need, @spendable())
+  if amount == 0 or not @may_spend_blindly { return false }
+  if @should_stop() or @gauge.is_out_of_inodes() { return false }
+
+  // The run's own gauge shows enough room already, so it can't tell when this space has come.
+  var disk = @gauge.of_whole_disk()
+  released = @spend(amount) else return false
+  disk.record(released)
+  _ = disk.settle(() => @folders.hurry_freeing())
   true
 }
 
 // Shrinks the reserve to bring `room` up to a file's `need`, and returns whether that worked.
 fn Saver.make_room(edit self, need: Size, room: Int, spendable: Size) -> Bool {
-  reserve = @reserve else panic("a plan spends nothing if there's no reserve")
-  amount = min(need - room + @cushion, spendable)
-
-  // This comes first, so that it's been said even if the run is killed.
-  say("spending {size(amount)} of the reserve")
-  released = reserve.spend(amount) catch e {
-    @distrust_reserve(e.unquoted())
-    return false
-  }
-
-  @gauge.record(released)
+  released = @spend(min(need - room + @cushion, spendable)) else return false
   var room_now = @gauge.room()
   if room_now < need { room_now = settled_room(@folders, edit @gauge) }
   if room_now >= need {
@@ -259,6 +281,21 @@ fn Saver.make_room(edit self, need: Size, room: Int, spendable: Size) -> Bool {
   }
 
   false
+}
+
+// Returns what the reserve gave up, or none if shrinking it failed.
+fn Saver.spend(edit self, amount: Size) -> Int? {
+  reserve = @reserve else panic("nothing is spent if there's no reserve")
+
+  // This comes first, so that it's been said even if the run is killed.
+  say("spending {size(amount)} of the reserve")
+  released = reserve.spend(amount) catch e {
+    @distrust_reserve(e.unquoted())
+    return none
+  }
+
+  @gauge.record(released)
+  released
 }
 
 fn Saver.distrust_reserve(edit self, reason: Str) {
