@@ -718,6 +718,54 @@ test "reserve whose space comes late is waited for, and not spent again" with sc
   })
 }
 
+// Applies the batch on a disk that only gives back each spend's space after `delay`.
+fn apply_with_late_spends(delay: Duration, options: Str = "") -> CommandResult {
+  var held = blocks_in("spare"), withheld = 0, due = Clock.monotonic()
+  run_beside("apply new disk --reserve spare {options}", _ => {
+    now = Clock.monotonic()
+    main_host().edit_disk(disk => {
+      held_before = replace(edit held, disk.files["spare"].size / block)
+      if held < held_before {
+        disk.free_bytes -= (held_before - held) * block
+        withheld += (held_before - held) * block
+        due = now + delay
+      }
+
+      if now >= due { disk.free_bytes += replace(edit withheld, 0) }
+    })
+  })
+}
+
+test "every spend whose space comes late is waited for" with scenarios {
+  with_tool(() => {
+    for name in ["a", "b", "c", "d"] { add_file(name, 1, 100) }
+    add_reserve(511)
+    set_free(0)
+    expect apply_with_late_spends(each(20ms, 900ms)) == printed(3, [
+      "spending 400.0 KiB of the reserve",
+      "replaced a (needs 400.0 KiB, frees 4.0 KiB)",
+      "spending 396.0 KiB of the reserve",
+      "replaced b (needs 400.0 KiB, frees 4.0 KiB)",
+      "spending 396.0 KiB of the reserve",
+      "replaced c (needs 400.0 KiB, frees 4.0 KiB)",
+      "spending 396.0 KiB of the reserve",
+      "replaced d (needs 400.0 KiB, frees 4.0 KiB)",
+      "reserve: 1.5 MiB of 2.0 MiB is owed",
+      "4 replaced, 0 already new, 0 left",
+    ])
+  })
+}
+
+test "a refused file's last try waits for its spend's space, even with --room" with scenarios {
+  with_tool_on(quota, () => {
+    add_file("a", 2, 2)
+    add_reserve(300)
+    set_free(0)
+    result = apply_with_late_spends(each(20ms, 900ms), each("", "--room 2M"))
+    expect result.exit_code == 0 and result.stdout.count("spending") == 1
+  })
+}
+
 test "a runaway writer doesn't get the whole reserve" with scenarios {
   with_tool(() => {
     add_file("a", 2, 2)
@@ -1178,6 +1226,10 @@ fn words_after(start: Str, text: Str) -> List<Text> {
   text.lines().filter_map(line => line.strip_prefix(start)?.cut(' ').0)
 }
 
+fn total_after(start: Str, text: Str) -> F64 {
+  words_after(start, text).sum(size => size.to_float() else panic("a size"))
+}
+
 test "a run replaces as many files as any order could, with the least reserve" (
   seed: u32,
   is_drill: Bool,
@@ -1202,8 +1254,7 @@ test "a run replaces as many files as any order could, with the least reserve" (
 
     order: List<Size> =
       words_after("replaced f", result.stdout).map(id => Size(id.to_int() else panic("an id")))
-    spent_kib =
-      words_after("spending ", result.stdout).sum(kib => kib.to_float() else panic("a size"))
+    spent_kib = total_after("spending ", result.stdout)
     expect order.size == most and spent_kib == F64(4 * least_reserve)
     expect model.can_be_followed(jobs, order, room + least_reserve)
     for id in 0..jobs.size {
@@ -1216,6 +1267,21 @@ test "a run replaces as many files as any order could, with the least reserve" (
     expect result.stdout.contains("reserve: {4 * owed}.0 KiB of") == (owed > 0)
     expect (result.exit_code == 0) == (most == jobs.size and owed == 0)
     expect words_after("replace f", planned.stdout).size == most
+  })
+}
+
+test "spends whose space comes late cost no file and no more reserve" (seed: u32) with scenarios {
+  var rng = random.new(seed)
+  jobs = model.growing_jobs(seed, count: 4, largest: 8, growth: 4, orderings: rng.below(4))
+  with_tool(() => {
+    add_jobs(jobs)
+    add_reserve(rng.below(40))
+    set_free(rng.below(5))
+    planned = run_command("plan new disk --order order --reserve spare")
+    result = apply_with_late_spends(Duration.from_ms(rng.below(900)), "--order order")
+    expect words_after("replaced ", result.stdout).size
+      == words_after("replace ", planned.stdout).size
+    expect total_after("spending ", result.stdout) == total_after("spend ", planned.stdout)
   })
 }
 
