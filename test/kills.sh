@@ -54,3 +54,12 @@ grep -qx '0 replaced, 3 already new, 0 left' out || fail 'the first run left fil
 truncate -s 4K ballast; truncate -s 1M ballast
 strace -f -o trace -e "inject=$fault" "$PROGRAM" reserve ballast > out || fail 'holes are owed'
 grep -aqx 'noroom reserve 0*1048576' ballast || fail 'the label was lost'
+
+# A spend from a reserve that ends in a hole takes two cuts. If the second fails, what the first
+# gave up is still rebuilt.
+rm -rf disk ballast; cp -r old disk; fallocate -l 1M ballast; truncate -s +4K ballast
+fault=ftruncate:error=EIO:when=2
+strace -f -o trace -e "inject=$fault" \
+  "$PROGRAM" apply new disk --reserve ballast --room 0 > out || true
+grep -q 'going on without the reserve' out || fail "the spend didn't fail"
+grep -qx 'reserve: whole at 1.0 MiB' out || fail "the reserve wasn't rebuilt"
