@@ -63,3 +63,14 @@ strace -f -o trace -e "inject=$fault" \
   "$PROGRAM" apply new disk --reserve ballast --room 0 > out || true
 grep -q 'going on without the reserve' out || fail "the spend didn't fail"
 grep -qx 'reserve: whole at 1.0 MiB' out || fail "the reserve wasn't rebuilt"
+
+# Whichever call fails as a run spends, it never says that it owes space which is lying free.
+for call in pwrite64 ftruncate fsync; do
+  for count in 1 2 3 4; do
+    rm -rf disk ballast; cp -r old disk; fallocate -l 1M ballast; truncate -s +12K ballast
+    fault=$call:error=EIO:when=$count
+    strace -f -o trace -e "inject=$fault" \
+      "$PROGRAM" apply new disk --reserve ballast --room 0 > out 2>&1 || true
+    grep -qE '^reserve: (whole at 1.0 MiB|some may be owed)' out || fail "the reserve is short"
+  done
+done
