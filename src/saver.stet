@@ -286,10 +286,13 @@ fn Saver.make_room(edit self, need: Size, room: Int, spendable: Size) -> Bool {
 // Returns what the reserve gave up, or none if shrinking it failed.
 fn Saver.spend(edit self, amount: Size) -> Int? {
   reserve = @reserve else panic("nothing is spent if there's no reserve")
+  held = reserve.level().held
 
   // This comes first, so that it's been said even if the run is killed.
   say("spending {size(amount)} of the reserve")
   released = reserve.spend(amount) catch e {
+    // It may have been cut before it failed, and the rebuild needs to know of that room.
+    @gauge.record(held - reserve.level().held)
     @distrust_reserve(e.unquoted())
     return none
   }
