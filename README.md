@@ -64,7 +64,8 @@ The proofs are about the calls that the program makes. They take it that the dis
 *The reserve*
 - A file is accepted as a reserve only if it begins as a label does, or is all zeros apart from a partly written label. `apply` looks for it under each of the batch's names, in both folders, and goes on only if it's on TARGET's disk and isn't found. Recognizing it under a name is only tested.
 - A reserve's full size counts as no less than what it holds when it's opened.
-- A spend asks for just what the latest plan's first file lacks, rounded up to a block. Only if the spend before it fell short may it ask for more, by up to 256 blocks. No cut takes off more than is still to be given up, or touches the first block. Measuring what the reserve holds is only tested.
+- A planned spend asks for just what the latest plan's first file lacks, rounded up to a block. Only if the planned spend before it fell short may it ask for more, by up to 256 blocks. No cut takes off more than is still to be given up, or touches the first block. Measuring what the reserve holds is only tested.
+- The only other spend is for a file that the disk has just refused for lack of room, with a margin of over 64 blocks. It asks for no more than that file's need and margin, and the file gets at most one more try. If that's refused, spends of this kind are marked as over, and none is made while they are. That they stay so, and that the spend is made and is large enough, are only tested.
 - A label with the full size is written and synced before the reserve is cut. If there's no room to write it again, one that reads back is synced instead. That a label reads back as the same size is only tested.
 - Unless it's killed or panics in its last steps, a run that may have spent anything ends by trying to pay the reserve back, and doesn't exit with 2. It counts the reserve as whole only if the level that it then reports has nothing owed. That a rebuild takes back all that it can, and the report's wording, are only tested.
 

@@ -187,6 +187,7 @@ pub fn Batch.give_up(edit self, position: Size, reason: Str) {
 // makes the margin four times as wide. Returns false if it's at its widest already.
 pub fn Batch.widen_margin(edit self, position: Size, block: BlockSize) -> Bool {
   claim are_same_done(old @entries, @entries, apart_from: none)
+  claim if result { @entries[position].margin <= 256 * block } else { identical(self, old self) }
 
   margin = max(@entries[position].margin * 4, first_margin_blocks * block)
   if margin > last_margin_blocks * block { return false }

@@ -46,8 +46,10 @@ claim never uses io.open_to_write except [open_reserve]
 claim never uses io.File.resize except [Reserve.spend, Reserve.set_full_size]
 claim never uses system.Disk.resize except [io.File.resize, blocks.write_copy]
 
-// Only a plan spends it, and only the reserve command changes its full size.
-claim never uses Reserve.spend except [saver.Saver.replace_all]
+// Only a plan or a refusal spends it, and only the reserve command changes its full size.
+claim never uses Reserve.spend except [saver.Saver.make_room, saver.Saver.answer_refusal]
+claim never uses saver.Saver.make_room except [saver.Saver.replace_all]
+claim never uses saver.Saver.answer_refusal except [saver.Saver.follow]
 claim never uses Reserve.set_full_size except [fill_reserve]
 
 // Apart from what a draft inherits, a mode is set in just one place, which guards the set-ID bits.

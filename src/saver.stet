@@ -1,4 +1,5 @@
 // Carries out a batch: plans, follows the plan for as long as it holds, and plans again.
+import io
 import sockets { SignalQueue }
 import tasks
 import ./batch { Batch, Pending }
@@ -135,15 +136,16 @@ fn Saver.replace_all(edit self) -> Int? {
     last Batch.pending returned pending and planned == pending.jobs
   }
 
-  // A spend is just what the latest plan's first file lacks, of the room that was last measured.
-  // Only after one has fallen short may it be more, by up to 256 blocks.
-  claim before Reserve.spend(_, amount) {
+  // It makes just the room that the latest plan's first file lacks, of what was last measured. Only
+  // after a spend has fallen short is there a cushion, of up to 256 blocks.
+  claim before Saver.make_room(saver, need, room, spendable) {
     last planner.plan(planned, room, _) returned plan
       and last Gauge.room returned room
       and plan.order.first() is some(first)
-      and 0 < planned[first].need - room <= plan.reserve
-      and 0 <= amount - (planned[first].need - room) <= 256 * old @folders.block
-      and (amount == planned[first].need - room or last Saver.make_room returned false)
+      and need == planned[first].need
+      and 0 < need - room <= plan.reserve <= spendable
+      and saver.cushion <= 256 * old @folders.block
+      and (saver.cushion == 0 or last Saver.make_room returned false)
       and (plan.is_best or report.cut_short called)
   }
 
@@ -194,6 +196,11 @@ fn Saver.replace_all(edit self) -> Int? {
 
 // Takes the plan's steps until one fails, or it's time for a new plan.
 fn Saver.follow(edit self, pending: Pending, plan: Plan, take room: Int) {
+  // Only the file that has just been refused can get a wider margin or a blind spend.
+  claim before Saver.answer_refusal(_, position, job) {
+    last Saver.replace(_, position, job) returned :refused
+  }
+
   for step, id in plan.order {
     position = pending.positions[id]
     @batch.confirm_ready(@folders)
@@ -217,6 +224,7 @@ fn Saver.replace(edit self, position: Size, job: Job) -> Attempt {
       and gain == freed - used
   }
 
+  claim (result is :refused) == (Batch.replace failed io.Error { reason: :full, .. })
   claim Gauge.record.calls.size == if result is :replaced { 1 } else { 0 }
 
   name = copy @batch.entries[position].name
@@ -240,6 +248,14 @@ fn Saver.replace(edit self, position: Size, job: Job) -> Attempt {
 // wrong, as under a quota. So the file gets one more try, with all of its room from the reserve.
 fn Saver.answer_refusal(edit self, position: Size, job: Job) {
   proved require @batch.is_ready(position)
+  claim Reserve.spend.calls.size <= 1 and Saver.replace.calls.size <= 1
+  claim before Reserve.spend(_, amount) {
+    old @may_spend_blindly
+      and (old @batch.entries)[position].margin > 64 * old @folders.block
+      and 0 < amount <= job.need
+  }
+
+  claim @may_spend_blindly == (old @may_spend_blindly and Saver.replace never returned :refused)
 
   if @batch.widen_margin(position, @folders.block) { return }
   if @spend_blindly(job.need) {
@@ -266,6 +282,9 @@ fn Saver.spend_blindly(edit self, need: Size) -> Bool {
 
 // Shrinks the reserve to bring `room` up to a file's `need`, and returns whether that worked.
 fn Saver.make_room(edit self, need: Size, room: Int, spendable: Size) -> Bool {
+  claim Reserve.spend.calls.size <= 1
+  claim before Reserve.spend(_, amount) { amount == min(need - room + old @cushion, spendable) }
+
   released = @spend(min(need - room + @cushion, spendable)) else return false
   var room_now = @gauge.room()
   if room_now < need { room_now = settled_room(@folders, edit @gauge) }
