@@ -1031,6 +1031,51 @@ test "a refused file that then fails for another reason doesn't end such spends"
   })
 }
 
+test "nothing is spent on a refused file after a signal, or once the inodes are gone"
+    with scenarios {
+  set_time_limit(120s)
+  with_tool_on(quota, () => {
+    add_file("a", 2, 2)
+    add_reserve(4)
+    set_free(0)
+    (is_signal, operation) = (each(false, true), each(1..=300))
+    process = scenarios.start_command("apply new disk --reserve spare")
+    (_, was_at_widest) = sim.pause_at_file_operation(
+      operation,
+      1m,
+      () => process.wait_for_exit(1m),
+      _ => {
+        if process.stdout().count("no room") != 4 { return false }
+        if is_signal { process.signal(:term) } else { use_up_inodes() }
+        true
+      },
+    )
+
+    if operation == 300 { expect was_at_widest is none }  // So no operation was left out.
+    expect process.stdout().contains("spending") == (was_at_widest != true)
+  })
+}
+
+test "under a full quota, a run that's killed at any point is finished by the next" with scenarios {
+  set_time_limit(120s)
+  with_tool_on(quota, () => {
+    add_file("a", 2, 2)
+    add_reserve(4)
+    set_free(0)
+    operation = each(1..=300)
+    (_, killed) = sim.pause_at_file_operation(
+      operation,
+      1m,
+      () => run_command("apply new disk --reserve spare"),
+      _ => scenarios.kill(),
+    )
+
+    if operation == 300 { expect killed is none }  // So no operation was left out.
+    expect run_command("apply new disk --reserve spare").exit_code == 0
+    expect is_new("a") and names_on_disk() == ["disk/a"] and blocks_in("spare") == 5
+  })
+}
+
 test "a disk with no free inodes isn't given any reserve" with scenarios {
   with_tool(() => {
     add_file("a", 2, 2)

@@ -74,3 +74,10 @@ for call in pwrite64 ftruncate fsync; do
     grep -qE '^reserve: (whole at 1.0 MiB|some may be owed)' out || fail "the reserve is short"
   done
 done
+
+# A real quota's error counts as a refusal, so the sixth try has the reserve.
+rm -rf disk ballast; cp -r old disk; cp new/second new/third disk; fallocate -l 2M ballast
+fault=fallocate:error=EDQUOT:when=1..5
+strace -f -o trace -e "inject=$fault" "$PROGRAM" apply new disk --reserve ballast > out 2>&1 ||
+  fail 'the run failed'
+grep -qx 'spending 1.1 MiB of the reserve' out || fail "the reserve wasn't spent"
