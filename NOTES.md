@@ -1,13 +1,8 @@
 # Notes
 
 ## Open questions
-SPEC.md is a brief. These are the readings that the owner might want changed.
-- **Where do the new contents come from?** From a folder that mirrors the target's names, which is best kept on another disk. Its files are only read.
-- **When is the reserve "necessary"?** When it lets more files be replaced, even if the whole batch still won't fit, and even if it can't all be paid back.
-- **What comes first when not everything fits?** The number of files. No file matters more than another, apart from the required orderings.
-- **Does rebuilding the reserve come before leaving space free?** Yes. It takes back as much as it's owed, even if that leaves the disk with nothing free.
-- **Should runs on nested targets lock each other out?** They don't, so two batches with the same files can both succeed and leave some of each. Locking every folder of a batch would stop that, but a batch would then be refused whenever another program had locked one of them.
-- **Are huge sparse files expected?** Their holes are read, at about a minute for 100 GiB, and a signal waits for the copy. Skipping them takes a system call that Stet can only reach through C.
+- **Should a refused file get the reserve if it can't reach the widest margin?** It doesn't. If the measured room and the reserve together can't cover its next margin, it's reported as not fitting, though spending the rest might have been enough. That takes less than 256 blocks to spare, as with `--room`, a reader and a reserve of under 1 MiB.
+- **What is root's room on a disk that isn't ext4?** The same sum, since Stet can't ask what kind a disk is. Btrfs or NFS may show free blocks that root can't have. There `plan` promises too much, and `apply` learns of it from refusals, as under a quota. `--room` avoids that.
 
 ## Rules that must always hold
 1. **I never lose a file.** An original is never truncated or removed to make room. Whatever stops a run, each file is wholly old or wholly new.
@@ -20,7 +15,13 @@ SPEC.md is a brief. These are the readings that the owner might want changed.
 
 ## Other rules
 
+### What comes first
+- The reserve is necessary when it lets more files be replaced, even if the whole batch still won't fit, and even if it can't all be paid back.
+- When not everything fits, the most files come first. No file matters more than another, apart from the required orderings.
+- Rebuilding the reserve comes before leaving space free, even if that leaves the disk with nothing.
+
 ### Files
+- SOURCE's files are only read.
 - Only regular files that exist are replaced. One that's missing, a link, unreadable or on another disk than TARGET fails, and holds back only the files that must follow it. No folder is made.
 - The batch is refused if SOURCE holds anything but regular files and folders, or a name like a hidden copy's (`.NAME.HASH.saving~`), or if an original is inside SOURCE.
 - A file that has its new bytes already counts as done, whoever wrote them. It's synced and not rewritten, and an ordering through it still holds.
@@ -33,10 +34,10 @@ SPEC.md is a brief. These are the readings that the owner might want changed.
 - An unknown name or a circle refuses the batch.
 
 ### Room
-- A sparse source gets a hole for each block of zeros, and any other is stored in full. A sparse source is read in full, holes included.
+- A sparse source gets a hole for each block of zeros, and any other is stored in full. A sparse source is read in full, holes included, at about a minute for 100 GiB.
 - An original that's open for writing counts as freeing nothing, where Linux will say so. One that's held by a reader or a snapshot is only noticed when its space fails to appear.
 - Missing space is given up to a second to appear, after a sync of the whole disk. Then the rest is planned with what's there.
-- If the disk refuses a copy that should fit, that file is planned again with a margin of 4, 16, 64 and then 256 blocks, which the reserve may pay for. If the measured room and the reserve together can't cover its next margin, it's reported as not fitting.
+- If the disk refuses a copy that should fit, that file is planned again with a margin of 4, 16, 64 and then 256 blocks, which the reserve may pay for.
 - If a file is refused at the widest margin, the run takes it that nothing is free. It spends the file's need plus 256 blocks, or all that can be spent if that's less, waits for the disk to show that space, and tries once more. If the file is refused again it fails, and the run makes no more spends of this kind. With nothing to spend, after a signal or with no free inodes, it just fails. Other files still get their turn, planned by the measured room.
 - With no free inodes the run stops, and spends nothing more. `plan` says so too, but doesn't foresee a copy that will be denied, or the last inode being used up.
 - Root uses the blocks that are kept for it, in every command. Its room is the free blocks, less those that ext4 gives to nobody: 4,096, or 2% of the disk if that's fewer. It's never less than what's available to others, which is all that they get.
@@ -46,7 +47,7 @@ SPEC.md is a brief. These are the readings that the owner might want changed.
 ### The reserve
 - It has to be on TARGET's disk, have one name, not be part of the batch, and either have a label or be all zeros, apart from the start of a label whose write failed. Otherwise the command is refused.
 - Its first block holds a label with its full size, and is never spent. A plain file of zeros is labeled when it's first spent, with the size of its real blocks. So is one that has been made larger than its label says. Holes count for nothing.
-- Every `apply` that names it pays back what's owed, whichever run spent it. `reserve FILE SIZE` sets a new full size, rounded up to whole blocks.
+- Every `apply` that names it pays back what's owed, whichever run spent it. `reserve FILE SIZE` sets a new full size, rounded up to whole blocks. Once a sync of the reserve has failed, that run can't change it again, so it says that some may be owed.
 - If a spend falls short because something else took its space, the next one adds a cushion: 4 blocks, then four times as much each time, or what went missing if that's more. The widest is 256 blocks, or an eighth of what's left of the reserve if that's less, but at least 4. If that falls short too, or shrinking it fails, the run goes on without it.
 
 ### Running

@@ -77,10 +77,11 @@ The proofs are about the calls that the program makes. They take it that the dis
 - Each plan keeps the orderings, has room for each copy, and stays within the reserve. The check is proved to test just that. A plan that failed it would stop the run with a panic.
 
 **Tested**
-- A run replaces as many files as any order could, with the least reserve, unless the search was cut short. It's compared with a model that tries every order, on a full disk and with `--room`. A search may be cut short from about three dozen files with orderings. Even then no file that still fits is left out, and a new plan is no worse than the rest of the last one, if that still fits.
+- A run replaces as many files as any order could, with the least reserve, unless the search was cut short, a copy is refused or a spend falls short. It's compared with a model that tries every order, on a full disk and with `--room`. A search may be cut short from about three dozen files with orderings. Even then no file that still fits is left out, and a new plan is no worse than the rest of the last one, if that still fits.
 - After a kill, a power cut or a disk error, each file is wholly old or new, the orderings hold, a debt is remembered, and the next run finishes, unless `--room` hides the space. So too with two runs at once, and after a kill for root on a full ext4 disk. Runs whose targets overlap leave each file whole, but may leave some from each batch.
 - After a panic in planning, spending or copying, the reserve is still rebuilt or reported as owed, and the files that are left are named. The test makes the planner panic.
-- It plans again when freed space doesn't appear or the disk refuses a copy. A log that takes a little of each spend doesn't stop it, and it gives up on a writer that takes everything.
-- The scripts in test/ try sparse files, hard links, the reserve and real kills on a real disk. Full disks are only simulated, or imitated with `--room` and injected errors. Users other than the one who runs the tests are only simulated.
+- It plans again when freed space doesn't appear or the disk refuses a copy. A log that takes a little of each spend doesn't stop it, and it gives up on a writer that takes everything. Space that a spend gives up late is waited for, each time.
+- Root's room on ext4 disks of many sizes is just what it can write. Under a quota, a reserve that could hold all of the batch's copies, with 256 blocks more if `--room` is given, gets every file replaced.
+- The scripts in test/ try sparse files, hard links, the reserve and real kills on a real disk. Full disks, quotas and the blocks that ext4 keeps are only simulated, or imitated with `--room` and injected errors. Users other than the one who runs the tests are only simulated.
 
 NOTES.md has the finer rules.

@@ -980,6 +980,18 @@ test "with nothing to spend, a refused file fails, and the others get their turn
   })
 }
 
+test "a refused file that can't be given the widest margin doesn't fit" with scenarios {
+  with_tool_on(quota, () => {
+    add_file("a", 100, 1)
+    add_file("b", 100, 100)
+    add_reserve(127)
+    set_free(1)
+    result = run_while_open("disk/a", "apply new disk --reserve spare --room 4K")
+    expect result.exit_code == 1
+      and result.stdout.contains("reserve: whole at 512.0 KiB\nwon't fit: b (")
+  })
+}
+
 test "each file that a quota refuses gets a spend, for as long as that helps" with scenarios {
   with_tool_on(quota, () => {
     add_file("a", 2, 2)
