@@ -670,10 +670,10 @@ fn run_beside(command: Str, meddle: fn(HostProcess)) -> CommandResult {
 }
 
 // Applies the batch while another program keeps disk/slow open for the first 600 ms.
-fn apply_with_late_space() -> CommandResult {
+fn apply_with_late_space(options: Str = "") -> CommandResult {
   var held: io.File? = main_host().run_function(() => io.open("disk/slow") catch e { panic("{e}") })
   release_at = Clock.monotonic() + 600ms
-  run_beside("apply new disk --reserve spare", _ => {
+  run_beside("apply new disk --reserve spare {options}", _ => {
     if Clock.monotonic() > release_at { main_host().run_function(() => held = none) }
   })
 }
@@ -697,6 +697,19 @@ test "space that comes late is waited for, before any reserve is reported as owe
     set_free(0)
     result = apply_with_late_space()
     expect result.exit_code == 0 and blocks_in("spare") == 3
+  })
+}
+
+test "under a quota too, a rebuild gets all the space that comes late" with scenarios {
+  with_tool_on(quota, () => {
+    (old_blocks, new_blocks) = (each(1..=3), each(1..=3))
+    add_file("slow", old_blocks, new_blocks)
+    add_reserve(4)
+    set_free(0)
+    result = apply_with_late_space(each("", "--room 0"))
+    owed = max(new_blocks - old_blocks, 0)
+    expect is_new("slow") and blocks_in("spare") == 5 - owed
+    expect result.exit_code == if owed > 0 { 3 } else { 0 }
   })
 }
 
