@@ -47,7 +47,7 @@
 ### The reserve
 - It has to be on TARGET's disk, have one name, not be part of the batch, and either have a label or be all zeros, apart from the start of a label whose write failed. Otherwise the command is refused.
 - Its first block holds a label with its full size, and is never spent. A plain file of zeros is labeled when it's first spent, with the size of its real blocks. So is one that has been made larger than its label says. Holes count for nothing.
-- Every `apply` that names it pays back what's owed, whichever run spent it. `reserve FILE SIZE` sets a new full size, rounded up to whole blocks. Once a sync of the reserve has failed, that run can't change it again, so it says that some may be owed.
+- Every `apply` that names it pays back what's owed, whichever run spent it. If the disk refuses room that was measured, it tries once more after a second. `reserve FILE SIZE` sets a new full size, rounded up to whole blocks. Once a sync of the reserve has failed, that run can't change it again, so it says that some may be owed.
 - If a spend falls short because something else took its space, the next one adds a cushion: 4 blocks, then four times as much each time, or what went missing if that's more. The widest is 256 blocks, or an eighth of what's left of the reserve if that's less, but at least 4. If that falls short too, or shrinking it fails, the run goes on without it.
 
 ### Running

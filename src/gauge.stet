@@ -5,7 +5,7 @@ import unix { DiskSpace, FileInfo, Process }
 import ./blocks { BlockSize }
 
 // How long freed space is given to appear, and how often it's looked for.
-const patience = 1s
+pub const patience = 1s
 const look_every = 50ms
 
 pub type Gauge {

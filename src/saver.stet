@@ -5,7 +5,7 @@ import tasks
 import ./batch { Batch, Pending }
 import ./cushions
 import ./folders { Folders }
-import ./gauge { Gauge }
+import ./gauge { Gauge, patience }
 import ./jobs { Job }
 import ./output { say, size }
 import ./planner { Plan }
@@ -334,9 +334,19 @@ fn pay_back(folders: Folders, take gauge: Gauge, spare: Reserve?) -> Bool {
   }
 
   reserve = spare else return true
+  owed = reserve.level().owed()
   var room = gauge.room()
-  if room < reserve.level().owed() { room = settled_room(folders, edit gauge) }
+  if room < owed { room = settled_room(folders, edit gauge) }
   reserve.rebuild(room)
+
+  // If the disk refused room that was measured, as under a quota, no gauge can show what's late.
+  taken = owed - reserve.level().owed()
+  if min(room, owed) - taken >= reserve.block {
+    folders.hurry_freeing()
+    _ = tasks.sleep(patience)
+    reserve.rebuild(room - taken)
+  }
+
   level = reserve.level()
   report.reserve_level(level)
   level.owed() == 0
