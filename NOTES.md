@@ -1,47 +1,61 @@
 # Notes
 
 ## Open questions
-- **Should a refused file get the reserve if it can't reach the widest margin?** It doesn't. If the measured room and the reserve together can't cover its next margin, it's reported as not fitting, though spending the rest might have been enough. That takes less than 256 blocks to spare, as with `--room`, a reader and a reserve of under 1 MiB.
-- **What is root's room on a disk that isn't ext4?** The same sum, since Stet can't ask what kind a disk is. Btrfs or NFS may show free blocks that root can't have. There `plan` promises too much, and `apply` learns of it from refusals, as under a quota. `--room` avoids that.
+None.
 
 ## Rules that must always hold
-1. **I never lose a file.** An original is never truncated or removed to make room. Whatever stops a run, each file is wholly old or wholly new.
-2. **My orderings hold.** A file isn't replaced until every file that must come before it is new and safely on the disk, even across kills and power cuts.
-3. **Space that won't come back isn't counted on.** A file with another hard link counts as freeing nothing, and a sparse one frees only its real blocks.
-4. **My reserve is spent only when necessary.** Until a copy is refused or a spend falls short, no more of it is spent than the plan needs.
+1. **I never lose a file.** An original is never truncated or removed to make room for its replacement. Apart from the program's own hidden copies, nothing is removed unless I listed it, and creating a file never overwrites one. Whatever stops a run, a replaced file is wholly old or wholly new, and a created one is absent or whole.
+2. **My orderings hold.** A file isn't replaced, created or removed until every file that must come before it is done and that is safely on the disk, even across kills and power cuts.
+3. **Space that won't come back isn't counted on.** A file with another hard link counts as freeing nothing, whether it's replaced or removed, and a sparse one frees only its real blocks.
+4. **My reserve is spent only when necessary.** Until a copy is refused or a spend falls short, no more of it is spent than the plan needs. Nothing is spent where a removal could go first and make the room.
 5. **I'm never left short without being told.** Any reserve that was spent is rebuilt as far as the disk allows, and the rest is reported as owed, even if the run that spent it was killed.
-6. **The report is true.** Success means that every file is new and the reserve is whole. Otherwise each file that's left is named, and running the command again carries on.
+6. **The report is true.** Success means that every file is done and the reserve is whole. Otherwise each file that's left is named, and running the command again carries on.
 7. **A kill strands no space.** The same command can use whatever the killed run freed or spent, for root too, unless `--room` says less.
 
 ## Other rules
 
 ### What comes first
-- The reserve is necessary when it lets more files be replaced, even if the whole batch still won't fit, and even if it can't all be paid back.
-- When not everything fits, the most files come first. No file matters more than another, apart from the required orderings.
+- The reserve is necessary when it lets more files be done, even if the whole batch still won't fit, and even if it can't all be paid back.
+- When not everything fits, the most files come first, whatever their kind. No file matters more than another, apart from the required orderings.
+- A removal goes as soon as the orderings allow, even if no copy needs its room or will fit.
 - Rebuilding the reserve comes before leaving space free, even if that leaves the disk with nothing.
 
 ### Files
 - SOURCE's files are only read.
-- Only regular files that exist are replaced. One that's missing, a link, unreadable or on another disk than TARGET fails, and holds back only the files that must follow it. No folder is made.
+- Only regular files that exist are replaced. One that's a link, unreadable or on another disk than TARGET fails, and holds back only the files that must follow it. So does one that's missing, without `--create`.
 - The batch is refused if SOURCE holds anything but regular files and folders, or a name like a hidden copy's (`.NAME.HASH.saving~`), or if an original is inside SOURCE.
 - A file that has its new bytes already counts as done, whoever wrote them. It's synced and not rewritten, and an ordering through it still holds.
 - A new version keeps the original's mode, ACL and extended attributes, but not its `chattr` flags. It keeps its owner and its `setcap` capabilities if root runs the program. It keeps its group too, unless the user can't give it that group: then the file fails if the group had rights of its own. Set-ID bits are kept only if the owner and group are. An original's other hard links keep the old contents.
 - A source file that changes between the start of the run and the end of its copying fails, and is picked up by the next run. Files that were found to be new already aren't compared again.
-- A killed run may leave one hidden copy. The next run that could replace that file removes it, and counts its space only once it's gone. `plan` assumes that it will go, and can't tell apart the copies of files whose names share their first 219 bytes.
+- A killed run may leave one hidden copy. The next run that could do that file removes it, and counts its space only once it's gone. `plan` assumes that it will go, and can't tell apart the copies of files whose names share their first 219 bytes.
+
+### Creating
+- A file is created if nothing has its name when the run starts. If something takes the name later, that's left alone and the file fails. So does a file whose path has a link or a file in place of a folder, or leads to another disk.
+- It gets its source's permission bits and sticky bit, whatever the umask, but no set-ID bits, ACL or attributes. It gets its source's owner and group if root runs the program, and fails if the disk won't allow that.
+- A missing folder is made likewise, but its owner may always read, write and enter it. It's only made for a file that's about to be copied, so SOURCE's empty folders aren't. It stays if the copy then fails. A folder that exists is used as it is.
+- A folder is made as `.NAME.folder.saving~`, and only gets its name once it has its mode and owner. A killed run may leave that one, empty, and it's removed like a hidden copy.
+- A folder counts as one block. Until it's made, that block is part of the need of each file below it, so `plan` may overstate, and `apply` plans again once it's made.
+
+### Removing
+- The list has one path below TARGET on each line, with spaces, `./` and comments as in the orderings. Blank lines and repeats are ignored. `a//b` and `a/./b` mean `a/b`, and a name that ends in `/` fails.
+- The batch is refused if a listed name is absolute, has `..` as a part, is also below SOURCE as a file or a folder, or leads into SOURCE. It's also refused if the name is the reserve, the orderings or the list, or a hard link to one.
+- A listed file that isn't there is already done, and its folder is synced before its followers go. It isn't looked for again during that run.
+- One that isn't a regular file, is reached through a link, or is on another disk fails and stays, wherever the link leads. Emptied folders stay.
+- A removal needs no room, and frees what replacing that file would. If the disk refuses it, it fails, and no reserve is spent on it.
 
 ### Orderings
-- A name is a path below SOURCE. Spaces around it are dropped, and `./` may go before it, as it has to for a line's first name if that starts with `#`. A name can't contain `->` or a line break.
+- A name is a path below SOURCE, or one that's listed for removal. Spaces around it are dropped, and `./` may go before it, as it has to for a line's first name if that starts with `#`. A name can't contain `->` or a line break.
 - An unknown name or a circle refuses the batch.
 
 ### Room
 - A sparse source gets a hole for each block of zeros, and any other is stored in full. A sparse source is read in full, holes included, at about a minute for 100 GiB.
-- An original that's open for writing counts as freeing nothing, where Linux will say so. One that's held by a reader or a snapshot is only noticed when its space fails to appear.
+- An original or a listed file that's open for writing counts as freeing nothing, where Linux will say so. One that's held by a reader or a snapshot is only noticed when its space fails to appear.
 - Missing space is given up to a second to appear, after a sync of the whole disk. Then the rest is planned with what's there.
-- If the disk refuses a copy that should fit, that file is planned again with a margin of 4, 16, 64 and then 256 blocks, which the reserve may pay for.
+- If the disk refuses a copy that should fit, that file is planned again with a margin of 4, 16, 64 and then 256 blocks, which the reserve may pay for. If the measured room and the reserve together can't cover its next margin, it's reported as not fitting.
 - If a file is refused at the widest margin, the run takes it that nothing is free. It spends the file's need plus 256 blocks, or all that can be spent if that's less, waits for the disk to show that space, and tries once more. If the file is refused again it fails, and the run makes no more spends of this kind. With nothing to spend, after a signal or with no free inodes, it just fails. Other files still get their turn, planned by the measured room.
-- With no free inodes the run stops, and spends nothing more. `plan` says so too, but doesn't foresee a copy that will be denied, or the last inode being used up.
-- Root uses the blocks that are kept for it, in every command. Its room is the free blocks, less those that ext4 gives to nobody: 4,096, or 2% of the disk if that's fewer. It's never less than what's available to others, which is all that they get.
-- `--room` only lowers the room. It's about the start of one run, and isn't remembered. From there the run keeps its own count, by what each original frees at the moment it's replaced. So it can't see that a reader still holds a file's space, unless the disk itself runs short.
+- With no free inodes, removals that are ready still go ahead. If there are still none, the run stops, and spends nothing more. `plan` says so too, and assumes that a removal gives its inode back unless the file has another link. It doesn't foresee a change that will be denied, or the last inode being used up, as creations may do.
+- Root uses the blocks that are kept for it, in every command. Its room is the free blocks, less those that ext4 gives to nobody: 4,096, or 2% of the disk if that's fewer. It's never less than what's available to others, which is all that they get. The same sum is used on every kind of disk, so on Btrfs or NFS `plan` may promise root too much, and `apply` learns of it from refusals.
+- `--room` only lowers the room. It's about the start of one run, and isn't remembered. From there the run keeps its own count, by what each original frees at the moment it's replaced or removed. So it can't see that a reader still holds a file's space, unless the disk itself runs short.
 - `apply` plans again before each spend. Once 50 of its searches have been cut short, the rest are brief.
 
 ### The reserve
@@ -52,7 +66,7 @@
 
 ### Running
 - A second run on the same TARGET or reserve is refused as busy. One on a folder above or below TARGET isn't, and the last to replace a file wins. `plan` takes no lock.
-- SIGINT, SIGTERM and SIGHUP stop `apply` after the file that it's copying. It still rebuilds the reserve and reports.
-- If a bug stops `apply` while it's planning or copying, it says so, and still rebuilds the reserve and reports. The files that it had replaced are then counted as already new, and `--room` counts from its starting figure.
+- SIGINT, SIGTERM and SIGHUP stop `apply` after the file that it's copying or removing. It still rebuilds the reserve and reports.
+- If a bug stops `apply` while it's planning or copying, it says so, and still rebuilds the reserve and reports. The files that it had done are then counted as already new or done, and `--room` counts from its starting figure.
 - A line that can't be written to standard output goes to standard error, and the run carries on.
 - K, M and G are powers of 1,024.
