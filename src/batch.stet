@@ -10,10 +10,14 @@ import ./orderings { Item }
 const first_margin_blocks = 4
 const last_margin_blocks = 256
 
+// What's done to a file.
+pub type Kind = replace | create
+
 pub type State =
   | to_replace(NewVersion)
+  | to_create(NewVersion)
   | to_confirm  // It has the new bytes, but a run that was killed may not have synced them.
-  | replaced
+  | changed(Kind)
   | confirmed
   | failed(reason: Text)
 
@@ -21,7 +25,24 @@ pub type State =
 // `margin` is the extra room that's left for a file once the disk has refused it.
 pub data Entry { name: Text, after: List<Size>, state: State, margin: Size = 0 }
 
-pub fn Entry.is_done(self) -> Bool { @state is :replaced | :confirmed }
+pub fn Entry.is_done(self) -> Bool { @state is :changed(_) | :confirmed }
+
+// What's still to be done to this file, if anything can be.
+pub fn Entry.kind(self) -> Kind? {
+  match @state {
+    :to_replace(_) => :replace
+    :to_create(_) => :create
+    :to_confirm | :changed(_) | :confirmed | :failed(_) => none
+  }
+}
+
+// The room that it takes to do this file, with its margin.
+pub fn Entry.need(self) -> Size {
+  match @state {
+    :to_replace(version) | :to_create(version) => version.need + @margin
+    :to_confirm | :changed(_) | :confirmed | :failed(_) => 0
+  }
+}
 
 pub type Batch { pub readonly entries: List<Entry> }
   // No file is done unless all those that must come before it are.
@@ -44,7 +65,7 @@ spec fn are_same_done(earlier: [Entry], later: [Entry], apart_from: Size?) -> Bo
     and every at, entry in later { apart_from == at or entry.is_done() == earlier[at].is_done() }
 }
 
-// The replacements that could still be made. Job `id` is for the entry at `positions[id]`.
+// The changes that could still be made. Job `id` is for the entry at `positions[id]`.
 pub data Pending { jobs: List<Job> = [], positions: List<Size> = [] }
 
 // The jobs for those of these entries that have one, in the same order.
@@ -62,7 +83,8 @@ pub fn survey(folders: Folders, items: [Item]) -> Batch {
 
   var entries = List<Entry>()
   for item in items {
-    entries.push(Entry { name: item.name, after: item.after, state: examine(folders, item.name) })
+    state = examine(folders, item.name) catch e { State.failed(e.unquoted()) }
+    entries.push(Entry { name: item.name, after: item.after, state })
   }
 
   Batch { entries }
@@ -74,10 +96,13 @@ pub fn Batch.surveyed_again(self, folders: Folders) -> Batch {
 }
 
 fn examine(folders: Folders, name: Str) -> State {
-  claim if result is :to_confirm { Folders.examine(_, name) returned none }
+  claim if succeeds and result is :to_confirm { Folders.examine(_, name) returned none }
 
-  found = folders.examine(name) catch e { return :failed(e.unquoted()) }
-  if found is some(version) { :to_replace(version) } else { :to_confirm }
+  if folders.scope.may_create and not folders.has(name) {
+    return :to_create(folders.examine_new(name))
+  }
+
+  if folders.examine(name) is some(version) { :to_replace(version) } else { :to_confirm }
 }
 
 pub fn Batch.names_not_failed(self) -> List<Text> {
@@ -115,24 +140,30 @@ pub fn Batch.pending(edit self, folders: Folders) -> Pending {
     gates.push(none)
     after = all_gates(gates, entry.after) else continue
     match entry.state {
-      :to_replace(version) => {
-        need = version.need
-        frees = folders.frees(entry.name) catch e {
+      :to_replace(_) | :to_create(_) => {
+        frees = entry.measure(folders) catch e {
           entry.state = :failed(e.unquoted())
           continue
         }
 
         gates[position] = [pending.jobs.size]
-        pending.jobs.push(Job { need: need + entry.margin, frees: frees + entry.margin, after })
+        pending.jobs.push(Job { need: entry.need(), frees: frees + entry.margin, after })
         pending.positions.push(position)
       }
       :to_confirm => gates[position] = after
-      :replaced | :confirmed => gates[position] = []
+      :changed(_) | :confirmed => gates[position] = []
       :failed(_) => {}
     }
   }
 
   pending
+}
+
+// Checks that a file can still be done, and returns what that would free.
+fn Entry.measure(self, folders: Folders) -> Size {
+  if @state is not :to_create(_) { return folders.frees(@name) }
+  folders.check_free(@name)
+  0
 }
 
 pub fn Batch.is_ready(self, position: Size) -> Bool {
@@ -152,8 +183,18 @@ pub fn Batch.replace(edit self, folders: Folders, position: Size) -> Swap {
 
   :to_replace(version) = @entries[position].state else panic("only a pending file is planned")
   swap = folders.replace(@entries[position].name, version)
-  @entries[position].state = :replaced
+  @entries[position].state = :changed(:replace)
   swap
+}
+
+// Creates a file whose turn has come, and returns the space that it took.
+pub fn Batch.create(edit self, folders: Folders, position: Size) -> Size {
+  proved require @is_ready(position)
+
+  :to_create(version) = @entries[position].state else panic("only a pending file is planned")
+  used = folders.create(@entries[position].name, version)
+  @entries[position].state = :changed(:create)
+  used
 }
 
 // Finishes each file that was new already and whose turn has come.

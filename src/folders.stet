@@ -1,11 +1,13 @@
 // The folder of new versions and the folder of originals. A file is known by its path below both,
 // and no symbolic link below either is followed.
+part creating
+
 import file_changes
 import file_details
 import file_trees
 import io
 import system { FileId, FileKind, FsError }
-import unix { FileControl, FileInfo, Metadata }
+import unix { FileControl, FileInfo, Metadata, Process }
 import ./blocks { BlockSize, Layout }
 import ./output { Refusal }
 
@@ -13,9 +15,16 @@ pub type Folders {
   source: io.Folder,
   target: io.Folder,
   target_path: Path,
+  gives_owners: Bool,  // whether what's created gets its source's owner and group
   pub readonly device: Int,
   pub readonly block: BlockSize,
+  pub readonly scope: Scope,
 }
+
+// What a run may do besides replacing files.
+pub data Scope { may_create: Bool }
+
+pub fn Scope.only_replaces(self) -> Bool { not @may_create }
 
 // A source file as it was when it was measured. `need` is the space that its copy takes.
 pub data NewVersion { stat: io.Stat, layout: Layout, need: Size }
@@ -36,14 +45,21 @@ const capabilities_attribute = "security.capability"
 // A draft's name has room for 222 bytes of its file's name, which is cut between two characters.
 const shortest_cut_name = 219
 
-pub fn Folders.new(source: Path, take target_path: Path, take target: io.Folder) -> Folders {
+pub fn Folders.new(
+  source: Path,
+  take target_path: Path,
+  take target: io.Folder,
+  take scope: Scope,
+) -> Folders {
   metadata = file_details.metadata_of(target)
   Folders {
     source: io.Folder.open_to_read(source),
     target,
     target_path,
+    gives_owners: scope.may_create and Process.user() == 0,
     device: metadata.device,
     block: metadata.block_size,
+    scope,
   }
 }
 
@@ -129,6 +145,10 @@ pub fn Folders.examine(self, name: Str) -> NewVersion? {
   source = @source.open(name)
   stat = source.stat()
   if blocks.have_same_bytes(source, @target.open(name)) { return none }
+  @measure(source, stat)
+}
+
+fn Folders.measure(self, source: io.File, stat: io.Stat) -> NewVersion {
   layout = blocks.layout_of(source, @block)
   NewVersion { stat, layout, need: blocks.space_for_copy(source, layout) }
 }
@@ -283,12 +303,19 @@ fn Folders.original(self, name: Str) -> Metadata {
 
   original = file_details.metadata_in(@target, name) else fail @target.error(name, :missing)
   if original.kind is not :file { fail @target.error(name, why_not_a_file(original.kind)) }
+  @check_disk(name)
+  original
+}
 
+// Fails unless this name's folder exists, and is on the target's disk.
+fn Folders.check_disk(self, name: Str) {
   // The folder is asked and not the file, whose device on an overlay may be its layer's.
   device = @target.with_parent(name, (folder, _) => file_details.metadata_of(folder).device)
   if device != @device { fail @target.error(name, :cross_device) }
-  original
 }
+
+// Whether anything has this name in the target.
+pub fn Folders.has(self, name: Str) -> Bool { file_details.metadata_in(@target, name) is not none }
 
 table why_not_a_file(kind: FileKind) -> FsError {
   :folder => :is_folder

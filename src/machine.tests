@@ -1,6 +1,7 @@
 // Sets up and inspects the simulated machine that main's tests run on. The new versions are in
 // new/, and the originals in disk/. Sizes are in blocks of 4 KiB.
 import file_changes
+import file_details
 import io
 import system
 import unix { DiskSpace, FileInfo }
@@ -115,4 +116,28 @@ pub fn refusal(command: Str) -> Text {
   result = run_command(command)
   expect result.exit_code == 2 and result.stdout == ""
   result.stderr.trim_prefix("noroom: ").trim_end()
+}
+
+// Gives a file or a folder an owner, a group and a mode.
+pub fn set_rights(path: Path, user: Int, group: Int, mode: Int) {
+  main_host().run_function(() => {
+    file_details.chown(path, user, group) catch e { panic("{e}") }
+    file_details.chmod(path, mode) catch e { panic("{e}") }
+  })
+}
+
+// A file's or a folder's owner, group and mode, or none if it's missing.
+pub fn rights(path: Path) -> (Int, Int, Int)? {
+  main_host().run_function(() => {
+    found = file_details.metadata(path, follow: false) catch e { panic("{e}") }
+    found.map(file => (file.user, file.group, file.mode))
+  })
+}
+
+pub fn make_folders(path: Path) {
+  main_host().run_function(() => io.make_folders(path) catch e { panic("{e}") })
+}
+
+pub fn symlink(target: Path, at: Path) {
+  main_host().run_function(() => file_details.make_symlink(target, at) catch e { panic("{e}") })
 }

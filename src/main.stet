@@ -7,7 +7,7 @@ import sockets
 import system
 import unix
 import ./batch { Batch }
-import ./folders { Folders }
+import ./folders { Folders, Scope }
 import ./gauge { Gauge }
 import ./orderings
 import ./output
@@ -36,6 +36,7 @@ claim never uses files except [
   system.Disk.resize,
   system.Disk.reserve,
   unix.FileControl.chmod_in,
+  unix.FileControl.chown_in,
   unix.FileControl.set_attribute,
 ]
 
@@ -52,26 +53,30 @@ claim never uses saver.Saver.make_room except [saver.Saver.replace_all]
 claim never uses saver.Saver.answer_refusal except [saver.Saver.follow]
 claim never uses Reserve.set_full_size except [fill_reserve]
 
-// Apart from what a draft inherits, a mode is set in just one place, which guards the set-ID bits.
+// Apart from what a draft inherits, a mode is only set in these places, which guard the set-ID
+// bits.
 claim never uses unix.FileControl.chmod_in except [
   folders.fill,
+  Folders.fill_new,
   file_changes.with_uncommitted_file_in,
   file_changes.PendingFile.commit,
 ]
 
-// Likewise for an attribute.
+// An attribute is set in just one place.
 claim never uses unix.FileControl.set_attribute except [
   folders.fill,
   file_changes.with_uncommitted_file_in,
   file_changes.PendingFile.commit,
 ]
 
-// The only way to replace a file is through the batch, which keeps the orderings.
-claim never uses file_changes.PendingFile.commit except [Folders.replace]
+// The only way to change a file is through the batch, which keeps the orderings.
+claim never uses file_changes.PendingFile.commit except [Folders.replace, Folders.create]
 claim never uses Folders.replace except [Batch.replace]
+claim never uses Folders.create except [Batch.create]
 
-// Files are replaced and reserve is spent only in the part of a run that a panic can't escape.
+// Files are changed and reserve is spent only in the part of a run that a panic can't escape.
 claim never uses Folders.replace except [saver.carry_out]
+claim never uses Folders.create except [saver.carry_out]
 claim never uses Reserve.spend except [saver.carry_out]
 
 // Only these two plan, and each claims to give the planner the jobs as they were last measured.
@@ -85,6 +90,7 @@ type Command =
   | reserve(file: cli.File, size: ByteCount?)  // make a reserve, or pay back what it's owed
 
 data Options {
+  create: Bool,        // also create the files that TARGET doesn't have
   order: cli.File?,    // required orderings, in lines such as: first -> second
   reserve: cli.File?,  // a reserve file that may be shrunk if it has to be
   room: ByteCount?,    // start with no more than this free, as under a quota or in a drill
@@ -112,6 +118,8 @@ ByteCount is FromText {
 
 const could_not_start: u8 = 2
 
+fn scope_of(options: Options) -> Scope { Scope { may_create: options.create } }
+
 fn survey(folders: Folders, source: Path, options: Options, reserve: Reserve?) -> Batch {
   // A reserve is checked against every file of the batch.
   claim before orderings.arrange(names, _) {
@@ -133,7 +141,7 @@ fn preview(source: Path, target: Path, options: Options) -> Outcome {
     last Batch.pending returned pending and planned == pending.jobs
   }
 
-  folders = Folders(source, target, io.Folder.open_to_read(target))
+  folders = Folders(source, target, io.Folder.open_to_read(target), scope_of(options))
   reserve = options.reserve.map(file => Reserve(io.open(file.path())))
   var files = survey(folders, source, options, reserve)
   pending = files.pending(folders)
@@ -142,7 +150,14 @@ fn preview(source: Path, target: Path, options: Options) -> Outcome {
   // A run begins by removing abandoned drafts, which gives back their space and their inodes.
   drafts = folders.abandoned(files.names_not_failed())
   has_inodes = not (gauge.is_out_of_inodes() and drafts.of_files.is_empty())
-  report.preview(files, pending, gauge.room() + drafts.space, has_inodes, reserve?.level())
+  report.preview(
+    folders.scope,
+    files,
+    pending,
+    gauge.room() + drafts.space,
+    has_inodes,
+    reserve?.level(),
+  )
 }
 
 fn apply(source: Path, target: Path, options: Options) -> Outcome {
@@ -157,7 +172,7 @@ fn apply(source: Path, target: Path, options: Options) -> Outcome {
 
   // Two runs would each count on the same room. A lock on the folder takes no space.
   _lock = target_folder.lock(wait: 0s)
-  folders = Folders(source, target, target_folder)
+  folders = Folders(source, target, target_folder, scope_of(options))
   reserve = options.reserve.map(file => open_reserve(file.path(), create: false))
   files = survey(folders, source, options, reserve)
   sockets.receive_signals([:int, :term, :hup], signals => {

@@ -11,7 +11,8 @@ import ./jobs { Job }
 import ./model
 import ./machine {
   Reported, add_draft, add_file, add_reserve, block, blocks_in, ext4, is_new, limit_room,
-  names_on_disk, old_bytes, printed, quota, refusal, run_while_open, set_free,
+  make_folders, names_on_disk, new_bytes, old_bytes, printed, quota, refusal, rights,
+  run_while_open, set_free, set_rights, symlink,
 }
 
 fn with_tool(scene: fn()) { scenarios.run(main, autostart: false, scene) }
@@ -1439,5 +1440,132 @@ test "a new version that changes during the run waits for the next run" with sce
       "failed: var/third (new/var/third: it has changed since it was read)"
     )
     expect run_command("apply new disk --order order").exit_code == 0 and is_new("var/third")
+  })
+}
+
+test "a missing file is created, with room that an earlier one made" with scenarios {
+  with_tool(() => {
+    add_file("app", 4, 1)
+    write_file("new/added", new_bytes(2))
+    write_file("new/huge", new_bytes(3))
+    options = "--create {limit_room(1, is_drill: each(false, true))}"
+    left = "won't fit: huge (needs 12.0 KiB, 4.0 KiB short)"
+    expect run_command("plan new disk {options}") == printed(1, [
+      "free: 4.0 KiB",
+      "replace app (needs 4.0 KiB, frees 16.0 KiB)",
+      "create added (needs 8.0 KiB)",
+      left,
+      "1 to replace, 1 to create, 0 to remove, 0 already done, 1 left",
+    ])
+    expect names_on_disk() == ["disk/app"]
+    expect run_command("apply new disk {options}") == printed(1, [
+      "replaced app (needs 4.0 KiB, frees 16.0 KiB)",
+      "created added (needs 8.0 KiB)",
+      left,
+      "1 replaced, 1 created, 0 removed, 0 already done, 1 left",
+    ])
+    expect is_new("added") and names_on_disk() == ["disk/added", "disk/app"]
+
+    set_free(3)
+    expect run_command("apply new disk --create") == printed(0, [
+      "created huge (needs 12.0 KiB)",
+      "0 replaced, 1 created, 0 removed, 2 already done, 0 left",
+    ])
+  })
+}
+
+// Has this user run the next command, with a umask that would hide new files from everyone else.
+fn run_next_as(runner: Int) {
+  main_host().edit_disk(disk => {
+    (disk.user, disk.group, disk.default_umask) = (runner, runner, 0o077)
+  })
+
+  for _ in 0..2 { unix.Process.user.answer_next(runner) }
+}
+
+test "a created file has its source's mode without set-ID bits, and for root its owner too"
+    with scenarios {
+  with_tool(() => {
+    make_folders("disk")
+    write_file("new/a", "x")
+    (mode, expected) = each((0o6755, 0o755), (0o444, 0o444), (0o666, 0o666))
+    set_rights("new/a", 8, 9, mode)
+    (runner, owner, group) = each((0, 8, 9), (7, 7, 7))
+    run_next_as(runner)
+    expect run_command("apply new disk --create").exit_code == 0 and is_new("a")
+    expect rights("disk/a") == (owner, group, expected)
+  })
+}
+
+test "a file isn't created over a link or a folder, through one, or on another disk"
+    with scenarios {
+  with_tool(() => {
+    for name in ["dangling", "file/a", "folder", "link/a", "mount/a"] {
+      write_file("new/{name}", "x")
+    }
+
+    write_file("disk/file", "mine")
+    for name in ["folder", "mount"] { make_folders("disk/{name}") }
+    main_host().edit_disk(disk => disk.mount("disk/mount"))
+    symlink("nowhere", "disk/dangling")
+    symlink("folder", "disk/link")
+    expect run_command("apply new disk --create") == printed(1, [
+      "failed: dangling (disk/dangling: it's a symbolic link, which isn't followed)",
+      "failed: file/a (disk/file/a: it isn't a folder)",
+      "failed: folder (disk/folder: it's a folder)",
+      "failed: link/a (disk/link: it's a symbolic link, which isn't followed)",
+      "failed: mount/a (disk/mount/a: the two are on different disks)",
+      "0 replaced, 0 created, 0 removed, 0 already done, 5 left",
+    ])
+    expect names_on_disk() == ["disk/file"]
+  })
+}
+
+test "whenever another program takes a name, its file is left alone" with scenarios {
+  set_time_limit(120s)
+  with_tool(() => {
+    add_file("first", 1, 1)
+    write_file("new/second", new_bytes(1))
+    write_file("order", "first -> second")
+    operation = each(1..=150)
+    process = scenarios.start_command("apply new disk --create --order order")
+    (exit_code, is_taken) = sim.pause_at_file_operation(
+      operation,
+      1m,
+      () => process.wait_for_exit(1m),
+      _ => {
+        // Before this line, the run may still take the other program's file for an original.
+        if not process.stdout().contains("replaced first") or is_new("second") { return false }
+        write_file("disk/second", "theirs")
+        true
+      },
+    )
+
+    if operation == 150 { expect is_taken is none }  // So no operation was left out.
+    expect names_on_disk() == ["disk/first", "disk/second"]
+    if is_taken == true {
+      expect exit_code == 1 and read_file_bytes("disk/second") == "theirs".bytes
+      expect process.stdout().contains("failed: second (disk/second: it already exists)")
+    } else {
+      expect exit_code == 0 and is_new("second")
+    }
+  })
+}
+
+test "a creation that a quota refuses gets margins, and then the reserve" with scenarios {
+  with_tool_on(quota, () => {
+    make_folders("disk")
+    write_file("new/a", new_bytes(2))
+    add_reserve(2)
+    set_free(0)
+    expect run_command("apply new disk --create --reserve spare") == printed(
+      3,
+      refused_at_every_margin("a") + [
+        "spending 8.0 KiB of the reserve",
+        "created a (needs 8.0 KiB)",
+        "reserve: 8.0 KiB of 12.0 KiB is owed",
+        "0 replaced, 1 created, 0 removed, 0 already done, 0 left",
+      ],
+    )
   })
 }

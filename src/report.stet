@@ -1,5 +1,6 @@
 // Words a plan, and what's left of a batch.
-import ./batch { Batch, Pending }
+import ./batch { Batch, Kind, Pending }
+import ./folders { Scope }
 import ./output { say, size }
 import ./planner { Plan }
 import ./reserve { Level }
@@ -19,7 +20,12 @@ pub fn Outcome.exit_code(self) -> u8 {
   }
 }
 
-pub fn costs(need: Size, frees: Size) -> Text { "needs {size(need)}, frees {size(frees)}" }
+pub fn costs(kind: Kind, need: Size, frees: Size) -> Text {
+  match kind {
+    :replace => "needs {size(need)}, frees {size(frees)}"
+    :create => "needs {size(need)}"
+  }
+}
 
 pub fn reserve_level(level: Level) {
   if level.owed() > 0 {
@@ -39,6 +45,7 @@ pub fn no_inodes() {
 
 // Prints what a run would do if the disk behaved as measured, and returns how it would end.
 pub fn preview(
+  scope: Scope,
   batch: Batch,
   pending: Pending,
   room: Int,
@@ -70,17 +77,37 @@ pub fn preview(
   }
 
   last_room: Int? = if has_inodes { room_after + spendable } else { none }
-  left = leftovers(batch, plan.order.map(id => pending.positions[id]), last_room)
-  already_new = batch.entries.size - plan.order.size - left
-  say("{plan.order.size} to replace, {already_new} already new, {left} left")
+  positions = plan.order.map(id => pending.positions[id])
+  left = leftovers(batch, positions, last_room)
+  kinds = positions.filter_map(position => batch.entries[position].kind())
+  totals(scope, ["to replace", "to create", "to remove"], kinds, batch.entries.size, left)
   Outcome { is_all_new: left == 0, is_reserve_whole }
+}
+
+// Prints a run's last line.
+pub fn ending(scope: Scope, batch: Batch, left: Int) {
+  kinds = batch.entries.filter_map(entry => if entry.state is :changed(kind) { kind } else { none })
+  totals(scope, ["replaced", "created", "removed"], kinds, batch.entries.size, left)
+}
+
+// `kinds` has an item for each file that this run changes, and `words` has one for each kind.
+fn totals(scope: Scope, words: [Str; 3], kinds: [Kind], files: Size, left: Int) {
+  counts = List.filled_by(3, at => "{kinds.count(kind => Int(kind) == at)} {words[at]}")
+  already = files - kinds.size - left
+  if scope.only_replaces() {
+    say("{counts[0]}, {already} already new, {left} left")
+  } else {
+    say("{counts.join(", ")}, {already} already done, {left} left")
+  }
 }
 
 fn steps(batch: Batch, pending: Pending, plan: Plan, take room: Int) {
   for id in plan.order {
     job = pending.jobs[id]
     if job.need > room { say("spend {size(job.need - room)} of the reserve") }
-    say("replace {batch.entries[pending.positions[id]].name} ({costs(job.need, job.frees)})")
+    entry = batch.entries[pending.positions[id]]
+    kind = entry.kind() else panic("only a pending file is planned")
+    say("{kind.name} {entry.name} ({costs(kind, job.need, job.frees)})")
     room = max(room, job.need) + job.gain()
   }
 
@@ -92,8 +119,8 @@ fn steps(batch: Batch, pending: Pending, plan: Plan, take room: Int) {
 pub fn leftovers(batch: Batch, positions: [Size], room: Int?) -> Int {
   claim result == range_list(0, batch.entries.size).count(at => match batch.entries[at].state {
     :failed(_) => true
-    :to_replace(_) => not positions.has(at)
-    :to_confirm | :replaced | :confirmed => false
+    :to_replace(_) | :to_create(_) => not positions.has(at)
+    :to_confirm | :changed(_) | :confirmed => false
   })
 
   claim say.calls.size == result
@@ -105,13 +132,14 @@ pub fn leftovers(batch: Batch, positions: [Size], room: Int?) -> Int {
   for position, entry in batch.entries {
     blocker = entry.after.filter_map(first => blockers[first]).first()
     problem: Text? = match entry.state {
-      :to_confirm | :replaced | :confirmed => none
+      :to_confirm | :changed(_) | :confirmed => none
       :failed(reason) => "failed: {entry.name} ({reason})"
-      :to_replace(_) if planned.has(position) => none
-      :to_replace(version) => if blocker is some(name) {
+      :to_replace(_) | :to_create(_) => if planned.has(position) {
+        none
+      } else if blocker is some(name) {
         "held back: {entry.name} (must follow {name})"
       } else if room is some(all) {
-        need = version.need + entry.margin
+        need = entry.need()
         "won't fit: {entry.name} (needs {size(need)}, {size(need - all)} short)"
       } else {
         "not reached: {entry.name}"

@@ -24,13 +24,13 @@ type Saver {
   is_stopping: Bool = false,
 }
 
-// How an attempt to replace a file ended. It's `refused` if the disk had no room for the copy.
-type Attempt = replaced | refused | failed
+// How an attempt to do a file ended. It's `refused` if the disk had no room for the copy.
+type Attempt = done | refused | failed
 
 // How far a run got. `last_room` is what `Saver.replace_all` returned.
 data Progress { gauge: Gauge, batch: Batch, last_room: Int? }
 
-// Replaces all the files that can be replaced, pays the reserve back, and reports what's left.
+// Does all the files that can be done, pays the reserve back, and reports what's left.
 pub fn run(
   folders: Folders,
   signals: SignalQueue,
@@ -55,7 +55,7 @@ pub fn run(
     last report.leftovers(ended, _, _) returned _
       and ended.entries.size == batch.entries.size
       and result.is_all_new
-        == every entry in ended.entries { entry.state is :replaced | :confirmed }
+        == every entry in ended.entries { entry.state is :changed(_) | :confirmed }
   }
 
   gauge.record(remove_drafts(folders, batch.names_not_failed()))
@@ -70,8 +70,7 @@ pub fn run(
   var files = copy progress?.batch else batch.surveyed_again(folders)
   files.confirm_ready(folders)
   left = report.leftovers(files, [], progress?.last_room)
-  replaced = files.entries.count(entry => entry.state is :replaced)
-  say("{replaced} replaced, {files.entries.size - replaced - left} already new, {left} left")
+  report.ending(folders.scope, files, left)
   Outcome { is_all_new: files.entries.all(entry => entry.is_done()), is_reserve_whole }
 }
 
@@ -198,7 +197,7 @@ fn Saver.replace_all(edit self) -> Int? {
 fn Saver.follow(edit self, pending: Pending, plan: Plan, take room: Int) {
   // Only the file that has just been refused can get a wider margin or a blind spend.
   claim before Saver.answer_refusal(_, position, job) {
-    last Saver.replace(_, position, job) returned :refused
+    last Saver.attempt(_, position, job) returned :refused
   }
 
   for step, id in plan.order {
@@ -206,10 +205,20 @@ fn Saver.follow(edit self, pending: Pending, plan: Plan, take room: Int) {
     @batch.confirm_ready(@folders)
     if @should_stop() or not @batch.is_ready(position) { return }
     if step > 0 and not plan.still_holds(pending.jobs, step, room, @gauge.room()) { return }
-    attempt = @replace(position, pending.jobs[id])
+    attempt = @attempt(position, pending.jobs[id])
     if attempt is :refused { @answer_refusal(position, pending.jobs[id]) }
-    if attempt is not :replaced { return }
+    if attempt is not :done { return }
     room += pending.jobs[id].gain()
+  }
+}
+
+fn Saver.attempt(edit self, position: Size, job: Job) -> Attempt {
+  proved require @batch.is_ready(position)
+
+  kind = @batch.entries[position].kind() else panic("only a pending file is planned")
+  match kind {
+    :replace => @replace(position, job)
+    :create => @create(position, job)
   }
 }
 
@@ -225,41 +234,53 @@ fn Saver.replace(edit self, position: Size, job: Job) -> Attempt {
   }
 
   claim (result is :refused) == (Batch.replace failed io.Error { reason: :full, .. })
-  claim Gauge.record.calls.size == if result is :replaced { 1 } else { 0 }
+  claim Gauge.record.calls.size == if result is :done { 1 } else { 0 }
 
   name = copy @batch.entries[position].name
   margin = @batch.entries[position].margin
-  swap = @batch.replace(@folders, position) catch e {
-    if e.reason is :full {
-      say("note: the disk had no room for {name} after all")
-      return :refused
-    }
+  swap = @batch.replace(@folders, position) catch e { return @copy_failed(position, e) }
+  @gauge.record(swap.freed - swap.used)
+  say("replaced {name} ({report.costs(:replace, job.need - margin, swap.freed)})")
+  :done
+}
 
-    @batch.give_up(position, e.unquoted())
-    return :failed
+fn Saver.create(edit self, position: Size, job: Job) -> Attempt {
+  proved require @batch.is_ready(position)
+
+  name = copy @batch.entries[position].name
+  margin = @batch.entries[position].margin
+  used = @batch.create(@folders, position) catch e { return @copy_failed(position, e) }
+  @gauge.record(-used)
+  say("created {name} ({report.costs(:create, job.need - margin, 0)})")
+  :done
+}
+
+fn Saver.copy_failed(edit self, position: Size, problem: io.Error) -> Attempt {
+  if problem.reason is :full {
+    say("note: the disk had no room for {@batch.entries[position].name} after all")
+    return :refused
   }
 
-  @gauge.record(swap.freed - swap.used)
-  say("replaced {name} ({report.costs(job.need - margin, swap.freed)})")
-  :replaced
+  @batch.give_up(position, problem.unquoted())
+  :failed
 }
 
 // Widens a refused file's margin for the next plan. If it's at its widest, the measured room is
 // wrong, as under a quota. So the file gets one more try, with all of its room from the reserve.
 fn Saver.answer_refusal(edit self, position: Size, job: Job) {
   proved require @batch.is_ready(position)
-  claim Reserve.spend.calls.size <= 1 and Saver.replace.calls.size <= 1
+  claim Reserve.spend.calls.size <= 1 and Saver.attempt.calls.size <= 1
   claim before Reserve.spend(_, amount) {
     old @may_spend_blindly
       and (old @batch.entries)[position].margin > 64 * old @folders.block
       and 0 < amount <= job.need
   }
 
-  claim @may_spend_blindly == (old @may_spend_blindly and Saver.replace never returned :refused)
+  claim @may_spend_blindly == (old @may_spend_blindly and Saver.attempt never returned :refused)
 
   if @batch.widen_margin(position, @folders.block) { return }
   if @spend_blindly(job.need) {
-    if @replace(position, job) is not :refused { return }
+    if @attempt(position, job) is not :refused { return }
     @may_spend_blindly = false
   }
 
