@@ -15,7 +15,7 @@ pub type Kind = replace | create
 
 pub type State =
   | to_replace(NewVersion)
-  | to_create(NewVersion)
+  | to_create(NewVersion, folder_room: Size)  // That room is for the folders that it lacks.
   | to_confirm  // It has the new bytes, but a run that was killed may not have synced them.
   | changed(Kind)
   | confirmed
@@ -31,7 +31,7 @@ pub fn Entry.is_done(self) -> Bool { @state is :changed(_) | :confirmed }
 pub fn Entry.kind(self) -> Kind? {
   match @state {
     :to_replace(_) => :replace
-    :to_create(_) => :create
+    :to_create(_, _) => :create
     :to_confirm | :changed(_) | :confirmed | :failed(_) => none
   }
 }
@@ -39,7 +39,8 @@ pub fn Entry.kind(self) -> Kind? {
 // The room that it takes to do this file, with its margin.
 pub fn Entry.need(self) -> Size {
   match @state {
-    :to_replace(version) | :to_create(version) => version.need + @margin
+    :to_replace(version) => version.need + @margin
+    :to_create(version, folder_room) => version.need + folder_room + @margin
     :to_confirm | :changed(_) | :confirmed | :failed(_) => 0
   }
 }
@@ -99,7 +100,8 @@ fn examine(folders: Folders, name: Str) -> State {
   claim if succeeds and result is :to_confirm { Folders.examine(_, name) returned none }
 
   if folders.scope.may_create and not folders.has(name) {
-    return :to_create(folders.examine_new(name))
+    folder_room = folders.room_for_folders(name)
+    return :to_create(folders.examine_new(name), folder_room)
   }
 
   if folders.examine(name) is some(version) { :to_replace(version) } else { :to_confirm }
@@ -140,7 +142,7 @@ pub fn Batch.pending(edit self, folders: Folders) -> Pending {
     gates.push(none)
     after = all_gates(gates, entry.after) else continue
     match entry.state {
-      :to_replace(_) | :to_create(_) => {
+      :to_replace(_) | :to_create(_, _) => {
         frees = entry.measure(folders) catch e {
           entry.state = :failed(e.unquoted())
           continue
@@ -160,9 +162,9 @@ pub fn Batch.pending(edit self, folders: Folders) -> Pending {
 }
 
 // Checks that a file can still be done, and returns what that would free.
-fn Entry.measure(self, folders: Folders) -> Size {
-  if @state is not :to_create(_) { return folders.frees(@name) }
-  folders.check_free(@name)
+fn Entry.measure(edit self, folders: Folders) -> Size {
+  :to_create(_, folder_room) = edit @state else return folders.frees(@name)
+  folder_room = folders.room_for_folders(@name)
   0
 }
 
@@ -187,12 +189,13 @@ pub fn Batch.replace(edit self, folders: Folders, position: Size) -> Swap {
   swap
 }
 
-// Creates a file whose turn has come, and returns the space that it took.
-pub fn Batch.create(edit self, folders: Folders, position: Size) -> Size {
+// Creates a file whose turn has come, and returns the space that it took. Even if that fails,
+// `made` counts the folders that were made for it.
+pub fn Batch.create(edit self, folders: Folders, position: Size, edit made: Size) -> Size {
   proved require @is_ready(position)
 
-  :to_create(version) = @entries[position].state else panic("only a pending file is planned")
-  used = folders.create(@entries[position].name, version)
+  :to_create(version, _) = @entries[position].state else panic("only a pending file is planned")
+  used = folders.create(@entries[position].name, version, edit made)
   @entries[position].state = :changed(:create)
   used
 }

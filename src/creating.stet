@@ -1,4 +1,4 @@
-// Creates the files that have no original.
+// Creates the files that have no original, and the folders that they need.
 part of folders
 
 // The rename itself fails if anything has the name. The draft is private until it's filled.
@@ -9,23 +9,48 @@ const passed_on_bits = 0o1777
 
 // Measures a file that's to be created.
 pub fn Folders.examine_new(self, name: Str) -> NewVersion {
-  @check_free(name)
   source = @source.open(name)
   @measure(source, source.stat())
 }
 
-// Fails unless a file could be created with this name, as things stand now.
-pub fn Folders.check_free(self, name: Str) {
+// The room for the folders that this file lacks, each of which counts as one block.
+pub fn Folders.room_for_folders(self, name: Str) -> Size { @folders_to_make(name).size * @block }
+
+// Fails if this file's name is taken, or if no folders could lead to it on the target's disk.
+fn Folders.folders_to_make(self, name: Str) -> List<Text> {
   if @has(name) { fail @target.error(name, :exists) }
-  @check_disk(name)
+  missing = @missing_above(name)
+  @check_disk(missing.first() else name)
+  missing
 }
 
-// Writes a hidden copy, syncs it, and gives it the name if that's still free. If this fails, the
-// copy is removed. Returns the space that it took.
-pub fn Folders.create(self, name: Str, version: NewVersion) -> Size {
+// The folders on the way to this name that the target doesn't have, from the top down.
+fn Folders.missing_above(self, name: Str) -> List<Text> {
+  var missing = List<Text>(), folder = split_name(name).0
+  while folder != "" and not @has(folder) {
+    missing.push(folder)
+    folder = split_name(folder).0
+  }
+
+  missing.reversed()
+}
+
+// Writes a hidden copy, syncs it, and gives it the name if that's still free. Returns the space
+// that it took. If this fails, the copy is removed, but the folders that are counted in `made`
+// stay.
+pub fn Folders.create(self, name: Str, version: NewVersion, edit made: Size) -> Size {
   source = @source.open(name)
+  if source.stat() != version.stat { fail source.error(:changed) }
   model = file_details.metadata_of(source)
-  @check_free(name)
+  missing = @folders_to_make(name)
+
+  // A killed run may have made the lowest folder that exists, and not have synced its name.
+  lowest = split_name(missing.first() else name).0
+  if lowest != "" { @target.sync(split_name(lowest).0) }
+  for folder in missing {
+    if @make_folder(folder) { made += 1 }
+  }
+
   file_changes.with_uncommitted_file_in(@target, name, creation_options, draft => {
     used = @fill_new(draft.file, source, version.layout, model) catch FsError(reason) {
       fail @target.error(name, reason)
@@ -48,4 +73,50 @@ fn Folders.fill_new(self, draft: FileId, source: io.File, layout: Layout, model:
     :ok(written) => blocks.allocated(written)
     :failed(reason) => fail reason
   }
+}
+
+// Makes a folder like the source's, unless something has just taken the name. It's hidden until it
+// has its mode and owner, since the next run couldn't tell an unfinished one from the user's own.
+fn Folders.make_folder(self, name: Str) -> Bool {
+  model = file_details.metadata_of(@source.subfolder(name))
+  mode = (model.mode & passed_on_bits) | 0o700
+  @target.with_parent(name, (parent, base) => {
+    draft = folder_draft(base)
+    if parent.exists(draft) { fail parent.error(draft, :exists) }
+    parent.make_folders(draft, mode: 0o700, durable: false)
+    {
+      if @gives_owners {
+        // Root goes by the open folder, so that it can't be tricked into giving away a file.
+        opened = parent.subfolder(draft)
+        file_details.set_metadata(opened, mode: mode, user: model.user, group: model.group)
+      } else {
+        file_details.set_metadata(parent, draft, mode: mode)
+      }
+
+      parent.rename_new(draft, base)
+      true
+    } catch e {
+      _ = parent.remove_folder_if_empty(draft)
+      if e.reason is :exists { false } else { fail e }
+    }
+  })
+}
+
+// The path that a folder has while it's being made.
+fn folder_draft(path: Str) -> Text {
+  base = split_name(path).1
+  "{path.trim_suffix(base)}.{base.first_bytes(shortest_cut_name)}.folder.saving~"
+}
+
+// Finds the hidden folder that a killed run left on its way to this file, and the space it holds.
+fn Folders.abandoned_folder(self, name: Str) -> (Text, Size)? {
+  if not @scope.may_create { return none }
+  draft = folder_draft(try @missing_above(name).first())
+  found = try file_details.metadata_in(@target, draft)
+  if found.kind is :folder { (draft, blocks.allocated(found)) } else { none }
+}
+
+// Removes a hidden folder that `abandoned` found, unless something has been put in it.
+pub fn Folders.remove_abandoned_folder(self, draft: Str) {
+  _ = @target.remove_folder_if_empty(draft)
 }

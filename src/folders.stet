@@ -32,8 +32,11 @@ pub data NewVersion { stat: io.Stat, layout: Layout, need: Size }
 // The space that a new version took, and the space that its original should give back.
 pub data Swap { used: Size, freed: Size }
 
-// The files that may have an abandoned draft, and the space that those drafts hold.
-pub data Abandoned { of_files: List<Text> = [], space: Size = 0 }
+// The files that may have an abandoned draft, the abandoned drafts of folders, and the space that
+// all of those hold.
+pub data Abandoned { of_files: List<Text> = [], folders: List<Text> = [], space: Size = 0 }
+
+pub fn Abandoned.is_empty(self) -> Bool { @of_files.is_empty() and @folders.is_empty() }
 
 // A draft is the hidden copy that's written beside an original. It inherits the original's owner,
 // mode and attributes, even if that's read-only.
@@ -93,7 +96,15 @@ pub fn Folders.abandoned(self, names: [Text]) -> Abandoned {
   var found = Abandoned {}, drafts_by_folder = Map<Text, List<Text>>(), counted = Set<Text>()
   for name in names {
     (folder, base) = split_name(name)
-    if not drafts_by_folder.has(folder) { drafts_by_folder[folder] = @drafts_in(folder) }
+    if not drafts_by_folder.has(folder) {
+      drafts_by_folder[folder] = @drafts_in(folder)
+      if @abandoned_folder(name) is some((draft, space)) and not counted.has(draft) {
+        counted.add(draft)
+        found.folders.push(draft)
+        found.space += space
+      }
+    }
+
     for draft in drafts_by_folder[folder] {
       if not is_draft_of(split_name(draft).1, base) { continue }
       found.of_files.push(name)
@@ -116,8 +127,8 @@ fn is_draft_of(draft: Str, base: Str) -> Bool {
 
 fn Folders.drafts_in(self, folder: Str) -> List<Text> {
   prefix = if folder == "" { "" } else { "{folder}/" }
-  names = @target.list_names(folder).filter(name => file_trees.is_unfinished(name))
-  names.map(name => "{prefix}{name}")
+  names = @target.list_names(folder) catch io.Error { reason: :missing, .. } { return [] }
+  names.filter(name => file_trees.is_unfinished(name)).map(name => "{prefix}{name}")
 }
 
 // Starting a draft removes the abandoned one of that file, and nothing else. Don't use

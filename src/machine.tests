@@ -119,17 +119,17 @@ pub fn refusal(command: Str) -> Text {
 }
 
 // Gives a file or a folder an owner, a group and a mode.
-pub fn set_rights(path: Path, user: Int, group: Int, mode: Int) {
+pub fn set_rights(path: Str, user: Int, group: Int, mode: Int) {
   main_host().run_function(() => {
-    file_details.chown(path, user, group) catch e { panic("{e}") }
-    file_details.chmod(path, mode) catch e { panic("{e}") }
+    file_details.chown(system.any_path(path), user, group) catch e { panic("{e}") }
+    file_details.chmod(system.any_path(path), mode) catch e { panic("{e}") }
   })
 }
 
 // A file's or a folder's owner, group and mode, or none if it's missing.
-pub fn rights(path: Path) -> (Int, Int, Int)? {
+pub fn rights(path: Str) -> (Int, Int, Int)? {
   main_host().run_function(() => {
-    found = file_details.metadata(path, follow: false) catch e { panic("{e}") }
+    found = file_details.metadata(system.any_path(path), follow: false) catch e { panic("{e}") }
     found.map(file => (file.user, file.group, file.mode))
   })
 }

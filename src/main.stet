@@ -37,6 +37,8 @@ claim never uses files except [
   system.Disk.reserve,
   unix.FileControl.chmod_in,
   unix.FileControl.chown_in,
+  Folders.make_folder,
+  Folders.remove_abandoned_folder,
   unix.FileControl.set_attribute,
 ]
 
@@ -58,6 +60,7 @@ claim never uses Reserve.set_full_size except [fill_reserve]
 claim never uses unix.FileControl.chmod_in except [
   folders.fill,
   Folders.fill_new,
+  Folders.make_folder,
   file_changes.with_uncommitted_file_in,
   file_changes.PendingFile.commit,
 ]
@@ -149,7 +152,7 @@ fn preview(source: Path, target: Path, options: Options) -> Outcome {
 
   // A run begins by removing abandoned drafts, which gives back their space and their inodes.
   drafts = folders.abandoned(files.names_not_failed())
-  has_inodes = not (gauge.is_out_of_inodes() and drafts.of_files.is_empty())
+  has_inodes = not (gauge.is_out_of_inodes() and drafts.is_empty())
   report.preview(
     folders.scope,
     files,

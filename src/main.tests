@@ -1569,3 +1569,127 @@ test "a creation that a quota refuses gets margins, and then the reserve" with s
     )
   })
 }
+
+test "a folder is part of each file's need until it's made" with scenarios {
+  with_tool(() => {
+    make_folders("disk")
+    make_folders("new/empty")
+    for name in ["a", "b"] { write_file("new/lib/auth/{name}", new_bytes(1)) }
+    expect run_command("plan new disk --create --room 24K") == printed(0, [
+      "free: 24.0 KiB",
+      "create lib/auth/a (needs 12.0 KiB)",
+      "create lib/auth/b (needs 12.0 KiB)",
+      "0 to replace, 2 to create, 0 to remove, 0 already done, 0 left",
+    ])
+    expect rights("disk/lib") is none
+    write_file("order", "lib/auth/a -> lib/auth/b")
+    expect run_command("apply new disk --create --order order --room {each("16K", "24K")}")
+      == printed(0, [
+        "created lib/auth/a (needs 12.0 KiB)",
+        "created lib/auth/b (needs 4.0 KiB)",
+        "0 replaced, 2 created, 0 removed, 0 already done, 0 left",
+      ])
+    expect is_new("lib/auth/a") and is_new("lib/auth/b") and rights("disk/empty") is none
+  })
+}
+
+test "once a folder is made, the rest is planned with what its files then need" with scenarios {
+  with_tool(() => {
+    make_folders("disk")
+    for name in ["a", "b", "c"] { write_file("new/lib/deep/{name}", new_bytes(1)) }
+    write_file("new/top", new_bytes(2))
+    write_file("order", "lib/deep/a -> top")
+    expect run_command("apply new disk --create --order order --room 20K") == printed(1, [
+      "created lib/deep/a (needs 12.0 KiB)",
+      "created lib/deep/b (needs 4.0 KiB)",
+      "created lib/deep/c (needs 4.0 KiB)",
+      "won't fit: top (needs 8.0 KiB, 8.0 KiB short)",
+      "0 replaced, 3 created, 0 removed, 0 already done, 1 left",
+    ])
+  })
+}
+
+test "no folder is made for a file that won't fit, is held back or has changed" with scenarios {
+  with_tool(() => {
+    add_file("first", 1, 1)
+    for (name, blocks) in [("big/a", 9), ("held/a", 1), ("changed/a", 1)] {
+      write_file("new/{name}", new_bytes(blocks))
+    }
+
+    write_file("order", "big/a -> held/a\nfirst -> changed/a")
+    var is_changed = false
+    result = run_beside("apply new disk --create --order order --room 8K", process => {
+      if is_changed or not is_new("first") { return }
+      write_file("new/changed/a", "x")
+      is_changed = true
+    })
+
+    expect result.stdout.ends_with("1 replaced, 0 created, 0 removed, 0 already done, 3 left\n")
+    for folder in ["big", "held", "changed"] { expect rights("disk/{folder}") is none }
+  })
+}
+
+test "a folder is made like its source's, but its owner can always use it" with scenarios {
+  with_tool(() => {
+    make_folders("disk/kept")
+    set_rights("disk/kept", 5, 5, 0o777)
+    write_file("new/kept/lib/a", "x")
+    (mode, expected) = each((0o2775, 0o775), (0o555, 0o755), (0o1777, 0o1777))
+    set_rights("new/kept/lib", 8, 9, mode)
+    (runner, owner, group) = each((0, 8, 9), (7, 7, 7))
+    run_next_as(runner)
+    expect run_command("apply new disk --create").exit_code == 0 and is_new("kept/lib/a")
+    expect rights("disk/kept/lib") == (owner, group, expected)
+    expect rights("disk/kept") == (5, 5, 0o777)
+  })
+}
+
+test "the folder of a refused copy is counted once" with scenarios {
+  with_tool(() => {
+    make_folders("disk")
+    write_file("new/lib/a", new_bytes(1))
+    write_file("new/top", new_bytes(5))
+    write_file("order", "lib/a -> top")
+    Disk.reserve.answer_next(:failed(:full))
+    expect run_command("apply new disk --create --order order --room 24K") == printed(1, [
+      "note: the disk had no room for lib/a after all",
+      "created lib/a (needs 4.0 KiB)",
+      "won't fit: top (needs 20.0 KiB, 4.0 KiB short)",
+      "0 replaced, 1 created, 0 removed, 0 already done, 1 left",
+    ])
+  })
+}
+
+test "a hidden folder that somebody has filled is neither removed nor used" with scenarios {
+  with_tool(() => {
+    write_file("new/lib/a", "x")
+    write_file("disk/.lib.folder.saving~/theirs", "y")
+    expect run_command("apply new disk --create").exit_code == 1
+    expect names_on_disk() == ["disk/.lib.folder.saving~/theirs"]
+  })
+}
+
+test "after a kill at any point, the next run ends with the right folders, safely on the disk"
+    with scenarios {
+  set_time_limit(120s)
+  with_tool(() => {
+    make_folders("disk")
+    write_file("new/lib/auth/a", new_bytes(2))
+    for path in ["lib", "lib/auth", "lib/auth/a"] { set_rights("new/{path}", 8, 9, 0o750) }
+    operation = each(1..=200)
+    (_, killed) = sim.pause_at_file_operation(
+      operation,
+      1m,
+      () => run_command("apply new disk --create"),
+      _ => scenarios.kill(),
+    )
+
+    if operation == 200 { expect killed is none }  // So no operation was left out.
+    expect is_new("lib/auth/a") or rights("disk/lib/auth/a") is none
+    expect run_command("apply new disk --create").exit_code == 0
+    scenarios.power_loss()
+    expect is_new("lib/auth/a") and names_on_disk() == ["disk/lib/auth/a"]
+    for path in ["lib", "lib/auth", "lib/auth/a"] { expect rights("disk/{path}") == (8, 9, 0o750) }
+    for path in [".lib", "lib/.auth"] { expect rights("disk/{path}.folder.saving~") is none }
+  })
+}

@@ -11,11 +11,13 @@ pub fn reserve_for(jobs: [Job], order: [Size], room: Int) -> Int {
   if order.is_empty() { 0 } else { max(peak(jobs, order) - room, 0) }
 }
 
-// Whether to go on with this plan at `step`, having found `room` where it predicted `predicted`.
-// One that does everything without the reserve can't be bettered, so it stands while it fits. Any
-// other is only the best for the room that it predicted.
+// A plan that does everything without the reserve can't be bettered.
+pub fn Plan.is_ideal(self, jobs: [Job]) -> Bool { @reserve == 0 and @order.size == jobs.size }
+
+// Whether to go on with this plan at `step`, having found `room` where it predicted `predicted`. An
+// ideal one stands while it fits. Any other is only the best for the room that it predicted.
 pub fn Plan.still_holds(self, jobs: [Job], step: Size, predicted: Int, room: Int) -> Bool {
-  if @reserve == 0 and @order.size == jobs.size { return peak(jobs, @order[step..]) <= room }
+  if @is_ideal(jobs) { return peak(jobs, @order[step..]) <= room }
   room == predicted and jobs[@order[step]].need <= room
 }
 

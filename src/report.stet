@@ -119,7 +119,7 @@ fn steps(batch: Batch, pending: Pending, plan: Plan, take room: Int) {
 pub fn leftovers(batch: Batch, positions: [Size], room: Int?) -> Int {
   claim result == range_list(0, batch.entries.size).count(at => match batch.entries[at].state {
     :failed(_) => true
-    :to_replace(_) | :to_create(_) => not positions.has(at)
+    :to_replace(_) | :to_create(_, _) => not positions.has(at)
     :to_confirm | :changed(_) | :confirmed => false
   })
 
@@ -134,7 +134,7 @@ pub fn leftovers(batch: Batch, positions: [Size], room: Int?) -> Int {
     problem: Text? = match entry.state {
       :to_confirm | :changed(_) | :confirmed => none
       :failed(reason) => "failed: {entry.name} ({reason})"
-      :to_replace(_) | :to_create(_) => if planned.has(position) {
+      :to_replace(_) | :to_create(_, _) => if planned.has(position) {
         none
       } else if blocker is some(name) {
         "held back: {entry.name} (must follow {name})"

@@ -106,7 +106,13 @@ fn remove_drafts(folders: Folders, names: [Text]) -> Int {
     folders.remove_abandoned(name) catch e { say("note: a draft may be left ({e.unquoted()})") }
   }
 
-  abandoned.space - folders.abandoned(abandoned.of_files).space
+  for draft in abandoned.folders {
+    folders.remove_abandoned_folder(draft) catch e {
+      say("note: a draft may be left ({e.unquoted()})")
+    }
+  }
+
+  if abandoned.is_empty() { 0 } else { abandoned.space - folders.abandoned(names).space }
 }
 
 // A signal stops the run between two files, so that it can still pay the reserve back.
@@ -205,9 +211,13 @@ fn Saver.follow(edit self, pending: Pending, plan: Plan, take room: Int) {
     @batch.confirm_ready(@folders)
     if @should_stop() or not @batch.is_ready(position) { return }
     if step > 0 and not plan.still_holds(pending.jobs, step, room, @gauge.room()) { return }
+    makes_folders = @batch.entries[position].state is :to_create(_, folder_room) and folder_room > 0
     attempt = @attempt(position, pending.jobs[id])
     if attempt is :refused { @answer_refusal(position, pending.jobs[id]) }
     if attempt is not :done { return }
+
+    // The other files in those folders now need less than they were planned with.
+    if makes_folders and not plan.is_ideal(pending.jobs) { return }
     room += pending.jobs[id].gain()
   }
 }
@@ -218,7 +228,7 @@ fn Saver.attempt(edit self, position: Size, job: Job) -> Attempt {
   kind = @batch.entries[position].kind() else panic("only a pending file is planned")
   match kind {
     :replace => @replace(position, job)
-    :create => @create(position, job)
+    :create => @create(position)
   }
 }
 
@@ -244,14 +254,20 @@ fn Saver.replace(edit self, position: Size, job: Job) -> Attempt {
   :done
 }
 
-fn Saver.create(edit self, position: Size, job: Job) -> Attempt {
+fn Saver.create(edit self, position: Size) -> Attempt {
   proved require @batch.is_ready(position)
 
-  name = copy @batch.entries[position].name
-  margin = @batch.entries[position].margin
-  used = @batch.create(@folders, position) catch e { return @copy_failed(position, e) }
-  @gauge.record(-used)
-  say("created {name} ({report.costs(:create, job.need - margin, 0)})")
+  entry = copy @batch.entries[position]
+  :to_create(version, _) = entry.state else panic("this file is to be created")
+  var made: Size = 0
+  used = @batch.create(@folders, position, edit made) catch e {
+    @gauge.record(-made * @folders.block)
+    return @copy_failed(position, e)
+  }
+
+  @gauge.record(-made * @folders.block - used)
+  need = version.need + made * @folders.block
+  say("created {entry.name} ({report.costs(:create, need, 0)})")
   :done
 }
 
