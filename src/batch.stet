@@ -1,7 +1,7 @@
 // The files of a batch, and how far each has got.
 //
 // None of this is saved, since there may be no room for a journal. A run finds out what an earlier
-// one did by comparing each file with its new version.
+// one did by comparing each file with its new version, or looking for it if it's obsolete.
 import ./blocks { BlockSize }
 import ./folders { Folders, NewVersion, Swap }
 import ./jobs { Job }
@@ -11,12 +11,13 @@ const first_margin_blocks = 4
 const last_margin_blocks = 256
 
 // What's done to a file.
-pub type Kind = replace | create
+pub type Kind = replace | create | remove
 
 pub type State =
   | to_replace(NewVersion)
   | to_create(NewVersion, folder_room: Size)  // That room is for the folders that it lacks.
-  | to_confirm  // It has the new bytes, but a run that was killed may not have synced them.
+  | to_remove
+  | to_confirm  // It has the new bytes or is gone, but a killed run may not have synced that.
   | changed(Kind)
   | confirmed
   | failed(reason: Text)
@@ -32,6 +33,7 @@ pub fn Entry.kind(self) -> Kind? {
   match @state {
     :to_replace(_) => :replace
     :to_create(_, _) => :create
+    :to_remove => :remove
     :to_confirm | :changed(_) | :confirmed | :failed(_) => none
   }
 }
@@ -41,7 +43,7 @@ pub fn Entry.need(self) -> Size {
   match @state {
     :to_replace(version) => version.need + @margin
     :to_create(version, folder_room) => version.need + folder_room + @margin
-    :to_confirm | :changed(_) | :confirmed | :failed(_) => 0
+    :to_remove | :to_confirm | :changed(_) | :confirmed | :failed(_) => 0
   }
 }
 
@@ -99,6 +101,10 @@ pub fn Batch.surveyed_again(self, folders: Folders) -> Batch {
 fn examine(folders: Folders, name: Str) -> State {
   claim if succeeds and result is :to_confirm { Folders.examine(_, name) returned none }
 
+  if folders.scope.lists(name) {
+    return if folders.removal_frees(name) is none { :to_confirm } else { :to_remove }
+  }
+
   if folders.scope.may_create and not folders.has(name) {
     folder_room = folders.room_for_folders(name)
     return :to_create(folders.examine_new(name), folder_room)
@@ -142,7 +148,7 @@ pub fn Batch.pending(edit self, folders: Folders) -> Pending {
     gates.push(none)
     after = all_gates(gates, entry.after) else continue
     match entry.state {
-      :to_replace(_) | :to_create(_, _) => {
+      :to_replace(_) | :to_create(_, _) | :to_remove => {
         frees = entry.measure(folders) catch e {
           entry.state = :failed(e.unquoted())
           continue
@@ -163,6 +169,7 @@ pub fn Batch.pending(edit self, folders: Folders) -> Pending {
 
 // Checks that a file can still be done, and returns what that would free.
 fn Entry.measure(edit self, folders: Folders) -> Size {
+  if @state is :to_remove { return folders.removal_frees(@name) else 0 }
   :to_create(_, folder_room) = edit @state else return folders.frees(@name)
   folder_room = folders.room_for_folders(@name)
   0
@@ -200,7 +207,17 @@ pub fn Batch.create(edit self, folders: Folders, position: Size, edit made: Size
   used
 }
 
-// Finishes each file that was new already and whose turn has come.
+// Removes a listed file whose turn has come, unless it has gone by itself. `freed` is set as soon
+// as it's removed, even if syncing that then fails.
+pub fn Batch.remove(edit self, folders: Folders, position: Size, edit freed: Size?) {
+  proved require @is_ready(position)
+
+  freed = folders.remove(@entries[position].name)
+  folders.confirm(@entries[position].name)
+  @entries[position].state = if freed is none { :confirmed } else { :changed(:remove) }
+}
+
+// Finishes each file that was new or gone already and whose turn has come.
 pub fn Batch.confirm_ready(edit self, folders: Folders) {
   claim every at, entry in @entries {
     if entry.is_done() and not (old @entries)[at].is_done() {

@@ -1,6 +1,6 @@
 // The folder of new versions and the folder of originals. A file is known by its path below both,
 // and no symbolic link below either is followed.
-part creating
+part creating, removing
 
 import file_changes
 import file_details
@@ -9,6 +9,7 @@ import io
 import system { FileId, FileKind, FsError }
 import unix { FileControl, FileInfo, Metadata, Process }
 import ./blocks { BlockSize, Layout }
+import ./obsolete
 import ./output { Refusal }
 
 pub type Folders {
@@ -21,10 +22,11 @@ pub type Folders {
   pub readonly scope: Scope,
 }
 
-// What a run may do besides replacing files.
-pub data Scope { may_create: Bool }
+// What a run may do besides replacing files. `listed` has the files to remove, if there's a list.
+pub data Scope { may_create: Bool, listed: Set<Text>? }
 
-pub fn Scope.only_replaces(self) -> Bool { not @may_create }
+pub fn Scope.only_replaces(self) -> Bool { not @may_create and @listed is none }
+pub fn Scope.lists(self, name: Str) -> Bool { @listed is some(names) and names.has(name) }
 
 // A source file as it was when it was measured. `need` is the space that its copy takes.
 pub data NewVersion { stat: io.Stat, layout: Layout, need: Size }
@@ -66,7 +68,7 @@ pub fn Folders.new(
   }
 }
 
-// Returns the names of the batch's files, which are all those in the source folder.
+// Returns the names of the batch's files, which are all those in the source folder or the list.
 pub fn Folders.names(self, source_path: Path) -> List<Text> {
   real_source = io.real_path(source_path).trim_suffix("/") + "/"
   real_target = io.real_path(@target_path).trim_suffix("/") + "/"
@@ -88,6 +90,20 @@ pub fn Folders.names(self, source_path: Path) -> List<Text> {
     names.push(entry.name)
   }
 
+  if @scope.listed is some(listed) {
+    for name in listed {
+      if "{real_target}{name}/".starts_with(real_source) {
+        fail obsolete.refusal(name, "it leads into the folder of new versions")
+      }
+
+      if look_up(@source, name.trim_suffix("/")) is not none {
+        fail obsolete.refusal(name, "it's in the folder of new versions too")
+      }
+
+      names.push(name)
+    }
+  }
+
   names.sorted()
 }
 
@@ -106,7 +122,8 @@ pub fn Folders.abandoned(self, names: [Text]) -> Abandoned {
     }
 
     for draft in drafts_by_folder[folder] {
-      if not is_draft_of(split_name(draft).1, base) { continue }
+      // One that's listed is counted when its removal is.
+      if not is_draft_of(split_name(draft).1, base) or @scope.lists(draft) { continue }
       found.of_files.push(name)
       if counted.has(draft) { continue }
       counted.add(draft)
@@ -127,7 +144,13 @@ fn is_draft_of(draft: Str, base: Str) -> Bool {
 
 fn Folders.drafts_in(self, folder: Str) -> List<Text> {
   prefix = if folder == "" { "" } else { "{folder}/" }
-  names = @target.list_names(folder) catch io.Error { reason: :missing, .. } { return [] }
+  names = @target.list_names(folder) catch io.Error {
+    reason: :missing | :not_folder | :denied,
+    ..,
+  } {
+    return []
+  }
+
   names.filter(name => file_trees.is_unfinished(name)).map(name => "{prefix}{name}")
 }
 
@@ -164,7 +187,7 @@ fn Folders.measure(self, source: io.File, stat: io.Stat) -> NewVersion {
   NewVersion { stat, layout, need: blocks.space_for_copy(source, layout) }
 }
 
-// The space that replacing this file should give back, as things stand now.
+// The space that replacing or removing this file should give back, as things stand now.
 pub fn Folders.frees(self, name: Str) -> Size {
   claim if succeeds and result > 0 {
     last Folders.original(_, name) returned file and file.links <= 1 and result == file.blocks * 512
@@ -256,7 +279,7 @@ spec fn was_synced(folder: io.Folder, name: Str) -> Bool {
   any io.Folder.sync(synced_in, path) returned _ { identical(synced_in, folder) and path == name }
 }
 
-// Makes sure that a file which is new already will stay so through a power cut.
+// Makes sure that a file which is new or gone already will stay so through a power cut.
 pub fn Folders.confirm(self, name: Str) {
   claim if succeeds {
     io.Folder.sync.calls.size == 2 and io.Folder.sync never failed
@@ -298,11 +321,14 @@ spec fn is_not_at(folder: io.Folder, name: Str, file: Metadata) -> Bool {
 }
 
 fn is_at(folder: io.Folder, name: Str, file: Metadata) -> Bool {
-  found = file_details.metadata_in(folder, name) catch io.Error { reason: :link | :denied, .. } {
+  look_up(folder, name) is some(metadata) and metadata.is_same_file(file)
+}
+
+// Returns none too for a name that can't be reached, and so can't be changed.
+fn look_up(folder: io.Folder, name: Str) -> Metadata? {
+  file_details.metadata_in(folder, name) catch io.Error { reason: :link | :denied | :invalid, .. } {
     none
   }
-
-  found is some(metadata) and metadata.is_same_file(file)
 }
 
 fn Folders.original(self, name: Str) -> Metadata {

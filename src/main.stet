@@ -9,6 +9,7 @@ import unix
 import ./batch { Batch }
 import ./folders { Folders, Scope }
 import ./gauge { Gauge }
+import ./obsolete
 import ./orderings
 import ./output
 import ./planner
@@ -39,6 +40,7 @@ claim never uses files except [
   unix.FileControl.chown_in,
   Folders.make_folder,
   Folders.remove_abandoned_folder,
+  Folders.remove,
   unix.FileControl.set_attribute,
 ]
 
@@ -76,10 +78,12 @@ claim never uses unix.FileControl.set_attribute except [
 claim never uses file_changes.PendingFile.commit except [Folders.replace, Folders.create]
 claim never uses Folders.replace except [Batch.replace]
 claim never uses Folders.create except [Batch.create]
+claim never uses Folders.remove except [Batch.remove]
 
 // Files are changed and reserve is spent only in the part of a run that a panic can't escape.
 claim never uses Folders.replace except [saver.carry_out]
 claim never uses Folders.create except [saver.carry_out]
+claim never uses Folders.remove except [saver.carry_out]
 claim never uses Reserve.spend except [saver.carry_out]
 
 // Only these two plan, and each claims to give the planner the jobs as they were last measured.
@@ -94,6 +98,7 @@ type Command =
 
 data Options {
   create: Bool,        // also create the files that TARGET doesn't have
+  remove: cli.File?,   // obsolete files to remove from TARGET, one on each line
   order: cli.File?,    // required orderings, in lines such as: first -> second
   reserve: cli.File?,  // a reserve file that may be shrunk if it has to be
   room: ByteCount?,    // start with no more than this free, as under a quota or in a drill
@@ -102,7 +107,10 @@ data Options {
 Command is cli.Cli
 
 Options is cli.Cli {
-  order as "--order FILE", reserve as "--reserve FILE", room as "--room SIZE"
+  remove as "--remove FILE",
+  order as "--order FILE",
+  reserve as "--reserve FILE",
+  room as "--room SIZE"
 }
 
 // A size such as 512M.
@@ -121,7 +129,10 @@ ByteCount is FromText {
 
 const could_not_start: u8 = 2
 
-fn scope_of(options: Options) -> Scope { Scope { may_create: options.create } }
+fn scope_of(options: Options) -> Scope {
+  listed = options.remove.map(file => obsolete.parse(io.read(file.path())))
+  Scope { may_create: options.create, listed }
+}
 
 fn survey(folders: Folders, source: Path, options: Options, reserve: Reserve?) -> Batch {
   // A reserve is checked against every file of the batch.
@@ -134,6 +145,8 @@ fn survey(folders: Folders, source: Path, options: Options, reserve: Reserve?) -
 
   names = folders.names(source)
   if reserve is some(spare) { folders.check_reserve(spare.metadata(), names) }
+  if options.remove is some(file) { folders.check_unlisted(file.path(), "the list itself") }
+  if options.order is some(file) { folders.check_unlisted(file.path(), "the orderings") }
   required = if options.order is some(file) { io.read(file.path()) } else { [] }
   batch.survey(folders, orderings.arrange(names, required))
 }

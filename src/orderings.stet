@@ -1,9 +1,9 @@
 // Reads the required orderings. Each line is a chain such as `schema.sql -> app.conf -> VERSION`,
-// in which each file has to be replaced before the next.
+// in which each file has to be done before the next.
 import graph
 import system
 
-// A file of the batch. `after` has the positions of the files that must be replaced before it.
+// A file of the batch. `after` has the positions of the files that must be done before it.
 pub data Item { name: Text, after: List<Size> }
 
 pub type Problem =
@@ -38,12 +38,16 @@ pub fn arrange(names: [Text], orderings: [u8]) -> List<Item> {
   items
 }
 
+pub fn is_ignored(line: Str) -> Bool { line.is_blank() or line.trim_start().starts_with("#") }
+
+pub fn name_in(text: Str) -> Str { text.trim().trim_prefix("./") }
+
 // Returns each ordering as the later file's name and the earlier one's.
 fn parse(text: Str, names: Set<Text>) -> List<(Text, Text)> {
   var pairs = List<(Text, Text)>()
   for index, line in text.lines() {
-    if line.is_blank() or line.trim_start().starts_with("#") { continue }
-    chain: List<Text> = line.split_text("->").map(name => name.trim().trim_prefix("./"))
+    if is_ignored(line) { continue }
+    chain: List<Text> = line.split_text("->").map(name => name_in(name))
     if chain.size < 2 { fail Problem.no_arrow(index + 1) }
 
     // A misspelled name mustn't quietly turn an ordering off.

@@ -24,6 +24,7 @@ pub fn costs(kind: Kind, need: Size, frees: Size) -> Text {
   match kind {
     :replace => "needs {size(need)}, frees {size(frees)}"
     :create => "needs {size(need)}"
+    :remove => "frees {size(frees)}"
   }
 }
 
@@ -119,7 +120,7 @@ fn steps(batch: Batch, pending: Pending, plan: Plan, take room: Int) {
 pub fn leftovers(batch: Batch, positions: [Size], room: Int?) -> Int {
   claim result == range_list(0, batch.entries.size).count(at => match batch.entries[at].state {
     :failed(_) => true
-    :to_replace(_) | :to_create(_, _) => not positions.has(at)
+    :to_replace(_) | :to_create(_, _) | :to_remove => not positions.has(at)
     :to_confirm | :changed(_) | :confirmed => false
   })
 
@@ -134,7 +135,7 @@ pub fn leftovers(batch: Batch, positions: [Size], room: Int?) -> Int {
     problem: Text? = match entry.state {
       :to_confirm | :changed(_) | :confirmed => none
       :failed(reason) => "failed: {entry.name} ({reason})"
-      :to_replace(_) | :to_create(_, _) => if planned.has(position) {
+      :to_replace(_) | :to_create(_, _) | :to_remove => if planned.has(position) {
         none
       } else if blocker is some(name) {
         "held back: {entry.name} (must follow {name})"

@@ -229,6 +229,7 @@ fn Saver.attempt(edit self, position: Size, job: Job) -> Attempt {
   match kind {
     :replace => @replace(position, job)
     :create => @create(position)
+    :remove => @remove(position)
   }
 }
 
@@ -268,6 +269,25 @@ fn Saver.create(edit self, position: Size) -> Attempt {
   @gauge.record(-made * @folders.block - used)
   need = version.need + made * @folders.block
   say("created {entry.name} ({report.costs(:create, need, 0)})")
+  :done
+}
+
+// A removal needs no room, so it's never refused for lack of any.
+fn Saver.remove(edit self, position: Size) -> Attempt {
+  proved require @batch.is_ready(position)
+
+  var freed: Size? = none
+  @batch.remove(@folders, position, edit freed) catch e {
+    @gauge.record(freed else 0)
+    @batch.give_up(position, e.unquoted())
+    return :failed
+  }
+
+  if freed is some(space) {
+    @gauge.record(space)
+    say("removed {@batch.entries[position].name} ({report.costs(:remove, 0, space)})")
+  }
+
   :done
 }
 

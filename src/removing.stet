@@ -1,0 +1,26 @@
+// Removes the files that are listed as obsolete.
+part of folders
+
+// Fails if a listed name leads to this file, which the same command will need again.
+pub fn Folders.check_unlisted(self, path: Path, role: Str) {
+  listed = @scope.listed else return
+  file = file_details.metadata(path, follow: true) else fail io.error(path, :missing)
+  for name in listed {
+    if is_at(@target, name, file) { fail obsolete.refusal(name, "it's {role}") }
+  }
+}
+
+// The space that removing this file should give back, or none if it isn't there. Fails unless it's
+// a regular file on the target's disk.
+pub fn Folders.removal_frees(self, name: Str) -> Size? {
+  if @has(name) { @frees(name) } else { none }
+}
+
+// Removes a listed file, and returns what `removal_frees` said of it. `confirm` makes that durable.
+pub fn Folders.remove(self, name: Str) -> Size? {
+  require @scope.lists(name)
+
+  freed = try @removal_frees(name)
+  @target.remove(name, durable: false)
+  freed
+}
