@@ -155,7 +155,14 @@ pub fn Batch.pending(edit self, folders: Folders) -> Pending {
         }
 
         gates[position] = [pending.jobs.size]
-        pending.jobs.push(Job { need: entry.need(), frees: frees + entry.margin, after })
+        is_removal = entry.state is :to_remove
+        pending.jobs.push(Job {
+          need: entry.need(),
+          frees: frees + entry.margin,
+          after,
+          is_removal,
+        })
+
         pending.positions.push(position)
       }
       :to_confirm => gates[position] = after

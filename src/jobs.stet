@@ -1,12 +1,23 @@
-// A replacement as the planner sees it, and the arithmetic of doing several in a row. A job is
+// A change to a file as the planner sees it, and the arithmetic of doing several in a row. A job is
 // known by its position in a list, and all amounts are in bytes.
 
 // The new copy takes `need` while the original still exists, and only then does the original give
-// back `frees`. `after` lists the jobs that have to be done first.
-pub data Job { need: Size, frees: Size, after: List<Size> = [] }
+// back `frees`. `after` lists the jobs that have to be done first. A creation frees nothing, and a
+// removal needs nothing, not even an inode.
+pub data Job { need: Size, frees: Size, after: List<Size> = [], is_removal: Bool = false }
 
 // How much more room there is after the job than before it. It's negative if the file grows.
 pub fn Job.gain(self) -> Int { @frees - @need }
+
+// Returns the removals that wait for no copy, in order. A job has to come after those it follows.
+pub fn ready_removals(jobs: [Job]) -> List<Size> {
+  var ready = Set<Size>()
+  for id, job in jobs {
+    if job.is_removal and job.after.all(first => ready.has(first)) { ready.add(id) }
+  }
+
+  ready.keys()
+}
 
 // Returns the least room with which these jobs can be done in this order.
 pub fn peak(jobs: [Job], order: [Size]) -> Int {

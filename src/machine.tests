@@ -25,9 +25,10 @@ pub fn set_free(blocks: Int) {
 // `set_free` gave.
 pub data Reported {
   total: Int = 1 << 20,
-  kept_for_root: Int = 0,  // This much of what can be written isn't available to other users.
-  out_of_reach: Int = 0,   // This much more shows as free, but nobody can have it.
-  over_quota: Int = 0,     // This much more shows as available, but is refused.
+  kept_for_root: Int = 0,       // This much of what can be written isn't available to other users.
+  out_of_reach: Int = 0,        // This much more shows as free, but nobody can have it.
+  over_quota: Int = 0,          // This much more shows as available, but is refused.
+  counts_inodes: Bool = false,  // There are only as many free inodes as free blocks.
 }
 
 pub Reported is FileInfo {
@@ -43,6 +44,8 @@ pub Reported is FileInfo {
       total: @total * block,
       free: real.available + (@over_quota + @out_of_reach) * block,
       available: max(real.available + (@over_quota - @kept_for_root) * block, 0),
+      files: if @counts_inodes { @total } else { real.files },
+      files_free: if @counts_inodes { real.available / block } else { real.files_free },
     })
   }
 }

@@ -9,6 +9,7 @@ import unix
 import ./batch { Batch }
 import ./folders { Folders, Scope }
 import ./gauge { Gauge }
+import ./jobs { ready_removals }
 import ./obsolete
 import ./orderings
 import ./output
@@ -163,9 +164,15 @@ fn preview(source: Path, target: Path, options: Options) -> Outcome {
   pending = files.pending(folders)
   var gauge = Gauge(target, folders.block, options.room?.bytes)
 
-  // A run begins by removing abandoned drafts, which gives back their space and their inodes.
+  // A run begins by removing abandoned drafts, which gives back their space and their inodes. The
+  // removals that are ready come next.
   drafts = folders.abandoned(files.names_not_failed())
-  has_inodes = not (gauge.is_out_of_inodes() and drafts.is_empty())
+  has_inodes = not gauge.is_out_of_inodes()
+    or not drafts.is_empty()
+    or ready_removals(pending.jobs).any(id => {
+      folders.is_only_name(files.entries[pending.positions[id]].name)
+    })
+
   report.preview(
     folders.scope,
     files,

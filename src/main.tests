@@ -1922,3 +1922,123 @@ test "a removal that can't be synced holds back its followers, but its room is u
     expect is_new("other") and not is_new("after")
   })
 }
+
+test "nothing is spent where removals could make the room, even of two names for one file"
+    with scenarios {
+  with_tool(() => {
+    add_file("a", 4, 4)
+    add_obsolete([("one", 4)])
+    link("disk/one", "disk/two")
+    write_file("gone", "one\ntwo")
+    add_reserve(9)
+    room = limit_room(0, is_drill: each(false, true))
+    expect run_command("apply new disk --remove gone --reserve spare {room}") == printed(0, [
+      "removed one (frees 0 B)",
+      "removed two (frees 16.0 KiB)",
+      "replaced a (needs 16.0 KiB, frees 16.0 KiB)",
+      "reserve: whole at 40.0 KiB",
+      "1 replaced, 0 created, 2 removed, 0 already done, 0 left",
+    ])
+  })
+}
+
+test "a removal goes ahead even if a copy has taken more than the given room" with scenarios {
+  with_tool(() => {
+    // Each copy takes a block more than its size here, as for an index of its extents.
+    make_folders("disk")
+    write_file("new/a", new_bytes(1))
+    add_obsolete([("old", 3)])
+    write_file("order", "a -> old")
+    var is_grown = false
+    result = run_beside("apply new disk --create --remove gone --order order --room 4K", _ => {
+      main_host().edit_disk(disk => {
+        draft = disk.files.keys().first_where(name => name.ends_with(".saving~")) else return
+        if disk.files[draft].size == block and not replace(edit is_grown, true) {
+          disk.files[draft] = new_bytes(2)
+        }
+      })
+    })
+
+    expect is_grown and result.exit_code == 0 and names_on_disk() == ["disk/a"]
+  })
+}
+
+test "a removal's late space is waited for, to save the reserve or to pay it back" with scenarios {
+  with_tool(() => {
+    add_obsolete([("slow", 8)])
+    write_file("new/a", new_bytes(8))
+    is_removal_last = each(false, true)
+    write_file("order", if is_removal_last { "a -> slow" } else { "" })
+    add_reserve(10)
+    set_free(0)
+    result = apply_with_late_space("--create --remove gone --order order")
+    expect result.exit_code == 0 and result.stdout.contains("spending") == is_removal_last
+    expect is_new("a") and blocks_in("spare") == 11
+  })
+}
+
+// Runs the tool on a disk that has an inode for each block that's free.
+fn with_few_inodes(scene: fn()) { with_tool_on(Reported { counts_inodes: true }, scene) }
+
+test "with no free inodes, a removal goes ahead and gives the others one" with scenarios {
+  with_few_inodes(() => {
+    add_file("a", 1, 1)
+    add_obsolete([("slow", 1)])
+    add_reserve(0)
+    set_free(0)
+    expect run_command("plan new disk --remove gone").exit_code == 0
+    result = if each(false, true) {
+      apply_with_late_space("--remove gone")
+    } else {
+      run_command("apply new disk --remove gone")
+    }
+
+    expect result.exit_code == 0 and is_new("a") and names_on_disk() == ["disk/a"]
+  })
+}
+
+test "with no free inodes, the run stops if the removals that are ready give none" with scenarios {
+  with_few_inodes(() => {
+    add_file("a", 1, 1)
+    add_obsolete([("first", 1), ("second", 1), ("last", 1)])
+    for name in ["first", "second"] { link("disk/{name}", "./{name}") }
+    write_file("gone", "first\nabsent\nsecond\nlast")
+    write_file("order", "first -> absent -> second\na -> last")
+    add_reserve(9)
+    set_free(0)
+    batch = "new disk --remove gone --order order --reserve spare"
+    ending: List<Text> = [
+      "stopped: the disk has no free inodes, and each copy needs one",
+      "reserve: whole at 40.0 KiB",
+      "not reached: a",
+      "held back: last (must follow a)",
+    ]
+    expect run_command("plan {batch}") == printed(
+      1,
+      ["free: 0 B", "remove first (frees 0 B)", "remove second (frees 0 B)"]
+        + ending
+        + ["0 to replace, 0 to create, 2 to remove, 1 already done, 2 left"],
+    )
+    expect run_command("apply {batch}") == printed(
+      1,
+      ["removed first (frees 0 B)", "removed second (frees 0 B)"]
+        + ending
+        + ["0 replaced, 0 created, 2 removed, 1 already done, 2 left"],
+    )
+  })
+}
+
+test "a signal stops a run between two removals" with scenarios {
+  with_tool(() => {
+    add_obsolete([("a", 1), ("b", 1), ("c", 1)])
+    var is_sent = false
+    result = run_beside("apply new disk --remove gone", process => {
+      if is_sent or not process.stdout().contains("removed") { return }
+      process.signal(:term)
+      is_sent = true
+    })
+
+    expect result.exit_code == 1 and result.stdout.contains("stopped: by a signal\n")
+    expect result.stdout.contains("not reached: c\n") and names_on_disk().has("disk/c")
+  })
+}

@@ -47,3 +47,12 @@ pub fn growing_jobs(seed: Int, count: Int, largest: Int, growth: Int, orderings:
   random_jobs(edit rng, count, largest, orderings)
     .map(job => Job { ..job, need: job.need + growth })
 }
+
+// Turns about a third of these jobs into creations, and a third into removals.
+pub fn with_all_kinds(edit rng: random.Rng, jobs: [Job]) -> List<Job> {
+  jobs.map(job => match rng.below(3) {
+    0 => job
+    1 => Job { ..job, frees: 0 }
+    else => Job { ..job, need: 0, is_removal: true }
+  })
+}

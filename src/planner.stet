@@ -72,12 +72,23 @@ pub fn plan(
 
   claim 0 <= result.reserve <= spendable
 
-  chosen = cheapest_longest(jobs, room, spendable, earlier, effort)
+  var chosen = cheapest_longest(jobs, room, spendable, earlier, effort)
+  chosen.move_removals_up(jobs, room, spendable)
   if not (0 <= chosen.reserve <= spendable and is_safe(jobs, chosen.order, room + chosen.reserve)) {
     panic("the search made a plan that isn't safe")
   }
 
   chosen
+}
+
+// A search may put off a removal, if that doesn't raise the peak. Doing each as soon as it's ready
+// never leaves less room for a copy, and no spend then comes before one that could have saved it.
+fn Plan.move_removals_up(edit self, jobs: [Job], room: Int, spendable: Size) {
+  removals = List.filled_by(jobs.size, id => Size(id)).filter(id => jobs[id].is_removal)
+  if removals.is_empty() { return }
+  copies = @order.filter(id => not jobs[id].is_removal)
+  @order = search.greedy_order(jobs, room + spendable, preferred: removals + copies)
+  @reserve = reserve_for(jobs, @order, room)
 }
 
 // Finds the longest order with the whole reserve, and then looks for one as long that needs less.

@@ -81,3 +81,26 @@ test "a plan stands only while the room that's found still suits it" {
   expect part.still_holds(jobs, 1, predicted: 9, room: 9)
   expect not part.still_holds(jobs, 1, predicted: 9, room: each(8, 10))
 }
+
+test "no copy goes while a removal could, and that costs no file and no reserve" (seed: u32) {
+  var rng = random.new(seed)
+  for round in 0..20 {
+    jobs =
+      model.with_all_kinds(edit rng, model.random_jobs(edit rng, 3 + round % 5, 30, rng.below(10)))
+    (room, spendable) = (rng.below(20), rng.below(60))
+    chosen = plan(jobs, room, spendable)
+    expect chosen.order.size == model.most_possible(jobs, room + spendable)
+    if chosen.reserve > 0 {
+      expect model.most_possible(jobs, room + chosen.reserve - 1) < chosen.order.size
+    }
+
+    for order in [chosen.order, plan(jobs, room, spendable, effort: 0).order] {
+      for at in 0..=order.size {
+        if order.get(at) is some(next) and jobs[next].is_removal { continue }
+        for id, job in jobs {
+          expect not (job.is_removal and model.can_be_followed(jobs, order[..at] + [id], 999))
+        }
+      }
+    }
+  }
+}

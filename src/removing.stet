@@ -16,6 +16,11 @@ pub fn Folders.removal_frees(self, name: Str) -> Size? {
   if @has(name) { @frees(name) } else { none }
 }
 
+// Whether removing this file should give its inode back.
+pub fn Folders.is_only_name(self, name: Str) -> Bool {
+  look_up(@target, name) is some(file) and file.links <= 1
+}
+
 // Removes a listed file, and returns what `removal_frees` said of it. `confirm` makes that durable.
 pub fn Folders.remove(self, name: Str) -> Size? {
   require @scope.lists(name)

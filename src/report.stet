@@ -1,6 +1,7 @@
 // Words a plan, and what's left of a batch.
 import ./batch { Batch, Kind, Pending }
 import ./folders { Scope }
+import ./jobs { ready_removals }
 import ./output { say, size }
 import ./planner { Plan }
 import ./reserve { Level }
@@ -61,12 +62,12 @@ pub fn preview(
   plan = if has_inodes {
     planner.plan(pending.jobs, room, spendable)
   } else {
-    Plan { order: [], reserve: 0, is_best: true }
+    Plan { order: ready_removals(pending.jobs), reserve: 0, is_best: true }
   }
 
   say("free: {size(room)}")
-  if not has_inodes and not pending.jobs.is_empty() { no_inodes() }
   steps(batch, pending, plan, room)
+  if not has_inodes and plan.order.size < pending.jobs.size { no_inodes() }
 
   // This is negative if the batch keeps some of the reserve.
   room_after = room + plan.order.sum(id => pending.jobs[id].gain())

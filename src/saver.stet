@@ -6,7 +6,7 @@ import ./batch { Batch, Pending }
 import ./cushions
 import ./folders { Folders }
 import ./gauge { Gauge, patience }
-import ./jobs { Job }
+import ./jobs { Job, ready_removals }
 import ./output { say, size }
 import ./planner { Plan }
 import ./report { Outcome }
@@ -171,7 +171,14 @@ fn Saver.replace_all(edit self) -> Int? {
       return none
     }
 
-    if @gauge.is_out_of_inodes() {
+    // These need neither room nor an inode, and only afterward is it known what they freed.
+    removals = ready_removals(pending.jobs)
+    if not removals.is_empty() {
+      @remove_in_turn(removals.map(id => pending.positions[id]))
+      continue
+    }
+
+    if @gauge.is_out_of_inodes() and not @inodes_come_back() {
       report.no_inodes()
       return none
     }
@@ -197,6 +204,22 @@ fn Saver.replace_all(edit self) -> Int? {
     if need > room and not @make_room(need, room, spendable) { continue }
     @follow(pending, plan, max(room, need))
   }
+}
+
+// Removes the files at these positions, apart from any that a failure holds back.
+fn Saver.remove_in_turn(edit self, positions: [Size]) {
+  for position in positions {
+    if @should_stop() { return }
+    if not @batch.is_ready(position) { @batch.confirm_ready(@folders) }
+    if @batch.is_ready(position) { _ = @remove(position) }
+  }
+}
+
+// A removed file's inode may come back late, along with its space.
+fn Saver.inodes_come_back(edit self) -> Bool {
+  if not @batch.entries.any(entry => entry.state is :changed(:remove)) { return false }
+  _ = settled_room(@folders, edit @gauge)
+  not @gauge.is_out_of_inodes()
 }
 
 // Takes the plan's steps until one fails, or it's time for a new plan.
