@@ -2042,3 +2042,178 @@ test "a signal stops a run between two removals" with scenarios {
     expect result.stdout.contains("not reached: c\n") and names_on_disk().has("disk/c")
   })
 }
+
+// Puts a job's files on the machine, and returns its line for the list of obsolete files.
+fn add_any_job(id: Int, job: Job) -> Text {
+  if job.is_removal {
+    write_file("disk/f{id}", old_bytes(if job.frees == 0 { 3 } else { job.frees }))
+    if job.frees == 0 { link("disk/f{id}", "./link{id}") }
+    return "f{id}\n"
+  }
+
+  if job.frees == 0 { write_file("new/f{id}", new_bytes(job.need)) } else { add_job(id, job) }
+  ""
+}
+
+test "a run does as many files of all three kinds as any order could, with the least reserve" (
+  seed: u32,
+  is_drill: Bool,
+) with scenarios {
+  var rng = random.new(seed)
+  jobs = model.with_all_kinds(edit rng, model.random_jobs(edit rng, 6, 8, rng.below(12)))
+  (room, spendable) = (rng.below(5), rng.below(10))
+  most = model.most_possible(jobs, room + spendable)
+  var least_reserve = 0
+  while model.most_possible(jobs, room + least_reserve) < most { least_reserve += 1 }
+
+  with_tool(() => {
+    for folder in ["new", "disk"] { make_folders("./{folder}") }
+    var gone = "", lines = ""
+    for id, job in jobs {
+      gone.add(add_any_job(id, job))
+      for first in job.after { lines.add("f{first} -> f{id}\n") }
+    }
+
+    write_file("gone", gone)
+    write_file("order", lines)
+    write_file("disk/unlisted", "mine")
+    add_reserve(spendable)
+    options = "--create --remove gone --order order --reserve spare {limit_room(room, is_drill)}"
+    planned = run_command("plan new disk {options}")
+    result = run_command("apply new disk {options}")
+
+    order = ids_done(result.stdout)
+    expect order.size == most and model.can_be_followed(jobs, order, room + least_reserve)
+    expect total_after("spending ", result.stdout) == F64(4 * least_reserve)
+    for id, job in jobs {
+      is_done = if job.is_removal { rights("disk/f{id}") is none } else { is_new("f{id}") }
+      expect is_done == order.has(id) and is_done != result.stdout.contains(": f{id} (")
+    }
+
+    owed = max(order.sum(id => jobs[id].need - jobs[id].frees) - room, 0)
+    expect blocks_in("spare") == spendable + 1 - owed
+    expect (result.exit_code == 0) == (most == jobs.size and owed == 0)
+    expect read_file_bytes("disk/unlisted") == "mine".bytes
+    expect ids_done(planned.stdout).size == most
+    expect total_after("spend ", planned.stdout) == F64(4 * least_reserve)
+  })
+}
+
+// The jobs that a plan or a run has a line for, in its order.
+fn ids_done(output: Str) -> List<Size> {
+  steps = output.lines()
+    .filter(line => ["replace", "create", "remove"].any(verb => line.starts_with(verb)))
+  steps.map(line => Size(line.words().get(1)?.trim_prefix("f").to_int() else panic("an id")))
+}
+
+const release = "apply new disk --create --remove gone --order order --reserve spare"
+
+// Each step of this chain is in another folder, so that no sync does for two of them.
+fn set_up_release() {
+  add_obsolete([("tmp/dump", 1), ("old/v1", 3)])
+  write_file("new/lib/auth/v2", new_bytes(2))
+  add_file("bin/app", 2, 2)
+  write_file("disk/old/unlisted", "mine")
+  write_file("order", "tmp/dump -> lib/auth/v2 -> bin/app -> old/v1")
+  write_file("spare", List.filled(7 * block, u8(0)))
+  set_free(0)
+}
+
+// Returns how many steps of the chain are done.
+fn expect_release_is_sound() -> Int {
+  steps: List<(Text, List<u8>?, List<u8>?)> = [
+    ("tmp/dump", old_bytes(1), none),
+    ("lib/auth/v2", none, new_bytes(2)),
+    ("bin/app", old_bytes(2), new_bytes(2)),
+    ("old/v1", old_bytes(3), none),
+  ]
+  done = steps.count(((name, _, later)) => read_file_bytes("disk/{name}") == later)
+  for at, (name, earlier, later) in steps {
+    expect read_file_bytes("disk/{name}") == if at < done { later } else { earlier }
+  }
+
+  expect read_file_bytes("disk/old/unlisted") == "mine".bytes
+  done
+}
+
+fn expect_release_finishes() {
+  expect run_command(release).exit_code == 0
+  scenarios.power_loss()
+  expect expect_release_is_sound() == 4 and blocks_in("spare") == 7
+  expect names_on_disk() == ["disk/bin/app", "disk/lib/auth/v2", "disk/old/unlisted"]
+  for path in [".lib", "lib/.auth"] { expect rights("disk/{path}.folder.saving~") is none }
+}
+
+test "whatever fails, a release is whole and in order, and the next run finishes" with scenarios {
+  with_tool(() => {
+    set_up_release()
+    first = simulate(() => run_command(release))
+    _ = expect_release_is_sound()
+    scenarios.power_loss()
+    done = expect_release_is_sound()
+    if first.exit_code == 0 { expect done == 4 }
+    expect_release_finishes()
+  })
+}
+
+test "after a kill at any point of a release, the next run syncs what was done" with scenarios {
+  set_time_limit(120s)
+  with_tool(() => {
+    set_up_release()
+    operation = each(1..=500)
+    (_, killed) =
+      sim.pause_at_file_operation(operation, 1m, () => run_command(release), _ => scenarios.kill())
+
+    if operation == 500 { expect killed is none }  // So no operation was left out.
+    _ = expect_release_is_sound()
+    expect_release_finishes()
+  })
+}
+
+test "two releases at once act as if one ran after the other" with scenarios {
+  with_tool(() => {
+    set_up_release()
+    check_concurrent(release, release, busy: ["it's busy"])
+  })
+}
+
+test "two runs whose targets overlap share a new folder, and just one creates the file"
+    with scenarios {
+  set_time_limit(120s)
+  with_tool(() => {
+    make_folders("disk/etc")
+    write_file("new/etc/lib/a", new_bytes(1))
+    write_file("new/etc/lib/b", new_bytes(1))
+    write_file("other/lib/a", "theirs")
+    operation = each(1..=250)
+    (first, second) = sim.pause_at_file_operation(
+      operation,
+      1m,
+      () => run_command("apply new disk --create"),
+      _ => run_command("apply other disk/etc --create"),
+    )
+
+    if operation == 250 { expect second is none }  // So no operation was left out.
+    expect not (first.stdout.contains("created etc/lib/a")
+      and second?.stdout.contains("created lib/a") == true)
+    expect is_new("etc/lib/a") or read_file_bytes("disk/etc/lib/a") == "theirs".bytes
+    expect is_new("etc/lib/b") and names_on_disk() == ["disk/etc/lib/a", "disk/etc/lib/b"]
+  })
+}
+
+test "when creations use up the inodes, the run stops and spends nothing" with scenarios {
+  with_few_inodes(() => {
+    make_folders("disk")
+    for name in ["a", "b"] { write_file("new/{name}", new_bytes(1)) }
+    write_file("order", "a -> b")
+    add_reserve(9)
+    set_free(1)
+    expect run_command("apply new disk --create --order order --reserve spare") == printed(1, [
+      "created a (needs 4.0 KiB)",
+      "stopped: the disk has no free inodes, and each copy needs one",
+      "reserve: whole at 40.0 KiB",
+      "not reached: b",
+      "0 replaced, 1 created, 0 removed, 0 already done, 1 left",
+    ])
+  })
+}
