@@ -266,9 +266,10 @@ fn fill(
     :failed(reason) => fail reason
   }
 
-  // A draft inherits all of the mode but the set-ID bits. Those are only right for the same owner.
+  // A draft inherits all of the mode but the set-ID bits, or stays private if setting it failed.
+  // The whole mode is only right for the same owner.
   has_same_owner = written.user == original.user and written.group == original.group
-  if original.mode > 0o777 and has_same_owner {
+  if written.mode != original.mode and has_same_owner {
     if FileControl.chmod_in(draft, [], original.mode) is :failed(reason) { fail reason }
   }
 

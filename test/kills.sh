@@ -81,3 +81,9 @@ fault=fallocate:error=EDQUOT:when=1..5
 strace -f -o trace -e "inject=$fault" "$PROGRAM" apply new disk --reserve ballast > out 2>&1 ||
   fail 'the run failed'
 grep -qx 'spending 1.1 MiB of the reserve' out || fail "the reserve wasn't spent"
+
+# A copy that couldn't inherit its original's mode at the first try isn't left private.
+rm -rf disk; cp -r old disk; chmod 664 disk/second disk/third disk/etc/first
+fault=fchmod:error=EIO:when=1
+strace -f -o trace -e "inject=$fault" "$PROGRAM" apply new disk > out 2>&1 || fail 'the run failed'
+[ -z "$(find disk -type f ! -perm 664)" ] || fail 'a mode was lost'
