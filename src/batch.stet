@@ -43,7 +43,8 @@ pub fn Entry.need(self) -> Size {
   match @state {
     :to_replace(version) => version.need + @margin
     :to_create(version, folder_room) => version.need + folder_room + @margin
-    :to_remove | :to_confirm | :changed(_) | :confirmed | :failed(_) => 0
+    :to_remove => @margin  // That stays 0, since only a copy is ever refused.
+    :to_confirm | :changed(_) | :confirmed | :failed(_) => 0
   }
 }
 
@@ -99,7 +100,19 @@ pub fn Batch.surveyed_again(self, folders: Folders) -> Batch {
 }
 
 fn examine(folders: Folders, name: Str) -> State {
-  claim if succeeds and result is :to_confirm { Folders.examine(_, name) returned none }
+  claim if succeeds and result is :to_confirm {
+    if folders.scope.lists(name) {
+      Folders.has(_, name) returned false
+    } else {
+      Folders.examine(_, name) returned none
+    }
+  }
+
+  // Only a listed file is to be removed, and only a free name is to be created, with the option.
+  claim if succeeds and result is :to_remove { folders.scope.lists(name) }
+  claim if succeeds and result is :to_create(_, _) {
+    folders.scope.may_create and Folders.has(_, name) returned false
+  }
 
   if folders.scope.lists(name) {
     return if folders.removal_frees(name) is none { :to_confirm } else { :to_remove }
@@ -120,11 +133,19 @@ pub fn Batch.names_not_failed(self) -> List<Text> {
 // Whether this job asks for the room that the entry's copy needs, and gains just what its original
 // was measured to free, less that copy. So a margin is asked for, but is neither gained nor lost.
 spec fn is_measured(job: Job, entry: Entry) -> Bool {
-  entry.state is :to_replace(version)
-    and job.need == version.need + entry.margin
-    and any Folders.frees(_, name) returned freed {
-      name == entry.name and job.frees - job.need == freed - version.need
-    }
+  freed = job.frees - entry.margin
+  job.is_removal == (entry.state is :to_remove) and match entry.state {
+    :to_replace(version) =>
+      job.need == version.need + entry.margin and was_measured(entry.name, freed)
+    :to_create(version, folder_room) =>
+      job.need == version.need + folder_room + entry.margin and freed == 0
+    :to_remove => job.need == entry.margin and (freed == 0 or was_measured(entry.name, freed))
+    :to_confirm | :changed(_) | :confirmed | :failed(_) => false
+  }
+}
+
+spec fn was_measured(file: Str, space: Int) -> Bool {
+  any Folders.frees(_, name) returned freed { name == file and freed == space }
 }
 
 // Measures each original afresh, and returns the jobs that aren't held up by a failure.
@@ -186,14 +207,16 @@ pub fn Batch.is_ready(self, position: Size) -> Bool {
   @entries[position].after.all(first => @entries[first].is_done())
 }
 
+// Whether this is the name at that position, and all that must come before it is done.
+spec fn has_turn(entries: [Entry], position: Size, name: Str) -> Bool {
+  name == entries[position].name
+    and every first in entries[position].after { entries[first].is_done() }
+}
+
 // Replaces a file whose turn has come.
 pub fn Batch.replace(edit self, folders: Folders, position: Size) -> Swap {
   proved require @is_ready(position)
-  claim before Folders.replace(_, name, _) {
-    name == (old @entries)[position].name
-      and every first in (old @entries)[position].after { (old @entries)[first].is_done() }
-  }
-
+  claim before Folders.replace(_, name, _) { has_turn(old @entries, position, name) }
   claim are_same_done(old @entries, @entries, apart_from: position)
   claim if succeeds { Folders.replace returned _ } else { identical(self, old self) }
 
@@ -207,6 +230,9 @@ pub fn Batch.replace(edit self, folders: Folders, position: Size) -> Swap {
 // `made` counts the folders that were made for it.
 pub fn Batch.create(edit self, folders: Folders, position: Size, edit made: Size) -> Size {
   proved require @is_ready(position)
+  claim before Folders.create(_, name, _, _) { has_turn(old @entries, position, name) }
+  claim are_same_done(old @entries, @entries, apart_from: position)
+  claim if succeeds { Folders.create returned _ } else { identical(self, old self) }
 
   :to_create(version, _) = @entries[position].state else panic("only a pending file is planned")
   used = folders.create(@entries[position].name, version, edit made)
@@ -218,6 +244,14 @@ pub fn Batch.create(edit self, folders: Folders, position: Size, edit made: Size
 // as it's removed, even if syncing that then fails.
 pub fn Batch.remove(edit self, folders: Folders, position: Size, edit freed: Size?) {
   proved require @is_ready(position)
+  claim before Folders.remove(_, name) { has_turn(old @entries, position, name) }
+  claim are_same_done(old @entries, @entries, apart_from: position)
+  claim if succeeds {
+    after Folders.remove(_, name) returned _ { Folders.confirm(_, name) returned _ }
+      and Folders.remove returned _
+  } else {
+    identical(self, old self)
+  }
 
   freed = folders.remove(@entries[position].name)
   folders.confirm(@entries[position].name)

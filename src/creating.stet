@@ -39,6 +39,13 @@ fn Folders.missing_above(self, name: Str) -> List<Text> {
 // that it took. If this fails, the copy is removed, but the folders that are counted in `made`
 // stay.
 pub fn Folders.create(self, name: Str, version: NewVersion, edit made: Size) -> Size {
+  claim before file_changes.with_uncommitted_file_in(_, path, options, _) {
+    path == name and options.overwrite is :nothing
+  }
+
+  claim before file_changes.PendingFile.commit(_) { Folders.fill_new returned _ }
+  claim if succeeds { file_changes.PendingFile.commit returned _ }
+
   source = @source.open(name)
   if source.stat() != version.stat { fail source.error(:changed) }
   model = file_details.metadata_of(source)
@@ -63,6 +70,11 @@ pub fn Folders.create(self, name: Str, version: NewVersion, edit made: Size) -> 
 }
 
 fn Folders.fill_new(self, draft: FileId, source: io.File, layout: Layout, model: Metadata) -> Size {
+  claim before FileControl.chmod_in(file, _, mode) { file == draft and (mode & 0o6000) == 0 }
+  claim if succeeds {
+    blocks.write_copy returned _ and FileControl.chmod_in returned :done
+  }
+
   blocks.write_copy(source, layout, draft)
   if @gives_owners {
     if FileControl.chown_in(draft, [], model.user, model.group) is :failed(reason) { fail reason }
@@ -78,6 +90,12 @@ fn Folders.fill_new(self, draft: FileId, source: io.File, layout: Layout, model:
 // Makes a folder like the source's, unless something has just taken the name. It's hidden until it
 // has its mode and owner, since the next run couldn't tell an unfinished one from the user's own.
 fn Folders.make_folder(self, name: Str) -> Bool {
+  claim before file_details.set_metadata(_, _, mode) {
+    mode is some(bits) and (bits & 0o6700) == 0o700
+  }
+
+  claim before io.Folder.rename_new(_, _, _) { file_details.set_metadata returned _ }
+
   model = file_details.metadata_of(@source.subfolder(name))
   mode = (model.mode & passed_on_bits) | 0o700
   @target.with_parent(name, (parent, base) => {

@@ -11,6 +11,10 @@ pub fn Job.gain(self) -> Int { @frees - @need }
 
 // Returns the removals that wait for no copy, in order. A job has to come after those it follows.
 pub fn ready_removals(jobs: [Job]) -> List<Size> {
+  claim if result.is_empty() {
+    every job in jobs { not job.is_removal or not job.after.is_empty() }
+  }
+
   var ready = Set<Size>()
   for id, job in jobs {
     if job.is_removal and job.after.all(first => ready.has(first)) { ready.add(id) }

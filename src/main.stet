@@ -1,6 +1,7 @@
 // Reads the command line, opens what it names, and turns the outcome into an exit code.
 import cli
 import file_changes
+import file_details
 import io
 import settings
 import sockets
@@ -19,8 +20,9 @@ import ./reserve { Reserve }
 import ./saver
 import ./blocks
 
-// Nothing removes, renames or cuts a file by its name. Apart from locking and syncing, the program
-// can only start a draft, give a draft its name, and change a file that it has open for writing.
+// Nothing renames or cuts a file by its name. Apart from locking and syncing, the program can only
+// start a draft of a file or a folder, give a draft its name, drop a draft, change a file that it
+// has open for writing, and remove an obsolete file.
 claim never uses files except [
   files.read,
   io.Folder.open_to_edit,
@@ -39,11 +41,30 @@ claim never uses files except [
   system.Disk.reserve,
   unix.FileControl.chmod_in,
   unix.FileControl.chown_in,
-  Folders.make_folder,
-  Folders.remove_abandoned_folder,
-  Folders.remove,
+  io.Folder.make_folders,
+  file_details.set_metadata,
+  io.Folder.rename_new,
+  io.Folder.remove_folder_if_empty,
+  io.Folder.remove,
   unix.FileControl.set_attribute,
 ]
+
+// Nothing is removed unless it's in the list that was read, apart from drafts.
+claim never uses io.Folder.remove except [Folders.remove]
+
+claim before io.Folder.remove(_, name, _) {
+  any obsolete.parse returned listed { listed.has(name) }
+}
+
+claim never uses io.Folder.remove_folder_if_empty except [
+  Folders.make_folder,
+  Folders.remove_abandoned_folder,
+]
+
+// A folder is only made for a file that's being created.
+claim never uses io.Folder.make_folders except [Folders.make_folder]
+claim never uses io.Folder.rename_new except [Folders.make_folder]
+claim never uses Folders.make_folder except [Folders.create]
 
 // Other than a draft, only the reserve is ever opened for writing.
 claim never uses io.open_to_write except [open_reserve]

@@ -25,6 +25,19 @@ pub fn Folders.is_only_name(self, name: Str) -> Bool {
 pub fn Folders.remove(self, name: Str) -> Size? {
   require @scope.lists(name)
 
+  // It has just been seen to be a regular file on the target's disk.
+  claim before io.Folder.remove(folder, path, _) {
+    identical(folder, @target)
+      and path == name
+      and @scope.lists(path)
+      and last Folders.original(_, name) returned file
+      and file.kind is :file
+  }
+
+  claim if succeeds {
+    if result is none { Folders.has(_, name) returned false } else { io.Folder.remove returned _ }
+  }
+
   freed = try @removal_frees(name)
   @target.remove(name, durable: false)
   freed

@@ -83,6 +83,7 @@ fn carry_out(
   batch: Batch,
   reserve: Reserve?,
 ) -> Progress? {
+  claim before io.Folder.remove(_, name, _) { folders.scope.lists(name) }
   claim if result is some(progress) { progress.batch.entries.size == batch.entries.size }
 
   tasks.isolated(() => {
@@ -154,7 +155,13 @@ fn Saver.replace_all(edit self) -> Int? {
       and (plan.is_best or report.cut_short called)
   }
 
-  // No file is replaced by a plan that may not be the best, unless the user has been told.
+  // It never spends while a removal is waiting for no other job.
+  claim before Saver.make_room(_, _, _, _) {
+    last planner.plan(planned, _, _) returned _
+      and every job in planned { not job.is_removal or not job.after.is_empty() }
+  }
+
+  // No file is copied by a plan that may not be the best, unless the user has been told.
   claim before Saver.follow(_, _, plan, _) { plan.is_best or report.cut_short called }
 
   var hard_plans = 0, last_order = List<Size>()  // That order is of positions in the batch.
@@ -247,6 +254,7 @@ fn Saver.follow(edit self, pending: Pending, plan: Plan, take room: Int) {
 
 fn Saver.attempt(edit self, position: Size, job: Job) -> Attempt {
   proved require @batch.is_ready(position)
+  claim if result is :refused { @batch.is_ready(position) }
 
   kind = @batch.entries[position].kind() else panic("only a pending file is planned")
   match kind {
@@ -280,6 +288,10 @@ fn Saver.replace(edit self, position: Size, job: Job) -> Attempt {
 
 fn Saver.create(edit self, position: Size) -> Attempt {
   proved require @batch.is_ready(position)
+  claim (result is :refused) == (Batch.create failed io.Error { reason: :full, .. })
+
+  // A creation is never credited with any room.
+  claim before Gauge.record(_, gain) { gain <= 0 }
 
   entry = copy @batch.entries[position]
   :to_create(version, _) = entry.state else panic("this file is to be created")
@@ -298,6 +310,16 @@ fn Saver.create(edit self, position: Size) -> Attempt {
 // A removal needs no room, so it's never refused for lack of any.
 fn Saver.remove(edit self, position: Size) -> Attempt {
   proved require @batch.is_ready(position)
+  claim result is not :refused
+
+  // The run credits itself at most once, with what was measured for the file that has gone.
+  claim Gauge.record.calls.size <= 1
+  claim before Gauge.record(_, gain) {
+    gain == 0
+      or (last Folders.frees(_, measured) returned gain
+        and measured == (old @batch.entries)[position].name
+        and io.Folder.remove returned _)
+  }
 
   var freed: Size? = none
   @batch.remove(@folders, position, edit freed) catch e {
