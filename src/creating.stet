@@ -94,7 +94,9 @@ fn Folders.make_folder(self, name: Str) -> Bool {
     mode is some(bits) and (bits & 0o6700) == 0o700
   }
 
-  claim before io.Folder.rename_new(_, _, _) { file_details.set_metadata returned _ }
+  claim before io.Folder.rename_new(_, from, _) {
+    folder_draft returned from and file_details.set_metadata returned _
+  }
 
   model = file_details.metadata_of(@source.subfolder(name))
   mode = (model.mode & passed_on_bits) | 0o700

@@ -112,7 +112,8 @@ claim never uses Reserve.spend except [saver.carry_out]
 claim never uses planner.plan except [preview, saver.Saver.replace_all]
 
 // Replaces a batch of files on a nearly full disk. Each file below SOURCE replaces the one with the
-// same name below TARGET, in an order that lets the early ones make room for the later ones.
+// same name below TARGET, in an order that lets the early ones make room for the later ones. It
+// can also create and remove files.
 type Command =
   | plan(source: cli.File, target: cli.File, Options)  // show the order, and change nothing
   | apply(source: cli.File, target: cli.File, Options)  // replace the files, or carry on doing so
