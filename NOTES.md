@@ -38,7 +38,7 @@ None.
 
 ### Removing
 - The list has one path below TARGET on each line, with spaces, `./` and comments as in the orderings. Blank lines and repeats are ignored. `a//b` and `a/./b` mean `a/b`, and a name that ends in `/` fails.
-- The batch is refused if a listed name is absolute, has `..` as a part, is also below SOURCE as a file or a folder, or leads into SOURCE. It's also refused if the name is the reserve, the orderings or the list, or a hard link to one.
+- The batch is refused if a listed name is absolute, has `..` as a part, is also below SOURCE as a file or a folder, or leads into SOURCE. It's also refused if the name is the reserve, the orderings or the list, or a hard link to one, or if the disk takes it for an original's name, as when it ignores case.
 - A listed file that isn't there is already done, and its folder is synced before its followers go. It isn't looked for again during that run.
 - One that isn't a regular file, is reached through a link, or is on another disk fails and stays, wherever the link leads. Emptied folders stay.
 - A removal needs no room, and frees what replacing that file would. If the disk refuses it, it fails, and no reserve is spent on it.

@@ -95,13 +95,10 @@ pub fn Folders.names(self, source_path: Path) -> List<Text> {
       if "{real_target}{name}/".starts_with(real_source) {
         fail obsolete.refusal(name, "it leads into the folder of new versions")
       }
-
-      if look_up(@source, name.trim_suffix("/")) is not none {
-        fail obsolete.refusal(name, "it's in the folder of new versions too")
-      }
-
-      names.push(name)
     }
+
+    @check_obsolete(listed, kept: names)
+    names.append(listed.keys())
   }
 
   names.sorted()

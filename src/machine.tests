@@ -144,3 +144,18 @@ pub fn make_folders(path: Path) {
 pub fn symlink(target: Path, at: Path) {
   main_host().run_function(() => file_details.make_symlink(target, at) catch e { panic("{e}") })
 }
+
+// Has each hard link pass for another spelling of the same name, as on a disk that ignores case.
+pub data Spellings {}
+
+pub Spellings is FileInfo {
+  forward stat_of, id_of, open_parent, read_folder, read_names, read_link_in, get_attribute
+  forward read_attributes, check_access, has_writer_in, real_path_of, take_cause, forget_causes
+  forward are_new_files_private, disk_space
+
+  fn stat(self, at: system.At, follow: Bool) -> FileInfo.stat {
+    answer = FileInfo.stat(at, follow)
+    :ok(real) = answer else return answer
+    :ok(unix.Metadata { ..real, links: 1 })
+  }
+}

@@ -2217,3 +2217,27 @@ test "when creations use up the inodes, the run stops and spends nothing" with s
     ])
   })
 }
+
+test "another spelling of an original's name can't be listed, but another link can" with scenarios {
+  is_spelling = each(false, true)
+  tool = "apply new disk --remove gone --order order"
+  scenarios.run(
+    () => if is_spelling {
+      with unix.FileInfo = machine.Spellings {} { main() }
+    } else {
+      main()
+    },
+    autostart: false,
+    () => {
+      add_file("readme", 1, 1)
+      link("disk/readme", "disk/README")
+      write_file("gone", "README")
+      write_file("order", "readme -> README")
+      if is_spelling {
+        expect refusal(tool).starts_with("README can't be listed")
+      } else {
+        expect run_command(tool).exit_code == 0 and names_on_disk() == ["disk/readme"]
+      }
+    },
+  )
+}

@@ -1,6 +1,24 @@
 // Removes the files that are listed as obsolete.
 part of folders
 
+// Fails if a listed name is in the source too, whose files are `kept`.
+fn Folders.check_obsolete(self, listed: Set<Text>, kept: [Text]) {
+  // Two names for a file with one link are one name to the disk, as when it ignores case.
+  var originals = Set<(Int, Int)>()
+  for name in kept {
+    if look_up(@target, name) is some(file) and file.links <= 1 {
+      originals.add((file.device, file.inode))
+    }
+  }
+
+  for name in listed {
+    is_original = look_up(@target, name) is some(file) and originals.has((file.device, file.inode))
+    if is_original or look_up(@source, name.trim_suffix("/")) is not none {
+      fail obsolete.refusal(name, "it's in the folder of new versions too")
+    }
+  }
+}
+
 // Fails if a listed name leads to this file, which the same command will need again.
 pub fn Folders.check_unlisted(self, path: Path, role: Str) {
   listed = @scope.listed else return
