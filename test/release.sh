@@ -23,8 +23,11 @@ echo 'logs/dump -> lib/auth/v2 -> app -> v1' > order
 
 cp -a old wanted; cp -a new/. wanted; rm wanted/v1 wanted/logs/dump
 chmod -R ug-s wanted/lib
+
+# The room is ample. It's only given so that no run waits for space that other programs have taken.
+options='--create --remove gone --order order --reserve ballast --room 10M'
 apply() {
-  (umask 077; "$@" "$PROGRAM" apply new disk --create --remove gone --order order --reserve ballast)
+  (umask 077; "$@" "$PROGRAM" apply new disk $options)
 }
 
 try_fault() {
