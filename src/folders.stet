@@ -23,10 +23,12 @@ pub type Folders {
 }
 
 // What a run may do besides replacing files. `listed` has the files to remove, if there's a list.
-pub data Scope { may_create: Bool, listed: Set<Text>? }
+// `skipped` has the files to leave as they are.
+pub data Scope { may_create: Bool, listed: Set<Text>?, skipped: Set<Text> }
 
 pub fn Scope.only_replaces(self) -> Bool { not @may_create and @listed is none }
 pub fn Scope.lists(self, name: Str) -> Bool { @listed is some(names) and names.has(name) }
+pub fn Scope.skips(self, name: Str) -> Bool { @skipped.has(name) }
 
 // A source file as it was when it was measured. `need` is the space that its copy takes.
 pub data NewVersion { stat: io.Stat, layout: Layout, need: Size }

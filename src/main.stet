@@ -122,6 +122,7 @@ type Command =
 data Options {
   create: Bool,        // also create the files that TARGET doesn't have
   remove: cli.File?,   // obsolete files to remove from TARGET, one on each line
+  skip: List<Text>,    // leave this file of the batch as it is; may be given several times
   order: cli.File?,    // required orderings, in lines such as: first -> second
   reserve: cli.File?,  // a reserve file that may be shrunk if it has to be
   room: ByteCount?,    // start with no more than this free, as under a quota or in a drill
@@ -131,6 +132,7 @@ Command is cli.Cli
 
 Options is cli.Cli {
   remove as "--remove FILE",
+  skip as "--skip NAME",
   order as "--order FILE",
   reserve as "--reserve FILE",
   room as "--room SIZE"
@@ -154,7 +156,17 @@ const could_not_start: u8 = 2
 
 fn scope_of(options: Options) -> Scope {
   listed = options.remove.map(file => obsolete.parse(io.read(file.path())))
-  Scope { may_create: options.create, listed }
+  Scope { may_create: options.create, listed, skipped: Set.of(options.skip.map(skipped_name)) }
+}
+
+fn skipped_name(given: Text) -> Text { given.trim_prefix("./") }
+
+// A misspelled name mustn't let the file that was meant be changed.
+fn check_skipped(given: [Text], names: [Text]) {
+  known = Set.of(names)
+  if given.first_where(name => not known.has(skipped_name(name))) is some(name) {
+    fail output.Refusal { message: "--skip names \"{name}\", which isn't a file of the batch" }
+  }
 }
 
 fn survey(folders: Folders, source: Path, options: Options, reserve: Reserve?) -> Batch {
@@ -167,6 +179,7 @@ fn survey(folders: Folders, source: Path, options: Options, reserve: Reserve?) -
   }
 
   names = folders.names(source)
+  check_skipped(options.skip, names)
   if reserve is some(spare) { folders.check_reserve(spare.metadata(), names) }
   if options.remove is some(file) { folders.check_unlisted(file.path(), "the list itself") }
   if options.order is some(file) { folders.check_unlisted(file.path(), "the orderings") }

@@ -6,6 +6,7 @@ import ./output { say, size }
 import ./planner { Plan }
 import ./reserve { Level }
 
+// A skipped file doesn't count against `is_all_new`.
 pub data Outcome { is_all_new: Bool, is_reserve_whole: Bool }
 
 pub fn Outcome.exit_code(self) -> u8 {
@@ -82,24 +83,26 @@ pub fn preview(
   positions = plan.order.map(id => pending.positions[id])
   left = leftovers(batch, positions, last_room)
   kinds = positions.filter_map(position => batch.entries[position].kind())
-  totals(scope, ["to replace", "to create", "to remove"], kinds, batch.entries.size, left)
+  totals(scope, ["to replace", "to create", "to remove"], kinds, batch, left)
   Outcome { is_all_new: left == 0, is_reserve_whole }
 }
 
 // Prints a run's last line.
 pub fn ending(scope: Scope, batch: Batch, left: Int) {
   kinds = batch.entries.filter_map(entry => if entry.state is :changed(kind) { kind } else { none })
-  totals(scope, ["replaced", "created", "removed"], kinds, batch.entries.size, left)
+  totals(scope, ["replaced", "created", "removed"], kinds, batch, left)
 }
 
 // `kinds` has an item for each file that this run changes, and `words` has one for each kind.
-fn totals(scope: Scope, words: [Str; 3], kinds: [Kind], files: Size, left: Int) {
+fn totals(scope: Scope, words: [Str; 3], kinds: [Kind], batch: Batch, left: Int) {
   counts = List.filled_by(3, at => "{kinds.count(kind => Int(kind) == at)} {words[at]}")
-  already = files - kinds.size - left
+  skipped = batch.skipped_count()
+  already = batch.entries.size - kinds.size - skipped - left
+  rest = if scope.skipped.is_empty() { "{left} left" } else { "{skipped} skipped, {left} left" }
   if scope.only_replaces() {
-    say("{counts[0]}, {already} already new, {left} left")
+    say("{counts[0]}, {already} already new, {rest}")
   } else {
-    say("{counts.join(", ")}, {already} already done, {left} left")
+    say("{counts.join(", ")}, {already} already done, {rest}")
   }
 }
 
@@ -118,14 +121,15 @@ fn steps(batch: Batch, pending: Pending, plan: Plan, take room: Int) {
 
 // Prints why each file is left once the entries at `positions` are done too, and returns how many
 // are. `room` is all that there is by then, with the reserve's, or none if the run was stopped.
+// A skipped file gets a line too, but isn't counted.
 pub fn leftovers(batch: Batch, positions: [Size], room: Int?) -> Int {
   claim result == range_list(0, batch.entries.size).count(at => match batch.entries[at].state {
     :failed(_) => true
     :to_replace(_) | :to_create(_, _) | :to_remove => not positions.has(at)
-    :to_confirm | :changed(_) | :confirmed => false
+    :to_confirm | :changed(_) | :confirmed | :skipped => false
   })
 
-  claim say.calls.size == result
+  claim say.calls.size == result + batch.skipped_count()
 
   planned = Set.of(positions)
 
@@ -135,6 +139,7 @@ pub fn leftovers(batch: Batch, positions: [Size], room: Int?) -> Int {
     blocker = entry.after.filter_map(first => blockers[first]).first()
     problem: Text? = match entry.state {
       :to_confirm | :changed(_) | :confirmed => none
+      :skipped => "skipped: {entry.name}"
       :failed(reason) => "failed: {entry.name} ({reason})"
       :to_replace(_) | :to_create(_, _) | :to_remove => if planned.has(position) {
         none
@@ -150,7 +155,7 @@ pub fn leftovers(batch: Batch, positions: [Size], room: Int?) -> Int {
 
     if problem is some(line) {
       say(line)
-      count += 1
+      if entry.state is not :skipped { count += 1 }
     }
 
     blockers.push(if problem is none { blocker } else { entry.name })

@@ -50,12 +50,12 @@ pub fn run(
   // However it stopped, files that are new already get their turn to be synced before the report.
   claim before report.leftovers(_, _, _) { Batch.confirm_ready called }
 
-  // It succeeds only if every file that it was given is done.
+  // It succeeds only if every file that it was given is done or skipped.
   claim if succeeds {
     last report.leftovers(ended, _, _) returned _
       and ended.entries.size == batch.entries.size
       and result.is_all_new
-        == every entry in ended.entries { entry.state is :changed(_) | :confirmed }
+        == every entry in ended.entries { entry.state is :changed(_) | :confirmed | :skipped }
   }
 
   gauge.record(remove_drafts(folders, batch.names_not_failed()))
@@ -71,7 +71,7 @@ pub fn run(
   files.confirm_ready(folders)
   left = report.leftovers(files, [], progress?.last_room)
   report.ending(folders.scope, files, left)
-  Outcome { is_all_new: files.entries.all(entry => entry.is_done()), is_reserve_whole }
+  Outcome { is_all_new: files.entries.all(entry => entry.is_settled()), is_reserve_whole }
 }
 
 // Does the planning, spending and copying in a task of its own, so that a panic ends only that.
