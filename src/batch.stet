@@ -20,7 +20,8 @@ pub type State =
   | to_confirm  // It has the new bytes or is gone, but a killed run may not have synced that.
   | changed(Kind)
   | confirmed
-  | skipped  // It isn't done, so its followers can't go.
+  | skipped          // It isn't done, so its followers can't go.
+  | confirmed_early  // It's new or gone, and synced, but it follows a skipped file.
   | failed(reason: Text)
 
 // `after` has the positions of the entries that must be done first, which all come before this one.
@@ -30,7 +31,7 @@ pub data Entry { name: Text, after: List<Size>, state: State, margin: Size = 0 }
 pub fn Entry.is_done(self) -> Bool { @state is :changed(_) | :confirmed }
 
 // Whether it counts as done for the exit code.
-pub fn Entry.is_settled(self) -> Bool { @is_done() or @state is :skipped }
+pub fn Entry.is_settled(self) -> Bool { @is_done() or @state is :skipped | :confirmed_early }
 
 // What's still to be done to this file, if anything can be.
 pub fn Entry.kind(self) -> Kind? {
@@ -38,7 +39,7 @@ pub fn Entry.kind(self) -> Kind? {
     :to_replace(_) => :replace
     :to_create(_, _) => :create
     :to_remove => :remove
-    :to_confirm | :changed(_) | :confirmed | :skipped | :failed(_) => none
+    :to_confirm | :changed(_) | :confirmed | :skipped | :confirmed_early | :failed(_) => none
   }
 }
 
@@ -48,7 +49,7 @@ pub fn Entry.need(self) -> Size {
     :to_replace(version) => version.need + @margin
     :to_create(version, folder_room) => version.need + folder_room + @margin
     :to_remove => @margin  // That stays 0, since only a copy is ever refused.
-    :to_confirm | :changed(_) | :confirmed | :skipped | :failed(_) => 0
+    :to_confirm | :changed(_) | :confirmed | :skipped | :confirmed_early | :failed(_) => 0
   }
 }
 
@@ -147,7 +148,7 @@ spec fn is_measured(job: Job, entry: Entry) -> Bool {
     :to_create(version, folder_room) =>
       job.need == version.need + folder_room + entry.margin and freed == 0
     :to_remove => job.need == entry.margin and (freed == 0 or was_measured(entry.name, freed))
-    :to_confirm | :changed(_) | :confirmed | :skipped | :failed(_) => false
+    :to_confirm | :changed(_) | :confirmed | :skipped | :confirmed_early | :failed(_) => false
   }
 }
 
@@ -195,7 +196,7 @@ pub fn Batch.pending(edit self, folders: Folders) -> Pending {
       }
       :to_confirm => gates[position] = after
       :changed(_) | :confirmed => gates[position] = []
-      :skipped | :failed(_) => {}
+      :skipped | :confirmed_early | :failed(_) => {}
     }
   }
 
@@ -265,7 +266,8 @@ pub fn Batch.remove(edit self, folders: Folders, position: Size, edit freed: Siz
   @entries[position].state = if freed is none { :confirmed } else { :changed(:remove) }
 }
 
-// Finishes each file that was new or gone already and whose turn has come.
+// Finishes each file that was new or gone already and whose turn has come. One whose turn a skipped
+// file keeps from coming is synced too, since the run may succeed without it being marked done.
 pub fn Batch.confirm_ready(edit self, folders: Folders) {
   claim every at, entry in @entries {
     if entry.is_done() and not (old @entries)[at].is_done() {
@@ -275,13 +277,14 @@ pub fn Batch.confirm_ready(edit self, folders: Folders) {
   }
 
   for position in 0..@entries.size {
-    if @entries[position].state is not :to_confirm or not @is_ready(position) { continue }
+    if @entries[position].state is not :to_confirm { continue }
+    if not @entries[position].after.all(first => @entries[first].is_settled()) { continue }
     folders.confirm(@entries[position].name) catch e {
       @give_up(position, e.unquoted())
       continue
     }
 
-    @entries[position].state = :confirmed
+    @entries[position].state = if @is_ready(position) { :confirmed } else { :confirmed_early }
   }
 }
 

@@ -2350,3 +2350,38 @@ test "a skipped file holds back its followers, unless it's new already" with sce
     expect is_new("app") and names_on_disk() == ["disk/app", "disk/schema"]
   })
 }
+
+test "an ordering holds from a skipped file across ones that are new or gone already"
+    with scenarios {
+  with_tool(() => {
+    for name in ["first", "last"] { add_file(name, 1, 1) }
+    add_file("same", 0, 0)
+    write_file("gone", "absent")
+    write_file("order", "first -> same -> absent -> last")
+    batch = "new disk --remove gone --order order --skip first"
+    for command in ["plan", "apply"] {
+      held = run_command("{command} {batch}")
+      expect held.exit_code == 1 and held.stdout.contains("held back: last (must follow first)\n")
+      expect held.stdout.ends_with("2 already done, 1 skipped, 1 left\n")
+      rest = run_command("{command} {batch} --skip last")
+      expect rest.exit_code == 0 and rest.stdout.ends_with("2 already done, 2 skipped, 0 left\n")
+    }
+
+    expect not is_new("first") and not is_new("last")
+  })
+}
+
+test "a run doesn't succeed until a skipped file's follower that's new already is synced"
+    with scenarios {
+  with_tool(() => {
+    add_file("first", 1, 1)
+    add_file("same", 0, 0)
+    write_file("order", "first -> same")
+    command = "apply new disk --order order --skip first"
+    main_host().edit_disk(disk => disk.failing_syncs = 1)
+    result = run_command(command)
+    expect result.exit_code == 1 and result.stdout.starts_with("skipped: first\nfailed: same (")
+    expect run_command(command)
+      == printed(0, ["skipped: first", "0 replaced, 1 already new, 1 skipped, 0 left"])
+  })
+}

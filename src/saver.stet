@@ -54,8 +54,9 @@ pub fn run(
   claim if succeeds {
     last report.leftovers(ended, _, _) returned _
       and ended.entries.size == batch.entries.size
-      and result.is_all_new
-        == every entry in ended.entries { entry.state is :changed(_) | :confirmed | :skipped }
+      and result.is_all_new == every entry in ended.entries {
+        entry.state is :changed(_) | :confirmed | :skipped | :confirmed_early
+      }
   }
 
   gauge.record(remove_drafts(folders, batch.names_not_failed()))
