@@ -20,8 +20,8 @@ pub type State =
   | to_confirm  // It has the new bytes or is gone, but a killed run may not have synced that.
   | changed(Kind)
   | confirmed
-  | skipped          // It isn't done, so its followers can't go.
-  | confirmed_early  // It's new or gone, and synced, but it follows a skipped file.
+  | skipped(would_fail: Bool)  // It isn't done, so its followers can't go.
+  | confirmed_early            // It's new or gone, and synced, but it follows a skipped file.
   | failed(reason: Text)
 
 // `after` has the positions of the entries that must be done first, which all come before this one.
@@ -31,7 +31,7 @@ pub data Entry { name: Text, after: List<Size>, state: State, margin: Size = 0 }
 pub fn Entry.is_done(self) -> Bool { @state is :changed(_) | :confirmed }
 
 // Whether it counts as done for the exit code.
-pub fn Entry.is_settled(self) -> Bool { @is_done() or @state is :skipped | :confirmed_early }
+pub fn Entry.is_settled(self) -> Bool { @is_done() or @state is :skipped(_) | :confirmed_early }
 
 // What's still to be done to this file, if anything can be.
 pub fn Entry.kind(self) -> Kind? {
@@ -39,7 +39,7 @@ pub fn Entry.kind(self) -> Kind? {
     :to_replace(_) => :replace
     :to_create(_, _) => :create
     :to_remove => :remove
-    :to_confirm | :changed(_) | :confirmed | :skipped | :confirmed_early | :failed(_) => none
+    :to_confirm | :changed(_) | :confirmed | :skipped(_) | :confirmed_early | :failed(_) => none
   }
 }
 
@@ -49,7 +49,7 @@ pub fn Entry.need(self) -> Size {
     :to_replace(version) => version.need + @margin
     :to_create(version, folder_room) => version.need + folder_room + @margin
     :to_remove => @margin  // That stays 0, since only a copy is ever refused.
-    :to_confirm | :changed(_) | :confirmed | :skipped | :confirmed_early | :failed(_) => 0
+    :to_confirm | :changed(_) | :confirmed | :skipped(_) | :confirmed_early | :failed(_) => 0
   }
 }
 
@@ -93,7 +93,10 @@ pub fn survey(folders: Folders, items: [Item]) -> Batch {
   var entries = List<Entry>()
   for item in items {
     var state = examine(folders, item.name) catch e { State.failed(e.unquoted()) }
-    if folders.scope.skips(item.name) and state is not :to_confirm { state = :skipped }
+    if folders.scope.skips(item.name) and state is not :to_confirm {
+      state = :skipped(would_fail: state is :failed(_))
+    }
+
     entries.push(Entry { name: item.name, after: item.after, state })
   }
 
@@ -132,10 +135,11 @@ fn examine(folders: Folders, name: Str) -> State {
   if folders.examine(name) is some(version) { :to_replace(version) } else { :to_confirm }
 }
 
-pub fn Batch.skipped_count(self) -> Size { @entries.count(entry => entry.state is :skipped) }
+pub fn Batch.skipped_count(self) -> Size { @entries.count(entry => entry.state is :skipped(_)) }
 
+// This includes skipped files that could have been done, whose drafts would otherwise strand space.
 pub fn Batch.names_not_failed(self) -> List<Text> {
-  @entries.filter(entry => entry.state is not :skipped | :failed(_)).map(entry => entry.name)
+  @entries.filter(entry => entry.state is not :failed(_) | :skipped(true)).map(entry => entry.name)
 }
 
 // Whether this job asks for the room that the entry's copy needs, and gains just what its original
@@ -148,7 +152,7 @@ spec fn is_measured(job: Job, entry: Entry) -> Bool {
     :to_create(version, folder_room) =>
       job.need == version.need + folder_room + entry.margin and freed == 0
     :to_remove => job.need == entry.margin and (freed == 0 or was_measured(entry.name, freed))
-    :to_confirm | :changed(_) | :confirmed | :skipped | :confirmed_early | :failed(_) => false
+    :to_confirm | :changed(_) | :confirmed | :skipped(_) | :confirmed_early | :failed(_) => false
   }
 }
 
@@ -196,7 +200,7 @@ pub fn Batch.pending(edit self, folders: Folders) -> Pending {
       }
       :to_confirm => gates[position] = after
       :changed(_) | :confirmed => gates[position] = []
-      :skipped | :confirmed_early | :failed(_) => {}
+      :skipped(_) | :confirmed_early | :failed(_) => {}
     }
   }
 

@@ -2385,3 +2385,35 @@ test "a run doesn't succeed until a skipped file's follower that's new already i
       == printed(0, ["skipped: first", "0 replaced, 1 already new, 1 skipped, 0 left"])
   })
 }
+
+test "the space that a killed run took for a file comes back when it's skipped" with scenarios {
+  with_tool(() => {
+    add_file("conf", 2, 2)
+    add_file("index", 9, 9)
+    _ = add_draft("index", 2)
+    batch = "new disk --skip index {limit_room(0, is_drill: each(false, true))}"
+    expect run_command("plan {batch}").stdout.starts_with("free: 8.0 KiB\nreplace conf (")
+    expect run_command("apply {batch}") == printed(0, [
+      "replaced conf (needs 8.0 KiB, frees 8.0 KiB)",
+      "skipped: index",
+      "1 replaced, 0 already new, 1 skipped, 0 left",
+    ])
+    expect names_on_disk() == ["disk/conf", "disk/index"]
+    expect read_file_bytes("disk/index") == old_bytes(9)
+  })
+}
+
+test "the draft of a skipped file on another disk isn't counted as room" with scenarios {
+  with_tool(() => {
+    add_file("conf", 2, 2)
+    add_file("mount/far", 9, 9)
+    draft = add_draft("mount/far", 2)
+    main_host().edit_disk(disk => disk.mount("disk/mount"))
+    for command in ["plan", "apply"] {
+      expect run_command("{command} new disk --skip mount/far --room 0").stdout
+        .contains("won't fit: conf (needs 8.0 KiB, 8.0 KiB short)\nskipped: mount/far\n")
+    }
+
+    expect blocks_in(draft) == 2
+  })
+}

@@ -55,7 +55,7 @@ pub fn run(
     last report.leftovers(ended, _, _) returned _
       and ended.entries.size == batch.entries.size
       and result.is_all_new == every entry in ended.entries {
-        entry.state is :changed(_) | :confirmed | :skipped | :confirmed_early
+        entry.state is :changed(_) | :confirmed | :skipped(_) | :confirmed_early
       }
   }
 
