@@ -92,12 +92,11 @@ pub fn survey(folders: Folders, items: [Item]) -> Batch {
 
   var entries = List<Entry>()
   for item in items {
-    var state = examine(folders, item.name) catch e { State.failed(e.unquoted()) }
-    if folders.scope.skips(item.name) and state is not :to_confirm {
-      state = :skipped(would_fail: state is :failed(_))
-    }
-
-    entries.push(Entry { name: item.name, after: item.after, state })
+    entries.push(Entry {
+      name: item.name,
+      after: item.after,
+      state: first_state(folders, item.name),
+    })
   }
 
   Batch { entries }
@@ -106,6 +105,15 @@ pub fn survey(folders: Folders, items: [Item]) -> Batch {
 // Finds out from the disk how far each file has got, as the next run would.
 pub fn Batch.surveyed_again(self, folders: Folders) -> Batch {
   survey(folders, @entries.map(entry => Item { name: entry.name, after: entry.after }))
+}
+
+fn first_state(folders: Folders, name: Str) -> State {
+  state = examine(folders, name) catch e { State.failed(e.unquoted()) }
+  if state is :to_confirm { return state }
+  if folders.scope.skips(name) { return :skipped(would_fail: state is :failed(_)) }
+  if state is :failed(_) { return state }
+  in_way = folders.skipped_in_way(name) catch e { return :failed(e.unquoted()) }
+  if in_way is some(other) { :failed("that would change {other}, which is skipped") } else { state }
 }
 
 fn examine(folders: Folders, name: Str) -> State {

@@ -1,6 +1,6 @@
 // The folder of new versions and the folder of originals. A file is known by its path below both,
 // and no symbolic link below either is followed.
-part creating, removing
+part creating, removing, skipping
 
 import file_changes
 import file_details
@@ -17,6 +17,7 @@ pub type Folders {
   target: io.Folder,
   target_path: Path,
   gives_owners: Bool,  // whether what's created gets its source's owner and group
+  exposed: Exposed,
   pub readonly device: Int,
   pub readonly block: BlockSize,
   pub readonly scope: Scope,
@@ -59,11 +60,13 @@ pub fn Folders.new(
   take scope: Scope,
 ) -> Folders {
   metadata = file_details.metadata_of(target)
+  exposed = find_exposed(target, scope.skipped)
   Folders {
     source: io.Folder.open_to_read(source),
     target,
     target_path,
     gives_owners: scope.may_create and Process.user() == 0,
+    exposed,
     device: metadata.device,
     block: metadata.block_size,
     scope,
@@ -120,6 +123,7 @@ pub fn Folders.abandoned(self, names: [Text]) -> Abandoned {
       }
     }
 
+    if drafts_by_folder[folder].is_empty() or @skipped_draft(name) is not none { continue }
     for draft in drafts_by_folder[folder] {
       // One that's listed is counted when its removal is.
       if not is_draft_of(split_name(draft).1, base) or @scope.lists(draft) { continue }

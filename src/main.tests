@@ -2417,3 +2417,65 @@ test "the draft of a skipped file on another disk isn't counted as room" with sc
     expect blocks_in(draft) == 2
   })
 }
+
+test "a hidden copy that's listed and skipped stays, so its file can't be copied" with scenarios {
+  with_tool(() => {
+    add_file("etc/a", 1, 1)
+    add_file("a", 1, 1)
+    draft = add_draft("etc/a", 2).trim_prefix("disk/")
+    write_file("gone", draft)
+    write_file("disk/etc/.a.0123456789abcdef.saving~", "a lookalike")
+    command = "apply new disk --remove gone --skip {draft}"
+    result = run_command(command)
+    expect result.exit_code == 1 and is_new("a") and not is_new("etc/a")
+    expect result.stdout.contains("failed: etc/a (that would change {draft}, which is skipped)\n")
+    expect run_command("{command} --skip etc/a").exit_code == 0
+    expect read_file_bytes("disk/{draft}") == new_bytes(2)
+
+    main_host()
+      .run_function(() => io.remove(system.any_path("disk/{draft}")) catch e { panic("{e}") })
+    expect run_command(command).exit_code == 0 and is_new("etc/a")
+  })
+}
+
+test "a hidden folder that's listed and skipped stays" with scenarios {
+  with_tool(() => {
+    write_file("new/lib/a", "x")
+    make_folders("disk/.lib.folder.saving~")
+    write_file("gone", ".lib.folder.saving~")
+    result = run_command("apply new disk --create --remove gone --skip .lib.folder.saving~")
+    expect result.exit_code == 1 and result.stdout.ends_with("1 skipped, 1 left\n")
+    expect rights("disk/.lib.folder.saving~") is not none
+  })
+}
+
+test "another spelling of a skipped file's name fails, but another link is done" with scenarios {
+  (is_spelling, is_listed) = (each(false, true), each(false, true))
+  scenarios.run(
+    () => if is_spelling {
+      with unix.FileInfo = machine.Spellings {} { main() }
+    } else {
+      main()
+    },
+    autostart: false,
+    () => {
+      add_obsolete([("dump", 2)])
+      link("disk/dump", "disk/DUMP")
+      write_file("gone", if is_listed { "dump\nDUMP" } else { "" })
+      if not is_listed {
+        for name in ["dump", "DUMP"] { write_file("new/{name}", new_bytes(1)) }
+      }
+
+      result = run_command("apply new disk --remove gone --skip dump")
+      expect read_file_bytes("disk/dump") == old_bytes(2)
+      if is_spelling {
+        // The fake disk's helpers only know a file by its first name.
+        kept = main_host().run_function(() => io.read("disk/DUMP") catch e { panic("{e}") })
+        expect result.exit_code == 1 and kept == old_bytes(2)
+        expect result.stdout.contains("failed: DUMP (that would change dump, which is skipped)\n")
+      } else {
+        expect result.exit_code == 0 and result.stdout.contains("frees 0 B)\nskipped: dump\n")
+      }
+    },
+  )
+}
