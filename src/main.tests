@@ -1233,10 +1233,10 @@ test "a signal stops the run between files, and the reserve is rebuilt" with sce
 
 // Runs the chain with no room, and has the planner panic once reserve has been spent, by giving it
 // more room than its arithmetic can hold.
-fn run_with_panic() -> CommandResult {
+fn run_with_panic(options: Str = "") -> CommandResult {
   sim.allow_panics(1)
   var is_set = false
-  run_beside("apply new disk --order order --reserve spare", process => {
+  run_beside("apply new disk --order order --reserve spare {options}", process => {
     if is_set or not process.stdout().contains("replaced") { return }
     most = Int.max_value()
     absurd = unix.DiskSpace { total: most, free: most, available: most, files: 9, files_free: 9 }
@@ -2055,6 +2055,19 @@ fn add_any_job(id: Int, job: Job) -> Text {
   ""
 }
 
+// Puts the jobs' files on the machine, with a list called gone and orderings called order.
+fn add_any_jobs(jobs: [Job]) {
+  for folder in ["new", "disk"] { make_folders("./{folder}") }
+  var gone = "", lines = ""
+  for id, job in jobs {
+    gone.add(add_any_job(id, job))
+    for first in job.after { lines.add("f{first} -> f{id}\n") }
+  }
+
+  write_file("gone", gone)
+  write_file("order", lines)
+}
+
 test "a run does as many files of all three kinds as any order could, with the least reserve" (
   seed: u32,
   is_drill: Bool,
@@ -2067,15 +2080,7 @@ test "a run does as many files of all three kinds as any order could, with the l
   while model.most_possible(jobs, room + least_reserve) < most { least_reserve += 1 }
 
   with_tool(() => {
-    for folder in ["new", "disk"] { make_folders("./{folder}") }
-    var gone = "", lines = ""
-    for id, job in jobs {
-      gone.add(add_any_job(id, job))
-      for first in job.after { lines.add("f{first} -> f{id}\n") }
-    }
-
-    write_file("gone", gone)
-    write_file("order", lines)
+    add_any_jobs(jobs)
     write_file("disk/unlisted", "mine")
     add_reserve(spendable)
     options = "--create --remove gone --order order --reserve spare {limit_room(room, is_drill)}"
@@ -2478,4 +2483,82 @@ test "another spelling of a skipped file's name fails, but another link is done"
       }
     },
   )
+}
+
+test "a run does as many of the other files as any order could, and none that's skipped" (
+  seed: u32,
+  is_drill: Bool,
+) with scenarios {
+  var rng = random.new(seed)
+  all_jobs = model.with_all_kinds(edit rng, model.random_jobs(edit rng, 6, 8, rng.below(8)))
+  skipped = List.filled_by(1 + rng.below(4), _ => Size(rng.below(6)))
+  jobs = model.never_doing(all_jobs, skipped)
+  (room, spendable) = (rng.below(5), rng.below(10))
+  most = model.most_possible(jobs, room + spendable)
+  var least_reserve = 0
+  while model.most_possible(jobs, room + least_reserve) < most { least_reserve += 1 }
+
+  with_tool(() => {
+    add_any_jobs(all_jobs)
+    add_reserve(spendable)
+    before = skipped.map(id => read_file_bytes("disk/f{id}"))
+    skips = skipped.map(id => "--skip f{id}").join(" ")
+    batch = "new disk --create --remove gone --order order --reserve spare {skips}"
+    options = limit_room(room, is_drill)
+    planned = run_command("plan {batch} {options}")
+    result = run_command("apply {batch} {options}")
+    expect skipped.map(id => read_file_bytes("disk/f{id}")) == before
+
+    order = ids_done(result.stdout)
+    expect order.size == most and model.can_be_followed(jobs, order, room + least_reserve)
+    expect total_after("spending ", result.stdout) == F64(4 * least_reserve)
+    expect total_after("spend ", planned.stdout) == F64(4 * least_reserve)
+    names = Set.of(skipped).keys().map(id => "f{id}").sorted()
+    left = jobs.size - most - names.size
+    for output in [planned.stdout, result.stdout] {
+      expect words_after("skipped: ", output).sorted() == names
+      expect output.ends_with(" 0 already done, {names.size} skipped, {left} left\n")
+    }
+
+    is_owed = order.sum(id => jobs[id].need - jobs[id].frees) > room
+    expect (result.exit_code == 0) == (left == 0 and not is_owed)
+  })
+}
+
+test "whatever fails, a release stops short of a skipped file, and a later run does it"
+    with scenarios {
+  set_time_limit(120s)
+  with_tool(() => {
+    set_up_release()
+    (step, name) = each((0, "tmp/dump"), (1, "lib/auth/v2"), (2, "bin/app"), (3, "old/v1"))
+    first = simulate(() => run_command("{release} --skip {name}"))
+    expect expect_release_is_sound() <= step
+    scenarios.power_loss()
+    done = expect_release_is_sound()
+    expect done <= step
+    if first.exit_code == 0 { expect done == 3 }
+    if step <= 1 { expect rights("disk/lib") is none }
+    expect_release_finishes()
+  })
+}
+
+test "two releases at once, one with a skip, act as if one ran after the other" with scenarios {
+  with_tool(() => {
+    set_up_release()
+    check_concurrent("{release} --skip bin/app", release, busy: ["it's busy"])
+  })
+}
+
+test "after a panic, a skipped file is still reported as skipped" with scenarios {
+  with_tool(() => {
+    add_reserve(4)
+    set_up_chain()
+    set_free(0)
+    result = run_with_panic("--skip var/third")
+    expect result.exit_code == 1 and result.stdout.contains("stopped: by a bug in noroom\n")
+    expect result.stdout.ends_with(
+      "skipped: var/third\n0 replaced, 1 already new, 1 skipped, 1 left\n"
+    )
+    expect read_file_bytes("disk/var/third") == old_bytes(3)
+  })
 }

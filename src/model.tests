@@ -56,3 +56,10 @@ pub fn with_all_kinds(edit rng: random.Rng, jobs: [Job]) -> List<Job> {
     else => Job { ..job, need: 0, is_removal: true }
   })
 }
+
+// Makes these jobs too large for any room, so that no order has them or what must follow them.
+pub fn never_doing(jobs: [Job], skipped: [Size]) -> List<Job> {
+  var rest = copy jobs
+  for id in skipped { rest[id].need = 1 << 40 }
+  rest
+}

@@ -1,0 +1,40 @@
+#!/bin/sh
+# Skips thousands of files of all three kinds on a real disk, some with awkward names. None may be
+# touched, and a later run without the option has to do them all.
+set -eu
+
+python3 - <<'PYTHON'
+import os, subprocess
+def fill(path, text):
+    os.makedirs(os.path.dirname(path), exist_ok=True)
+    with open(path, "w") as file:
+        file.write(text)
+def apply(*options):
+    command = [os.environ["PROGRAM"], "apply", "new", "disk", "--create", "--remove", "gone"]
+    output = subprocess.run([*command, "--room", "1G", *options], stdout=subprocess.PIPE, check=True)
+    return output.stdout.splitlines()
+def state(name):
+    file = os.stat(f"disk/{name}")
+    return file.st_ino, file.st_mode, file.st_mtime_ns, file.st_ctime_ns
+
+replaced = [f"etc/{i}" for i in range(300)] + ["-dash", " spaces ", "a,b", os.fsdecode(b"caf\xe9")]
+created = [f"lib/{i}" for i in range(300)]
+removed = [f"dumps/{i}" for i in range(2000)]
+for name in replaced + created + ["app", "spaces"]:
+    fill(f"new/{name}", "new")
+for name in replaced + removed + ["app", "spaces"]:
+    fill(f"disk/{name}", "old")
+fill("./gone", "\n".join(removed))
+
+before = [state(name) for name in replaced + removed]
+lines = apply(*(word for name in replaced + created + removed for word in ["--skip", f"./{name}"]))
+assert lines[-1] == b"2 replaced, 0 created, 0 removed, 0 already done, 2604 skipped, 0 left", lines
+assert sum(line.startswith(b"skipped: ") for line in lines) == 2604
+assert [state(name) for name in replaced + removed] == before and not os.path.exists("disk/lib")
+
+lines = apply()
+assert lines[-1] == b"304 replaced, 300 created, 2000 removed, 2 already done, 0 left", lines
+PYTHON
+
+rmdir disk/dumps
+diff -r new disk
