@@ -3,7 +3,7 @@
 // None of this is saved, since there may be no room for a journal. A run finds out what an earlier
 // one did by comparing each file with its new version, or looking for it if it's obsolete.
 import ./blocks { BlockSize }
-import ./folders { Folders, NewVersion, Swap }
+import ./folders { Folders, NewVersion, Scope, Swap }
 import ./jobs { Job }
 import ./orderings { Item }
 
@@ -54,12 +54,7 @@ pub fn Entry.need(self) -> Size {
 }
 
 pub type Batch { pub readonly entries: List<Entry> }
-  // No file is done unless all those that must come before it are.
-  claim every entry in @entries {
-    if entry.is_done() {
-      every first in entry.after { first < @entries.size and @entries[first].is_done() }
-    }
-  }
+  claim are_in_order(@entries)
 
   // No step drops a file or an ordering.
   claim every method {
@@ -67,6 +62,30 @@ pub type Batch { pub readonly entries: List<Entry> }
       entry.name == (old @entries)[at].name and entry.after == (old @entries)[at].after
     }
   }
+
+  // No step makes work for a file that had none, or skips one.
+  claim every method {
+    every at, entry in @entries {
+      (entry.kind() is none or (old @entries)[at].kind() is not none)
+        and (entry.state is not :skipped(_) or (old @entries)[at].state is :skipped(_))
+    }
+  }
+
+// Whether no file is done unless all those that must come before it are.
+pub spec fn are_in_order(entries: [Entry]) -> Bool {
+  every entry in entries {
+    if entry.is_done() {
+      every first in entry.after { first < entries.size and entries[first].is_done() }
+    }
+  }
+}
+
+// Whether there's nothing to do to any file that the user skips, and no other is marked skipped.
+pub spec fn obeys_skips(entries: [Entry], scope: Scope) -> Bool {
+  every entry in entries {
+    if scope.skips(entry.name) { entry.kind() is none } else { entry.state is not :skipped(_) }
+  }
+}
 
 // Whether the same files are done in both, but for any at the position `apart_from`.
 spec fn are_same_done(earlier: [Entry], later: [Entry], apart_from: Size?) -> Bool {
@@ -86,6 +105,7 @@ pub fn Pending.ids_of(self, positions: [Size]) -> List<Size> {
 
 pub fn survey(folders: Folders, items: [Item]) -> Batch {
   claim result.entries.size == items.size
+  claim obeys_skips(result.entries, folders.scope)
   claim every at, entry in result.entries {
     entry.name == items[at].name and entry.after == items[at].after and not entry.is_done()
   }
@@ -235,7 +255,7 @@ spec fn has_turn(entries: [Entry], position: Size, name: Str) -> Bool {
 
 // Replaces a file whose turn has come.
 pub fn Batch.replace(edit self, folders: Folders, position: Size) -> Swap {
-  proved require @is_ready(position)
+  proved require @is_ready(position) and obeys_skips(@entries, folders.scope)
   claim before Folders.replace(_, name, _) { has_turn(old @entries, position, name) }
   claim are_same_done(old @entries, @entries, apart_from: position)
   claim if succeeds { Folders.replace returned _ } else { identical(self, old self) }
@@ -249,7 +269,7 @@ pub fn Batch.replace(edit self, folders: Folders, position: Size) -> Swap {
 // Creates a file whose turn has come, and returns the space that it took. Even if that fails,
 // `made` counts the folders that were made for it.
 pub fn Batch.create(edit self, folders: Folders, position: Size, edit made: Size) -> Size {
-  proved require @is_ready(position)
+  proved require @is_ready(position) and obeys_skips(@entries, folders.scope)
   claim before Folders.create(_, name, _, _) { has_turn(old @entries, position, name) }
   claim are_same_done(old @entries, @entries, apart_from: position)
   claim if succeeds { Folders.create returned _ } else { identical(self, old self) }
@@ -263,7 +283,7 @@ pub fn Batch.create(edit self, folders: Folders, position: Size, edit made: Size
 // Removes a listed file whose turn has come, unless it has gone by itself. `freed` is set as soon
 // as it's removed, even if syncing that then fails.
 pub fn Batch.remove(edit self, folders: Folders, position: Size, edit freed: Size?) {
-  proved require @is_ready(position)
+  proved require @is_ready(position) and obeys_skips(@entries, folders.scope)
   claim before Folders.remove(_, name) { has_turn(old @entries, position, name) }
   claim are_same_done(old @entries, @entries, apart_from: position)
   claim if succeeds {
@@ -273,6 +293,7 @@ pub fn Batch.remove(edit self, folders: Folders, position: Size, edit freed: Siz
     identical(self, old self)
   }
 
+  if @entries[position].state is not :to_remove { panic("only a pending file is planned") }
   freed = folders.remove(@entries[position].name)
   folders.confirm(@entries[position].name)
   @entries[position].state = if freed is none { :confirmed } else { :changed(:remove) }
@@ -282,7 +303,8 @@ pub fn Batch.remove(edit self, folders: Folders, position: Size, edit freed: Siz
 // file keeps from coming is synced too, since the run may succeed without it being marked done.
 pub fn Batch.confirm_ready(edit self, folders: Folders) {
   claim every at, entry in @entries {
-    if entry.is_done() and not (old @entries)[at].is_done() {
+    if (entry.is_done() and not (old @entries)[at].is_done())
+        or (entry.state is :confirmed_early and (old @entries)[at].state is not :confirmed_early) {
       (old @entries)[at].state is :to_confirm
         and any Folders.confirm(_, name) returned _ { name == entry.name }
     }

@@ -39,6 +39,7 @@ fn Folders.missing_above(self, name: Str) -> List<Text> {
 // that it took. If this fails, the copy is removed, but the folders that are counted in `made`
 // stay.
 pub fn Folders.create(self, name: Str, version: NewVersion, edit made: Size) -> Size {
+  proved require not @scope.skips(name)
   claim before file_changes.with_uncommitted_file_in(_, path, options, _) {
     path == name and options.overwrite is :nothing
   }

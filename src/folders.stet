@@ -203,6 +203,7 @@ pub fn Folders.frees(self, name: Str) -> Size {
 // Writes the new version beside the original, syncs it, and renames it over the original, which
 // nothing else ever touches. If this fails, the copy is removed.
 pub fn Folders.replace(self, name: Str, version: NewVersion) -> Swap {
+  proved require not @scope.skips(name)
   claim before file_changes.PendingFile.commit(_) { blocks.write_copy returned _ }
   claim if succeeds { file_changes.PendingFile.commit returned _ }
 

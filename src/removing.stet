@@ -42,6 +42,7 @@ pub fn Folders.is_only_name(self, name: Str) -> Bool {
 // Removes a listed file, and returns what `removal_frees` said of it. `confirm` makes that durable.
 pub fn Folders.remove(self, name: Str) -> Size? {
   require @scope.lists(name)
+  proved require not @scope.skips(name)
 
   // It has just been seen to be a regular file on the target's disk.
   claim before io.Folder.remove(folder, path, _) {

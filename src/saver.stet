@@ -2,7 +2,7 @@
 import io
 import sockets { SignalQueue }
 import tasks
-import ./batch { Batch, Pending }
+import ./batch { Batch, Pending, are_in_order, obeys_skips }
 import ./cushions
 import ./folders { Folders }
 import ./gauge { Gauge, patience }
@@ -23,6 +23,7 @@ type Saver {
   cushion: Size = 0,  // how much the next spend leaves for other writers
   is_stopping: Bool = false,
 }
+  claim obeys_skips(@batch.entries, @folders.scope)
 
 // How an attempt to do a file ended. It's `refused` if the disk had no room for the copy.
 type Attempt = done | refused | failed
@@ -38,6 +39,8 @@ pub fn run(
   batch: Batch,
   reserve: Reserve?,
 ) -> Outcome {
+  proved require obeys_skips(batch.entries, folders.scope)
+
   // A run that fails has done nothing, and any other ends by trying to pay the reserve back.
   claim if fails { carry_out never called }
   claim if succeeds {
@@ -54,6 +57,7 @@ pub fn run(
   claim if succeeds {
     last report.leftovers(ended, _, _) returned _
       and ended.entries.size == batch.entries.size
+      and obeys_skips(ended.entries, folders.scope)
       and result.is_all_new == every entry in ended.entries {
         entry.state is :changed(_) | :confirmed | :skipped(_) | :confirmed_early
       }
@@ -84,6 +88,8 @@ fn carry_out(
   batch: Batch,
   reserve: Reserve?,
 ) -> Progress? {
+  proved require obeys_skips(batch.entries, folders.scope)
+  claim if result is some(progress) { obeys_skips(progress.batch.entries, folders.scope) }
   claim before io.Folder.remove(_, name, _) { folders.scope.lists(name) }
   claim if result is some(progress) { progress.batch.entries.size == batch.entries.size }
 
@@ -138,7 +144,8 @@ fn settled_room(folders: Folders, edit gauge: Gauge) -> Int {
 // it stops for another reason.
 fn Saver.replace_all(edit self) -> Int? {
   proved require @cushion == 0
-  claim @batch.entries.size == (old @batch).entries.size
+  claim @batch.entries.size == (old @batch).entries.size and are_in_order(@batch.entries)
+  claim before io.Folder.remove(_, name, _) { (old @folders).scope.lists(name) }
   claim before planner.plan(planned, _, _) {
     last Batch.pending returned pending and planned == pending.jobs
   }
