@@ -2,14 +2,15 @@
 
 Replaces a batch of files on a Linux disk that's nearly full. Each new version is written beside its original, synced, and renamed over it, in an order that lets the early ones make room for the later ones. If no order fits, it shrinks an emergency reserve file by just what's missing, and rebuilds it afterward. Whatever still won't fit is reported. It can also create new files and remove obsolete ones.
 
-    noroom plan  SOURCE TARGET [--create] [--remove FILE] [--order FILE] [--reserve FILE] [--room SIZE]
-    noroom apply SOURCE TARGET [--create] [--remove FILE] [--order FILE] [--reserve FILE] [--room SIZE]
+    noroom plan  SOURCE TARGET [--create] [--remove FILE] [--skip NAME]... [--order FILE] [--reserve FILE] [--room SIZE]
+    noroom apply SOURCE TARGET [--create] [--remove FILE] [--skip NAME]... [--order FILE] [--reserve FILE] [--room SIZE]
     noroom reserve FILE [SIZE]
 
 Each file below SOURCE replaces the one with the same name below TARGET. Keep SOURCE on another disk, such as /dev/shm. `plan` shows what `apply` would do. After a kill, or once you've found more room, run the same `apply` again. Root also uses the blocks that ext4 keeps for root.
 
 - `--create` creates each file below SOURCE whose name is free below TARGET, and any folders that it needs. They get their source's permissions, without set-ID bits, and its owner and group if you're root. Each missing folder adds a block to the need of every file below it, so `plan` may overstate.
 - `--remove` names a list of obsolete files below TARGET, one on each line, with names and comments as in the orderings. Only regular files are removed, and emptied folders stay. One that isn't there is already done. The batch is refused if a name is absolute, has `..` in its path, is also below SOURCE, or leads into SOURCE or to the reserve, the orderings or the list.
+- `--skip` leaves a file as it is, for this run only, and may be given several times. NAME is a file below SOURCE or one that's listed for removal, and any other name refuses the batch. The file takes no room and frees none. It's reported as `skipped: NAME` and doesn't count as left. One that's new or gone already just counts as that. **A file that must follow a skipped one is held back, and does count as left.** To exit with 0, skip that one too.
 - `--order` names a file of required orderings, among files of all three kinds. Each line is a chain, as in `schema.sql -> etc/app.conf -> VERSION`, and a line that starts with `#` is a comment.
 - `--reserve` names the reserve. Make one in good times with `noroom reserve FILE 1G`, or use any file of zeros, such as one from `fallocate`. `noroom reserve FILE` pays back what it's owed.
 - `--room` starts with no more than this much free. It only ever lowers the room, so use it under a quota or for a drill. A run doesn't know what a killed one freed within that room, so after a kill, give the room that there is by then.
@@ -18,10 +19,10 @@ Under a quota the disk may refuse a file that seems to fit. If it keeps refusing
 
 | Exit code | Meaning |
 |-|-|
-| 0 | Every file is done, and the reserve is whole |
+| 0 | Every file is done or skipped, and the reserve is whole |
 | 1 | Some files are left |
 | 2 | The command was refused, or failed before it changed or spent anything |
-| 3 | Every file is done, but reserve is owed |
+| 3 | Every file is done or skipped, but reserve is owed |
 | 4 | Some files are left, and reserve is owed |
 
 ## A drill
@@ -80,6 +81,7 @@ The proofs are about the calls that the program makes. They take it that the dis
 - A file is only marked for creation with `--create`, if its name was free. Its copy gets the name by a rename that refuses to overwrite. On a disk with neither such a rename nor hard links, Stet looks first and then renames, so a file that arrives in that instant could be lost.
 - A copy gets its name only after the copying has finished, with no write having failed. That it has the right bytes is only tested.
 - A file is replaced, created or removed only once every file that must come before it is marked done. A file is marked done only after its synced rename has succeeded, or after it has been found equal to its new version, found gone or removed, and then synced. Reading the orderings and syncing new folders are only tested.
+- A file is never replaced, created or removed under a name that's skipped, so no folder is made for it, and the planner is given no job for it. No other file is marked as skipped. Reading `--skip` and refusing a bad name are only tested. So is sparing a skipped file that's also a hidden copy, or that the disk knows by another spelling.
 - The program restores set-ID bits only on a copy that has the original's owner and group. That it does restore them, and that a copy starts without them, are only tested. So is keeping attributes and capabilities.
 - A created file or folder is given a mode with no set-ID bits before it gets its name, and a folder's lets its owner use it. That the rest of the mode and the owner are its source's is only tested.
 
@@ -96,7 +98,7 @@ The proofs are about the calls that the program makes. They take it that the dis
 - Unless it's killed or panics in its last steps, a run that may have spent anything ends by trying to pay the reserve back, and doesn't exit with 2. It counts the reserve as whole only if the level that it then reports has nothing owed. That a rebuild takes back all that it can, and the report's wording, are only tested.
 
 *The report*
-- `apply` exits with 0 only if every file is marked done and the reserve counts as whole. It prints a line for each file that failed or is still to be done. What those lines say, and finding every file below SOURCE, are only tested.
+- `apply` exits with 0 only if the reserve counts as whole, and every file is marked done, is skipped, or was found new or gone and then synced. It prints a line for each file that failed, is skipped or is still to be done. What those lines say, and finding every file below SOURCE, are only tested.
 - If the planner reports that its search was cut short, `plan` says so, as does `apply` before it acts on that plan. That the planner always reports it is only tested.
 
 **Checked on every call**
@@ -105,11 +107,12 @@ The proofs are about the calls that the program makes. They take it that the dis
 
 **Tested**
 - A run does as many files as any order could, of all three kinds, with the least reserve, unless the search was cut short, a copy is refused, a spend falls short, the inodes run out or several files lack the same folder. It's compared with a model that tries every order, on a full disk and with `--room`. A search may be cut short from about three dozen files with orderings. Even then no file that still fits is left out, and a new plan is no worse than the rest of the last one, if that still fits.
+- With `--skip`, the same model is matched for the other files. A skipped file stays as it was after a kill, a power cut, a disk error or a panic, and a later run does it.
 - After a kill, a power cut or a disk error, each file is wholly old or new, a created one is absent or whole, the orderings hold, a debt is remembered, and the next run finishes, unless `--room` hides the space. So too with two runs at once, and after a kill for root on a full ext4 disk. Runs whose targets overlap leave each file whole, but may leave some from each batch.
 - After a panic in planning, spending or copying, the reserve is still rebuilt or reported as owed, and the files that are left are named. The test makes the planner panic.
 - It plans again when freed space doesn't appear or the disk refuses a copy. A log that takes a little of each spend doesn't stop it, and it gives up on a writer that takes everything. Space that a spend gives up late is waited for, each time.
 - A name that another program takes during a run is left alone. A kill leaves no folder with the wrong mode or owner. With no free inodes, removals that are ready still go ahead.
 - Root's room on ext4 disks of many sizes is just what it can write. Under a quota, a reserve that could hold all of the batch's copies, with 256 blocks more if `--room` is given, gets every file replaced.
-- The scripts in test/ try sparse files, hard links, the reserve, releases and real kills on a real disk. Full disks, a lack of inodes, quotas and the blocks that ext4 keeps are only simulated, or imitated with `--room` and injected errors. Users other than the one who runs the tests are only simulated.
+- The scripts in test/ try sparse files, hard links, the reserve, releases, skips and real kills on a real disk. Full disks, a lack of inodes, quotas and the blocks that ext4 keeps are only simulated, or imitated with `--room` and injected errors. Users other than the one who runs the tests are only simulated.
 
 NOTES.md has the finer rules.

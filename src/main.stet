@@ -122,7 +122,7 @@ type Command =
 data Options {
   create: Bool,        // also create the files that TARGET doesn't have
   remove: cli.File?,   // obsolete files to remove from TARGET, one on each line
-  skip: List<Text>,    // leave this file of the batch as it is; may be given several times
+  skip: List<Text>,    // leave this file of the batch as it is
   order: cli.File?,    // required orderings, in lines such as: first -> second
   reserve: cli.File?,  // a reserve file that may be shrunk if it has to be
   room: ByteCount?,    // start with no more than this free, as under a quota or in a drill
