@@ -2536,7 +2536,7 @@ test "whatever fails, a release stops short of a skipped file, and a later run d
     scenarios.power_loss()
     done = expect_release_is_sound()
     expect done <= step
-    if first.exit_code == 0 { expect done == 3 }
+    if first.exit_code is 0 | 3 { expect done == 3 }
     if step <= 1 { expect rights("disk/lib") is none }
     expect_release_finishes()
   })
