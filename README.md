@@ -74,36 +74,49 @@ The last command prints:
 
 **Proved**
 
-The proofs are about the calls that the program makes. They take it that the disk does as it's told, and those about a file's contents assume that nothing changes the file while it's read.
+The proofs assume that the disk does as it's told, and that nothing changes a file while it's read. They also rely on these jobs, which are only tested:
+- reading the command line, the orderings and the removal list, and refusing bad ones
+- finding every file below SOURCE, and telling whether a name is there below TARGET
+- measuring the free room, what a copy needs, and what the reserve holds and is owed.
 
 *Files*
-- Apart from its own hidden copies, the program never truncates a file by its name, and opens only the reserve for writing. It only removes a file just after seeing that it's a regular one, and only a listed file is marked for removal. It never removes a folder that has anything in it. That the empty ones it removes are its own is only tested, as are reading the list and refusing a bad one. `plan` changes nothing.
-- A file is only marked for creation with `--create`, if its name was free. Its copy gets the name by a rename that refuses to overwrite. On a disk with neither such a rename nor hard links, Stet looks first and then renames, so a file that arrives in that instant could be lost.
-- A copy gets its name only after the copying has finished, with no write having failed. That it has the right bytes is only tested.
-- A file is replaced, created or removed only once every file that must come before it is marked done. A file is marked done only after its synced rename has succeeded, or after it has been found equal to its new version, found gone or removed, and then synced. Reading the orderings and syncing new folders are only tested.
-- A file is never replaced, created or removed under a name that's skipped, so no folder is made for it, and the planner is given no job for it. No other file is marked as skipped. Reading `--skip` and refusing a bad name are only tested. So is sparing a skipped file that's also a hidden copy, or that the disk knows by another spelling.
-- The program restores set-ID bits only on a copy that has the original's owner and group. That it does restore them, and that a copy starts without them, are only tested. So is keeping attributes and capabilities.
-- A created file or folder is given a mode with no set-ID bits before it gets its name, and a folder's lets its owner use it. That the rest of the mode and the owner are its source's is only tested.
+- `plan` changes nothing.
+- Apart from the hidden copies in which it writes new versions, the only file that the program opens for writing or truncates is the reserve.
+- Apart from those copies, it only removes a file that it has just seen to be a regular one. It never removes a folder that has anything in it. That the empty ones it removes are its own is only tested.
+- When it first looks at a file, it only chooses to create it with `--create`, only chooses to remove it if it's listed, and only takes it to be new already if its bytes match. That the run then goes by that choice is only tested.
+- Creating a file never overwrites one, because the rename that it uses refuses to. The exception is a disk with neither such a rename nor hard links, where a file that arrives at that instant could be lost.
+- A copy gets its name only after the copying has finished, with no failed write. That it has the right bytes and the right name is only tested.
+- A file is replaced, created or removed only once every file that must come before it is done. Done means changed, or taken to be new or gone already, and then synced to the disk. Syncing new folders is only tested.
+- A name that you skip is never replaced, created or removed, gets no folder, and is left out of the plan. No other name counts as skipped. This goes by the name alone. Sparing a skipped file that's also a hidden copy, or that the disk knows by another spelling, is only tested. **If a skipped name leads through a symbolic link to another file of the batch, that file is still changed.**
+- A replacement gets its original's set-ID bits only if it has the same owner and group. That it does get them then, and that a copy starts without them, are only tested. So is keeping attributes and capabilities.
+- A created file or folder is given a mode with no set-ID bits before it gets its name, and a folder's mode lets its owner use it. That the owner and the rest of the mode match its source is only tested.
 
 *Room*
-- An original or a listed file with another hard link is measured as freeing nothing, and none as freeing more than its real blocks. The planner is given that figure for each replacement, no more for a removal, and nothing for a creation.
-- After each replacement, a run credits itself with what the original is then measured to free, less the copy's real blocks. It credits no more than was measured for a removal, and nothing for a creation. The rest of the count behind `--room`, including folders, abandoned copies and the reserve, is only tested. So is measuring what a copy will need.
+- A plan counts a file with another hard link as freeing nothing, and no file as freeing more than its real blocks. It counts a creation as freeing nothing.
+- With `--room`, a run keeps its own count of the room. A replacement adds what the original frees, less the copy's real blocks. A removal adds no more than the file frees, and a creation never adds any. The rest of that count, including folders, abandoned copies and the reserve, is only tested.
 
 *The reserve*
-- A file is accepted as a reserve only if it begins as a label does, or is all zeros apart from a partly written label. `apply` looks for it under each of the batch's names, in both folders, and goes on only if it's on TARGET's disk and isn't found. Recognizing it under a name is only tested.
-- A reserve's full size counts as no less than what it holds when it's opened.
-- No planned spend is made while the latest plan has a removal that waits for no other file. A planned spend asks for just what the latest plan's first file lacks, rounded up to a block. Only if the planned spend before it fell short may it ask for more, by up to 256 blocks. No cut takes off more than is still to be given up, or touches the first block. Measuring what the reserve holds is only tested.
-- The only other spend is for a file that the disk has just refused for lack of room, with a margin of over 64 blocks. It asks for no more than that file's need and margin, and the file gets at most one more try. If that's refused, spends of this kind are marked as over, and none is made while they are. That they stay so, and that the spend is made and is large enough, are only tested.
-- A label with the full size is written and synced before the reserve is cut. If there's no room to write it again, one that reads back is synced instead. That a label reads back as the same size is only tested.
-- Unless it's killed or panics in its last steps, a run that may have spent anything ends by trying to pay the reserve back, and doesn't exit with 2. It counts the reserve as whole only if the level that it then reports has nothing owed. That a rebuild takes back all that it can, and the report's wording, are only tested.
+
+Its first block holds a label that gives its full size, which is how a debt is remembered.
+- A file is accepted as a reserve only if it begins as a label does, or is all zeros apart from a partly written label. Its full size counts as no less than what it holds when it's opened.
+- `apply` goes on only if the reserve is on TARGET's disk, and wasn't found under any of the batch's names in either folder. Recognizing it under a name is only tested.
+- The label is written and synced before the reserve is shrunk. If there's no room to write it again, the one that's there is checked and synced. That a label reads back as the same size is only tested.
+- A spend aims to give up just what was asked for, rounded up to a block. It never cuts off more than it still has to give up, and never cuts into the first block.
+- The reserve is spent for just two reasons:
+  - The plan's next file lacks room, and no removal in the plan is free to go first. The run asks for just what's lacking, or for up to 256 blocks more if the last such spend fell short. That no other order would need less is only tested.
+  - The disk has just refused a file that was planned with over 64 blocks to spare. The run asks for no more than the room that was planned for it, and tries it at most once more. That this spend is made, that it's large enough, and that there are no more like it once one hasn't helped, are only tested.
+- A run that may have spent anything ends by trying to pay the reserve back, and doesn't exit with 2, unless it's killed or panics in its last steps. It counts the reserve as whole only if it then finds nothing owed. That it takes back all that it can is only tested.
 
 *The report*
-- `apply` exits with 0 only if the reserve counts as whole, and every file is marked done, is skipped, or was found new or gone and then synced. It prints a line for each file that failed, is skipped or is still to be done. What those lines say, and finding every file below SOURCE, are only tested.
+- `apply` exits with 0 only if the reserve counts as whole, and every file is skipped or is done in the sense above. That every file which isn't skipped then has its new bytes, or is gone, is only tested.
+- The closing report has a line for each file that failed, is skipped or is still to be done. That's proved of the code that prints it. What that code is given, and the wording of every line, are only tested.
 - If the planner reports that its search was cut short, `plan` says so, as does `apply` before it acts on that plan. That the planner always reports it is only tested.
 
 **Checked on every call**
-- Each plan keeps the orderings, has room for each copy, and stays within the reserve. The check is proved to test just that. A plan that failed it would stop the run with a panic.
-- Each name that's removed is in the list that was read. That's proved to be tested before each removal, and any other name would stop the run with a panic.
+
+Both checks are proved to be made. If one failed, it would stop the run with a panic.
+- Each plan keeps the orderings that the planner was given, has room for each copy as measured, and stays within the reserve.
+- Each name that's about to be removed is in the list that was read.
 
 **Tested**
 - A run does as many files as any order could, of all three kinds, with the least reserve, unless the search was cut short, a copy is refused, a spend falls short, the inodes run out or several files lack the same folder. It's compared with a model that tries every order, on a full disk and with `--room`. A search may be cut short from about three dozen files with orderings. Even then no file that still fits is left out, and a new plan is no worse than the rest of the last one, if that still fits.
