@@ -2562,3 +2562,67 @@ test "after a panic, a skipped file is still reported as skipped" with scenarios
     expect read_file_bytes("disk/var/third") == old_bytes(3)
   })
 }
+
+test "a second --order is refused, and can't turn off the first" with scenarios {
+  with_tool(() => {
+    write_file("new/v2.so", new_bytes(2))
+    add_obsolete([("v1.so", 1)])
+    write_file("o1", "v2.so -> v1.so\n")
+    write_file("o2", "")
+    command = "apply new disk --create --remove gone --order o1"
+    expect refusal("{command} --order o2 --room 0").starts_with("--order was given twice")
+    expect run_command("{command} --room 0") == printed(1, [
+      "won't fit: v2.so (needs 8.0 KiB, 8.0 KiB short)",
+      "held back: v1.so (must follow v2.so)",
+      "0 replaced, 0 created, 0 removed, 0 already done, 2 left",
+    ])
+    expect names_on_disk() == ["disk/v1.so"]
+  })
+}
+
+test "no option that holds one value may be given twice, even with the same value" with scenarios {
+  with_tool(() => {
+    add_file("app", 1, 1)
+    add_obsolete([("dump", 1)])
+    for name in ["empty", "other"] { write_file(name, "") }
+    (option, first, second) = each(
+      ("--order", "empty", "other"),
+      ("--remove", "gone", "empty"),
+      ("--reserve", "empty", "other"),
+      ("--room", "4K", "8K"),
+    )
+    options = "{option} {first} --create {option}{each(" ", "=")}{each(first, second)}"
+    expect refusal("{each("plan", "apply")} new disk {options}")
+      .starts_with("{option} was given twice")
+    expect not is_new("app") and names_on_disk() == ["disk/app", "disk/dump"]
+  })
+}
+
+test "--skip and --create may repeat" with scenarios {
+  with_tool(() => {
+    for name in ["app", "conf"] { add_file(name, 1, 1) }
+    write_file("new/extra", new_bytes(1))
+    add_obsolete([("a", 1)])
+    options = "--create --skip app --create --skip conf --remove gone --room 0"
+    expect run_command("apply new disk {options}") == printed(0, [
+      "removed a (frees 4.0 KiB)",
+      "created extra (needs 4.0 KiB)",
+      "skipped: app",
+      "skipped: conf",
+      "0 replaced, 1 created, 1 removed, 0 already done, 2 skipped, 0 left",
+    ])
+  })
+}
+
+test "a value that's spelled like an option isn't a repeat of it" with scenarios {
+  with_tool(() => {
+    for name in ["--order", "a", "b"] { add_file(name, 1, 1) }
+    write_file("o1", "b -> a\n")
+    expect run_command("apply new disk --skip=--order --order o1 --room 4K") == printed(0, [
+      "replaced b (needs 4.0 KiB, frees 4.0 KiB)",
+      "replaced a (needs 4.0 KiB, frees 4.0 KiB)",
+      "skipped: --order",
+      "2 replaced, 0 already new, 1 skipped, 0 left",
+    ])
+  })
+}
