@@ -5,7 +5,7 @@
 
 ## Rules that must always hold
 1. **I never lose a file.** An original is never truncated or removed to make room for its replacement. Apart from the program's own hidden copies, nothing is removed unless I listed it, and creating a file never overwrites one. Whatever stops a run, a replaced file is wholly old or wholly new, and a created one is absent or whole.
-2. **My orderings hold.** A file isn't replaced, created or removed until every file that must come before it is done and that is safely on the disk, even across kills and power cuts.
+2. **My orderings hold.** A file isn't replaced, created or removed until every file that must come before it is done and that is safely on the disk, even across kills and power cuts. No ordering that I give is ever ignored.
 3. **Space that won't come back isn't counted on.** A file with another hard link counts as freeing nothing, whether it's replaced or removed, and a sparse one frees only its real blocks.
 4. **My reserve is spent only when necessary.** Until a copy is refused or a spend falls short, no more of it is spent than the plan needs. Nothing is spent where a removal could go first and make the room.
 5. **I'm never left short without being told.** Any reserve that was spent is rebuilt as far as the disk allows, and the rest is reported as owed, even if the run that spent it was killed.

@@ -15,6 +15,8 @@ Each file below SOURCE replaces the one with the same name below TARGET. Keep SO
 - `--reserve` names the reserve. Make one in good times with `noroom reserve FILE 1G`, or use any file of zeros, such as one from `fallocate`. `noroom reserve FILE` pays back what it's owed.
 - `--room` starts with no more than this much free. It only ever lowers the room, so use it under a quota or for a drill. A run doesn't know what a killed one freed within that room, so after a kill, give the room that there is by then.
 
+Only `--skip` and `--create` may be given more than once. Repeating any other option refuses the command, even with the same value.
+
 Under a quota the disk may refuse a file that seems to fit. If it keeps refusing, `apply` takes it that nothing is free, spends the file's whole need plus up to 256 blocks, and tries once more. That may spend more of the reserve than was needed, and `plan` can't foresee it.
 
 | Exit code | Meaning |

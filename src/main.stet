@@ -271,7 +271,8 @@ fn run(command: Command) -> Outcome {
 fn main() -> u8 {
   claim every saver.run returned outcome { result == outcome.exit_code() }
 
-  command = cli.read<Command>("noroom") catch e { return cli.report(e) }
+  // If the last of two values won, an ordering or a debt would be dropped without a word.
+  command = cli.read<Command>("noroom", reject_repeats: true) catch e { return cli.report(e) }
   run(command).exit_code() catch e {
     message = match e {
       io.Error(problem) => problem.unquoted()
