@@ -1002,7 +1002,10 @@ test "a refused file that can't be given the widest margin doesn't fit" with sce
     set_free(1)
     result = run_while_open("disk/a", "apply new disk --reserve spare --room 4K")
     expect result.exit_code == 1
-      and result.stdout.contains("reserve: whole at 512.0 KiB\nwon't fit: b (")
+      and result.stdout.contains("reserve: whole at 512.0 KiB\nwon't fit")
+    expect result.stdout.contains(
+      "won't fit: b (needs 400.0 KiB and a margin of 1.0 MiB, 516.0 KiB short)\n"
+    )
   })
 }
 
