@@ -2629,3 +2629,33 @@ test "a value that's spelled like an option isn't a repeat of it" with scenarios
     ])
   })
 }
+
+test "however often a file is refused, its line gives its own need, and any margin apart" (
+  seed: u32,
+  is_created: Bool,
+) with scenarios {
+  var rng = random.new(seed)
+  (blocks, refusals) = (1 + rng.below(20), rng.below(5))
+  margins = [0, 4, 16, 64, 256]
+
+  // There's room for each try that's refused, and maybe for the next.
+  room = rng.below(20) + if refusals == 0 { 0 } else { blocks + margins[refusals - 1] }
+  with_tool(() => {
+    make_folders("disk")
+    if is_created { write_file("new/a", new_bytes(blocks)) } else { add_file("a", 1, blocks) }
+    for _ in 0..refusals { Disk.reserve.answer_next(:failed(:full)) }
+    set_free(room)
+    report = run_command("apply new disk --create").stdout
+    (need, margin) = (output.size(blocks * block), output.size(margins[refusals] * block))
+    short = (blocks + margins[refusals] - room) * block
+    expect report.contains(
+      if short <= 0 {
+        if is_created { "created a (needs {need})" } else { "replaced a (needs {need}, frees " }
+      } else if refusals == 0 {
+        "won't fit: a (needs {need}, {output.size(short)} short)"
+      } else {
+        "won't fit: a (needs {need} and a margin of {margin}, {output.size(short)} short)"
+      }
+    )
+  })
+}
