@@ -59,7 +59,7 @@
 - A sparse source gets a hole for each block of zeros, and any other is stored in full. A sparse source is read in full, holes included, at about a minute for 100 GiB.
 - An original or a listed file that's open for writing counts as freeing nothing, where Linux will say so. One that's held by a reader or a snapshot is only noticed when its space fails to appear.
 - Missing space is given up to a second to appear, after a sync of the whole disk. Then the rest is planned with what's there.
-- If the disk refuses a copy that should fit, that file is planned again with a margin of 4, 16, 64 and then 256 blocks, which the reserve may pay for. If the measured room and the reserve together can't cover its next margin, it's reported as not fitting.
+- If the disk refuses a copy that should fit, that file is planned again with a margin of 4, 16, 64 and then 256 blocks, which the reserve may pay for. If the measured room and the reserve together can't cover its next margin, it's reported as not fitting, with that margin given apart from its need. What it's short of covers both.
 - If a file is refused at the widest margin, the run takes it that nothing is free. It spends the file's need plus 256 blocks, or all that can be spent if that's less, waits for the disk to show that space, and tries once more. If the file is refused again it fails, and the run makes no more spends of this kind. With nothing to spend, after a signal or with no free inodes, it just fails. Other files still get their turn, planned by the measured room.
 - With no free inodes, removals that are ready still go ahead. If there are still none, the run stops, and spends nothing more. `plan` says so too, and assumes that a removal gives its inode back unless the file has another link. It doesn't foresee a change that will be denied, or the last inode being used up, as creations may do.
 - Root uses the blocks that are kept for it, in every command. Its room is the free blocks, less those that ext4 gives to nobody: 4,096, or 2% of the disk if that's fewer. It's never less than what's available to others, which is all that they get. The same sum is used on every kind of disk, so on Btrfs or NFS `plan` may promise root too much, and `apply` learns of it from refusals.

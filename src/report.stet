@@ -1,5 +1,5 @@
 // Words a plan, and what's left of a batch.
-import ./batch { Batch, Kind, Pending }
+import ./batch { Batch, Entry, Kind, Pending }
 import ./folders { Scope }
 import ./jobs { ready_removals }
 import ./output { say, size }
@@ -146,8 +146,7 @@ pub fn leftovers(batch: Batch, positions: [Size], room: Int?) -> Int {
       } else if blocker is some(name) {
         "held back: {entry.name} (must follow {name})"
       } else if room is some(all) {
-        need = entry.need()
-        "won't fit: {entry.name} (needs {size(need)}, {size(need - all)} short)"
+        wont_fit(entry, all)
       } else {
         "not reached: {entry.name}"
       }
@@ -162,4 +161,10 @@ pub fn leftovers(batch: Batch, positions: [Size], room: Int?) -> Int {
   }
 
   count
+}
+
+fn wont_fit(entry: Entry, room: Int) -> Text {
+  need = size(entry.need() - entry.margin)
+  margin = if entry.margin > 0 { " and a margin of {size(entry.margin)}" } else { "" }
+  "won't fit: {entry.name} (needs {need}{margin}, {size(entry.need() - room)} short)"
 }
