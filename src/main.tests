@@ -2659,3 +2659,22 @@ test "however often a file is refused, its line gives its own need, and any marg
     )
   })
 }
+
+test "a file that a skipped name leads to through a linked folder isn't removed" with scenarios {
+  with_tool(() => {
+    add_obsolete([("dumps/core.1", 1)])
+    symlink("dumps", "disk/crash")
+    write_file("gone", "crash/core.1\ndumps/core.1\n")
+    batch = "new disk --remove gone --skip crash/core.1"
+    for command in ["plan", "apply"] {
+      result = run_command("{command} {batch}")
+      expect result.exit_code == 1
+        and result.stdout.contains(
+          "failed: dumps/core.1 (that would change crash/core.1, which is skipped)\n"
+        )
+      expect run_command("{command} {batch} --skip dumps/core.1").exit_code == 0
+    }
+
+    expect read_file_bytes("disk/dumps/core.1") == old_bytes(1)
+  })
+}
