@@ -2678,3 +2678,74 @@ test "a file that a skipped name leads to through a linked folder isn't removed"
     expect read_file_bytes("disk/dumps/core.1") == old_bytes(1)
   })
 }
+
+// Makes three links that lead to each other, to the batch's files and folders, or to nothing.
+fn add_random_links(edit rng: random.Rng) {
+  links: List<Text> = ["disk/link", "disk/d/link", "outside/link"]
+  places: List<Text> = ["disk", "disk/a", "disk/d", "disk/d/a", "disk/d/old", "disk/d/added"]
+    + ["disk/lib", "disk/twin", "disk/absent", "outside", "disk/d/..", "outside/link/a"]
+  make_folders("outside")
+  for link in links {
+    choices = if rng.below(3) == 0 { links } else { places }
+    place = choices[rng.below(choices.size)]
+    start = if rng.below(2) == 0 { "/here/" } else { "../".repeat(link.count("/")) }
+    symlink(system.any_path(start + place), system.any_path(link))
+  }
+}
+
+// What a program finds by following this path: a file's bytes, all that's in a folder, or nothing.
+fn found_through(path: Str) -> List<(Text, List<u8>)>? {
+  main_host().run_function(() => {
+    place = system.any_path(io.real_path(system.any_path(path)) catch _ { return none })
+    {
+      if io.stat(place)?.kind is not some(:folder) { return [("", io.read(place))] }
+      folder = io.Folder.open_to_read(place)
+      files = folder.walk(enter: _ => true).filter(entry => entry.stat.kind is :file)
+      files.map(entry => (entry.name, folder.read(entry.name)))
+    } catch e {
+      panic("{e}")
+    }
+  })
+}
+
+test "whatever a skipped name leads to stays as it was, and no other file is held up" (seed: u32)
+    with scenarios {
+  var rng = random.new(seed)
+  skipped =
+    ["link", "d/link"][rng.below(2)] + ["", "", "/a", "/old", "/added", "/d/a"][rng.below(6)]
+  with_tool(() => {
+    for name in ["a", "d/a"] { add_file(name, 1, 1) }
+    for name in ["d/added", "lib/added", "twin"] { write_file("new/{name}", new_bytes(1)) }
+    link("disk/d/a", "disk/twin")
+    add_obsolete([("d/old", 1)])
+    write_file("gone", "d/old\n{skipped}")
+    add_random_links(edit rng)
+    var found = found_through("disk/{skipped}")
+    batch = "new disk --create --remove gone --skip {skipped}"
+    planned = run_command("plan {batch}")
+    result = run_command("apply {batch}")
+    expect found_through("disk/{skipped}") == found
+
+    failed = words_after("failed: ", result.stdout)
+    expect words_after("failed: ", planned.stdout) == failed
+    expect result.stdout.count("(that would change {skipped}, which is skipped)") == failed.size
+    expect result.stdout.ends_with(" 0 already done, 1 skipped, {failed.size} left\n")
+
+    // Doing each of those by hand shows that it had to fail.
+    for name in failed {
+      main_host().run_function(() => {
+        path = system.any_path("disk/{name}")
+        io.remove(path) catch e { panic("{e}") }
+        if name == "d/old" { return }
+        if name == "lib/added" {
+          io.make_folders("disk/lib") catch e { panic("{e}") }
+        }
+
+        io.save(path, "by hand") catch e { panic("{e}") }
+      })
+
+      earlier = replace(edit found, found_through("disk/{skipped}"))
+      expect found != earlier
+    }
+  })
+}
