@@ -1,7 +1,7 @@
 # Notes
 
 ## Open questions
-- **Should a file that must follow a skipped one be held back?** The ticket for `--skip` says that the rest of the batch is planned without the skipped file, but rule 2 says that a follower waits until that file is done. I kept rule 2. So the follower is held back and counts as left, and the exit code isn't 0. To get 0, skip the followers too.
+- **Should a skipped name that leads to a folder spare all that's in it?** The ticket says to spare whatever the name leads to, and its example is a file. I took a folder to be changed by any change below it, since a failure can be put right and a removal can't. So with `crash` listed and linked to `dumps`, `--skip crash` fails every file below `dumps`, as does `--skip dumps` if that's listed.
 
 ## Rules that must always hold
 1. **I never lose a file.** An original is never truncated or removed to make room for its replacement. Apart from the program's own hidden copies, nothing is removed unless I listed it, and creating a file never overwrites one. Whatever stops a run, a replaced file is wholly old or wholly new, and a created one is absent or whole.
@@ -11,7 +11,7 @@
 5. **I'm never left short without being told.** Any reserve that was spent is rebuilt as far as the disk allows, and the rest is reported as owed, even if the run that spent it was killed.
 6. **The report is true.** Success means that every file is done or skipped, and the reserve is whole. Otherwise each file that's left is named, and running the command again carries on.
 7. **A kill strands no space.** The same command can use whatever the killed run freed or spent, for root too, unless `--room` says less.
-8. **A file that I skip is just as it was,** however the run ends.
+8. **What a skipped name leads to is just as it was,** however the run ends.
 
 ## Other rules
 
@@ -46,10 +46,12 @@
 
 ### Skipping
 - A name for `--skip` is matched exactly, apart from one `./` before it. A listed file goes by the name that the report gives it, so `a/b` and not `a//b`. Whatever is listed can be skipped, even if it turns out to be a folder.
-- A skipped file is still part of the batch. It can be named in the orderings, it can't be the reserve, and it's read to see whether it's new already. If it's new or gone already, it's synced and its followers go ahead, or it fails if it can't be synced.
+- A skipped file is still part of the batch. It can be named in the orderings, it can't be the reserve or lead to it, and it's read to see whether it's new already. If it's new or gone already, it's synced and its followers go ahead, or it fails if it can't be synced.
 - Any other skipped file holds back all that must follow it. A follower that's new or gone already is synced and counts as done, but the ordering through it still holds.
-- A killed run's hidden copy of a skipped file is removed just as it would be without the option, so that its space isn't stranded.
-- A file fails if doing it would change a skipped one. That's so if the disk takes both names for one, as when it ignores case, or if the skipped one is a listed hidden copy of it. Two spellings are only noticed for a file that exists and has one link.
+- A killed run's hidden copy of a skipped file is removed just as it would be without the option, so that its space isn't stranded. So is that of a file which fails for a skipped one's sake. One that a skipped name leads to, or that's in a folder that it leads to, stays.
+- A skipped name's symbolic links are followed as they are when the run starts, even out of TARGET and back. If they lead to nothing, that place is kept free.
+- A name that can't be looked up, or whose link goes where the user may not look, spares only itself. If the disk gives any other error on the way through a link, the batch is refused.
+- A file also fails if the disk takes it and a spared file for one, as when it ignores case or a folder is mounted twice, or if the spared file is a hidden copy of it. Two spellings are only noticed for a file that exists and has one link.
 
 ### Orderings
 - A name is a path below SOURCE, or one that's listed for removal. Spaces around it are dropped, and `./` may go before it, as it has to for a line's first name if that starts with `#`. A name can't contain `->` or a line break.

@@ -10,7 +10,7 @@ Each file below SOURCE replaces the one with the same name below TARGET. Keep SO
 
 - `--create` creates each file below SOURCE whose name is free below TARGET, and any folders that it needs. They get their source's permissions, without set-ID bits, and its owner and group if you're root. Each missing folder adds a block to the need of every file below it, so `plan` may overstate.
 - `--remove` names a list of obsolete files below TARGET, one on each line, with names and comments as in the orderings. Only regular files are removed, and emptied folders stay. One that isn't there is already done. The batch is refused if a name is absolute, has `..` in its path, is also below SOURCE, or leads into SOURCE or to the reserve, the orderings or the list.
-- `--skip` leaves a file as it is, for this run only, and may be given several times. NAME is a file below SOURCE or one that's listed for removal, and any other name refuses the batch. The file takes no room and frees none. It's reported as `skipped: NAME` and doesn't count as left. One that's new or gone already just counts as that. **A file that must follow a skipped one is held back, and does count as left.** To exit with 0, skip that one too.
+- `--skip` leaves a file as it is, for this run only, and may be given several times. NAME is a file below SOURCE or one that's listed for removal, and any other name refuses the batch. The file takes no room and frees none. It's reported as `skipped: NAME` and doesn't count as left. One that's new or gone already just counts as that. Whatever the name leads to through symbolic links is spared too, so a file that would change it fails, unless you skip that one as well. The spared file's other hard links are still done. **A file that must follow a skipped one is held back, and does count as left.** To exit with 0, skip that one too.
 - `--order` names a file of required orderings, among files of all three kinds. Each line is a chain, as in `schema.sql -> etc/app.conf -> VERSION`, and a line that starts with `#` is a comment.
 - `--reserve` names the reserve. Make one in good times with `noroom reserve FILE 1G`, or use any file of zeros, such as one from `fallocate`. `noroom reserve FILE` pays back what it's owed.
 - `--room` starts with no more than this much free. It only ever lowers the room, so use it under a quota or for a drill. A run doesn't know what a killed one freed within that room, so after a kill, give the room that there is by then.
@@ -89,7 +89,7 @@ The proofs assume that the disk does as it's told, and that nothing changes a fi
 - Creating a file never overwrites one, because the rename that it uses refuses to. The exception is a disk with neither such a rename nor hard links, where a file that arrives at that instant could be lost.
 - A copy gets its name only after the copying has finished, with no failed write. That it has the right bytes and the right name is only tested.
 - A file is replaced, created or removed only once every file that must come before it is done. Done means changed, or taken to be new or gone already, and then synced to the disk. Syncing new folders is only tested.
-- A name that you skip is never replaced, created or removed, gets no folder, and is left out of the plan. No other name counts as skipped. This goes by the name alone. Sparing a skipped file that's also a hidden copy, or that the disk knows by another spelling, is only tested. **If a skipped name leads through a symbolic link to another file of the batch, that file is still changed.**
+- A name that you skip is never replaced, created or removed, gets no folder, and is left out of the plan. No other name counts as skipped. This goes by the name alone. Sparing what it leads to through a symbolic link is only tested, as is sparing a hidden copy, or a file that the disk knows by another spelling.
 - A replacement gets its original's set-ID bits only if it has the same owner and group. That it does get them then, and that a copy starts without them, are only tested. So is keeping attributes and capabilities.
 - A created file or folder is given a mode with no set-ID bits before it gets its name, and a folder's mode lets its owner use it. That the owner and the rest of the mode match its source is only tested.
 
@@ -122,7 +122,7 @@ Both checks are proved to be made. If one failed, it would stop the run with a p
 
 **Tested**
 - A run does as many files as any order could, of all three kinds, with the least reserve, unless the search was cut short, a copy is refused, a spend falls short, the inodes run out or several files lack the same folder. It's compared with a model that tries every order, on a full disk and with `--room`. A search may be cut short from about three dozen files with orderings. Even then no file that still fits is left out, and a new plan is no worse than the rest of the last one, if that still fits.
-- With `--skip`, the same model is matched for the other files. A skipped file stays as it was after a kill, a power cut, a disk error or a panic, and a later run does it.
+- With `--skip`, the same model is matched for the other files. A skipped file stays as it was after a kill, a power cut, a disk error or a panic, and a later run does it. Through random webs of links, what a skipped name leads to stays as it was, and only the files that would change it fail.
 - After a kill, a power cut or a disk error, each file is wholly old or new, a created one is absent or whole, the orderings hold, a debt is remembered, and the next run finishes, unless `--room` hides the space. So too with two runs at once, and after a kill for root on a full ext4 disk. Runs whose targets overlap leave each file whole, but may leave some from each batch.
 - After a panic in planning, spending or copying, the reserve is still rebuilt or reported as owed, and the files that are left are named. The test makes the planner panic.
 - It plans again when freed space doesn't appear or the disk refuses a copy. A log that takes a little of each spend doesn't stop it, and it gives up on a writer that takes everything. Space that a spend gives up late is waited for, each time.

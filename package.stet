@@ -2,5 +2,7 @@ stet 55 sha384:26ddffcae810c9e652173bd82c143449b901fbec22662ef3d37be99e9c436ea6b
 
 // All that this program may access. If its code needs more, stet check says what to add.
 limits src/main.stet
-  may read args
+  // A skipped name's links may leave TARGET and come back, so they're followed wherever they go.
+  may read anything
   may edit args
+  only src/links may use system.any_path

@@ -20,18 +20,19 @@ pub type State =
   | to_confirm  // It has the new bytes or is gone, but a killed run may not have synced that.
   | changed(Kind)
   | confirmed
-  | skipped(would_fail: Bool)  // It isn't done, so its followers can't go.
-  | confirmed_early            // It's new or gone, and synced, but it follows a skipped file.
+  | skipped          // It isn't done, so its followers can't go.
+  | confirmed_early  // It's new or gone, and synced, but it follows a skipped file.
   | failed(reason: Text)
 
 // `after` has the positions of the entries that must be done first, which all come before this one.
 // `margin` is the extra room that's left for a file once the disk has refused it.
-pub data Entry { name: Text, after: List<Size>, state: State, margin: Size = 0 }
+// `is_in_reach` is whether the file could be examined when the run began.
+pub data Entry { name: Text, after: List<Size>, state: State, is_in_reach: Bool, margin: Size = 0 }
 
 pub fn Entry.is_done(self) -> Bool { @state is :changed(_) | :confirmed }
 
 // Whether it counts as done for the exit code.
-pub fn Entry.is_settled(self) -> Bool { @is_done() or @state is :skipped(_) | :confirmed_early }
+pub fn Entry.is_settled(self) -> Bool { @is_done() or @state is :skipped | :confirmed_early }
 
 // What's still to be done to this file, if anything can be.
 pub fn Entry.kind(self) -> Kind? {
@@ -39,7 +40,7 @@ pub fn Entry.kind(self) -> Kind? {
     :to_replace(_) => :replace
     :to_create(_, _) => :create
     :to_remove => :remove
-    :to_confirm | :changed(_) | :confirmed | :skipped(_) | :confirmed_early | :failed(_) => none
+    :to_confirm | :changed(_) | :confirmed | :skipped | :confirmed_early | :failed(_) => none
   }
 }
 
@@ -49,7 +50,7 @@ pub fn Entry.need(self) -> Size {
     :to_replace(version) => version.need + @margin
     :to_create(version, folder_room) => version.need + folder_room + @margin
     :to_remove => @margin  // That stays 0, since only a copy is ever refused.
-    :to_confirm | :changed(_) | :confirmed | :skipped(_) | :confirmed_early | :failed(_) => 0
+    :to_confirm | :changed(_) | :confirmed | :skipped | :confirmed_early | :failed(_) => 0
   }
 }
 
@@ -67,7 +68,7 @@ pub type Batch { pub readonly entries: List<Entry> }
   claim every method {
     every at, entry in @entries {
       (entry.kind() is none or (old @entries)[at].kind() is not none)
-        and (entry.state is not :skipped(_) or (old @entries)[at].state is :skipped(_))
+        and (entry.state is not :skipped or (old @entries)[at].state is :skipped)
     }
   }
 
@@ -83,7 +84,7 @@ pub spec fn are_in_order(entries: [Entry]) -> Bool {
 // Whether there's nothing to do to any file that the user skips, and no other is marked skipped.
 pub spec fn obeys_skips(entries: [Entry], scope: Scope) -> Bool {
   every entry in entries {
-    if scope.skips(entry.name) { entry.kind() is none } else { entry.state is not :skipped(_) }
+    if scope.skips(entry.name) { entry.kind() is none } else { entry.state is not :skipped }
   }
 }
 
@@ -112,10 +113,12 @@ pub fn survey(folders: Folders, items: [Item]) -> Batch {
 
   var entries = List<Entry>()
   for item in items {
+    found = examine(folders, item.name) catch e { State.failed(e.unquoted()) }
     entries.push(Entry {
       name: item.name,
       after: item.after,
-      state: first_state(folders, item.name),
+      state: first_state(folders, item.name, found),
+      is_in_reach: found is not :failed(_),
     })
   }
 
@@ -127,10 +130,9 @@ pub fn Batch.surveyed_again(self, folders: Folders) -> Batch {
   survey(folders, @entries.map(entry => Item { name: entry.name, after: entry.after }))
 }
 
-fn first_state(folders: Folders, name: Str) -> State {
-  state = examine(folders, name) catch e { State.failed(e.unquoted()) }
+fn first_state(folders: Folders, name: Str, state: State) -> State {
   if state is :to_confirm { return state }
-  if folders.scope.skips(name) { return :skipped(would_fail: state is :failed(_)) }
+  if folders.scope.skips(name) { return :skipped }
   if state is :failed(_) { return state }
   in_way = folders.skipped_in_way(name) catch e { return :failed(e.unquoted()) }
   if in_way is some(other) { :failed("that would change {other}, which is skipped") } else { state }
@@ -163,11 +165,11 @@ fn examine(folders: Folders, name: Str) -> State {
   if folders.examine(name) is some(version) { :to_replace(version) } else { :to_confirm }
 }
 
-pub fn Batch.skipped_count(self) -> Size { @entries.count(entry => entry.state is :skipped(_)) }
+pub fn Batch.skipped_count(self) -> Size { @entries.count(entry => entry.state is :skipped) }
 
-// This includes skipped files that could have been done, whose drafts would otherwise strand space.
-pub fn Batch.names_not_failed(self) -> List<Text> {
-  @entries.filter(entry => entry.state is not :failed(_) | :skipped(true)).map(entry => entry.name)
+// This includes files that are only left because of a skip, whose drafts would strand space.
+pub fn Batch.names_in_reach(self) -> List<Text> {
+  @entries.filter(entry => entry.is_in_reach).map(entry => entry.name)
 }
 
 // Whether this job asks for the room that the entry's copy needs, and gains just what its original
@@ -180,7 +182,7 @@ spec fn is_measured(job: Job, entry: Entry) -> Bool {
     :to_create(version, folder_room) =>
       job.need == version.need + folder_room + entry.margin and freed == 0
     :to_remove => job.need == entry.margin and (freed == 0 or was_measured(entry.name, freed))
-    :to_confirm | :changed(_) | :confirmed | :skipped(_) | :confirmed_early | :failed(_) => false
+    :to_confirm | :changed(_) | :confirmed | :skipped | :confirmed_early | :failed(_) => false
   }
 }
 
@@ -228,7 +230,7 @@ pub fn Batch.pending(edit self, folders: Folders) -> Pending {
       }
       :to_confirm => gates[position] = after
       :changed(_) | :confirmed => gates[position] = []
-      :skipped(_) | :confirmed_early | :failed(_) => {}
+      :skipped | :confirmed_early | :failed(_) => {}
     }
   }
 

@@ -133,7 +133,7 @@ fn folder_draft(path: Str) -> Text {
 fn Folders.abandoned_folder(self, name: Str) -> (Text, Size)? {
   if not @scope.may_create { return none }
   draft = folder_draft(try @missing_above(name).first())
-  if @scope.skips(draft) { return none }
+  if @spared_for(draft) is not none { return none }
   found = try file_details.metadata_in(@target, draft)
   if found.kind is :folder { (draft, blocks.allocated(found)) } else { none }
 }

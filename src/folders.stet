@@ -1,5 +1,5 @@
 // The folder of new versions and the folder of originals. A file is known by its path below both,
-// and no symbolic link below either is followed.
+// and no symbolic link below either is followed, except to see what a skipped name leads to.
 part creating, removing, skipping
 
 import file_changes
@@ -9,15 +9,16 @@ import io
 import system { FileId, FileKind, FsError }
 import unix { FileControl, FileInfo, Metadata, Process }
 import ./blocks { BlockSize, Layout }
+import ./links { Destination }
 import ./obsolete
 import ./output { Refusal }
 
 pub type Folders {
   source: io.Folder,
   target: io.Folder,
-  target_path: Path,
+  real_target: Text,   // the target's absolute path, with no link in it and a slash at its end
   gives_owners: Bool,  // whether what's created gets its source's owner and group
-  exposed: Exposed,
+  spared: Spared,
   pub readonly device: Int,
   pub readonly block: BlockSize,
   pub readonly scope: Scope,
@@ -55,18 +56,19 @@ const shortest_cut_name = 219
 
 pub fn Folders.new(
   source: Path,
-  take target_path: Path,
+  target_path: Path,
   take target: io.Folder,
   take scope: Scope,
 ) -> Folders {
   metadata = file_details.metadata_of(target)
-  exposed = find_exposed(target, scope.skipped)
+  real_target = io.real_path(target_path).trim_suffix("/") + "/"
+  spared = find_spared(target, real_target, scope.skipped)
   Folders {
     source: io.Folder.open_to_read(source),
     target,
-    target_path,
+    real_target,
     gives_owners: scope.may_create and Process.user() == 0,
-    exposed,
+    spared,
     device: metadata.device,
     block: metadata.block_size,
     scope,
@@ -76,7 +78,6 @@ pub fn Folders.new(
 // Returns the names of the batch's files, which are all those in the source folder or the list.
 pub fn Folders.names(self, source_path: Path) -> List<Text> {
   real_source = io.real_path(source_path).trim_suffix("/") + "/"
-  real_target = io.real_path(@target_path).trim_suffix("/") + "/"
   var names = List<Text>()
   for entry in @source.walk(enter: _ => true) {
     if entry.stat.kind is :folder { continue }
@@ -88,7 +89,7 @@ pub fn Folders.names(self, source_path: Path) -> List<Text> {
       fail Refusal { message: "{@source.name_of(entry.name)} is named like an unfinished copy" }
     }
 
-    if (real_target + entry.name).starts_with(real_source) {
+    if (@real_target + entry.name).starts_with(real_source) {
       fail Refusal { message: "{@target.name_of(entry.name)} is inside the folder of new versions" }
     }
 
@@ -97,7 +98,7 @@ pub fn Folders.names(self, source_path: Path) -> List<Text> {
 
   if @scope.listed is some(listed) {
     for name in listed {
-      if "{real_target}{name}/".starts_with(real_source) {
+      if "{@real_target}{name}/".starts_with(real_source) {
         fail obsolete.refusal(name, "it leads into the folder of new versions")
       }
     }
@@ -114,6 +115,7 @@ pub fn Folders.abandoned(self, names: [Text]) -> Abandoned {
   var found = Abandoned {}, drafts_by_folder = Map<Text, List<Text>>(), counted = Set<Text>()
   for name in names {
     (folder, base) = split_name(name)
+    if @spared_for(folder) is not none { continue }
     if not drafts_by_folder.has(folder) {
       drafts_by_folder[folder] = @drafts_in(folder)
       if @abandoned_folder(name) is some((draft, space)) and not counted.has(draft) {

@@ -181,6 +181,7 @@ fn survey(folders: Folders, source: Path, options: Options, reserve: Reserve?) -
   names = folders.names(source)
   check_skipped(options.skip, names)
   if reserve is some(spare) { folders.check_reserve(spare.metadata(), names) }
+  if options.reserve is some(file) { folders.check_unskipped(file.path()) }
   if options.remove is some(file) { folders.check_unlisted(file.path(), "the list itself") }
   if options.order is some(file) { folders.check_unlisted(file.path(), "the orderings") }
   required = if options.order is some(file) { io.read(file.path()) } else { [] }
@@ -201,7 +202,7 @@ fn preview(source: Path, target: Path, options: Options) -> Outcome {
 
   // A run begins by removing abandoned drafts, which gives back their space and their inodes. The
   // removals that are ready come next.
-  drafts = folders.abandoned(files.names_not_failed())
+  drafts = folders.abandoned(files.names_in_reach())
   has_inodes = not gauge.is_out_of_inodes()
     or not drafts.is_empty()
     or ready_removals(pending.jobs).any(id => {

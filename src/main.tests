@@ -2749,3 +2749,59 @@ test "whatever a skipped name leads to stays as it was, and no other file is hel
     }
   })
 }
+
+test "a skipped link spares the name that it leads to, but not that file's other hard links"
+    with scenarios {
+  with_tool(() => {
+    add_file("conf.d/real", 2, 1)
+    for name in ["app.conf", "twin"] { write_file("new/{name}", new_bytes(1)) }
+    link("disk/conf.d/real", "disk/twin")
+    symlink("conf.d/real", "disk/app.conf")
+    _ = add_draft("conf.d/real", 1)
+    expect run_command("apply new disk --skip app.conf --room 0").stdout.lines() == [
+      "replaced twin (needs 4.0 KiB, frees 0 B)",
+      "skipped: app.conf",
+      "failed: conf.d/real (that would change app.conf, which is skipped)",
+      "1 replaced, 0 already new, 1 skipped, 1 left",
+    ]
+    expect read_file_bytes("disk/conf.d/real") == old_bytes(2)
+  })
+}
+
+test "a hidden copy stays if a skipped link leads to it, or to its folder" with scenarios {
+  with_tool(() => {
+    add_file("etc/a", 1, 1)
+    draft = add_draft("etc/a", 2)
+    symlink(system.any_path(each(draft.trim_prefix("disk/"), "etc")), "disk/link")
+    write_file("gone", "link")
+    command = "apply new disk --remove gone --skip link"
+    expect run_command(command).stdout.contains("etc/a (that would change link, which is skipped)")
+    expect run_command("{command} --skip etc/a").exit_code == 0
+    expect read_file_bytes(draft) == new_bytes(2)
+  })
+}
+
+test "a skipped name can't lead to the reserve" with scenarios {
+  with_tool(() => {
+    add_file("a", 1, 1)
+    add_reserve(2)
+    symlink("../spare", "disk/ballast")
+    write_file("gone", "ballast")
+    expect refusal("{each("plan", "apply")} new disk --remove gone --skip ballast --reserve spare")
+      == "using the reserve would change ballast, which is skipped"
+  })
+}
+
+test "whichever call fails, what a skipped name leads to stays" with scenarios {
+  with_tool(() => {
+    add_obsolete([("dumps/core", 1)])
+    symlink("dumps", "disk/crash")
+    write_file("gone", "crash/core\ndumps/core\n")
+    calls = each(0..=80)
+    main_host().edit_disk(disk => disk.failing_calls = [calls])
+    _ = run_command("apply new disk --remove gone --skip crash/core")
+    was_hit = main_host().edit_disk(disk => replace(edit disk.failing_calls, []).is_empty())
+    if calls == 80 { expect not was_hit }  // So no call was left out.
+    expect read_file_bytes("disk/dumps/core") == old_bytes(1)
+  })
+}

@@ -126,7 +126,7 @@ pub fn leftovers(batch: Batch, positions: [Size], room: Int?) -> Int {
   claim result == range_list(0, batch.entries.size).count(at => match batch.entries[at].state {
     :failed(_) => true
     :to_replace(_) | :to_create(_, _) | :to_remove => not positions.has(at)
-    :to_confirm | :changed(_) | :confirmed | :skipped(_) | :confirmed_early => false
+    :to_confirm | :changed(_) | :confirmed | :skipped | :confirmed_early => false
   })
 
   claim say.calls.size == result + batch.skipped_count()
@@ -139,7 +139,7 @@ pub fn leftovers(batch: Batch, positions: [Size], room: Int?) -> Int {
     blocker = entry.after.filter_map(first => blockers[first]).first()
     problem: Text? = match entry.state {
       :to_confirm | :changed(_) | :confirmed | :confirmed_early => none
-      :skipped(_) => "skipped: {entry.name}"
+      :skipped => "skipped: {entry.name}"
       :failed(reason) => "failed: {entry.name} ({reason})"
       :to_replace(_) | :to_create(_, _) | :to_remove => if planned.has(position) {
         none
@@ -154,7 +154,7 @@ pub fn leftovers(batch: Batch, positions: [Size], room: Int?) -> Int {
 
     if problem is some(line) {
       say(line)
-      if entry.state is not :skipped(_) { count += 1 }
+      if entry.state is not :skipped { count += 1 }
     }
 
     blockers.push(if problem is none { blocker } else { entry.name })

@@ -59,11 +59,11 @@ pub fn run(
       and ended.entries.size == batch.entries.size
       and obeys_skips(ended.entries, folders.scope)
       and result.is_all_new == every entry in ended.entries {
-        entry.state is :changed(_) | :confirmed | :skipped(_) | :confirmed_early
+        entry.state is :changed(_) | :confirmed | :skipped | :confirmed_early
       }
   }
 
-  gauge.record(remove_drafts(folders, batch.names_not_failed()))
+  gauge.record(remove_drafts(folders, batch.names_in_reach()))
 
   // From here on reserve may be spent, so nothing can be allowed to skip the ending.
   progress = carry_out(folders, signals, gauge, batch, reserve)

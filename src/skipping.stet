@@ -1,34 +1,85 @@
-// Keeps a skipped file from being changed along with another file.
+// Keeps what a skipped name leads to from being changed under another name.
 part of folders
 
-// The skipped files that another name could reach. `by_inode` has those with one link, since two
-// names for such a file are one name to the disk. `drafts` has those named like a hidden copy.
-data Exposed { by_inode: Map<(Int, Int), Text>, drafts: List<Text> }
+// The skipped names, by where they lead. `by_inode` has the files with one link, since two names
+// for such a file are one name to the disk. `drafts` has the paths below the target that are named
+// like a hidden copy.
+data Spared {
+  by_path: Map<Text, Text> = Map(),
+  by_inode: Map<(Int, Int), Text> = Map(),
+  drafts: List<Text> = [],
+}
 
-fn find_exposed(target: io.Folder, skipped: Set<Text>) -> Exposed {
-  var by_inode = Map<(Int, Int), Text>()
+fn find_spared(target: io.Folder, top: Str, skipped: Set<Text>) -> Spared {
+  var spared = Spared {}
   for name in skipped {
-    // One that the disk can't even look up may still be skipped.
-    found = look_up(target, name) catch _ { continue }
-    if found is some(file) and file.links <= 1 { by_inode[(file.device, file.inode)] = name }
+    place = destination(target, top, name) else continue
+    _ = spared.by_path.get_or_insert(place.path, name)
+    if place.file is some(file) and file.links <= 1 {
+      _ = spared.by_inode.get_or_insert((file.device, file.inode), name)
+    }
+
+    below = place.path.strip_prefix(top)?.trim_suffix("/") else continue
+    if file_trees.is_unfinished(split_name(below).1) { spared.drafts.push(below) }
   }
 
-  drafts = skipped.keys().filter(name => file_trees.is_unfinished(split_name(name).1))
-  Exposed { by_inode, drafts }
+  spared
 }
 
-// Finds a skipped file that doing this one would change.
+fn destination(target: io.Folder, top: Str, name: Str) -> Destination? {
+  links.follow(target, top, name) catch e {
+    // A name that can't even be looked up may still be skipped. But if the disk won't say where a
+    // link goes, any file might be the one to spare.
+    if e.reason is not :denied | :invalid and has_link(target, name.trim_suffix("/")) {
+      fail Refusal { message: "can't tell where the skipped {name} leads ({e.unquoted()})" }
+    }
+
+    Destination { path: "{top}{name}/", file: none }
+  }
+}
+
+// Whether this name is known to be a symbolic link, or to go through one.
+fn has_link(target: io.Folder, name: Str) -> Bool {
+  found = file_details.metadata_in(target, name) catch e { return e.reason is :link }
+  found?.kind is some(:link)
+}
+
+// Finds a skipped name that leads to this absolute path, or to a folder that it's in.
+fn Spared.name_for(self, path: Str) -> Text? {
+  if @by_path.is_empty() { return none }
+  var place = ""
+  for part in path.trim_suffix("/").split('/') {
+    place.add("{part}/")
+    if @by_path.get(place) is some(name) { return name }
+  }
+
+  none
+}
+
+// Finds a skipped name that leads to this path below the target, or to a folder that it's in.
+fn Folders.spared_for(self, name: Str) -> Text? { @spared.name_for(@real_target + name) }
+
+// Finds a skipped name whose file or folder would be changed by doing this file.
 pub fn Folders.skipped_in_way(self, name: Str) -> Text? {
-  if not @scope.lists(name) and @skipped_draft(name) is some(draft) { return draft }
-  if @exposed.by_inode.is_empty() { return none }
+  if @spared_for(name) is some(skipped) { return skipped }
+  if not @scope.lists(name) and @skipped_draft(name) is some(skipped) { return skipped }
+  if @spared.by_inode.is_empty() { return none }
   file = try look_up(@target, name)
-  @exposed.by_inode.get((file.device, file.inode))
+  @spared.by_inode.get((file.device, file.inode))
 }
 
-// Finds a skipped hidden copy of this file, which starting a new draft would remove.
+// Finds a skipped name that leads to a hidden copy of this file, which a new draft would remove.
 fn Folders.skipped_draft(self, name: Str) -> Text? {
   (folder, base) = split_name(name)
-  @exposed.drafts.first_where(draft => {
+  @spared_for(try @spared.drafts.first_where(draft => {
     split_name(draft).0 == folder and is_draft_of(split_name(draft).1, base) and @has(draft)
-  })
+  }))
+}
+
+// Fails if a skipped name leads to the reserve, which a run may shrink or fill.
+pub fn Folders.check_unskipped(self, reserve: Path) {
+  if @spared.by_path.is_empty() { return }
+  if @spared.name_for(io.real_path(reserve)) is some(name) {
+    fail Refusal { message: "using the reserve would change {name}, which is skipped" }
+  }
 }

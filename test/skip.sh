@@ -38,3 +38,21 @@ PYTHON
 
 rmdir disk/dumps
 diff -r new disk
+
+# A skipped link is followed out of TARGET and back, and one that stays outside holds nothing up.
+rm -r new disk; mkdir new disk disk/dumps outside
+echo dump > disk/dumps/core; echo old > disk/old; ln disk/dumps/core disk/twin
+ln -s disk alias; ln -s ../alias/dumps outside/back; ln -s "$PWD/outside/back" disk/crash
+ln -s ../outside disk/away
+printf '%s\n' away crash/core dumps/core old twin > gone
+"$PROGRAM" apply new alias --remove gone --skip crash/core --skip away > out 2>&1 && exit 1
+sed -i 's/frees [1-9].*B/frees some/' out
+diff - out <<'OUTPUT'
+removed old (frees some)
+removed twin (frees 0 B)
+skipped: away
+skipped: crash/core
+failed: dumps/core (that would change crash/core, which is skipped)
+0 replaced, 0 created, 2 removed, 0 already done, 2 skipped, 1 left
+OUTPUT
+[ "$(cat disk/crash/core)" = dump ]
