@@ -2805,3 +2805,24 @@ test "whichever call fails, what a skipped name leads to stays" with scenarios {
     expect read_file_bytes("disk/dumps/core") == old_bytes(1)
   })
 }
+
+test "a creation fails at once if the disk refuses its owner, or its folder's" with scenarios {
+  with_tool(() => {
+    make_folders("disk")
+    name = each("key", "etc/key")
+    write_file("new/{name}", "x")
+    for path in [name, name.cut('/').0] { set_rights("new/{path}", 8, 9, 0o700) }
+    add_reserve(300)
+
+    // The last of these is a disk that says yes and does nothing.
+    answer: unix.FileControl.chown_in =
+      each(:failed(:full), :failed(:denied), :failed(:other), :done)
+    unix.FileControl.chown_in.answer_next(answer)
+    result = run_command("apply new disk --create --reserve spare")
+    expect result.exit_code == 1
+      and result.stdout.starts_with("reserve: whole at 1.2 MiB\nfailed: ")
+    expect names_on_disk() == [] and rights("disk/etc") is none
+    expect run_command("apply new disk --create").exit_code == 0
+    expect rights("disk/{name}") == (8, 9, 0o700)
+  })
+}

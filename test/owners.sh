@@ -61,4 +61,30 @@ for attributes in {"user.sig": b"x"}, {"system.posix_acl_access": acl(1)}:
     assert output.count("no room for key") == 6 and "failed: key" in output, output
     output = apply("fsetxattr:error=EDQUOT:when=1..5", "--reserve", "spare")
     assert "spending 1.0 MiB of the reserve\nreplaced key" in output, output
+
+# Whichever of these calls fails or does nothing, once or from then on, nothing is lost or gained.
+everything = {
+    "user.sig": b"x",
+    "trusted.tag": b"y",
+    "security.tag": b"z",
+    "security.capability": struct.pack("<5I", 0x02000001, 1 << 10, 0, 0, 0),
+    "system.posix_acl_access": acl(1),
+}
+faults = [f"{call}:error=EIO" for call in ["fchown", "fchmod", "flistxattr", "fgetxattr", "fsetxattr"]]
+faults += [f"{call}:error={error}" for call in ["fchown", "fsetxattr"] for error in ["ENOSPC", "EPERM"]]
+faults += ["fchown:retval=0"]
+for mode, attributes, default_acl in [
+    (0o6755, {}, acl(2)),
+    (0o444, everything, None),
+    (0o644, {b"user.caf\xe9": b"x"}, None),
+]:
+    set_up(mode, attributes, default_acl)
+    assert "replaced key" in apply()
+    for fault in faults:
+        for count in range(1, 100):
+            for later in "", "+":
+                set_up(mode, attributes, default_acl)
+                apply(f"{fault}:when={count}{later}")
+            if "INJECTED" not in open("trace").read():
+                break
 PYTHON
