@@ -9,7 +9,7 @@
 3. **Space that won't come back isn't counted on.** A file with another hard link counts as freeing nothing, whether it's replaced or removed, and a sparse one frees only its real blocks.
 4. **My reserve is spent only when necessary.** Until a copy is refused or a spend falls short, no more of it is spent than the plan needs. Nothing is spent where a removal could go first and make the room.
 5. **I'm never left short without being told.** Any reserve that was spent is rebuilt as far as the disk allows, and the rest is reported as owed, even if the run that spent it was killed.
-6. **The report is true.** Success means that every file is done or skipped, and the reserve is whole. Otherwise each file that's left is named, and running the command again carries on.
+6. **The report is true.** Success means that every file is done or skipped, and the reserve is whole. A file that's reported as done is one whole version, with all that it's meant to keep. Otherwise each file that's left is named, and running the command again carries on.
 7. **A kill strands no space.** The same command can use whatever the killed run freed or spent, for root too, unless `--room` says less.
 8. **What a skipped name leads to is just as it was,** however the run ends.
 
@@ -26,13 +26,15 @@
 - Only regular files that exist are replaced. One that's a link, unreadable or on another disk than TARGET fails, and holds back only the files that must follow it. So does one that's missing, without `--create`.
 - The batch is refused if SOURCE holds anything but regular files and folders, or a name like a hidden copy's (`.NAME.HASH.saving~`), or if an original is inside SOURCE.
 - A file that has its new bytes already counts as done, whoever wrote them. It's synced and not rewritten, and an ordering through it still holds.
-- A new version keeps the original's mode, ACL and extended attributes, but not its `chattr` flags. It keeps its owner and its `setcap` capabilities if root runs the program. It keeps its group too, unless the user can't give it that group: then the file fails if the group had rights of its own. Set-ID bits are kept only if the owner and group are. An original's other hard links keep the old contents.
+- A new version keeps the original's mode, ACL and extended attributes, but not its `chattr` flags, or `security.ima` and `security.evm`, which vouch for the old contents. It gets no ACL from its folder. It keeps its owner and its `setcap` capabilities if root runs the program. It keeps its group too, unless the user can't give it that group: then the file fails if the group had rights of its own. Set-ID bits are kept only if the owner and group are. An original's other hard links keep the old contents.
+- No room for an attribute or an ACL counts as a refused copy. Any other refusal of one fails the file at once, as does any refusal of the owner or group, even a quota's. A user other than root goes without an attribute that's denied, and is told on standard error, unless it's the capabilities. A denied ACL fails the file.
+- An attribute whose name isn't UTF-8 is kept, but any refusal of it fails the file, as does a refusal of that file's ACL.
 - A source file that changes between the start of the run and the end of its copying fails, and is picked up by the next run. Files that were found to be new already aren't compared again.
 - A killed run may leave one hidden copy. The next run that could do that file removes it, and counts its space only once it's gone. `plan` assumes that it will go, and can't tell apart the copies of files whose names share their first 219 bytes.
 
 ### Creating
 - A file is created if nothing has its name when the run starts. If something takes the name later, that's left alone and the file fails. So does a file whose path has a link or a file in place of a folder, or leads to another disk.
-- It gets its source's permission bits and sticky bit, whatever the umask, but no set-ID bits, ACL or attributes. It gets its source's owner and group if root runs the program, and fails if the disk won't allow that.
+- It gets its source's permission bits and sticky bit, whatever the umask, but no set-ID bits, ACL or attributes. It gets its source's owner and group if root runs the program, and fails at once if the disk won't allow that, even for lack of room.
 - A missing folder is made likewise, but its owner may always read, write and enter it. It's only made for a file that's about to be copied, so SOURCE's empty folders aren't. It stays if the copy then fails. A folder that exists is used as it is.
 - A folder is made as `.NAME.folder.saving~`, and only gets its name once it has its mode and owner. A killed run may leave that one, empty, and it's removed like a hidden copy.
 - A folder counts as one block. Until it's made, that block is part of the need of each file below it, so `plan` may overstate, and `apply` plans again once it's made.

@@ -19,6 +19,8 @@ Only `--skip` and `--create` may be given more than once. Repeating any other op
 
 Under a quota the disk may refuse a file that seems to fit. If it keeps refusing, `apply` takes it that nothing is free, spends the file's whole need plus up to 256 blocks, and tries once more. That may spend more of the reserve than was needed, and `plan` can't foresee it.
 
+A new version keeps its original's mode, ACL, attributes and group, and for root its owner. If the disk has no room for an attribute, that counts as a refused copy. If it refuses one of these for another reason, or refuses the owner or group at all, the file fails and stays old. Users other than root go without what they may not set.
+
 | Exit code | Meaning |
 |-|-|
 | 0 | Every file is done or skipped, and the reserve is whole |
@@ -90,7 +92,7 @@ The proofs assume that the disk does as it's told, and that nothing changes a fi
 - A copy gets its name only after the copying has finished, with no failed write. That it has the right bytes and the right name is only tested.
 - A file is replaced, created or removed only once every file that must come before it is done. Done means changed, or taken to be new or gone already, and then synced to the disk. Syncing new folders is only tested.
 - A name that you skip is never replaced, created or removed, gets no folder, and is left out of the plan. No other name counts as skipped. This goes by the name alone. Sparing what it leads to through a symbolic link is only tested, as is sparing a hidden copy, or a file that the disk knows by another spelling.
-- A replacement gets its original's set-ID bits only if it has the same owner and group. That it does get them then, and that a copy starts without them, are only tested. So is keeping attributes and capabilities.
+- A replacement gets its original's set-ID bits only if it has the same owner and group. That it does get them then, and that a copy starts without them, are only tested. So is keeping the owner, group, attributes and capabilities.
 - A created file or folder is given a mode with no set-ID bits before it gets its name, and a folder's mode lets its owner use it. That the owner and the rest of the mode match its source is only tested.
 
 *Room*
@@ -126,6 +128,7 @@ Both checks are proved to be made. If one failed, it would stop the run with a p
 - After a kill, a power cut or a disk error, each file is wholly old or new, a created one is absent or whole, the orderings hold, a debt is remembered, and the next run finishes, unless `--room` hides the space. So too with two runs at once, and after a kill for root on a full ext4 disk. Runs whose targets overlap leave each file whole, but may leave some from each batch.
 - After a panic in planning, spending or copying, the reserve is still rebuilt or reported as owed, and the files that are left are named. The test makes the planner panic.
 - It plans again when freed space doesn't appear or the disk refuses a copy. A log that takes a little of each spend doesn't stop it, and it gives up on a writer that takes everything. Space that a spend gives up late is waited for, each time.
+- A copy whose owner, group or attributes the disk refuses never takes the name. A script refuses each of those calls in turn on a real disk, and compares all that the file has before and after.
 - A name that another program takes during a run is left alone. A kill leaves no folder with the wrong mode or owner. With no free inodes, removals that are ready still go ahead.
 - Root's room on ext4 disks of many sizes is just what it can write. Under a quota, a reserve that could hold all of the batch's copies, with 256 blocks more if `--room` is given, gets every file replaced.
 - The scripts in test/ try sparse files, hard links, the reserve, releases, skips and real kills on a real disk. Full disks, a lack of inodes, quotas and the blocks that ext4 keeps are only simulated, or imitated with `--room` and injected errors. Users other than the one who runs the tests are only simulated.

@@ -4,9 +4,6 @@ part of folders
 // The rename itself fails if anything has the name. The draft is private until it's filled.
 const creation_options = file_changes.SaveOptions { overwrite: :nothing }
 
-// The bits of a source's mode that are passed on, which is all but the set-ID bits.
-const passed_on_bits = 0o1777
-
 // Measures a file that's to be created.
 pub fn Folders.examine_new(self, name: Str) -> NewVersion {
   source = @source.open(name)
@@ -76,12 +73,12 @@ fn Folders.fill_new(self, draft: FileId, source: io.File, layout: Layout, model:
     blocks.write_copy returned _ and FileControl.chmod_in returned :done
   }
 
+  if @is_root { rights.give_owner(draft, model) }
   blocks.write_copy(source, layout, draft)
-  if @gives_owners {
-    if FileControl.chown_in(draft, [], model.user, model.group) is :failed(reason) { fail reason }
+  if FileControl.chmod_in(draft, [], model.mode & rights.all_but_set_id) is :failed(reason) {
+    fail reason
   }
 
-  if FileControl.chmod_in(draft, [], model.mode & passed_on_bits) is :failed(reason) { fail reason }
   match FileInfo.stat_of(draft) {
     :ok(written) => blocks.allocated(written)
     :failed(reason) => fail reason
@@ -100,16 +97,17 @@ fn Folders.make_folder(self, name: Str) -> Bool {
   }
 
   model = file_details.metadata_of(@source.subfolder(name))
-  mode = (model.mode & passed_on_bits) | 0o700
+  mode = (model.mode & rights.all_but_set_id) | 0o700
   @target.with_parent(name, (parent, base) => {
     draft = folder_draft(base)
     if parent.exists(draft) { fail parent.error(draft, :exists) }
     parent.make_folders(draft, mode: 0o700, durable: false)
     {
-      if @gives_owners {
+      if @is_root {
         // Root goes by the open folder, so that it can't be tricked into giving away a file.
         opened = parent.subfolder(draft)
-        file_details.set_metadata(opened, mode: mode, user: model.user, group: model.group)
+        rights.give_owner(opened.handle, model)
+        file_details.set_metadata(opened, mode: mode)
       } else {
         file_details.set_metadata(parent, draft, mode: mode)
       }
@@ -118,7 +116,7 @@ fn Folders.make_folder(self, name: Str) -> Bool {
       true
     } catch e {
       _ = parent.remove_folder_if_empty(draft)
-      if e.reason is :exists { false } else { fail e }
+      if e is io.Error { reason: :exists, .. } { false } else { fail e }
     }
   })
 }

@@ -12,12 +12,13 @@ import ./blocks { BlockSize, Layout }
 import ./links { Destination }
 import ./obsolete
 import ./output { Refusal }
+import ./rights { Rights }
 
 pub type Folders {
   source: io.Folder,
   target: io.Folder,
-  real_target: Text,   // the target's absolute path, with no link in it and a slash at its end
-  gives_owners: Bool,  // whether what's created gets its source's owner and group
+  real_target: Text,  // the target's absolute path, with no link in it and a slash at its end
+  is_root: Bool,
   spared: Spared,
   pub readonly device: Int,
   pub readonly block: BlockSize,
@@ -44,12 +45,12 @@ pub data Abandoned { of_files: List<Text> = [], folders: List<Text> = [], space:
 
 pub fn Abandoned.is_empty(self) -> Bool { @of_files.is_empty() and @folders.is_empty() }
 
-// A draft is the hidden copy that's written beside an original. It inherits the original's owner,
-// mode and attributes, even if that's read-only.
-const draft_options = file_changes.SaveOptions { overwrite: :read_only }
+// A draft is the hidden copy that's written beside an original. A bare one starts out private. The
+// other kind inherits what it can of the original's rights, even if that's read-only.
+const bare_draft = file_changes.SaveOptions { overwrite: :any_file }
+const inheriting_draft = file_changes.SaveOptions { overwrite: :read_only }
 
-// The attribute in which `setcap` keeps a program's privileges. A draft doesn't inherit it.
-const capabilities_attribute = "security.capability"
+const sticky_and_open_to_all = 0o1002
 
 // A draft's name has room for 222 bytes of its file's name, which is cut between two characters.
 const shortest_cut_name = 219
@@ -67,7 +68,7 @@ pub fn Folders.new(
     source: io.Folder.open_to_read(source),
     target,
     real_target,
-    gives_owners: scope.may_create and Process.user() == 0,
+    is_root: Process.user() == 0,
     spared,
     device: metadata.device,
     block: metadata.block_size,
@@ -163,7 +164,7 @@ fn Folders.drafts_in(self, folder: Str) -> List<Text> {
 // `file_changes.remove_temps` here, which would also remove an original with a name like
 // tmp-1-2-3-4.
 pub fn Folders.remove_abandoned(self, name: Str) {
-  file_changes.with_uncommitted_file_in(@target, name, draft_options, _ => {})
+  file_changes.with_uncommitted_file_in(@target, name, inheriting_draft, _ => {})
 }
 
 spec fn was_opened(file: io.File, folder: io.Folder, name: Str) -> Bool {
@@ -210,10 +211,11 @@ pub fn Folders.replace(self, name: Str, version: NewVersion) -> Swap {
   claim if succeeds { file_changes.PendingFile.commit returned _ }
 
   source = @source.open(name)
-  file_changes.with_uncommitted_file_in(@target, name, draft_options, draft => {
+  kept = Rights(@target.open(name))
+  file_changes.with_uncommitted_file_in(@target, name, @draft_options(name, kept), draft => {
     original = draft.replaces else fail @target.error(name, :missing)
-    capabilities = @capabilities(name, original)
-    used = fill(draft.file, source, version.layout, original, capabilities) catch FsError(reason) {
+    if not original.is_same_file(kept.original) { fail @target.error(name, :changed) }
+    used = fill(draft.file, source, version.layout, kept, @is_root) catch FsError(reason) {
       fail @target.error(name, reason)
     }
 
@@ -226,60 +228,23 @@ pub fn Folders.replace(self, name: Str, version: NewVersion) -> Swap {
   })
 }
 
-// Reads the capabilities of the very file whose owner and mode a draft has inherited.
-fn Folders.capabilities(self, name: Str, original: Metadata) -> List<u8>? {
-  file = @target.open(name)
-  found = match FileInfo.get_attribute(file.handle, capabilities_attribute) {
-    :ok(bytes) => bytes
-    :failed(:missing | :unsupported) => return none
-    :failed(reason) => fail file.error(reason)
-  }
-
-  if not file_details.metadata_of(file).is_same_file(original) { fail file.error(:changed) }
-  found
+// Only the library can copy some attributes. And it only refuses a file that may have been planted
+// in a folder such as /tmp if the draft is to inherit from it.
+fn Folders.draft_options(self, name: Str, kept: Rights) -> file_changes.SaveOptions {
+  mode = @target.with_parent(name, (folder, _) => file_details.metadata_of(folder).mode)
+  may_be_planted = (mode & sticky_and_open_to_all) == sticky_and_open_to_all
+    and (kept.original.user != Process.user() or kept.original.links > 1)
+  if may_be_planted or kept.has_opaque_names() { inheriting_draft } else { bare_draft }
 }
 
-fn fill(
-  draft: FileId,
-  source: io.File,
-  layout: Layout,
-  original: Metadata,
-  capabilities: List<u8>?,
-) -> Size {
-  // Set-ID bits never pass to another owner or group, whose rights they would hand out.
-  claim before FileControl.chmod_in(file, _, mode) {
-    last FileInfo.stat_of(draft) returned :ok(written)
-      and file == draft
-      and written.user == original.user
-      and written.group == original.group
-      and mode == original.mode
-  }
-
+fn fill(draft: FileId, source: io.File, layout: Layout, kept: Rights, is_root: Bool) -> Size {
   claim if succeeds {
     last FileInfo.stat_of(draft) returned :ok(written) and result == written.blocks * 512
   }
 
+  kept.give_before_writing(draft, is_root)
   blocks.write_copy(source, layout, draft)
-
-  // A write would clear these, so they come after the last. Only root may grant them.
-  if capabilities is some(bytes) {
-    outcome = FileControl.set_attribute(draft, capabilities_attribute, bytes)
-    if outcome is :failed(reason) and reason != :denied { fail reason }
-  }
-
-  written = match FileInfo.stat_of(draft) {
-    :ok(metadata) => metadata
-    :failed(reason) => fail reason
-  }
-
-  // A draft inherits all of the mode but the set-ID bits, or stays private if setting it failed.
-  // The whole mode is only right for the same owner.
-  has_same_owner = written.user == original.user and written.group == original.group
-  if written.mode != original.mode and has_same_owner {
-    if FileControl.chmod_in(draft, [], original.mode) is :failed(reason) { fail reason }
-  }
-
-  blocks.allocated(written)
+  blocks.allocated(kept.give_after_writing(draft, is_root))
 }
 
 spec fn was_synced(folder: io.Folder, name: Str) -> Bool {

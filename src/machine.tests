@@ -137,6 +137,20 @@ pub fn rights(path: Str) -> (Int, Int, Int)? {
   })
 }
 
+pub fn set_attribute(path: Path, name: Str, value: [u8]) {
+  main_host().run_function(() => {
+    file = io.open_to_write(path) catch e { panic("{e}") }
+    expect unix.FileControl.set_attribute(file.handle, name, value) is :done
+  })
+}
+
+pub fn attribute(path: Path, name: Str) -> List<u8>? {
+  main_host().run_function(() => {
+    file = io.open(path) catch e { panic("{e}") }
+    if FileInfo.get_attribute(file.handle, name) is :ok(value) { value } else { none }
+  })
+}
+
 pub fn make_folders(path: Path) {
   main_host().run_function(() => io.make_folders(path) catch e { panic("{e}") })
 }

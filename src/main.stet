@@ -17,6 +17,7 @@ import ./output
 import ./planner
 import ./report { Outcome }
 import ./reserve { Reserve }
+import ./rights { Rights }
 import ./saver
 import ./blocks
 
@@ -82,7 +83,8 @@ claim never uses Reserve.set_full_size except [fill_reserve]
 // Apart from what a draft inherits, a mode is only set in these places, which guard the set-ID
 // bits.
 claim never uses unix.FileControl.chmod_in except [
-  folders.fill,
+  Rights.give_before_writing,
+  Rights.give_after_writing,
   Folders.fill_new,
   Folders.make_folder,
   file_changes.with_uncommitted_file_in,
@@ -91,7 +93,7 @@ claim never uses unix.FileControl.chmod_in except [
 
 // An attribute is set in just one place.
 claim never uses unix.FileControl.set_attribute except [
-  folders.fill,
+  Rights.give_attribute,
   file_changes.with_uncommitted_file_in,
   file_changes.PendingFile.commit,
 ]

@@ -10,9 +10,9 @@ import server/scenarios {
 import ./jobs { Job }
 import ./model
 import ./machine {
-  Reported, add_draft, add_file, add_reserve, block, blocks_in, ext4, is_new, limit_room,
+  Reported, add_draft, add_file, add_reserve, attribute, block, blocks_in, ext4, is_new, limit_room,
   make_folders, names_on_disk, new_bytes, old_bytes, printed, quota, refusal, rights,
-  run_while_open, set_free, set_rights, symlink,
+  run_while_open, set_attribute, set_free, set_rights, symlink,
 }
 
 fn with_tool(scene: fn()) { scenarios.run(main, autostart: false, scene) }
@@ -204,7 +204,7 @@ fn replace_program(runner: Int, owner: Int, group: Int) -> (Int, Int, Int) {
   })
 
   chmod("disk/program", 0o6755)
-  main_host().edit_disk(disk => (disk.user, disk.group) = (runner, runner))
+  run_next_as(runner)
   expect run_command("apply new disk").exit_code == 0 and is_new("program")
   main_host().run_function(() => {
     program = file_details.metadata_of(io.open("disk/program")) catch e { panic("{e}") }
@@ -226,20 +226,85 @@ test "a file fails if its group has rights of its own and can't be kept" with sc
     add_file("a", 1, 1)
     main_host().run_function(() => file_details.chown("disk/a", 7, 9) catch e { panic("{e}") })
     chmod("disk/a", 0o640)
-    main_host().edit_disk(disk => (disk.user, disk.group) = (7, 7))
+    run_next_as(7)
     expect run_command("apply new disk").exit_code == 1 and not is_new("a")
   })
+}
+
+test "another user does without a group that's denied, but not one that the disk refuses"
+    with scenarios {
+  with_tool(() => {
+    add_file("a", 1, 1)
+    set_rights("disk/a", 7, 9, 0o644)
+    reason: system.FsError = each(:denied, :full, :other)
+    run_next_as(7)
+    unix.FileControl.chown_in.answer_next(:failed(reason))
+    expect not run_command("apply new disk").stdout.contains("no room for")
+    expect is_new("a") == (reason is :denied)
+  })
+}
+
+// Has the next original seem to have an attribute of a kind that the fake disk can't store.
+fn pretend_attribute(name: Str) {
+  unix.FileInfo.read_attributes.answer_next(:ok([copy name.bytes]))
+  unix.FileInfo.get_attribute.answer_next(:ok([1, 0, 0, 2]))
 }
 
 test "a user who may not grant capabilities still replaces the file, but other errors fail it"
     with scenarios {
   with_tool(() => {
     add_file("a", 1, 1)
-    reason: system.FsError = each(:denied, :other)
-    unix.FileInfo.get_attribute.answer_next(:ok([1, 0, 0, 2]))
+    pretend_attribute("security.capability")
+    (runner, reason): (Int, system.FsError) = (each(0, 7), each(:denied, :other))
+    run_next_as(runner)
     unix.FileControl.set_attribute.answer_next(:failed(reason))
     _ = run_command("apply new disk")
-    expect is_new("a") == (reason is :denied)
+    expect is_new("a") == (reason is :denied and runner != 0)
+  })
+}
+
+test "another user is told of an attribute that only root may set" with scenarios {
+  with_tool(() => {
+    add_file("a", 1, 1)
+    pretend_attribute("security.tag")
+    run_next_as(7)
+    unix.FileControl.set_attribute.answer_next(:failed(:denied))
+    result = run_command("apply new disk")
+    expect result.exit_code == 0 and is_new("a")
+    expect result.stderr.contains("disk/a: this user may not give a new version its attribute")
+  })
+}
+
+test "no room for an attribute is a refused copy, for any user and a read-only file too"
+    with scenarios {
+  with_tool(() => {
+    add_file("a", 2, 2)
+    set_attribute("disk/a", "user.sig", "signed")
+    runner = each(0, 7)
+    set_rights("disk/a", runner, runner, 0o444)
+    add_reserve(10)
+    set_free(2)
+    run_next_as(runner)
+    unix.FileControl.set_attribute.answer_next(:failed(:full))
+    expect run_command("apply new disk --reserve spare") == printed(0, [
+      "note: the disk had no room for a after all",
+      "spending 16.0 KiB of the reserve",
+      "replaced a (needs 8.0 KiB, frees 8.0 KiB)",
+      "reserve: whole at 44.0 KiB",
+      "1 replaced, 0 already new, 0 left",
+    ])
+    expect attribute("disk/a", "user.sig") == "signed".bytes
+    expect rights("disk/a") == (runner, runner, 0o444)
+  })
+}
+
+test "root doesn't replace a file that may have been planted in a folder such as /tmp"
+    with scenarios {
+  with_tool(() => {
+    for name in ["mine", "theirs"] { add_file(name, 1, 1) }
+    chmod("disk", 0o1777)
+    set_rights("disk/theirs", 8, 8, 0o644)
+    expect run_command("apply new disk").exit_code == 1 and is_new("mine") and not is_new("theirs")
   })
 }
 
@@ -1169,7 +1234,7 @@ test "only root has the blocks that ext4 keeps for it, and --room only lowers th
       (7, "", "0 B", 1),
       (7, "--room 1G", "0 B", 1),
     )
-    for _ in 0..2 { unix.Process.user.answer_next(user) }
+    for _ in 0..4 { unix.Process.user.answer_next(user) }
     expect run_command("plan new disk {options}").stdout.starts_with("free: {free}\n")
     result = run_command("apply new disk {options}")
     expect result.exit_code == exit_code and not result.stdout.contains("note:")

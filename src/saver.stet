@@ -7,7 +7,7 @@ import ./cushions
 import ./folders { Folders }
 import ./gauge { Gauge, patience }
 import ./jobs { Job, ready_removals }
-import ./output { say, size }
+import ./output { Failure, say, size }
 import ./planner { Plan }
 import ./report { Outcome }
 import ./reserve { Reserve }
@@ -288,7 +288,13 @@ fn Saver.replace(edit self, position: Size, job: Job) -> Attempt {
 
   name = copy @batch.entries[position].name
   margin = @batch.entries[position].margin
-  swap = @batch.replace(@folders, position) catch e { return @copy_failed(position, e) }
+  swap = @batch.replace(@folders, position) catch e {
+    return match e {
+      io.Error(problem) => @copy_failed(position, problem)
+      Failure(failure) => @give_up(position, failure.reason)
+    }
+  }
+
   @gauge.record(swap.freed - swap.used)
   say("replaced {name} ({report.costs(:replace, job.need - margin, swap.freed)})")
   :done
@@ -306,7 +312,10 @@ fn Saver.create(edit self, position: Size) -> Attempt {
   var made: Size = 0
   used = @batch.create(@folders, position, edit made) catch e {
     @gauge.record(-made * @folders.block)
-    return @copy_failed(position, e)
+    return match e {
+      io.Error(problem) => @copy_failed(position, problem)
+      Failure(failure) => @give_up(position, failure.reason)
+    }
   }
 
   @gauge.record(-made * @folders.block - used)
@@ -332,8 +341,7 @@ fn Saver.remove(edit self, position: Size) -> Attempt {
   var freed: Size? = none
   @batch.remove(@folders, position, edit freed) catch e {
     @gauge.record(freed else 0)
-    @batch.give_up(position, e.unquoted())
-    return :failed
+    return @give_up(position, e.unquoted())
   }
 
   if freed is some(space) {
@@ -350,7 +358,11 @@ fn Saver.copy_failed(edit self, position: Size, problem: io.Error) -> Attempt {
     return :refused
   }
 
-  @batch.give_up(position, problem.unquoted())
+  @give_up(position, problem.unquoted())
+}
+
+fn Saver.give_up(edit self, position: Size, reason: Str) -> Attempt {
+  @batch.give_up(position, reason)
   :failed
 }
 
