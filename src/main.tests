@@ -2891,3 +2891,62 @@ test "a creation fails at once if the disk refuses its owner, or its folder's" w
     expect rights("disk/{name}") == (8, 9, 0o700)
   })
 }
+
+// Ways to give new/a other bytes, while it keeps its size and its modification time.
+type Meddling = overwrite | swap | swap_folder
+
+fn meddle_with_source(how: Meddling, name: Str = "a") {
+  main_host()
+    .run_function(
+      () => {
+        path: Path = "new/{name}"
+        was = file_details.metadata_of(io.open(path))
+        if how is :swap_folder {
+          io.rename("new", "earlier", durable: false)
+          io.make_folders("new", durable: false)
+        }
+
+        bytes = List.filled(was.size, u8('B'))
+        if how is :overwrite {
+          io.open_to_write(path, durable: false).write_at(0, bytes)
+        } else {
+          io.save(path, bytes, durable: false)
+        }
+
+        file_details.set_times(path, was.modified, was.accessed)
+      } catch e {
+        panic("{e}")
+      }
+    )
+}
+
+test "whenever a source changes before its copy is whole, no outdated version goes in"
+    with scenarios {
+  set_time_limit(120s)
+  with_tool(() => {
+    make_folders("disk")
+    original: List<u8>? = each(some(old_bytes(2)), none)
+    if original is some(bytes) { write_file("disk/a", bytes) }
+    write_file("new/a", new_bytes(2))
+    scenarios.wait(1s)
+    (how, operation) = (each(Meddling.all), each(1..=120))
+    (result, was_copied) = sim.pause_at_file_operation(
+      operation,
+      1m,
+      () => run_command("apply new disk --create"),
+      _ => {
+        meddle_with_source(how)
+        names_on_disk().any(path => read_file_bytes(path) == new_bytes(2))
+      },
+    )
+
+    if operation == 120 { expect was_copied is none }  // So no operation was left out.
+    if result.exit_code == 0 {
+      expect is_new("a") or (was_copied == true and read_file_bytes("disk/a") == new_bytes(2))
+    } else {
+      expect result.stdout.starts_with("failed: a (new/a: it has changed since it was read)\n")
+      expect read_file_bytes("disk/a") == original
+      expect run_command("apply new disk --create").exit_code == 0 and is_new("a")
+    }
+  })
+}
