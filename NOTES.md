@@ -2,6 +2,7 @@
 
 ## Open questions
 - **Should a skipped name that leads to a folder spare all that's in it?** The ticket says to spare whatever the name leads to, and its example is a file. I took a folder to be changed by any change below it, since a failure can be put right and a removal can't. So with `crash` listed and linked to `dumps`, `--skip crash` fails every file below `dumps`, as does `--skip dumps` if that's listed.
+- **Should a file whose source is open for writing fail even if it has those bytes already?** The ticket makes no exception, and the bytes may be half an upload. So it fails, and holds back its followers. That includes a source that's a hard link to its own original, while a service writes to that.
 
 ## Rules that must always hold
 1. **I never lose a file.** An original is never truncated or removed to make room for its replacement. Apart from the program's own hidden copies, nothing is removed unless I listed it, and creating a file never overwrites one. Whatever stops a run, a replaced file is wholly old or wholly new, and a created one is absent or whole.
@@ -29,8 +30,10 @@
 - A new version keeps the original's mode, ACL and extended attributes, but not its `chattr` flags, or `security.ima` and `security.evm`, which vouch for the old contents. It gets no ACL from its folder. It keeps its owner and its `setcap` capabilities if root runs the program. It keeps its group too, unless the user can't give it that group: then the file fails if the group had rights of its own. Set-ID bits are kept only if the owner and group are. An original's other hard links keep the old contents.
 - No room for an attribute or an ACL counts as a refused copy. Any other refusal of one fails the file at once, as does any refusal of the owner or group, even a quota's. A user other than root goes without an attribute that's denied, and is told on standard error, unless it's the capabilities. A denied ACL fails the file.
 - An attribute whose name isn't UTF-8 is kept, but any refusal of it fails the file, as does a refusal of that file's ACL.
-- A source file that changes between the start of the run and the end of its copying fails, and is picked up by the next run. Files that were found to be new already aren't compared again.
-- A killed run may leave one hidden copy. The next run that could do that file removes it, and counts its space only once it's gone. `plan` assumes that it will go, and can't tell apart the copies of files whose names share their first 219 bytes.
+- A file fails if its source is written to or swapped between the start of the run and the end of its copying, or if SOURCE itself is swapped. The next run picks it up. Files that were found to be new already aren't compared again.
+- That goes by the source's change time, so another program's `chmod`, `chown` or `ln` of it fails the file too. A source that's a hard link to a file which the run may replace or remove goes by its size, modification time and contents instead.
+- A file also fails if Linux says that its source is open for writing when it's first examined, or just before or after its copying. A skipped file with such a source counts as skipped, and not as new already.
+- A killed run may leave one hidden copy. The next run that could do that file, but for a source that's changing, removes it, and counts its space only once it's gone. `plan` assumes that it will go, and can't tell apart the copies of files whose names share their first 219 bytes.
 
 ### Creating
 - A file is created if nothing has its name when the run starts. If something takes the name later, that's left alone and the file fails. So does a file whose path has a link or a file in place of a folder, or leads to another disk.
@@ -60,7 +63,7 @@
 - An unknown name or a circle refuses the batch.
 
 ### Room
-- A sparse source gets a hole for each block of zeros, and any other is stored in full. A sparse source is read in full, holes included, at about a minute for 100 GiB.
+- A sparse source gets a hole for each block of zeros, and any other is stored in full. A sparse source is read in full, holes included, at about a minute and a half for 100 GiB.
 - An original or a listed file that's open for writing counts as freeing nothing, where Linux will say so. One that's held by a reader or a snapshot is only noticed when its space fails to appear.
 - Missing space is given up to a second to appear, after a sync of the whole disk. Then the rest is planned with what's there.
 - If the disk refuses a copy that should fit, that file is planned again with a margin of 4, 16, 64 and then 256 blocks, which the reserve may pay for. If the measured room and the reserve together can't cover its next margin, it's reported as not fitting, with that margin given apart from its need. What it's short of covers both.

@@ -29,6 +29,17 @@ A new version keeps its original's mode, ACL, attributes and group, and for root
 | 3 | Every file is done or skipped, but reserve is owed |
 | 4 | Some files are left, and reserve is owed |
 
+## A source that changes
+
+A file fails and stays old if its source is written to or swapped between the start of the run and the end of its copying, whatever its size and modification time say. It also fails if Linux says that its source is open for writing, and `plan` shows that too. The run goes by each source's inode and change time, and reads it again after copying it, to compare a checksum.
+
+These can still go unnoticed:
+- **A source that's unfinished but closed,** as when an upload has died or is between two connections. It looks whole, and goes in. So does a change in the instant before the run first looks at SOURCE.
+- **A writer that Linux doesn't report.** It only tells root and the file's owner, and only on a local disk. A writer that stalls for the whole run is then missed.
+- **A write that doesn't move the change time, to a part that the copying hasn't read yet.** The later version then goes in, as far as it has been written. That takes a write through a mapping, as on tmpfs, by a program that's unreported or has gone by the next check. Or it takes a write within a tick of the disk's clock after the last one, or one from another machine that NFS doesn't show yet. Such a write is also missed if it's undone before the second reading.
+- **A rewrite with the same bytes and time,** if the source is a hard link to a file that the run replaces or removes.
+- **A change after the copying has ended,** or after the file was found to be new already. The next run picks it up.
+
 ## A drill
 
 Build it with `stet release -o out/noroom`, and put out/ on your PATH. Then, in an empty folder:
@@ -89,7 +100,7 @@ The proofs assume that the disk does as it's told, and that nothing changes a fi
 - Apart from those copies, it only removes a file that it has just seen to be a regular one. It never removes a folder that has anything in it. That the empty ones it removes are its own is only tested.
 - When it first looks at a file, it only chooses to create it with `--create`, only chooses to remove it if it's listed, and only takes it to be new already if its bytes match. That the run then goes by that choice is only tested.
 - Creating a file never overwrites one, because the rename that it uses refuses to. The exception is a disk with neither such a rename nor hard links, where a file that arrives at that instant could be lost.
-- A copy gets its name only after the copying has finished, with no failed write. That it has the right bytes and the right name is only tested.
+- A copy gets its name only after the copying has finished, with no failed write. That it has the right bytes and the right name is only tested, as is noticing that its source has changed.
 - A file is replaced, created or removed only once every file that must come before it is done. Done means changed, or taken to be new or gone already, and then synced to the disk. Syncing new folders is only tested.
 - A name that you skip is never replaced, created or removed, gets no folder, and is left out of the plan. No other name counts as skipped. This goes by the name alone. Sparing what it leads to through a symbolic link is only tested, as is sparing a hidden copy, or a file that the disk knows by another spelling.
 - A replacement gets its original's set-ID bits only if it has the same owner and group. That it does get them then, and that a copy starts without them, are only tested. So is keeping the owner, group, attributes and capabilities.
@@ -129,6 +140,7 @@ Both checks are proved to be made. If one failed, it would stop the run with a p
 - After a panic in planning, spending or copying, the reserve is still rebuilt or reported as owed, and the files that are left are named. The test makes the planner panic.
 - It plans again when freed space doesn't appear or the disk refuses a copy. A log that takes a little of each spend doesn't stop it, and it gives up on a writer that takes everything. Space that a spend gives up late is waited for, each time.
 - A copy whose owner, group or attributes the disk refuses never takes the name. A script refuses each of those calls in turn on a real disk, and compares all that the file has before and after.
+- A source that's overwritten or swapped at any step of a run never goes in outdated, unless its copy was whole by then. A script tries that on a real disk and on tmpfs, along with mappings and stalled uploads.
 - A name that another program takes during a run is left alone. A kill leaves no folder with the wrong mode or owner. With no free inodes, removals that are ready still go ahead.
 - Root's room on ext4 disks of many sizes is just what it can write. Under a quota, a reserve that could hold all of the batch's copies, with 256 blocks more if `--room` is given, gets every file replaced.
 - The scripts in test/ try sparse files, hard links, the reserve, releases, skips and real kills on a real disk. Full disks, a lack of inodes, quotas and the blocks that ext4 keeps are only simulated, or imitated with `--room` and injected errors. Users other than the one who runs the tests are only simulated.

@@ -2,10 +2,12 @@
 //
 // None of this is saved, since there may be no room for a journal. A run finds out what an earlier
 // one did by comparing each file with its new version, or looking for it if it's obsolete.
+import io
 import ./blocks { BlockSize }
 import ./folders { Folders, NewVersion, Scope, Swap }
 import ./jobs { Job }
 import ./orderings { Item }
+import ./output { Failure }
 
 const first_margin_blocks = 4
 const last_margin_blocks = 256
@@ -130,12 +132,26 @@ pub fn Batch.surveyed_again(self, folders: Folders) -> Batch {
   survey(folders, @entries.map(entry => Item { name: entry.name, after: entry.after }))
 }
 
-fn first_state(folders: Folders, name: Str, state: State) -> State {
+fn first_state(folders: Folders, name: Str, found: State) -> State {
+  state = with_steady_source(folders, name, found)
   if state is :to_confirm { return state }
   if folders.scope.skips(name) { return :skipped }
   if state is :failed(_) { return state }
   in_way = folders.skipped_in_way(name) catch e { return :failed(e.unquoted()) }
   if in_way is some(other) { :failed("that would change {other}, which is skipped") } else { state }
+}
+
+// What was found out from a source only counts if it's still the same, and nobody is writing it.
+fn with_steady_source(folders: Folders, name: Str, found: State) -> State {
+  if found is :failed(_) or folders.scope.lists(name) { return found }
+  _ = folders.sources.open(name) catch e {
+    return match e {
+      io.Error(problem) => :failed(problem.unquoted())
+      Failure(failure) => :failed(failure.reason)
+    }
+  }
+
+  found
 }
 
 fn examine(folders: Folders, name: Str) -> State {
@@ -167,7 +183,8 @@ fn examine(folders: Folders, name: Str) -> State {
 
 pub fn Batch.skipped_count(self) -> Size { @entries.count(entry => entry.state is :skipped) }
 
-// This includes files that are only left because of a skip, whose drafts would strand space.
+// This includes files that are only left because of a skip or their source, since their drafts
+// would strand space.
 pub fn Batch.names_in_reach(self) -> List<Text> {
   @entries.filter(entry => entry.is_in_reach).map(entry => entry.name)
 }

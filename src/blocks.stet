@@ -3,6 +3,7 @@ import file_details
 import io
 import system { Disk, FileId }
 import unix { Metadata }
+import xxh
 
 // The unit in which a disk hands out space.
 pub type BlockSize = Int where 0 < it <= 1 << 32
@@ -44,8 +45,8 @@ pub fn space_for_copy(source: io.File, layout: Layout) -> Size {
   total
 }
 
-// Writes a copy of `source` to the empty file `draft`.
-pub fn write_copy(source: io.File, layout: Layout, draft: FileId) {
+// Writes a copy of `source` to the empty file `draft`, and returns the checksum of what it wrote.
+pub fn write_copy(source: io.File, layout: Layout, draft: FileId) -> u64 {
   // Only the draft is changed, and no failure to size it or write to it is overlooked.
   claim before Disk.write_at(file, _, _) { file == draft }
   claim before Disk.resize(file, size) { file == draft and size == layout.size }
@@ -62,9 +63,25 @@ pub fn write_copy(source: io.File, layout: Layout, draft: FileId) {
     }
   }
 
+  var hash = xxh.Xxh64.new()
   each_stored_run(source, layout, (at, bytes) => {
+    add_run(edit hash, at, bytes)
     if Disk.write_at(draft, at, bytes) is :failed(reason) { fail reason }
   })
+
+  hash.digest()
+}
+
+// The checksum that a copy would have if it were written now.
+pub fn checksum(source: io.File, layout: Layout) -> u64 {
+  var hash = xxh.Xxh64.new()
+  each_stored_run(source, layout, (at, bytes) => add_run(edit hash, at, bytes))
+  hash.digest()
+}
+
+fn add_run(edit hash: xxh.Xxh64, at: Size, bytes: [u8]) {
+  hash.add(u64(at).le_bytes())
+  hash.add(bytes)
 }
 
 pub fn have_same_bytes(first: io.File, second: io.File) -> Bool {

@@ -31,7 +31,7 @@ test "a copy has the same bytes, and takes no more than was measured" (
 
   draft = io.open_to_write("draft")
   free_before = Fs.free_bytes
-  write_copy(source, layout, draft.handle.id())
+  expect write_copy(source, layout, draft.handle.id()) == checksum(source, layout)
   expect io.read("draft") == bytes
   expect free_before - Fs.free_bytes <= 3 * stored_blocks
 }
@@ -44,7 +44,7 @@ test "files that are longer than a chunk are copied and compared to the end" {
   expect space_for_copy(source, layout) == 8192
 
   draft = io.open_to_write("draft")
-  write_copy(source, layout, draft.handle.id())
+  expect write_copy(source, layout, draft.handle.id()) == checksum(source, layout)
   expect have_same_bytes(source, draft)
   draft.write_at(bytes.size - 1, [9])
   expect not have_same_bytes(source, draft)

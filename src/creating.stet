@@ -5,10 +5,7 @@ part of folders
 const creation_options = file_changes.SaveOptions { overwrite: :nothing }
 
 // Measures a file that's to be created.
-pub fn Folders.examine_new(self, name: Str) -> NewVersion {
-  source = @source.open(name)
-  @measure(source, source.stat())
-}
+pub fn Folders.examine_new(self, name: Str) -> NewVersion { @measure(@sources.folder.open(name)) }
 
 // The room for the folders that this file lacks, each of which counts as one block.
 pub fn Folders.room_for_folders(self, name: Str) -> Size { @folders_to_make(name).size * @block }
@@ -44,9 +41,8 @@ pub fn Folders.create(self, name: Str, version: NewVersion, edit made: Size) -> 
   claim before file_changes.PendingFile.commit(_) { Folders.fill_new returned _ }
   claim if succeeds { file_changes.PendingFile.commit returned _ }
 
-  source = @source.open(name)
-  if source.stat() != version.stat { fail source.error(:changed) }
-  model = file_details.metadata_of(source)
+  source = @sources.open(name)
+  model = file_details.metadata_of(source.file)
   missing = @folders_to_make(name)
 
   // A killed run may have made the lowest folder that exists, and not have synced its name.
@@ -61,20 +57,19 @@ pub fn Folders.create(self, name: Str, version: NewVersion, edit made: Size) -> 
       fail @target.error(name, reason)
     }
 
-    if source.stat() != version.stat { fail source.error(:changed) }
     draft.commit()
     used
   })
 }
 
-fn Folders.fill_new(self, draft: FileId, source: io.File, layout: Layout, model: Metadata) -> Size {
+fn Folders.fill_new(self, draft: FileId, source: Source, layout: Layout, model: Metadata) -> Size {
   claim before FileControl.chmod_in(file, _, mode) { file == draft and (mode & 0o6000) == 0 }
   claim if succeeds {
-    blocks.write_copy returned _ and FileControl.chmod_in returned :done
+    Sources.write_copy returned _ and FileControl.chmod_in returned :done
   }
 
   if @is_root { rights.give_owner(draft, model) }
-  blocks.write_copy(source, layout, draft)
+  @sources.write_copy(source, layout, draft)
   if FileControl.chmod_in(draft, [], model.mode & rights.all_but_set_id) is :failed(reason) {
     fail reason
   }
@@ -96,7 +91,7 @@ fn Folders.make_folder(self, name: Str) -> Bool {
     folder_draft returned from and file_details.set_metadata returned _
   }
 
-  model = file_details.metadata_of(@source.subfolder(name))
+  model = file_details.metadata_of(@sources.folder.subfolder(name))
   mode = (model.mode & rights.all_but_set_id) | 0o700
   @target.with_parent(name, (parent, base) => {
     draft = folder_draft(base)

@@ -13,9 +13,10 @@ import ./links { Destination }
 import ./obsolete
 import ./output { Refusal }
 import ./rights { Rights }
+import ./sources { Source, Sources }
 
 pub type Folders {
-  source: io.Folder,
+  pub readonly sources: Sources,
   target: io.Folder,
   real_target: Text,  // the target's absolute path, with no link in it and a slash at its end
   is_root: Bool,
@@ -33,8 +34,8 @@ pub fn Scope.only_replaces(self) -> Bool { not @may_create and @listed is none }
 pub fn Scope.lists(self, name: Str) -> Bool { @listed is some(names) and names.has(name) }
 pub fn Scope.skips(self, name: Str) -> Bool { @skipped.has(name) }
 
-// A source file as it was when it was measured. `need` is the space that its copy takes.
-pub data NewVersion { stat: io.Stat, layout: Layout, need: Size }
+// How a source file is to be copied. `need` is the space that its copy takes.
+pub data NewVersion { layout: Layout, need: Size }
 
 // The space that a new version took, and the space that its original should give back.
 pub data Swap { used: Size, freed: Size }
@@ -56,7 +57,7 @@ const sticky_and_open_to_all = 0o1002
 const shortest_cut_name = 219
 
 pub fn Folders.new(
-  source: Path,
+  take sources: Sources,
   target_path: Path,
   take target: io.Folder,
   take scope: Scope,
@@ -64,8 +65,8 @@ pub fn Folders.new(
   metadata = file_details.metadata_of(target)
   real_target = io.real_path(target_path).trim_suffix("/") + "/"
   spared = find_spared(target, real_target, scope.skipped)
-  Folders {
-    source: io.Folder.open_to_read(source),
+  var folders = Folders {
+    sources,
     target,
     real_target,
     is_root: Process.user() == 0,
@@ -74,20 +75,48 @@ pub fn Folders.new(
     block: metadata.block_size,
     scope,
   }
+
+  if folders.sources.has_hard_links() {
+    leaving = folders.files_that_may_go()
+    folders.sources.allow_unlinking(leaving)
+  }
+
+  folders
+}
+
+// The originals, listed files and abandoned drafts, by device and inode.
+fn Folders.files_that_may_go(self) -> Map<(Int, Int), List<Text>> {
+  var names = @sources.entries.map(entry => entry.name)
+  for folder in Set.of(names.map(name => Text(split_name(name).0))) {
+    names.append(@drafts_in(folder) catch _ { continue })
+  }
+
+  if @scope.listed is some(listed) { names.append(listed.keys()) }
+  var files = Map<(Int, Int), List<Text>>()
+  for name in names {
+    // One that can't be looked up will fail, and so stay.
+    found = look_up(@target, name) catch _ { continue }
+    if found is some(file) {
+      files.get_or_insert((file.device, file.inode), []).push(name)
+    }
+  }
+
+  files
 }
 
 // Returns the names of the batch's files, which are all those in the source folder or the list.
-pub fn Folders.names(self, source_path: Path) -> List<Text> {
-  real_source = io.real_path(source_path).trim_suffix("/") + "/"
+pub fn Folders.names(self) -> List<Text> {
+  real_source = io.real_path(@sources.path).trim_suffix("/") + "/"
   var names = List<Text>()
-  for entry in @source.walk(enter: _ => true) {
-    if entry.stat.kind is :folder { continue }
+  for entry in @sources.entries {
     if entry.stat.kind is not :file {
-      fail @source.error(entry.name, why_not_a_file(entry.stat.kind))
+      fail @sources.folder.error(entry.name, why_not_a_file(entry.stat.kind))
     }
 
     if file_trees.is_unfinished(split_name(entry.name).1) {
-      fail Refusal { message: "{@source.name_of(entry.name)} is named like an unfinished copy" }
+      fail Refusal {
+        message: "{@sources.folder.name_of(entry.name)} is named like an unfinished copy",
+      }
     }
 
     if (@real_target + entry.name).starts_with(real_source) {
@@ -177,20 +206,19 @@ spec fn was_opened(file: io.File, folder: io.Folder, name: Str) -> Bool {
 pub fn Folders.examine(self, name: Str) -> NewVersion? {
   claim if succeeds and result is none {
     any blocks.have_same_bytes(first, second) returned true {
-      was_opened(first, @source, name) and was_opened(second, @target, name)
+      was_opened(first, @sources.folder, name) and was_opened(second, @target, name)
     }
   }
 
   _ = @original(name)
-  source = @source.open(name)
-  stat = source.stat()
+  source = @sources.folder.open(name)
   if blocks.have_same_bytes(source, @target.open(name)) { return none }
-  @measure(source, stat)
+  @measure(source)
 }
 
-fn Folders.measure(self, source: io.File, stat: io.Stat) -> NewVersion {
+fn Folders.measure(self, source: io.File) -> NewVersion {
   layout = blocks.layout_of(source, @block)
-  NewVersion { stat, layout, need: blocks.space_for_copy(source, layout) }
+  NewVersion { layout, need: blocks.space_for_copy(source, layout) }
 }
 
 // The space that replacing or removing this file should give back, as things stand now.
@@ -207,19 +235,17 @@ pub fn Folders.frees(self, name: Str) -> Size {
 // nothing else ever touches. If this fails, the copy is removed.
 pub fn Folders.replace(self, name: Str, version: NewVersion) -> Swap {
   proved require not @scope.skips(name)
-  claim before file_changes.PendingFile.commit(_) { blocks.write_copy returned _ }
+  claim before file_changes.PendingFile.commit(_) { Sources.write_copy returned _ }
   claim if succeeds { file_changes.PendingFile.commit returned _ }
 
-  source = @source.open(name)
+  source = @sources.open(name)
   kept = Rights(@target.open(name))
   file_changes.with_uncommitted_file_in(@target, name, @draft_options(name, kept), draft => {
     original = draft.replaces else fail @target.error(name, :missing)
     if not original.is_same_file(kept.original) { fail @target.error(name, :changed) }
-    used = fill(draft.file, source, version.layout, kept, @is_root) catch FsError(reason) {
+    used = @fill(draft.file, source, version.layout, kept) catch FsError(reason) {
       fail @target.error(name, reason)
     }
-
-    if source.stat() != version.stat { fail source.error(:changed) }
 
     // The original may have gained or lost a link since it was measured for the plan.
     freed = @frees(name)
@@ -237,14 +263,14 @@ fn Folders.draft_options(self, name: Str, kept: Rights) -> file_changes.SaveOpti
   if may_be_planted or kept.has_opaque_names() { inheriting_draft } else { bare_draft }
 }
 
-fn fill(draft: FileId, source: io.File, layout: Layout, kept: Rights, is_root: Bool) -> Size {
+fn Folders.fill(self, draft: FileId, source: Source, layout: Layout, kept: Rights) -> Size {
   claim if succeeds {
     last FileInfo.stat_of(draft) returned :ok(written) and result == written.blocks * 512
   }
 
-  kept.give_before_writing(draft, is_root)
-  blocks.write_copy(source, layout, draft)
-  blocks.allocated(kept.give_after_writing(draft, is_root))
+  kept.give_before_writing(draft, @is_root)
+  @sources.write_copy(source, layout, draft)
+  blocks.allocated(kept.give_after_writing(draft, @is_root))
 }
 
 spec fn was_synced(folder: io.Folder, name: Str) -> Bool {
@@ -273,13 +299,13 @@ pub fn Folders.hurry_freeing(self) { _ = FileControl.sync_filesystem(@target.han
 pub fn Folders.check_reserve(self, reserve: Metadata, names: [Text]) {
   claim if succeeds {
     reserve.device == @device and every name in names {
-      is_not_at(@target, name, reserve) and is_not_at(@source, name, reserve)
+      is_not_at(@target, name, reserve) and is_not_at(@sources.folder, name, reserve)
     }
   }
 
   if reserve.device != @device { fail Refusal { message: "the reserve is on another disk" } }
   for name in names {
-    if is_at(@target, name, reserve) or is_at(@source, name, reserve) {
+    if is_at(@target, name, reserve) or is_at(@sources.folder, name, reserve) {
       fail Refusal { message: "the reserve is {name}, which is part of the batch" }
     }
   }

@@ -19,6 +19,7 @@ import ./report { Outcome }
 import ./reserve { Reserve }
 import ./rights { Rights }
 import ./saver
+import ./sources { Sources }
 import ./blocks
 
 // Nothing renames or cuts a file by its name. Apart from locking and syncing, the program can only
@@ -171,7 +172,7 @@ fn check_skipped(given: [Text], names: [Text]) {
   }
 }
 
-fn survey(folders: Folders, source: Path, options: Options, reserve: Reserve?) -> Batch {
+fn survey(folders: Folders, options: Options, reserve: Reserve?) -> Batch {
   // A reserve is checked against every file of the batch.
   claim before orderings.arrange(names, _) {
     reserve is none
@@ -180,7 +181,7 @@ fn survey(folders: Folders, source: Path, options: Options, reserve: Reserve?) -
       }
   }
 
-  names = folders.names(source)
+  names = folders.names()
   check_skipped(options.skip, names)
   if reserve is some(spare) { folders.check_reserve(spare.metadata(), names) }
   if options.reserve is some(file) { folders.check_unskipped(file.path()) }
@@ -196,9 +197,9 @@ fn preview(source: Path, target: Path, options: Options) -> Outcome {
     last Batch.pending returned pending and planned == pending.jobs
   }
 
-  folders = Folders(source, target, io.Folder.open_to_read(target), scope_of(options))
+  folders = Folders(Sources(source), target, io.Folder.open_to_read(target), scope_of(options))
   reserve = options.reserve.map(file => Reserve(io.open(file.path())))
-  var files = survey(folders, source, options, reserve)
+  var files = survey(folders, options, reserve)
   pending = files.pending(folders)
   var gauge = Gauge(target, folders.block, options.room?.bytes)
 
@@ -224,7 +225,7 @@ fn preview(source: Path, target: Path, options: Options) -> Outcome {
 fn apply(source: Path, target: Path, options: Options) -> Outcome {
   // A run gets the batch that was surveyed, and the reserve that was checked against it.
   claim before saver.run(_, _, _, given, spare) {
-    any survey(_, _, _, checked) returned found {
+    any survey(_, _, checked) returned found {
       identical(found, given) and identical(checked, spare)
     }
   }
@@ -233,9 +234,9 @@ fn apply(source: Path, target: Path, options: Options) -> Outcome {
 
   // Two runs would each count on the same room. A lock on the folder takes no space.
   _lock = target_folder.lock(wait: 0s)
-  folders = Folders(source, target, target_folder, scope_of(options))
+  folders = Folders(Sources(source), target, target_folder, scope_of(options))
   reserve = options.reserve.map(file => open_reserve(file.path(), create: false))
-  files = survey(folders, source, options, reserve)
+  files = survey(folders, options, reserve)
   sockets.receive_signals([:int, :term, :hup], signals => {
     saver.run(folders, signals, Gauge(target, folders.block, options.room?.bytes), files, reserve)
   })

@@ -323,7 +323,7 @@ test "two runs whose targets overlap never leave a mixed file" with scenarios {
     add_file("etc/a", 1, 2)
     other = List.filled(3 * block, u8('x'))
     write_file("other/a", other)
-    operation = each(1..=80)
+    operation = each(1..=110)
     (_, second) = sim.pause_at_file_operation(
       operation,
       1m,
@@ -334,7 +334,7 @@ test "two runs whose targets overlap never leave a mixed file" with scenarios {
       },
     )
 
-    if operation == 80 { expect second is none }  // So no operation was left out.
+    if operation == 110 { expect second is none }  // So no operation was left out.
     expect is_new("etc/a") or read_file_bytes("disk/etc/a") == other
   })
 }
@@ -399,7 +399,7 @@ test "after a kill at any point, the next run syncs what was done before it goes
   set_time_limit(120s)
   with_tool(() => {
     set_up_chain()
-    operation = each(1..=200)
+    operation = each(1..=250)
     (_, killed) = sim.pause_at_file_operation(
       operation,
       1m,
@@ -407,7 +407,7 @@ test "after a kill at any point, the next run syncs what was done before it goes
       _ => scenarios.kill(),
     )
 
-    if operation == 200 { expect killed is none }  // So no operation was left out.
+    if operation == 250 { expect killed is none }  // So no operation was left out.
     expect run_command("plan new disk --order order").exit_code == 0
     expect run_command("apply new disk --order order").exit_code == 0
     expect names_on_disk() == ["disk/etc/first", "disk/second", "disk/var/third"]
@@ -1440,7 +1440,7 @@ test "on any ext4 disk, root uses just the room that it has, even after a kill" 
       == [if room == 0 { "0" } else { "{4 * room}.0" }]
 
     _ = sim.pause_at_file_operation(
-      1 + rng.below(250),
+      1 + rng.below(350),
       1m,
       () => run_command("apply {batch}"),
       _ => scenarios.kill(),
@@ -2895,11 +2895,11 @@ test "a creation fails at once if the disk refuses its owner, or its folder's" w
 // Ways to give new/a other bytes, while it keeps its size and its modification time.
 type Meddling = overwrite | swap | swap_folder
 
-fn meddle_with_source(how: Meddling, name: Str = "a") {
+fn meddle_with_source(how: Meddling) {
   main_host()
     .run_function(
       () => {
-        path: Path = "new/{name}"
+        path: Path = "new/a"
         was = file_details.metadata_of(io.open(path))
         if how is :swap_folder {
           io.rename("new", "earlier", durable: false)
@@ -2944,9 +2944,76 @@ test "whenever a source changes before its copy is whole, no outdated version go
     if result.exit_code == 0 {
       expect is_new("a") or (was_copied == true and read_file_bytes("disk/a") == new_bytes(2))
     } else {
-      expect result.stdout.starts_with("failed: a (new/a: it has changed since it was read)\n")
+      expect result.stdout.contains("failed: a (new/a: it has changed since it was read)\n")
       expect read_file_bytes("disk/a") == original
       expect run_command("apply new disk --create").exit_code == 0 and is_new("a")
     }
+  })
+}
+
+// Runs a command while another program has this file open for writing.
+fn run_while_writing(path: Path, command: Str) -> CommandResult {
+  var held: io.File? =
+    main_host().run_function(() => io.open_to_write(path) catch e { panic("{e}") })
+  result = run_command(command)
+  main_host().run_function(() => _ = held.take())
+  result
+}
+
+test "a source that's open for writing fails and holds back its followers, in a plan too"
+    with scenarios {
+  with_tool(() => {
+    add_file("b", 1, 1)
+    write_file("new/a", new_bytes(1))
+    original: List<u8>? = each(some(old_bytes(1)), some(new_bytes(1)), none)
+    if original is some(bytes) { write_file("disk/a", bytes) }
+    write_file("order", "a -> b")
+    for command in ["plan", "apply"] {
+      result = run_while_writing("new/a", "{command} new disk --create --order order")
+      expect result.exit_code == 1
+        and result.stdout.contains(
+          "failed: a (new/a: it's open for writing)\nheld back: b (must follow a)\n"
+        )
+    }
+
+    expect read_file_bytes("disk/a") == original and not is_new("b")
+    expect run_while_writing("new/a", "apply new disk --create --skip a").exit_code == 0
+  })
+}
+
+test "the space that a killed run took comes back while that file's source is being written"
+    with scenarios {
+  with_tool(() => {
+    for name in ["a", "b"] { add_file(name, 2, 2) }
+    _ = add_draft("a", 2)
+    expect run_while_writing("new/a", "apply new disk --room 0").exit_code == 1
+    expect is_new("b") and names_on_disk() == ["disk/a", "disk/b"]
+  })
+}
+
+test "the run's own changes to a source's other links don't fail it, but a write still does"
+    with scenarios {
+  with_tool(() => {
+    add_obsolete([("last", 1)])
+    write_file("gone", "last\nlisted")
+    write_file("new/a", old_bytes(2))
+    if each(false, true) { write_file("disk/a", "x") }
+    write_file("new/replaced", new_bytes(1))
+    for name in ["first", "second"] { add_file(name, 1, 1) }
+    draft = add_draft("first", 1)
+    scenarios.remove_file(draft)
+    for other in ["disk/listed", "disk/replaced", draft] { link("new/a", system.any_path(other)) }
+    write_file("order", "listed -> replaced -> first -> second -> a -> last")
+    scenarios.wait(1s)
+    is_written = each(false, true)
+    var is_due = is_written
+    result = run_beside("apply new disk --create --remove gone --order order", process => {
+      if not is_due or not process.stdout().contains("replaced first") { return }
+      meddle_with_source(:overwrite)
+      is_due = false
+    })
+
+    expect words_after("failed: ", result.stdout) == if is_written { ["a"] } else { [] }
+    expect result.exit_code == if is_written { 1 } else { 0 }
   })
 }

@@ -13,7 +13,7 @@ fn Folders.check_obsolete(self, listed: Set<Text>, kept: [Text]) {
 
   for name in listed {
     is_original = look_up(@target, name) is some(file) and originals.has((file.device, file.inode))
-    if is_original or look_up(@source, name.trim_suffix("/")) is not none {
+    if is_original or look_up(@sources.folder, name.trim_suffix("/")) is not none {
       fail obsolete.refusal(name, "it's in the folder of new versions too")
     }
   }

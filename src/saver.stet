@@ -278,7 +278,7 @@ fn Saver.replace(edit self, position: Size, job: Job) -> Attempt {
   // The run credits itself with what was measured for this file, and never with its margin.
   claim before Gauge.record(_, gain) {
     last Folders.frees(_, measured) returned freed
-      and last folders.fill returned used
+      and last Folders.fill returned used
       and measured == (old @batch.entries)[position].name
       and gain == freed - used
   }

@@ -1,0 +1,129 @@
+// The folder of new versions. It notes how each file is when the run starts, and only lets one be
+// copied that has stayed so.
+import file_details
+import io
+import system { FileId, FileTime }
+import unix { Metadata }
+import xxh
+import ./blocks { Layout }
+import ./output { Failure }
+
+// What tells one version of a file from another. A writer can put `modified` back, but not
+// `changed`, which also moves when the file gains or loses a link.
+data Stamp { device: Int, inode: Int, size: Int, modified: FileTime, changed: FileTime }
+
+fn stamp_of(file: Metadata) -> Stamp {
+  Stamp {
+    device: file.device,
+    inode: file.inode,
+    size: file.size,
+    modified: file.modified,
+    changed: file.changed,
+  }
+}
+
+// `entries` has all that was below the folder, apart from folders. `checksums` has the files that
+// the run itself may take a link from.
+pub type Sources {
+  pub readonly path: Path,
+  pub readonly folder: io.Folder,
+  pub readonly entries: List<io.Entry>,
+  first_seen: Map<Text, Metadata>,
+  checksums: Map<Text, u64> = Map(),
+}
+
+// An open source that was still as the run first saw it.
+pub type Source { pub readonly file: io.File, name: Text, stamp: Stamp }
+
+pub fn Sources.new(take path: Path) -> Sources {
+  folder = io.Folder.open_to_read(path)
+  entries = folder.walk(enter: _ => true).filter(entry => entry.stat.kind is not :folder)
+  var first_seen = Map<Text, Metadata>()
+  for entry in entries {
+    // One that can't be looked up now will fail by itself.
+    found = file_details.metadata_in(folder, entry.name) catch _ { continue }
+    if found is some(file) { first_seen[entry.name] = file }
+  }
+
+  Sources { path, folder, entries, first_seen }
+}
+
+pub fn Sources.has_hard_links(self) -> Bool { @first_seen.any((_, file) => file.links > 1) }
+
+// Prepares for the run to replace or remove these files of the target, which are given by device
+// and inode with their names. A source that's a link to one will have to be known by its contents.
+pub fn Sources.allow_unlinking(edit self, leaving: Map<(Int, Int), List<Text>>) {
+  var checksums = Map<Text, u64>()
+  for name, file in @first_seen {
+    // A file that's a link to its own source is new already, and stays.
+    names = leaving.get((file.device, file.inode)) else continue
+    if names.all(other => other == name) { continue }
+    checksums[name] = @first_checksum(name) catch _ { continue }
+  }
+
+  @checksums = checksums
+}
+
+fn Sources.first_checksum(self, name: Str) -> u64 {
+  source = @open(name)
+  sum = checksum(source.file)
+  @check(source)
+  sum
+}
+
+fn checksum(file: io.File) -> u64 {
+  var hash = xxh.Xxh64.new()
+  file.read_with(chunk => hash.add(chunk))
+  hash.digest()
+}
+
+// Fails if this file has changed since the run started, or is open for writing.
+pub fn Sources.open(self, name: Str) -> Source {
+  claim if succeeds {
+    last Sources.check(_, source) returned _ and identical(source, result)
+  }
+
+  file = @folder.open(name)
+  source = Source { stamp: stamp_of(file_details.metadata_of(file)), file, name }
+  if not @is_first_version(source) { fail source.file.error(:changed) }
+  @check(source)
+  source
+}
+
+fn Sources.is_first_version(self, source: Source) -> Bool {
+  first = stamp_of(@first_seen.get(source.name) else return false)
+  if source.stamp == first { return true }
+  sum = @checksums.get(source.name) else return false
+  Stamp { ..source.stamp, changed: first.changed } == first and checksum(source.file) == sum
+}
+
+// Fails unless the source's path still leads to what was opened, and nobody can be writing to it.
+fn Sources.check(self, source: Source) {
+  // Linux doesn't tell every user. This comes first, so that a writer who has just gone shows
+  // below.
+  if @folder.is_open_for_writing(source.name) == true {
+    fail Failure { reason: "{source.file.name}: it's open for writing" }
+  }
+
+  top = file_details.metadata(@path, follow: true)
+  is_same = top is some(found)
+    and found.is_same_file(file_details.metadata_of(@folder))
+    and file_details.metadata_in(@folder, source.name) is some(file)
+    and stamp_of(file) == source.stamp
+  if not is_same { fail source.file.error(:changed) }
+}
+
+// Writes a source to the empty file `draft`, and fails if it changed meanwhile.
+pub fn Sources.write_copy(self, source: Source, layout: Layout, draft: FileId) {
+  claim if succeeds {
+    last blocks.write_copy returned sum and after blocks.write_copy returned _ {
+      blocks.checksum returned sum and Sources.check(_, source) returned _
+    }
+  }
+
+  written = blocks.write_copy(source.file, layout, draft)
+
+  // A write through a mapping may move none of a file's times, as on tmpfs, so it's read again.
+  if blocks.checksum(source.file, layout) != written { fail source.file.error(:changed) }
+  @check(source)
+}
