@@ -100,10 +100,12 @@ The proofs assume that the disk does as it's told, and that nothing changes a fi
 - Apart from those copies, it only removes a file that it has just seen to be a regular one. It never removes a folder that has anything in it. That the empty ones it removes are its own is only tested.
 - When it first looks at a file, it only chooses to create it with `--create`, only chooses to remove it if it's listed, and only takes it to be new already if its bytes match. That the run then goes by that choice is only tested.
 - Creating a file never overwrites one, because the rename that it uses refuses to. The exception is a disk with neither such a rename nor hard links, where a file that arrives at that instant could be lost.
-- A copy gets its name only after the copying has finished, with no failed write. That it has the right bytes and the right name is only tested, as is noticing that its source has changed.
+- A copy gets its name only after the copying has finished, with no failed write. That it has the right bytes and the right name is only tested.
+- A copy gets its name only if its source, read again after the copying, had the same checksum. That the other checks notice a changed source, or a writer, is only tested.
+- When root runs the program, a copy gets its name only after it has been seen to have the owner and group that were chosen for it. That those are its original's, or for a created file its source's, is only tested.
 - A file is replaced, created or removed only once every file that must come before it is done. Done means changed, or taken to be new or gone already, and then synced to the disk. Syncing new folders is only tested.
 - A name that you skip is never replaced, created or removed, gets no folder, and is left out of the plan. No other name counts as skipped. This goes by the name alone. Sparing what it leads to through a symbolic link is only tested, as is sparing a hidden copy, or a file that the disk knows by another spelling.
-- A replacement gets its original's set-ID bits only if it has the same owner and group. That it does get them then, and that a copy starts without them, are only tested. So is keeping the owner, group, attributes and capabilities.
+- A replacement gets its original's set-ID bits only if it has the same owner and group. That it does get them then, and that a copy starts without them, are only tested. So is keeping attributes and capabilities, and the group for other users.
 - A created file or folder is given a mode with no set-ID bits before it gets its name, and a folder's mode lets its owner use it. That the owner and the rest of the mode match its source is only tested.
 
 *Room*

@@ -68,6 +68,8 @@ fn Folders.fill_new(self, draft: FileId, source: Source, layout: Layout, model: 
     Sources.write_copy returned _ and FileControl.chmod_in returned :done
   }
 
+  claim if succeeds and @is_root { rights.give_owner(draft, model) returned _ }
+
   if @is_root { rights.give_owner(draft, model) }
   @sources.write_copy(source, layout, draft)
   if FileControl.chmod_in(draft, [], model.mode & rights.all_but_set_id) is :failed(reason) {

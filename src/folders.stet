@@ -235,7 +235,7 @@ pub fn Folders.frees(self, name: Str) -> Size {
 // nothing else ever touches. If this fails, the copy is removed.
 pub fn Folders.replace(self, name: Str, version: NewVersion) -> Swap {
   proved require not @scope.skips(name)
-  claim before file_changes.PendingFile.commit(_) { Sources.write_copy returned _ }
+  claim before file_changes.PendingFile.commit(_) { Folders.fill returned _ }
   claim if succeeds { file_changes.PendingFile.commit returned _ }
 
   source = @sources.open(name)
@@ -266,6 +266,11 @@ fn Folders.draft_options(self, name: Str, kept: Rights) -> file_changes.SaveOpti
 fn Folders.fill(self, draft: FileId, source: Source, layout: Layout, kept: Rights) -> Size {
   claim if succeeds {
     last FileInfo.stat_of(draft) returned :ok(written) and result == written.blocks * 512
+  }
+
+  claim if succeeds {
+    Sources.write_copy returned _
+      and (not @is_root or rights.give_owner(draft, kept.original) returned _)
   }
 
   kept.give_before_writing(draft, @is_root)

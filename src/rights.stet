@@ -61,6 +61,7 @@ pub fn Rights.has_opaque_names(self) -> Bool { not @opaque_names.is_empty() }
 // `full`, like a lack of room for the contents.
 pub fn Rights.give_before_writing(self, draft: FileId, is_root: Bool) {
   claim before FileControl.chmod_in(file, _, mode) { file == draft and (mode & 0o6000) == 0 }
+  claim if succeeds and is_root { give_owner(draft, @original) returned _ }
 
   if is_root { give_owner(draft, @original) } else { @give_owner_if_allowed(draft) }
 
@@ -100,7 +101,12 @@ pub fn Rights.give_after_writing(self, draft: FileId, is_root: Bool) -> Metadata
   }
 
   written = metadata_of(draft)
-  mode = @original.mode & if has_owner_of(written, @original) { 0o7777 } else { all_but_set_id }
+  mode = if has_owner_of(written, @original) {
+    @original.mode
+  } else {
+    @original.mode & all_but_set_id
+  }
+
   if written.mode != mode {
     if FileControl.chmod_in(draft, [], mode) is :failed(reason) { fail reason }
   }
