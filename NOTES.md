@@ -63,7 +63,7 @@
 - An unknown name or a circle refuses the batch.
 
 ### Room
-- A sparse source gets a hole for each block of zeros, and any other is stored in full. A sparse source is read in full, holes included, at about a minute and a half for 100 GiB.
+- A sparse source gets a hole for each block of zeros, and any other is stored in full. A sparse source is read in full, holes included, at about a minute for 100 GiB.
 - An original or a listed file that's open for writing counts as freeing nothing, where Linux will say so. One that's held by a reader or a snapshot is only noticed when its space fails to appear.
 - Missing space is given up to a second to appear, after a sync of the whole disk. Then the rest is planned with what's there.
 - If the disk refuses a copy that should fit, that file is planned again with a margin of 4, 16, 64 and then 256 blocks, which the reserve may pay for. If the measured room and the reserve together can't cover its next margin, it's reported as not fitting, with that margin given apart from its need. What it's short of covers both.

@@ -102,7 +102,7 @@ The proofs assume that the disk does as it's told, and that nothing changes a fi
 - Creating a file never overwrites one, because the rename that it uses refuses to. The exception is a disk with neither such a rename nor hard links, where a file that arrives at that instant could be lost.
 - A copy gets its name only after the copying has finished, with no failed write. That it has the right bytes and the right name is only tested.
 - A copy gets its name only if its source, read again after the copying, had the same checksum. That the other checks notice a changed source, or a writer, is only tested.
-- When root runs the program, a copy gets its name only after it has been seen to have the owner and group that were chosen for it. That those are its original's, or for a created file its source's, is only tested.
+- When root runs the program, a copy gets its name only after it has been seen to have the owner and group that were chosen for it. Telling that it's root, and choosing its original's or for a created file its source's, are only tested.
 - A file is replaced, created or removed only once every file that must come before it is done. Done means changed, or taken to be new or gone already, and then synced to the disk. Syncing new folders is only tested.
 - A name that you skip is never replaced, created or removed, gets no folder, and is left out of the plan. No other name counts as skipped. This goes by the name alone. Sparing what it leads to through a symbolic link is only tested, as is sparing a hidden copy, or a file that the disk knows by another spelling.
 - A replacement gets its original's set-ID bits only if it has the same owner and group. That it does get them then, and that a copy starts without them, are only tested. So is keeping attributes and capabilities, and the group for other users.
@@ -145,6 +145,6 @@ Both checks are proved to be made. If one failed, it would stop the run with a p
 - A source that's overwritten or swapped at any step of a run never goes in outdated, unless its copy was whole by then. A script tries that on a real disk and on tmpfs, along with mappings and stalled uploads.
 - A name that another program takes during a run is left alone. A kill leaves no folder with the wrong mode or owner. With no free inodes, removals that are ready still go ahead.
 - Root's room on ext4 disks of many sizes is just what it can write. Under a quota, a reserve that could hold all of the batch's copies, with 256 blocks more if `--room` is given, gets every file replaced.
-- The scripts in test/ try sparse files, hard links, the reserve, releases, skips and real kills on a real disk. Full disks, a lack of inodes, quotas and the blocks that ext4 keeps are only simulated, or imitated with `--room` and injected errors. Users other than the one who runs the tests are only simulated.
+- The scripts in test/ try sparse files, hard links, the reserve, releases, skips, attributes, changing sources and real kills on a real disk. Full disks, a lack of inodes, quotas and the blocks that ext4 keeps are only simulated, or imitated with `--room` and injected errors. Users other than the one who runs the tests are only simulated.
 
 NOTES.md has the finer rules.
