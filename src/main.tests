@@ -503,6 +503,16 @@ test "a reserve is made as far as there's room, and the rest is owed until there
   })
 }
 
+test "a reserve is rebuilt on a disk that reports all the room that an Int can hold"
+    with scenarios {
+  with_tool(() => {
+    most = Int.max_value()
+    absurd = unix.DiskSpace { total: most, free: most, available: most, files: 9, files_free: 9 }
+    for _ in 0..2 { unix.FileInfo.disk_space.answer_next(:ok(absurd)) }
+    expect run_command("reserve spare 40K") == printed(0, ["reserve: whole at 40.0 KiB"])
+  })
+}
+
 test "only a file of zeros or one with a label can be a reserve" with scenarios {
   with_tool(() => {
     write_file("ballast", List.filled(3 * block, u8(0)))

@@ -135,7 +135,7 @@ fn Reserve.shrink_to(self, goal: Int) {
 // Takes back what's owed, as far as `room` and the disk allow.
 pub fn Reserve.rebuild(self, room: Int) {
   metadata = @metadata()
-  goal = min(@full, held_by(metadata) + room)
+  goal = held_by(metadata) + min(@full - held_by(metadata), room)
   var at = if blocks.is_sparse(metadata) { 0 } else { metadata.size }, longest_step = goal
   while at < @full {
     step = min(goal - @level().held, longest_step) / @block * @block
