@@ -1,5 +1,6 @@
 // These tests run the real main on a simulated machine.
 import file_details
+import io
 import random
 import sim
 import system { Disk }
@@ -9,24 +10,17 @@ import server/scenarios {
 }
 import ./jobs { Job }
 import ./model
-import ./machine {
-  Reported, add_draft, add_file, add_reserve, attribute, block, blocks_in, ext4, is_new, limit_room,
-  make_folders, names_on_disk, new_bytes, old_bytes, printed, quota, refusal, rights,
-  run_while_open, set_attribute, set_free, set_rights, symlink,
+import ./scenes/helpers/machine {
+  Reported, Spellings, add_draft, add_file, add_obsolete, add_reserve, attribute, block, blocks_in,
+  chmod, ext4, is_new, limit_room, link, make_folders, names_on_disk, new_bytes, old_bytes, printed,
+  quota, refusal, rights, run_next_as, run_while_open, set_attribute, set_free, set_rights, symlink,
+  use_up_inodes,
 }
 
 fn with_tool(scene: fn()) { scenarios.run(main, autostart: false, scene) }
 
 fn with_tool_on(disk: Reported, scene: fn()) {
   scenarios.run(() => with unix.FileInfo = disk { main() }, autostart: false, scene)
-}
-
-fn link(from: Path, at: Path) {
-  main_host().run_function(() => file_details.make_hard_link(from, at) catch e { panic("{e}") })
-}
-
-fn chmod(path: Path, mode: Int) {
-  main_host().run_function(() => file_details.chmod(path, mode) catch e { panic("{e}") })
 }
 
 test "a plan lets early files make room for later ones, and changes nothing" with scenarios {
@@ -1251,13 +1245,6 @@ test "only root has the blocks that ext4 keeps for it, and --room only lowers th
   })
 }
 
-// Has the disk report plenty of room and no free inodes, for the next few looks.
-fn use_up_inodes() {
-  room = 1 << 20
-  space = unix.DiskSpace { total: room, free: room, available: room, files: 99, files_free: 0 }
-  for _ in 0..3 { unix.FileInfo.disk_space.answer_next(:ok(space)) }
-}
-
 test "a plan says that a disk with no free inodes will stop the run" with scenarios {
   with_tool(() => {
     add_file("a", 2, 2)
@@ -1552,15 +1539,6 @@ test "a missing file is created, with room that an earlier one made" with scenar
   })
 }
 
-// Has this user run the next command, with a umask that would hide new files from everyone else.
-fn run_next_as(runner: Int) {
-  main_host().edit_disk(disk => {
-    (disk.user, disk.group, disk.default_umask) = (runner, runner, 0o077)
-  })
-
-  for _ in 0..2 { unix.Process.user.answer_next(runner) }
-}
-
 test "a created file has its source's mode without set-ID bits, and for root its owner too"
     with scenarios {
   with_tool(() => {
@@ -1770,13 +1748,6 @@ test "after a kill at any point, the next run ends with the right folders, safel
     for path in ["lib", "lib/auth", "lib/auth/a"] { expect rights("disk/{path}") == (8, 9, 0o750) }
     for path in [".lib", "lib/.auth"] { expect rights("disk/{path}.folder.saving~") is none }
   })
-}
-
-// Puts files in disk/ that have no new versions, and lists them in a file called gone.
-fn add_obsolete(files: [(Str, Int)]) {
-  make_folders("new")
-  for (name, blocks) in files { write_file("disk/{name}", old_bytes(blocks)) }
-  write_file("gone", files.map(file => "{file.0}\n").join(""))
 }
 
 test "a release replaces, creates and removes, and a second run has nothing to do" with scenarios {
@@ -2306,7 +2277,7 @@ test "another spelling of an original's name can't be listed, but another link c
   tool = "apply new disk --remove gone --order order"
   scenarios.run(
     () => if is_spelling {
-      with unix.FileInfo = machine.Spellings {} { main() }
+      with unix.FileInfo = Spellings {} { main() }
     } else {
       main()
     },
@@ -2536,7 +2507,7 @@ test "another spelling of a skipped file's name fails, but another link is done"
   (is_spelling, is_listed) = (each(false, true), each(false, true))
   scenarios.run(
     () => if is_spelling {
-      with unix.FileInfo = machine.Spellings {} { main() }
+      with unix.FileInfo = Spellings {} { main() }
     } else {
       main()
     },
