@@ -6,21 +6,18 @@ import sim
 import system { Disk }
 import unix
 import server/scenarios {
-  CommandResult, HostProcess, check_concurrent, main_host, read_file_bytes, run_command, write_file,
+  CommandResult, check_concurrent, main_host, read_file_bytes, run_command, write_file,
 }
 import ./jobs { Job }
 import ./model
 import ./scenes/helpers/machine {
-  Reported, Spellings, add_draft, add_file, add_obsolete, add_reserve, attribute, block, blocks_in,
-  chmod, ext4, is_new, limit_room, link, make_folders, names_on_disk, new_bytes, old_bytes, printed,
-  quota, refusal, rights, run_next_as, run_while_open, set_attribute, set_free, set_rights, symlink,
-  use_up_inodes,
+  Reported, add_draft, add_file, add_obsolete, add_reserve, attribute, block, blocks_in, chmod,
+  ext4, is_new, limit_room, link, make_folders, names_on_disk, new_bytes, old_bytes, quota, rights,
+  run_next_as, set_attribute, set_free, set_rights, symlink, use_up_inodes,
 }
-
-fn with_tool(scene: fn()) { scenarios.run(main, autostart: false, scene) }
-
-fn with_tool_on(disk: Reported, scene: fn()) {
-  scenarios.run(() => with unix.FileInfo = disk { main() }, autostart: false, scene)
+import ./scenes/helpers/running {
+  apply_with_late_space, printed, refusal, refused_at_every_margin, run_beside, run_while_open,
+  total_after, with_few_inodes, with_tool, with_tool_on, with_tool_on_links, words_after,
 }
 
 test "a plan lets early files make room for later ones, and changes nothing" with scenarios {
@@ -700,7 +697,7 @@ test "when freed space doesn't appear, the rest is planned again" with scenarios
     add_file("big", 9, 8)
     add_file("small", 1, 2)
     set_free(3)
-    expect run_while_open("disk/held", "apply new disk") == printed(1, [
+    expect run_while_open("disk/held", :reading, "apply new disk") == printed(1, [
       "replaced held (needs 4.0 KiB, frees 40.0 KiB)",
       "note: 40.0 KiB less is free than expected",
       "replaced small (needs 8.0 KiB, frees 4.0 KiB)",
@@ -717,7 +714,7 @@ test "the reserve makes up for space that doesn't appear" with scenarios {
     add_file("big", 6, 8)
     add_reserve(10)
     set_free(1)
-    expect run_while_open("disk/held", "apply new disk --reserve spare") == printed(3, [
+    expect run_while_open("disk/held", :reading, "apply new disk --reserve spare") == printed(3, [
       "replaced held (needs 4.0 KiB, frees 40.0 KiB)",
       "note: 40.0 KiB less is free than expected",
       "spending 32.0 KiB of the reserve",
@@ -725,26 +722,6 @@ test "the reserve makes up for space that doesn't appear" with scenarios {
       "reserve: 8.0 KiB of 44.0 KiB is owed",
       "2 replaced, 0 already new, 0 left",
     ])
-  })
-}
-
-// Runs a command while another program does `meddle` every millisecond.
-fn run_beside(command: Str, meddle: fn(HostProcess)) -> CommandResult {
-  process = scenarios.start_command(command)
-  while process.exit_code() is none {
-    meddle(process)
-    scenarios.wait(1ms)
-  }
-
-  CommandResult { exit_code: process.wait_for_exit(1s) else -1, stdout: process.stdout() }
-}
-
-// Applies the batch while another program keeps disk/slow open for the first 600 ms.
-fn apply_with_late_space(options: Str = "") -> CommandResult {
-  var held: io.File? = main_host().run_function(() => io.open("disk/slow") catch e { panic("{e}") })
-  release_at = Clock.monotonic() + 600ms
-  run_beside("apply new disk --reserve spare {options}", _ => {
-    if Clock.monotonic() > release_at { main_host().run_function(() => held = none) }
   })
 }
 
@@ -985,26 +962,22 @@ test "a disk that always refuses is given up on" with scenarios {
   })
 }
 
-// What a run prints as a file is refused with no margin, and then with each wider one.
-fn refused_at_every_margin(name: Str) -> List<Text> {
-  List.filled(5, "note: the disk had no room for {name} after all")
-}
-
 test "under a quota, the reserve makes up for space that a reader still holds" with scenarios {
   with_tool_on(quota, () => {
     add_file("a", 1024, 1)
     add_file("b", 768, 768)
     add_reserve(2047)
     set_free(1)
-    expect run_while_open("disk/a", "apply new disk --reserve spare --room 4K") == printed(
-      0,
-      ["replaced a (needs 4.0 KiB, frees 4.0 MiB)"] + refused_at_every_margin("b") + [
-        "spending 4.0 MiB of the reserve",
-        "replaced b (needs 3.0 MiB, frees 3.0 MiB)",
-        "reserve: whole at 8.0 MiB",
-        "2 replaced, 0 already new, 0 left",
-      ],
-    )
+    expect run_while_open("disk/a", :reading, "apply new disk --reserve spare --room 4K")
+      == printed(
+        0,
+        ["replaced a (needs 4.0 KiB, frees 4.0 MiB)"] + refused_at_every_margin("b") + [
+          "spending 4.0 MiB of the reserve",
+          "replaced b (needs 3.0 MiB, frees 3.0 MiB)",
+          "reserve: whole at 8.0 MiB",
+          "2 replaced, 0 already new, 0 left",
+        ],
+      )
     expect is_new("a") and is_new("b") and blocks_in("spare") == 2048
   })
 }
@@ -1069,7 +1042,7 @@ test "a refused file that can't be given the widest margin doesn't fit" with sce
     add_file("b", 100, 100)
     add_reserve(127)
     set_free(1)
-    result = run_while_open("disk/a", "apply new disk --reserve spare --room 4K")
+    result = run_while_open("disk/a", :reading, "apply new disk --reserve spare --room 4K")
     expect result.exit_code == 1
       and result.stdout.contains("reserve: whole at 512.0 KiB\nwon't fit")
     expect result.stdout.contains(
@@ -1357,15 +1330,6 @@ fn add_jobs(jobs: [Job]) {
   write_file("order", lines)
 }
 
-// The rest of each line that begins with `start`, up to the next space.
-fn words_after(start: Str, text: Str) -> List<Text> {
-  text.lines().filter_map(line => line.strip_prefix(start)?.cut(' ').0)
-}
-
-fn total_after(start: Str, text: Str) -> F64 {
-  words_after(start, text).sum(size => size.to_float() else panic("a size"))
-}
-
 test "a run replaces as many files as any order could, with the least reserve" (
   seed: u32,
   is_drill: Bool,
@@ -1469,7 +1433,8 @@ test "whatever a quota hides, a reserve that could hold the batch costs it no fi
     add_reserve(spendable)
     set_free(room)
     options = if is_room_given { "--room {room * block}" } else { "" }
-    result = run_while_open("disk/f0", "apply new disk --order order --reserve spare {options}")
+    result =
+      run_while_open("disk/f0", :reading, "apply new disk --order order --reserve spare {options}")
     for id in 0..jobs.size { expect is_new("f{id}") }
 
     // The reader keeps what f0 would have freed.
@@ -2026,9 +1991,6 @@ test "a removal's late space is waited for, to save the reserve or to pay it bac
   })
 }
 
-// Runs the tool on a disk that has an inode for each block that's free.
-fn with_few_inodes(scene: fn()) { with_tool_on(Reported { counts_inodes: true }, scene) }
-
 test "with no free inodes, a removal goes ahead and gives the others one" with scenarios {
   with_few_inodes(() => {
     add_file("a", 1, 1)
@@ -2275,25 +2237,17 @@ test "when creations use up the inodes, the run stops and spends nothing" with s
 test "another spelling of an original's name can't be listed, but another link can" with scenarios {
   is_spelling = each(false, true)
   tool = "apply new disk --remove gone --order order"
-  scenarios.run(
-    () => if is_spelling {
-      with unix.FileInfo = Spellings {} { main() }
+  with_tool_on_links(is_spelling, () => {
+    add_file("readme", 1, 1)
+    link("disk/readme", "disk/README")
+    write_file("gone", "README")
+    write_file("order", "readme -> README")
+    if is_spelling {
+      expect refusal(tool).starts_with("README can't be listed")
     } else {
-      main()
-    },
-    autostart: false,
-    () => {
-      add_file("readme", 1, 1)
-      link("disk/readme", "disk/README")
-      write_file("gone", "README")
-      write_file("order", "readme -> README")
-      if is_spelling {
-        expect refusal(tool).starts_with("README can't be listed")
-      } else {
-        expect run_command(tool).exit_code == 0 and names_on_disk() == ["disk/readme"]
-      }
-    },
-  )
+      expect run_command(tool).exit_code == 0 and names_on_disk() == ["disk/readme"]
+    }
+  })
 }
 
 test "a skipped file is left as it is, for that run only" with scenarios {
@@ -2505,33 +2459,25 @@ test "a hidden folder that's listed and skipped stays" with scenarios {
 
 test "another spelling of a skipped file's name fails, but another link is done" with scenarios {
   (is_spelling, is_listed) = (each(false, true), each(false, true))
-  scenarios.run(
-    () => if is_spelling {
-      with unix.FileInfo = Spellings {} { main() }
-    } else {
-      main()
-    },
-    autostart: false,
-    () => {
-      add_obsolete([("dump", 2)])
-      link("disk/dump", "disk/DUMP")
-      write_file("gone", if is_listed { "dump\nDUMP" } else { "" })
-      if not is_listed {
-        for name in ["dump", "DUMP"] { write_file("new/{name}", new_bytes(1)) }
-      }
+  with_tool_on_links(is_spelling, () => {
+    add_obsolete([("dump", 2)])
+    link("disk/dump", "disk/DUMP")
+    write_file("gone", if is_listed { "dump\nDUMP" } else { "" })
+    if not is_listed {
+      for name in ["dump", "DUMP"] { write_file("new/{name}", new_bytes(1)) }
+    }
 
-      result = run_command("apply new disk --remove gone --skip dump")
-      expect read_file_bytes("disk/dump") == old_bytes(2)
-      if is_spelling {
-        // The fake disk's helpers only know a file by its first name.
-        kept = main_host().run_function(() => io.read("disk/DUMP") catch e { panic("{e}") })
-        expect result.exit_code == 1 and kept == old_bytes(2)
-        expect result.stdout.contains("failed: DUMP (that would change dump, which is skipped)\n")
-      } else {
-        expect result.exit_code == 0 and result.stdout.contains("frees 0 B)\nskipped: dump\n")
-      }
-    },
-  )
+    result = run_command("apply new disk --remove gone --skip dump")
+    expect read_file_bytes("disk/dump") == old_bytes(2)
+    if is_spelling {
+      // The fake disk's helpers only know a file by its first name.
+      kept = main_host().run_function(() => io.read("disk/DUMP") catch e { panic("{e}") })
+      expect result.exit_code == 1 and kept == old_bytes(2)
+      expect result.stdout.contains("failed: DUMP (that would change dump, which is skipped)\n")
+    } else {
+      expect result.exit_code == 0 and result.stdout.contains("frees 0 B)\nskipped: dump\n")
+    }
+  })
 }
 
 test "a run does as many of the other files as any order could, and none that's skipped" (
@@ -2932,15 +2878,6 @@ test "whenever a source changes before its copy is whole, no outdated version go
   })
 }
 
-// Runs a command while another program has this file open for writing.
-fn run_while_writing(path: Path, command: Str) -> CommandResult {
-  var held: io.File? =
-    main_host().run_function(() => io.open_to_write(path) catch e { panic("{e}") })
-  result = run_command(command)
-  main_host().run_function(() => _ = held.take())
-  result
-}
-
 test "a source that's open for writing fails and holds back its followers, in a plan too"
     with scenarios {
   with_tool(() => {
@@ -2950,7 +2887,7 @@ test "a source that's open for writing fails and holds back its followers, in a 
     if original is some(bytes) { write_file("disk/a", bytes) }
     write_file("order", "a -> b")
     for command in ["plan", "apply"] {
-      result = run_while_writing("new/a", "{command} new disk --create --order order")
+      result = run_while_open("new/a", :writing, "{command} new disk --create --order order")
       expect result.exit_code == 1
         and result.stdout.contains(
           "failed: a (new/a: it's open for writing)\nheld back: b (must follow a)\n"
@@ -2958,7 +2895,7 @@ test "a source that's open for writing fails and holds back its followers, in a 
     }
 
     expect read_file_bytes("disk/a") == original and not is_new("b")
-    expect run_while_writing("new/a", "apply new disk --create --skip a").exit_code == 0
+    expect run_while_open("new/a", :writing, "apply new disk --create --skip a").exit_code == 0
   })
 }
 
@@ -2967,7 +2904,7 @@ test "the space that a killed run took comes back while that file's source is be
   with_tool(() => {
     for name in ["a", "b"] { add_file(name, 2, 2) }
     _ = add_draft("a", 2)
-    expect run_while_writing("new/a", "apply new disk --room 0").exit_code == 1
+    expect run_while_open("new/a", :writing, "apply new disk --room 0").exit_code == 1
     expect is_new("b") and names_on_disk() == ["disk/a", "disk/b"]
   })
 }

@@ -5,7 +5,7 @@ import file_details
 import io
 import system
 import unix { DiskSpace, FileInfo }
-import server/scenarios { CommandResult, main_host, read_file_bytes, run_command, write_file }
+import server/scenarios { main_host, read_file_bytes, run_command, write_file }
 
 pub const block = 4096
 
@@ -184,23 +184,4 @@ pub Spellings is FileInfo {
     :ok(real) = answer else return answer
     :ok(unix.Metadata { ..real, links: 1 })
   }
-}
-
-// Runs a command while another program has this file open, so that its blocks can't be freed.
-pub fn run_while_open(path: Path, command: Str) -> CommandResult {
-  var held: io.File? = main_host().run_function(() => io.open(path) catch e { panic("{e}") })
-  result = run_command(command)
-  main_host().run_function(() => _ = held.take())
-  result
-}
-
-pub fn printed(exit_code: Int, lines: [Text]) -> CommandResult {
-  CommandResult { exit_code, stdout: lines.join("\n") + "\n" }
-}
-
-// Runs a command that shouldn't start, and returns its message.
-pub fn refusal(command: Str) -> Text {
-  result = run_command(command)
-  expect result.exit_code == 2 and result.stdout == ""
-  result.stderr.trim_prefix("noroom: ").trim_end()
 }
