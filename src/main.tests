@@ -16,8 +16,9 @@ import ./scenes/helpers/machine {
   run_next_as, set_attribute, set_free, set_rights, symlink, use_up_inodes,
 }
 import ./scenes/helpers/running {
-  apply_with_late_space, printed, refusal, refused_at_every_margin, run_beside, run_while_open,
-  total_after, with_few_inodes, with_tool, with_tool_on, with_tool_on_links, words_after,
+  apply_with_late_space, kill_at_each_operation, pause_at_each_operation, printed, refusal,
+  refused_at_every_margin, run_beside, run_while_open, run_with_cue, total_after, with_few_inodes,
+  with_tool, with_tool_on, with_tool_on_links, words_after,
 }
 
 test "a plan lets early files make room for later ones, and changes nothing" with scenarios {
@@ -314,18 +315,15 @@ test "two runs whose targets overlap never leave a mixed file" with scenarios {
     add_file("etc/a", 1, 2)
     other = List.filled(3 * block, u8('x'))
     write_file("other/a", other)
-    operation = each(1..=110)
-    (_, second) = sim.pause_at_file_operation(
-      operation,
-      1m,
+    _ = pause_at_each_operation(
+      110,
       () => run_command("apply new disk"),
-      _ => {
+      () => {
         expect run_command("apply other disk/etc").exit_code == 0
         expect read_file_bytes("disk/etc/a") == other
       },
     )
 
-    if operation == 110 { expect second is none }  // So no operation was left out.
     expect is_new("etc/a") or read_file_bytes("disk/etc/a") == other
   })
 }
@@ -390,15 +388,7 @@ test "after a kill at any point, the next run syncs what was done before it goes
   set_time_limit(120s)
   with_tool(() => {
     set_up_chain()
-    operation = each(1..=250)
-    (_, killed) = sim.pause_at_file_operation(
-      operation,
-      1m,
-      () => run_command("apply new disk --order order"),
-      _ => scenarios.kill(),
-    )
-
-    if operation == 250 { expect killed is none }  // So no operation was left out.
+    kill_at_each_operation(250, "apply new disk --order order")
     expect run_command("plan new disk --order order").exit_code == 0
     expect run_command("apply new disk --order order").exit_code == 0
     expect names_on_disk() == ["disk/etc/first", "disk/second", "disk/var/third"]
@@ -934,11 +924,8 @@ test "a file that gets another hard link during the run frees nothing" with scen
     add_file("big", 8, 8)
     write_file("order", "a -> b -> linked")
     room = limit_room(1, is_drill: each(false, true))
-    var is_linked = false
-    result = run_beside("apply new disk --order order {room}", process => {
-      if is_linked or not process.stdout().contains("replaced") { return }
+    result = run_with_cue("apply new disk --order order {room}", "replaced", _ => {
       link("disk/linked", "backup")
-      is_linked = true
     })
 
     expect result == printed(1, [
@@ -1109,20 +1096,18 @@ test "nothing is spent on a refused file after a signal, or once the inodes are 
     add_file("a", 2, 2)
     add_reserve(4)
     set_free(0)
-    (is_signal, operation) = (each(false, true), each(1..=300))
+    is_signal = each(false, true)
     process = scenarios.start_command("apply new disk --reserve spare")
-    (_, was_at_widest) = sim.pause_at_file_operation(
-      operation,
-      1m,
+    (_, was_at_widest) = pause_at_each_operation(
+      300,
       () => process.wait_for_exit(1m),
-      _ => {
+      () => {
         if process.stdout().count("no room") != 4 { return false }
         if is_signal { process.signal(:term) } else { use_up_inodes() }
         true
       },
     )
 
-    if operation == 300 { expect was_at_widest is none }  // So no operation was left out.
     expect process.stdout().contains("spending") == (was_at_widest != true)
   })
 }
@@ -1133,15 +1118,7 @@ test "under a full quota, a run that's killed at any point is finished by the ne
     add_file("a", 2, 2)
     add_reserve(4)
     set_free(0)
-    operation = each(1..=300)
-    (_, killed) = sim.pause_at_file_operation(
-      operation,
-      1m,
-      () => run_command("apply new disk --reserve spare"),
-      _ => scenarios.kill(),
-    )
-
-    if operation == 300 { expect killed is none }  // So no operation was left out.
+    kill_at_each_operation(300, "apply new disk --reserve spare")
     expect run_command("apply new disk --reserve spare").exit_code == 0
     expect is_new("a") and names_on_disk() == ["disk/a"] and blocks_in("spare") == 5
   })
@@ -1256,11 +1233,8 @@ test "a signal stops the run between files, and the reserve is rebuilt" with sce
     add_reserve(4)
     set_up_chain()
     set_free(0)
-    var is_sent = false
-    result = run_beside("apply new disk --order order --reserve spare", process => {
-      if is_sent or not process.stdout().contains("replaced") { return }
+    result = run_with_cue("apply new disk --order order --reserve spare", "replaced", process => {
       process.signal(each(:int, :term, :hup))
-      is_sent = true
     })
 
     expect result.exit_code == 1 and is_new("etc/first") and blocks_in("spare") == 5
@@ -1273,13 +1247,10 @@ test "a signal stops the run between files, and the reserve is rebuilt" with sce
 // more room than its arithmetic can hold.
 fn run_with_panic(options: Str = "") -> CommandResult {
   sim.allow_panics(1)
-  var is_set = false
-  run_beside("apply new disk --order order --reserve spare {options}", process => {
-    if is_set or not process.stdout().contains("replaced") { return }
+  run_with_cue("apply new disk --order order --reserve spare {options}", "replaced", _ => {
     most = Int.max_value()
     absurd = unix.DiskSpace { total: most, free: most, available: most, files: 9, files_free: 9 }
     for _ in 0..4 { unix.FileInfo.disk_space.answer_next(:ok(absurd)) }
-    is_set = true
   })
 }
 
@@ -1458,11 +1429,8 @@ test "a run with no reserve says so too, if a better order may exist" with scena
 test "a new version that changes during the run waits for the next run" with scenarios {
   with_tool(() => {
     set_up_chain()
-    var is_changed = false
-    result = run_beside("apply new disk --order order", process => {
-      if is_changed or not process.stdout().contains("replaced") { return }
+    result = run_with_cue("apply new disk --order order", "replaced", _ => {
       write_file("new/var/third", List.filled(each(9, block, 2 * block), u8(1)))
-      is_changed = true
     })
 
     expect result.exit_code == 1 and read_file_bytes("disk/var/third") == old_bytes(3)
@@ -1548,13 +1516,11 @@ test "whenever another program takes a name, its file is left alone" with scenar
     add_file("first", 1, 1)
     write_file("new/second", new_bytes(1))
     write_file("order", "first -> second")
-    operation = each(1..=150)
     process = scenarios.start_command("apply new disk --create --order order")
-    (exit_code, is_taken) = sim.pause_at_file_operation(
-      operation,
-      1m,
+    (exit_code, is_taken) = pause_at_each_operation(
+      150,
       () => process.wait_for_exit(1m),
-      _ => {
+      () => {
         // Before this line, the run may still take the other program's file for an original.
         if not process.stdout().contains("replaced first") or is_new("second") { return false }
         write_file("disk/second", "theirs")
@@ -1562,7 +1528,6 @@ test "whenever another program takes a name, its file is left alone" with scenar
       },
     )
 
-    if operation == 150 { expect is_taken is none }  // So no operation was left out.
     expect names_on_disk() == ["disk/first", "disk/second"]
     if is_taken == true {
       expect exit_code == 1 and read_file_bytes("disk/second") == "theirs".bytes
@@ -1697,15 +1662,7 @@ test "after a kill at any point, the next run ends with the right folders, safel
     make_folders("disk")
     write_file("new/lib/auth/a", new_bytes(2))
     for path in ["lib", "lib/auth", "lib/auth/a"] { set_rights("new/{path}", 8, 9, 0o750) }
-    operation = each(1..=200)
-    (_, killed) = sim.pause_at_file_operation(
-      operation,
-      1m,
-      () => run_command("apply new disk --create"),
-      _ => scenarios.kill(),
-    )
-
-    if operation == 200 { expect killed is none }  // So no operation was left out.
+    kill_at_each_operation(200, "apply new disk --create")
     expect is_new("lib/auth/a") or rights("disk/lib/auth/a") is none
     expect run_command("apply new disk --create").exit_code == 0
     scenarios.power_loss()
@@ -2042,12 +1999,8 @@ test "with no free inodes, the run stops if the removals that are ready give non
 test "a signal stops a run between two removals" with scenarios {
   with_tool(() => {
     add_obsolete([("a", 1), ("b", 1), ("c", 1)])
-    var is_sent = false
-    result = run_beside("apply new disk --remove gone", process => {
-      if is_sent or not process.stdout().contains("removed") { return }
-      process.signal(:term)
-      is_sent = true
-    })
+    result =
+      run_with_cue("apply new disk --remove gone", "removed", process => { process.signal(:term) })
 
     expect result.exit_code == 1 and result.stdout.contains("stopped: by a signal\n")
     expect result.stdout.contains("not reached: c\n") and names_on_disk().has("disk/c")
@@ -2176,11 +2129,7 @@ test "after a kill at any point of a release, the next run syncs what was done" 
   set_time_limit(120s)
   with_tool(() => {
     set_up_release()
-    operation = each(1..=500)
-    (_, killed) =
-      sim.pause_at_file_operation(operation, 1m, () => run_command(release), _ => scenarios.kill())
-
-    if operation == 500 { expect killed is none }  // So no operation was left out.
+    kill_at_each_operation(500, release)
     _ = expect_release_is_sound()
     expect_release_finishes()
   })
@@ -2201,15 +2150,12 @@ test "two runs whose targets overlap share a new folder, and just one creates th
     write_file("new/etc/lib/a", new_bytes(1))
     write_file("new/etc/lib/b", new_bytes(1))
     write_file("other/lib/a", "theirs")
-    operation = each(1..=250)
-    (first, second) = sim.pause_at_file_operation(
-      operation,
-      1m,
+    (first, second) = pause_at_each_operation(
+      250,
       () => run_command("apply new disk --create"),
-      _ => run_command("apply other disk/etc --create"),
+      () => run_command("apply other disk/etc --create"),
     )
 
-    if operation == 250 { expect second is none }  // So no operation was left out.
     expect not (first.stdout.contains("created etc/lib/a")
       and second?.stdout.contains("created lib/a") == true)
     expect is_new("etc/lib/a") or read_file_bytes("disk/etc/lib/a") == "theirs".bytes
@@ -2856,18 +2802,16 @@ test "whenever a source changes before its copy is whole, no outdated version go
     if original is some(bytes) { write_file("disk/a", bytes) }
     write_file("new/a", new_bytes(2))
     scenarios.wait(1s)
-    (how, operation) = (each(Meddling.all), each(1..=120))
-    (result, was_copied) = sim.pause_at_file_operation(
-      operation,
-      1m,
+    how = each(Meddling.all)
+    (result, was_copied) = pause_at_each_operation(
+      120,
       () => run_command("apply new disk --create"),
-      _ => {
+      () => {
         meddle_with_source(how)
         names_on_disk().any(path => read_file_bytes(path) == new_bytes(2))
       },
     )
 
-    if operation == 120 { expect was_copied is none }  // So no operation was left out.
     if result.exit_code == 0 {
       expect is_new("a") or (was_copied == true and read_file_bytes("disk/a") == new_bytes(2))
     } else {
@@ -2924,11 +2868,9 @@ test "the run's own changes to a source's other links don't fail it, but a write
     write_file("order", "listed -> replaced -> first -> second -> a -> last")
     scenarios.wait(1s)
     is_written = each(false, true)
-    var is_due = is_written
-    result = run_beside("apply new disk --create --remove gone --order order", process => {
-      if not is_due or not process.stdout().contains("replaced first") { return }
-      meddle_with_source(:overwrite)
-      is_due = false
+    command = "apply new disk --create --remove gone --order order"
+    result = run_with_cue(command, "replaced first", _ => {
+      if is_written { meddle_with_source(:overwrite) }
     })
 
     expect words_after("failed: ", result.stdout) == if is_written { ["a"] } else { [] }

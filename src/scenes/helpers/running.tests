@@ -1,6 +1,7 @@
 // Runs the real main on the simulated machine, alone or beside another program, and reads what it
 // prints.
 import io
+import sim
 import unix { FileInfo }
 import server/scenarios { CommandResult, HostProcess, main_host, run_command }
 import /src/main
@@ -55,6 +56,33 @@ pub fn run_beside(command: Str, meddle: fn(HostProcess)) -> CommandResult {
   }
 
   CommandResult { exit_code: process.wait_for_exit(1s) else -1, stdout: process.stdout() }
+}
+
+// Runs a command, and has another program do `meddle` once, as soon as the run has printed `cue`.
+pub fn run_with_cue(command: Str, cue: Str, meddle: fn(HostProcess)) -> CommandResult {
+  var has_meddled = false
+  run_beside(command, process => {
+    if has_meddled or not process.stdout().contains(cue) { return }
+    meddle(process)
+    has_meddled = true
+  })
+}
+
+// Runs a command once for each of its file operations, which must be fewer than `limit`, and does
+// `meddle` just before that one. Returns both results, with none if the command had ended by then.
+pub fn pause_at_each_operation<A, B>(
+  limit: Int,
+  command: concurrent fn() -> A,
+  meddle: concurrent fn() -> B,
+) -> (A, B?) {
+  operation = each(1..=limit)
+  results = sim.pause_at_file_operation(operation, 1m, command, _ => meddle())
+  if operation == limit { expect results.1 is none }  // So no operation was left out.
+  results
+}
+
+pub fn kill_at_each_operation(limit: Int, command: Str) {
+  _ = pause_at_each_operation(limit, () => run_command(command), () => scenarios.kill())
 }
 
 pub type Access = reading | writing
