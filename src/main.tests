@@ -8,8 +8,11 @@ import unix
 import server/scenarios {
   CommandResult, check_concurrent, main_host, read_file_bytes, run_command, write_file,
 }
-import ./jobs { Job }
 import ./model
+import ./scenes/helpers/batches {
+  add_jobs, expect_chain_is_sound, expect_release_finishes, expect_release_is_sound, release,
+  run_with_panic, set_up_chain, set_up_release,
+}
 import ./scenes/helpers/machine {
   Reported, add_draft, add_file, add_obsolete, add_reserve, attribute, block, blocks_in, chmod,
   ext4, is_new, limit_room, link, make_folders, names_on_disk, new_bytes, old_bytes, quota, rights,
@@ -346,25 +349,6 @@ test "a run finishes and reports even if nobody reads its output" with scenarios
     expect process.wait_for_exit(1m) == 0 and is_new("a") and is_new("b")
     expect process.stderr().ends_with("2 replaced, 0 already new, 0 left\n")
   })
-}
-
-// The orderings go against the order that room alone would choose. Only one copy fits at a time, so
-// a second run can't finish unless it removes what the first left.
-fn set_up_chain() {
-  add_file("etc/first", 2, 2)
-  add_file("second", 2, 2)
-  add_file("var/third", 3, 1)
-  write_file("order", "etc/first -> second -> var/third")
-  set_free(2)
-}
-
-fn expect_chain_is_sound() {
-  for (name, blocks) in [("etc/first", 2), ("second", 2), ("var/third", 3)] {
-    expect is_new(name) or read_file_bytes("disk/{name}") == old_bytes(blocks)
-  }
-
-  expect is_new("etc/first") or not is_new("second")
-  expect is_new("second") or not is_new("var/third")
 }
 
 test "whatever fails, files are whole and in order, and the next run finishes" with scenarios {
@@ -1243,17 +1227,6 @@ test "a signal stops the run between files, and the reserve is rebuilt" with sce
   })
 }
 
-// Runs the chain with no room, and has the planner panic once reserve has been spent, by giving it
-// more room than its arithmetic can hold.
-fn run_with_panic(options: Str = "") -> CommandResult {
-  sim.allow_panics(1)
-  run_with_cue("apply new disk --order order --reserve spare {options}", "replaced", _ => {
-    most = Int.max_value()
-    absurd = unix.DiskSpace { total: most, free: most, available: most, files: 9, files_free: 9 }
-    for _ in 0..4 { unix.FileInfo.disk_space.answer_next(:ok(absurd)) }
-  })
-}
-
 test "after a panic, spent reserve is rebuilt, and each file that's left is named" with scenarios {
   with_tool(() => {
     add_reserve(4)
@@ -1282,23 +1255,6 @@ test "after a panic, spent reserve that can't be rebuilt is reported as owed" wi
     expect result.exit_code == 4 and blocks_in("spare") == 4
     expect result.stdout.contains("by a bug in noroom\nreserve: 4.0 KiB of 20.0 KiB is owed\n")
   })
-}
-
-// Puts a job's file on the machine, with a second link if it frees nothing. Sizes are in blocks.
-fn add_job(id: Int, job: Job) {
-  add_file("f{id}", if job.frees == 0 { 3 } else { job.frees }, job.need)
-  if job.frees == 0 { link("disk/f{id}", "./link{id}") }
-}
-
-// Puts the jobs' files on the machine, with their orderings in a file called order.
-fn add_jobs(jobs: [Job]) {
-  var lines = ""
-  for id, job in jobs {
-    add_job(id, job)
-    for first in job.after { lines.add("f{first} -> f{id}\n") }
-  }
-
-  write_file("order", lines)
 }
 
 test "a run replaces as many files as any order could, with the least reserve" (
@@ -1999,37 +1955,11 @@ test "with no free inodes, the run stops if the removals that are ready give non
 test "a signal stops a run between two removals" with scenarios {
   with_tool(() => {
     add_obsolete([("a", 1), ("b", 1), ("c", 1)])
-    result =
-      run_with_cue("apply new disk --remove gone", "removed", process => { process.signal(:term) })
-
+    command = "apply new disk --remove gone"
+    result = run_with_cue(command, "removed", process => process.signal(:term))
     expect result.exit_code == 1 and result.stdout.contains("stopped: by a signal\n")
     expect result.stdout.contains("not reached: c\n") and names_on_disk().has("disk/c")
   })
-}
-
-// Puts a job's files on the machine, and returns its line for the list of obsolete files.
-fn add_any_job(id: Int, job: Job) -> Text {
-  if job.is_removal {
-    write_file("disk/f{id}", old_bytes(if job.frees == 0 { 3 } else { job.frees }))
-    if job.frees == 0 { link("disk/f{id}", "./link{id}") }
-    return "f{id}\n"
-  }
-
-  if job.frees == 0 { write_file("new/f{id}", new_bytes(job.need)) } else { add_job(id, job) }
-  ""
-}
-
-// Puts the jobs' files on the machine, with a list called gone and orderings called order.
-fn add_any_jobs(jobs: [Job]) {
-  for folder in ["new", "disk"] { make_folders("./{folder}") }
-  var gone = "", lines = ""
-  for id, job in jobs {
-    gone.add(add_any_job(id, job))
-    for first in job.after { lines.add("f{first} -> f{id}\n") }
-  }
-
-  write_file("gone", gone)
-  write_file("order", lines)
 }
 
 test "a run does as many files of all three kinds as any order could, with the least reserve" (
@@ -2044,7 +1974,7 @@ test "a run does as many files of all three kinds as any order could, with the l
   while model.most_possible(jobs, room + least_reserve) < most { least_reserve += 1 }
 
   with_tool(() => {
-    add_any_jobs(jobs)
+    add_jobs(jobs, may_create: true)
     write_file("disk/unlisted", "mine")
     add_reserve(spendable)
     options = "--create --remove gone --order order --reserve spare {limit_room(room, is_drill)}"
@@ -2073,44 +2003,6 @@ fn ids_done(output: Str) -> List<Size> {
   steps = output.lines()
     .filter(line => ["replace", "create", "remove"].any(verb => line.starts_with(verb)))
   steps.map(line => Size(line.words().get(1)?.trim_prefix("f").to_int() else panic("an id")))
-}
-
-const release = "apply new disk --create --remove gone --order order --reserve spare"
-
-// Each step of this chain is in another folder, so that no sync does for two of them.
-fn set_up_release() {
-  add_obsolete([("tmp/dump", 1), ("old/v1", 3)])
-  write_file("new/lib/auth/v2", new_bytes(2))
-  add_file("bin/app", 2, 2)
-  write_file("disk/old/unlisted", "mine")
-  write_file("order", "tmp/dump -> lib/auth/v2 -> bin/app -> old/v1")
-  write_file("spare", List.filled(7 * block, u8(0)))
-  set_free(0)
-}
-
-// Returns how many steps of the chain are done.
-fn expect_release_is_sound() -> Int {
-  steps: List<(Text, List<u8>?, List<u8>?)> = [
-    ("tmp/dump", old_bytes(1), none),
-    ("lib/auth/v2", none, new_bytes(2)),
-    ("bin/app", old_bytes(2), new_bytes(2)),
-    ("old/v1", old_bytes(3), none),
-  ]
-  done = steps.count(((name, _, later)) => read_file_bytes("disk/{name}") == later)
-  for at, (name, earlier, later) in steps {
-    expect read_file_bytes("disk/{name}") == if at < done { later } else { earlier }
-  }
-
-  expect read_file_bytes("disk/old/unlisted") == "mine".bytes
-  done
-}
-
-fn expect_release_finishes() {
-  expect run_command(release).exit_code == 0
-  scenarios.power_loss()
-  expect expect_release_is_sound() == 4 and blocks_in("spare") == 7
-  expect names_on_disk() == ["disk/bin/app", "disk/lib/auth/v2", "disk/old/unlisted"]
-  for path in [".lib", "lib/.auth"] { expect rights("disk/{path}.folder.saving~") is none }
 }
 
 test "whatever fails, a release is whole and in order, and the next run finishes" with scenarios {
@@ -2440,7 +2332,7 @@ test "a run does as many of the other files as any order could, and none that's 
   while model.most_possible(jobs, room + least_reserve) < most { least_reserve += 1 }
 
   with_tool(() => {
-    add_any_jobs(all_jobs)
+    add_jobs(all_jobs, may_create: true)
     add_reserve(spendable)
     before = skipped.map(id => read_file_bytes("disk/f{id}"))
     skips = skipped.map(id => "--skip f{id}").join(" ")
