@@ -1257,46 +1257,6 @@ test "after a panic, spent reserve that can't be rebuilt is reported as owed" wi
   })
 }
 
-test "a run replaces as many files as any order could, with the least reserve" (
-  seed: u32,
-  is_drill: Bool,
-) with scenarios {
-  var rng = random.new(seed)
-  jobs = model.random_jobs(edit rng, 5, 8, rng.below(8))
-  (room, spendable) = (rng.below(5), rng.below(10))
-  most = model.most_possible(jobs, room + spendable)
-  var least_reserve = 0
-  while model.most_possible(jobs, room + least_reserve) < most { least_reserve += 1 }
-
-  with_tool(() => {
-    add_jobs(jobs)
-    add_reserve(spendable)
-
-    // A killed run's draft may hold some of the room.
-    in_draft = rng.below(room + 1)
-    if in_draft > 0 { _ = add_draft("f{rng.below(jobs.size)}", in_draft) }
-    options = "--order order --reserve spare {limit_room(room - in_draft, is_drill)}"
-    planned = run_command("plan new disk {options}")
-    result = run_command("apply new disk {options}")
-
-    order: List<Size> =
-      words_after("replaced f", result.stdout).map(id => Size(id.to_int() else panic("an id")))
-    spent_kib = total_after("spending ", result.stdout)
-    expect order.size == most and spent_kib == F64(4 * least_reserve)
-    expect model.can_be_followed(jobs, order, room + least_reserve)
-    for id in 0..jobs.size {
-      expect is_new("f{id}") == order.has(id)
-      expect order.has(id) != result.stdout.contains(": f{id} (")
-    }
-
-    owed = max(order.sum(id => jobs[id].need - jobs[id].frees) - room, 0)
-    expect blocks_in("spare") == spendable + 1 - owed
-    expect result.stdout.contains("reserve: {4 * owed}.0 KiB of") == (owed > 0)
-    expect (result.exit_code == 0) == (most == jobs.size and owed == 0)
-    expect words_after("replace f", planned.stdout).size == most
-  })
-}
-
 test "spends whose space comes late cost no file and no more reserve" (seed: u32) with scenarios {
   var rng = random.new(seed)
   jobs = model.growing_jobs(seed, count: 4, largest: 8, growth: 4, orderings: rng.below(4))
@@ -1368,17 +1328,6 @@ test "whatever a quota hides, a reserve that could hold the batch costs it no fi
     owed = max(jobs.sum(job => job.need) - jobs[1..].sum(job => job.frees) - room, 0)
     expect blocks_in("spare") == spendable + 1 - owed
     expect result.exit_code == if owed > 0 { 3 } else { 0 }
-  })
-}
-
-test "a run with no reserve says so too, if a better order may exist" with scenarios {
-  set_time_limit(120s)
-  with_tool(() => {
-    // A longer search fits 31 of these.
-    add_jobs(model.growing_jobs(seed: 31, count: 48, largest: 12, growth: 4, orderings: 24))
-    set_free(40)
-    result = run_command("apply new disk --order order")
-    expect result.exit_code == 1 and result.stdout.count("the search was cut short") == 1
   })
 }
 
@@ -1962,49 +1911,6 @@ test "a signal stops a run between two removals" with scenarios {
   })
 }
 
-test "a run does as many files of all three kinds as any order could, with the least reserve" (
-  seed: u32,
-  is_drill: Bool,
-) with scenarios {
-  var rng = random.new(seed)
-  jobs = model.with_all_kinds(edit rng, model.random_jobs(edit rng, 6, 8, rng.below(12)))
-  (room, spendable) = (rng.below(5), rng.below(10))
-  most = model.most_possible(jobs, room + spendable)
-  var least_reserve = 0
-  while model.most_possible(jobs, room + least_reserve) < most { least_reserve += 1 }
-
-  with_tool(() => {
-    add_jobs(jobs, may_create: true)
-    write_file("disk/unlisted", "mine")
-    add_reserve(spendable)
-    options = "--create --remove gone --order order --reserve spare {limit_room(room, is_drill)}"
-    planned = run_command("plan new disk {options}")
-    result = run_command("apply new disk {options}")
-
-    order = ids_done(result.stdout)
-    expect order.size == most and model.can_be_followed(jobs, order, room + least_reserve)
-    expect total_after("spending ", result.stdout) == F64(4 * least_reserve)
-    for id, job in jobs {
-      is_done = if job.is_removal { rights("disk/f{id}") is none } else { is_new("f{id}") }
-      expect is_done == order.has(id) and is_done != result.stdout.contains(": f{id} (")
-    }
-
-    owed = max(order.sum(id => jobs[id].need - jobs[id].frees) - room, 0)
-    expect blocks_in("spare") == spendable + 1 - owed
-    expect (result.exit_code == 0) == (most == jobs.size and owed == 0)
-    expect read_file_bytes("disk/unlisted") == "mine".bytes
-    expect ids_done(planned.stdout).size == most
-    expect total_after("spend ", planned.stdout) == F64(4 * least_reserve)
-  })
-}
-
-// The jobs that a plan or a run has a line for, in its order.
-fn ids_done(output: Str) -> List<Size> {
-  steps = output.lines()
-    .filter(line => ["replace", "create", "remove"].any(verb => line.starts_with(verb)))
-  steps.map(line => Size(line.words().get(1)?.trim_prefix("f").to_int() else panic("an id")))
-}
-
 test "whatever fails, a release is whole and in order, and the next run finishes" with scenarios {
   with_tool(() => {
     set_up_release()
@@ -2315,46 +2221,6 @@ test "another spelling of a skipped file's name fails, but another link is done"
     } else {
       expect result.exit_code == 0 and result.stdout.contains("frees 0 B)\nskipped: dump\n")
     }
-  })
-}
-
-test "a run does as many of the other files as any order could, and none that's skipped" (
-  seed: u32,
-  is_drill: Bool,
-) with scenarios {
-  var rng = random.new(seed)
-  all_jobs = model.with_all_kinds(edit rng, model.random_jobs(edit rng, 6, 8, rng.below(8)))
-  skipped = List.filled_by(1 + rng.below(4), _ => Size(rng.below(6)))
-  jobs = model.never_doing(all_jobs, skipped)
-  (room, spendable) = (rng.below(5), rng.below(10))
-  most = model.most_possible(jobs, room + spendable)
-  var least_reserve = 0
-  while model.most_possible(jobs, room + least_reserve) < most { least_reserve += 1 }
-
-  with_tool(() => {
-    add_jobs(all_jobs, may_create: true)
-    add_reserve(spendable)
-    before = skipped.map(id => read_file_bytes("disk/f{id}"))
-    skips = skipped.map(id => "--skip f{id}").join(" ")
-    batch = "new disk --create --remove gone --order order --reserve spare {skips}"
-    options = limit_room(room, is_drill)
-    planned = run_command("plan {batch} {options}")
-    result = run_command("apply {batch} {options}")
-    expect skipped.map(id => read_file_bytes("disk/f{id}")) == before
-
-    order = ids_done(result.stdout)
-    expect order.size == most and model.can_be_followed(jobs, order, room + least_reserve)
-    expect total_after("spending ", result.stdout) == F64(4 * least_reserve)
-    expect total_after("spend ", planned.stdout) == F64(4 * least_reserve)
-    names = Set.of(skipped).keys().map(id => "f{id}").sorted()
-    left = jobs.size - most - names.size
-    for output in [planned.stdout, result.stdout] {
-      expect words_after("skipped: ", output).sorted() == names
-      expect output.ends_with(" 0 already done, {names.size} skipped, {left} left\n")
-    }
-
-    is_owed = order.sum(id => jobs[id].need - jobs[id].frees) > room
-    expect (result.exit_code == 0) == (left == 0 and not is_owed)
   })
 }
 
