@@ -1,30 +1,9 @@
-// These tests run the real main on a simulated machine.
+// The command line and the output. Like the tests in scenes/, which has a file for each other
+// subject, these run the real main on a simulated machine.
 import file_details
-import server/scenarios { check_concurrent, main_host, read_file_bytes, run_command, write_file }
-import ./scenes/helpers/batches { release, set_up_release }
-import ./scenes/helpers/machine {
-  add_file, add_obsolete, add_reserve, block, is_new, make_folders, names_on_disk, new_bytes,
-  set_free,
-}
-import ./scenes/helpers/running { pause_at_each_operation, printed, refusal, with_tool }
-
-test "a source folder with a link in it is refused, so that no file is quietly skipped"
-    with scenarios {
-  with_tool(() => {
-    add_file("a", 1, 1)
-    write_file("disk/b", "old")
-    main_host().run_function(() => file_details.make_symlink("a", "new/b") catch e { panic("{e}") })
-    expect refusal("apply new disk") == "new/b: it's a symbolic link, which isn't followed"
-    expect not is_new("a")
-  })
-}
-
-test "a file's name can't forge a line of the report" with scenarios {
-  with_tool(() => {
-    add_file("a\nreserve: whole", 1, 1)
-    expect run_command("apply new disk").stdout.lines().size == 2
-  })
-}
+import server/scenarios { main_host, run_command, write_file }
+import ./scenes/helpers/machine { add_file, add_obsolete, is_new, names_on_disk, new_bytes }
+import ./scenes/helpers/running { printed, refusal, with_tool }
 
 test "a batch that makes no sense is refused" with scenarios {
   with_tool(() => {
@@ -38,91 +17,14 @@ test "a batch that makes no sense is refused" with scenarios {
   })
 }
 
-// The lock is on TARGET, so it doesn't keep these two apart.
-test "two runs whose targets overlap never leave a mixed file" with scenarios {
-  set_time_limit(120s)
-  with_tool(() => {
-    add_file("etc/a", 1, 2)
-    other = List.filled(3 * block, u8('x'))
-    write_file("other/a", other)
-    _ = pause_at_each_operation(
-      110,
-      () => run_command("apply new disk"),
-      () => {
-        expect run_command("apply other disk/etc").exit_code == 0
-        expect read_file_bytes("disk/etc/a") == other
-      },
-    )
-
-    expect is_new("etc/a") or read_file_bytes("disk/etc/a") == other
-  })
-}
-
-test "two runs at once act as if one ran after the other" with scenarios {
-  with_tool(() => {
-    add_file("a", 2, 1)
-    add_file("b", 2, 2)
-    set_free(1)
-    check_concurrent("apply new disk", "apply new disk", busy: ["it's busy"])
-  })
-}
-
-test "a run finishes and reports even if nobody reads its output" with scenarios {
-  with_tool(() => {
-    add_file("a", 2, 1)
-    add_file("b", 2, 2)
-    process = scenarios.start_command("apply new disk")
-    process.close_output()
-    expect process.wait_for_exit(1m) == 0 and is_new("a") and is_new("b")
-    expect process.stderr().ends_with("2 replaced, 0 already new, 0 left\n")
-  })
-}
-
-test "two batches that share a reserve take turns" with scenarios {
-  with_tool(() => {
-    for name in ["one/a", "two/a"] { add_file(name, 2, 2) }
-    add_reserve(2)
-    set_free(0)
-    check_concurrent(
-      "apply new/one disk/one --reserve spare",
-      "apply new/two disk/two --reserve spare",
-      busy: ["it's busy"],
-    )
-  })
-}
-
-test "two releases at once act as if one ran after the other" with scenarios {
-  with_tool(() => {
-    set_up_release()
-    check_concurrent(release, release, busy: ["it's busy"])
-  })
-}
-
-test "two runs whose targets overlap share a new folder, and just one creates the file"
+test "a source folder with a link in it is refused, so that no file is quietly skipped"
     with scenarios {
-  set_time_limit(120s)
   with_tool(() => {
-    make_folders("disk/etc")
-    write_file("new/etc/lib/a", new_bytes(1))
-    write_file("new/etc/lib/b", new_bytes(1))
-    write_file("other/lib/a", "theirs")
-    (first, second) = pause_at_each_operation(
-      250,
-      () => run_command("apply new disk --create"),
-      () => run_command("apply other disk/etc --create"),
-    )
-
-    expect not (first.stdout.contains("created etc/lib/a")
-      and second?.stdout.contains("created lib/a") == true)
-    expect is_new("etc/lib/a") or read_file_bytes("disk/etc/lib/a") == "theirs".bytes
-    expect is_new("etc/lib/b") and names_on_disk() == ["disk/etc/lib/a", "disk/etc/lib/b"]
-  })
-}
-
-test "two releases at once, one with a skip, act as if one ran after the other" with scenarios {
-  with_tool(() => {
-    set_up_release()
-    check_concurrent("{release} --skip bin/app", release, busy: ["it's busy"])
+    add_file("a", 1, 1)
+    write_file("disk/b", "old")
+    main_host().run_function(() => file_details.make_symlink("a", "new/b") catch e { panic("{e}") })
+    expect refusal("apply new disk") == "new/b: it's a symbolic link, which isn't followed"
+    expect not is_new("a")
   })
 }
 
@@ -187,5 +89,23 @@ test "a value that's spelled like an option isn't a repeat of it" with scenarios
       "skipped: --order",
       "2 replaced, 0 already new, 1 skipped, 0 left",
     ])
+  })
+}
+
+test "a file's name can't forge a line of the report" with scenarios {
+  with_tool(() => {
+    add_file("a\nreserve: whole", 1, 1)
+    expect run_command("apply new disk").stdout.lines().size == 2
+  })
+}
+
+test "a run finishes and reports even if nobody reads its output" with scenarios {
+  with_tool(() => {
+    add_file("a", 2, 1)
+    add_file("b", 2, 2)
+    process = scenarios.start_command("apply new disk")
+    process.close_output()
+    expect process.wait_for_exit(1m) == 0 and is_new("a") and is_new("b")
+    expect process.stderr().ends_with("2 replaced, 0 already new, 0 left\n")
   })
 }
