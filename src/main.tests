@@ -11,6 +11,8 @@ test "a batch that makes no sense is refused" with scenarios {
     add_file("b", 1, 1)
     write_file("order", "a -> b -> a")
     expect refusal("plan new disk --order order") == "the orderings go in a circle: b -> a -> b"
+    expect refusal("apply new disk --order order --room 4K").contains("circle")
+    expect not is_new("a") and not is_new("b")
     expect refusal("plan new nowhere") == "nowhere: no such file or folder"
     expect refusal("plan new new") == "new/a is inside the folder of new versions"
     expect run_command("--help").stdout.contains("usage")

@@ -112,6 +112,20 @@ test "a folder is part of each file's need until it's made" with scenarios {
   })
 }
 
+test "two files share a new folder in just the room that the three take" with scenarios {
+  with_tool(() => {
+    write_file("disk/keep", "mine\n")
+    for name in ["a", "b"] { write_file("new/lib/{name}", "{name}\n") }
+    write_file("order", "lib/a -> lib/b\n")
+    expect run_command("apply new disk --create --order order --room 12K") == printed(0, [
+      "created lib/a (needs 8.0 KiB)",
+      "created lib/b (needs 4.0 KiB)",
+      "0 replaced, 2 created, 0 removed, 0 already done, 0 left",
+    ])
+    expect is_new("lib/a") and is_new("lib/b") and read_file_bytes("disk/keep") == "mine\n".bytes
+  })
+}
+
 test "once a folder is made, the rest is planned with what its files then need" with scenarios {
   with_tool(() => {
     make_folders("disk")

@@ -120,6 +120,20 @@ test "an ordering holds from a skipped file across ones that are new or gone alr
   })
 }
 
+test "a file that's held back across one that's new already names the skipped one" with scenarios {
+  with_tool(() => {
+    for name in ["schema", "app"] { add_file(name, 1, 1) }
+    for path in ["disk/conf", "new/conf"] { write_file(path, "same\n") }
+    write_file("order", "schema -> conf -> app\n")
+    expect run_command("apply new disk --order order --skip schema --room 4K") == printed(1, [
+      "skipped: schema",
+      "held back: app (must follow schema)",
+      "0 replaced, 1 already new, 1 skipped, 1 left",
+    ])
+    expect not is_new("schema") and not is_new("app")
+  })
+}
+
 test "a run doesn't succeed until a skipped file's follower that's new already is synced"
     with scenarios {
   with_tool(() => {

@@ -69,6 +69,20 @@ test "only a regular file on this disk is removed, and no link is followed" with
   })
 }
 
+test "a listed folder fails, and only its listed file is removed" with scenarios {
+  with_tool(() => {
+    for path in ["disk/app", "new/app"] { write_file(path, "same\n") }
+    for name in ["a", "b"] { write_file("disk/logs/{name}", old_bytes(1)) }
+    write_file("gone", "logs\nlogs//a\n")
+    expect run_command("apply new disk --remove gone --room 0") == printed(1, [
+      "removed logs/a (frees 4.0 KiB)",
+      "failed: logs (disk/logs: it's a folder)",
+      "0 replaced, 0 created, 1 removed, 1 already done, 1 left",
+    ])
+    expect names_on_disk() == ["disk/app", "disk/logs/b"]
+  })
+}
+
 test "a file that can't be read is still removed, and a folder that can't be fails only its own"
     with scenarios {
   with_tool(() => {

@@ -2,7 +2,9 @@
 import io
 import unix
 import server/scenarios { main_host, read_file_bytes, run_command, write_file }
-import ./helpers/machine { add_file, add_reserve, block, blocks_in, is_new, link, set_free }
+import ./helpers/machine {
+  add_file, add_reserve, block, blocks_in, is_new, link, old_bytes, set_free,
+}
 import ./helpers/running { printed, refusal, with_tool }
 
 test "a reserve is made as far as there's room, and the rest is owed until there is"
@@ -40,6 +42,16 @@ test "only a file of zeros or one with a label can be a reserve" with scenarios 
     expect read_file_bytes("database") == data
     expect refusal("reserve nothing") == "nothing: no such file or folder"
     expect run_command("reserve spare 0").exit_code == 2
+  })
+}
+
+test "a batch is refused if its reserve holds data" with scenarios {
+  with_tool(() => {
+    add_file("a", 1, 1)
+    write_file("notes", "not zeros\n")
+    expect refusal("apply new disk --reserve notes --room 0")
+      == "notes holds data, so it can't be a reserve"
+    expect not is_new("a") and read_file_bytes("notes") == "not zeros\n".bytes
   })
 }
 
@@ -173,5 +185,30 @@ test "every command reports a debt of a single block" with scenarios {
       result = run_command(command)
       expect result.exit_code == 3 and result.stdout.contains("4.0 KiB of 12.0 KiB is owed")
     }
+  })
+}
+
+test "a plan foresees both a debt and a file that won't fit" with scenarios {
+  with_tool(() => {
+    add_file("a", 1, 2)
+    add_file("big", 1, 4)
+    expect run_command("reserve spare 12K") == printed(0, ["reserve: whole at 12.0 KiB"])
+    ending: List<Text> = [
+      "reserve: 4.0 KiB of 12.0 KiB is owed",
+      "won't fit: big (needs 16.0 KiB, 12.0 KiB short)",
+    ]
+    expect run_command("plan new disk --reserve spare --room 0") == printed(
+      4,
+      ["free: 0 B", "spend 8.0 KiB of the reserve", "replace a (needs 8.0 KiB, frees 4.0 KiB)"]
+        + ending
+        + ["1 to replace, 0 already new, 1 left"],
+    )
+    expect run_command("apply new disk --reserve spare --room 0") == printed(
+      4,
+      ["spending 8.0 KiB of the reserve", "replaced a (needs 8.0 KiB, frees 4.0 KiB)"]
+        + ending
+        + ["1 replaced, 0 already new, 1 left"],
+    )
+    expect is_new("a") and read_file_bytes("disk/big") == old_bytes(1)
   })
 }
