@@ -2,13 +2,9 @@
 # Kills the built program at each system call that changes the disk, and makes each of those calls
 # fail for lack of space. Every file must stay whole and in order, and the next run must finish.
 set -eu
+. "$(dirname "$0")/helpers.sh"
+need_strace
 
-if ! strace -o /dev/null true 2> /dev/null; then
-  echo "strace can't be run here" > "$SKIP_FILE"
-  exit 0
-fi
-
-fail() { echo "$fault: $1"; cat out; exit 1; }
 is_new() { cmp -s "new/$1" "disk/$1"; }
 
 mkdir -p new/etc old/etc
@@ -34,18 +30,7 @@ try_fault() {
   [ "$(stat -c %s ballast)" = 1048576 ] || fail "the reserve wasn't rebuilt"
 }
 
-for call in fallocate pwrite64 ftruncate fsync renameat; do
-  for effect in signal=KILL error=ENOSPC; do
-    count=0
-    while :; do
-      fault=$call:$effect:when=$((count + 1))
-      try_fault
-      grep -qE 'killed by SIGKILL|INJECTED' trace || break
-      count=$((count + 1))
-    done
-    [ $count -gt 0 ] || fail 'the program never made that call'
-  done
-done
+try_each_fault 'fallocate pwrite64 ftruncate fsync renameat' 'signal=KILL error=ENOSPC'
 
 # On a disk that can't allocate, copies are still made, and the reserve is filled around its label.
 fault=fallocate:error=EOPNOTSUPP

@@ -1,11 +1,9 @@
 #!/bin/sh
 # Has a real disk refuse a copy's owner, group and attributes. No copy that lacks one may go in.
 set -eu
-
-if [ "$(id -u)" != 0 ] || ! strace -o /dev/null true 2> /dev/null; then
-  echo "this needs root and strace" > "$SKIP_FILE"
-  exit 0
-fi
+. "$(dirname "$0")/helpers.sh"
+need_strace
+[ "$(id -u)" = 0 ] || skip "this needs root"
 
 python3 - <<'PYTHON'
 import os, shutil, struct, subprocess, sys

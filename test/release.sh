@@ -3,13 +3,9 @@
 # system call that changes the disk, and each is made to fail. Files must stay whole and in order,
 # and the next run must end with just what an undisturbed one does.
 set -eu
+. "$(dirname "$0")/helpers.sh"
+need_strace
 
-if ! strace -o /dev/null true 2> /dev/null; then
-  echo "strace can't be run here" > "$SKIP_FILE"
-  exit 0
-fi
-
-fail() { echo "$fault: $1"; cat out; exit 1; }
 listing() { (cd "$1" && find . -mindepth 1 -printf '%p %y %m %U:%G\n' | sort); }
 
 mkdir -p new/lib/auth old/logs
@@ -53,18 +49,8 @@ try_fault() {
   [ "$(listing disk)" = "$(listing wanted)" ] || fail "got $(listing disk)"
 }
 
-for call in unlinkat mkdirat fchmod fallocate pwrite64 fsync renameat2; do
-  for effect in signal=KILL error=ENOSPC error=EIO; do
-    count=0
-    while :; do
-      fault=$call:$effect:when=$((count + 1))
-      try_fault
-      grep -qE 'killed by SIGKILL|INJECTED' trace || break
-      count=$((count + 1))
-    done
-    [ $count -gt 0 ] || fail 'the program never made that call'
-  done
-done
+try_each_fault 'unlinkat mkdirat fchmod fallocate pwrite64 fsync renameat2' \
+  'signal=KILL error=ENOSPC error=EIO'
 
 # The block that a killed run's hidden folder holds is room for the next run.
 rm -rf disk; cp -a old disk

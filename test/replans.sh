@@ -2,11 +2,8 @@
 # Runs a batch that's too hard to search in full. apply searches again before each spend, and one of
 # those searches finds less than the first did. The run must still do as much as plan showed.
 set -eu
-
-if [ "$(stat -c %o .)" != 4096 ]; then
-  echo "this disk's blocks aren't of 4 KiB" > "$SKIP_FILE"
-  exit 0
-fi
+. "$(dirname "$0")/helpers.sh"
+need_4k_blocks
 
 # In blocks, what each file needs and what it frees.
 files='

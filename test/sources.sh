@@ -2,11 +2,8 @@
 # Stops a run partway, and changes a source in ways that keep its size and time. The file must fail,
 # whether it's to be replaced or created, and the next run must pick it up.
 set -eu
-
-if ! strace -o /dev/null true 2> /dev/null; then
-  echo "strace can't be run here" > "$SKIP_FILE"
-  exit 0
-fi
+. "$(dirname "$0")/helpers.sh"
+need_strace
 
 python3 - <<'PYTHON'
 import mmap, os, re, shutil, signal, subprocess, tempfile, time
