@@ -117,23 +117,3 @@ fn Folders.make_folder(self, name: Str) -> Bool {
     }
   })
 }
-
-// The path that a folder has while it's being made.
-fn folder_draft(path: Str) -> Text {
-  base = split_name(path).1
-  "{path.trim_suffix(base)}.{base.first_bytes(shortest_cut_name)}.folder.saving~"
-}
-
-// Finds the hidden folder that a killed run left on its way to this file, and the space it holds.
-fn Folders.abandoned_folder(self, name: Str) -> (Text, Size)? {
-  if not @scope.may_create { return none }
-  draft = folder_draft(try @missing_above(name).first())
-  if @spared_for(draft) is not none { return none }
-  found = try file_details.metadata_in(@target, draft)
-  if found.kind is :folder { (draft, blocks.allocated(found)) } else { none }
-}
-
-// Removes a hidden folder that `abandoned` found, unless something has been put in it.
-pub fn Folders.remove_abandoned_folder(self, draft: Str) {
-  _ = @target.remove_folder_if_empty(draft)
-}

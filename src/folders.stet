@@ -1,6 +1,6 @@
 // The folder of new versions and the folder of originals. A file is known by its path below both,
 // and no symbolic link below either is followed, except to see what a skipped name leads to.
-part creating, removing, skipping
+part creating, drafts, removing, skipping
 
 import file_changes
 import file_details
@@ -11,7 +11,7 @@ import unix { FileControl, FileInfo, Metadata, Process }
 import ./blocks { BlockSize, Layout }
 import ./links { Destination }
 import ./obsolete
-import ./output { Refusal }
+import ./output { Refusal, say }
 import ./rights { Rights }
 import ./sources { Source, Sources }
 
@@ -40,21 +40,12 @@ pub data NewVersion { layout: Layout, need: Size }
 // The space that a new version took, and the space that its original should give back.
 pub data Swap { used: Size, freed: Size }
 
-// The files that may have an abandoned draft, the abandoned drafts of folders, and the space that
-// all of those hold.
-pub data Abandoned { of_files: List<Text> = [], folders: List<Text> = [], space: Size = 0 }
-
-pub fn Abandoned.is_empty(self) -> Bool { @of_files.is_empty() and @folders.is_empty() }
-
-// A draft is the hidden copy that's written beside an original. A bare one starts out private. The
-// other kind inherits what it can of the original's rights, even if that's read-only.
+// A bare draft starts out private. The other kind inherits what it can of the original's rights,
+// even if that's read-only.
 const bare_draft = file_changes.SaveOptions { overwrite: :any_file }
 const inheriting_draft = file_changes.SaveOptions { overwrite: :read_only }
 
 const sticky_and_open_to_all = 0o1002
-
-// A draft's name has room for 222 bytes of its file's name, which is cut between two characters.
-const shortest_cut_name = 219
 
 pub fn Folders.new(
   take sources: Sources,
@@ -88,7 +79,7 @@ pub fn Folders.new(
 fn Folders.files_that_may_go(self) -> Map<(Int, Int), List<Text>> {
   var names = @sources.entries.map(entry => entry.name)
   for folder in Set.of(names.map(name => Text(split_name(name).0))) {
-    names.append(@drafts_in(folder) catch _ { continue })
+    names.append(drafts_in(@target, folder) catch _ { continue })
   }
 
   if @scope.listed is some(listed) { names.append(listed.keys()) }
@@ -113,7 +104,7 @@ pub fn Folders.names(self) -> List<Text> {
       fail @sources.folder.error(entry.name, why_not_a_file(entry.stat.kind))
     }
 
-    if file_trees.is_unfinished(split_name(entry.name).1) {
+    if is_named_like_draft(entry.name) {
       fail Refusal {
         message: "{@sources.folder.name_of(entry.name)} is named like an unfinished copy",
       }
@@ -138,62 +129,6 @@ pub fn Folders.names(self) -> List<Text> {
   }
 
   names.sorted()
-}
-
-// Finds the drafts of these files that a killed run left behind.
-pub fn Folders.abandoned(self, names: [Text]) -> Abandoned {
-  var found = Abandoned {}, drafts_by_folder = Map<Text, List<Text>>(), counted = Set<Text>()
-  for name in names {
-    (folder, base) = split_name(name)
-    if @spared_for(folder) is not none { continue }
-    if not drafts_by_folder.has(folder) {
-      drafts_by_folder[folder] = @drafts_in(folder)
-      if @abandoned_folder(name) is some((draft, space)) and not counted.has(draft) {
-        counted.add(draft)
-        found.folders.push(draft)
-        found.space += space
-      }
-    }
-
-    if drafts_by_folder[folder].is_empty() or @skipped_draft(name) is not none { continue }
-    for draft in drafts_by_folder[folder] {
-      // One that's listed is counted when its removal is.
-      if not is_draft_of(split_name(draft).1, base) or @scope.lists(draft) { continue }
-      found.of_files.push(name)
-      if counted.has(draft) { continue }
-      counted.add(draft)
-      metadata = file_details.metadata_in(@target, draft) else continue
-      found.space += blocks.freed_by_replacing(metadata, is_held_open: false)
-    }
-  }
-
-  found
-}
-
-// A draft is called .NAME.HASH.saving~, with only the start of a NAME that's too long for that.
-fn is_draft_of(draft: Str, base: Str) -> Bool {
-  middle = draft.strip_prefix(".")?.strip_suffix(".saving~") else return false
-  (start, _) = middle.cut_last('.')
-  start == base or (start.size >= shortest_cut_name and base.starts_with(start))
-}
-
-fn Folders.drafts_in(self, folder: Str) -> List<Text> {
-  prefix = if folder == "" { "" } else { "{folder}/" }
-  names = @target.list_names(folder) catch io.Error {
-    reason: :missing | :not_folder | :denied,
-    ..,
-  } {
-    return []
-  }
-
-  names.filter(name => file_trees.is_unfinished(name)).map(name => "{prefix}{name}")
-}
-
-// Starting a draft removes the abandoned one of that file, and nothing else. Don't use
-// `file_changes.remove_temps` here, which would also remove an original with a name like
-// tmp-1-2-3-4.
-pub fn Folders.remove_abandoned(self, name: Str) {
-  file_changes.with_uncommitted_file_in(@target, name, inheriting_draft, _ => {})
 }
 
 spec fn was_opened(file: io.File, folder: io.Folder, name: Str) -> Bool {

@@ -63,7 +63,7 @@ pub fn run(
       }
   }
 
-  gauge.record(remove_drafts(folders, batch.names_in_reach()))
+  gauge.record(folders.remove_abandoned(batch.names_in_reach()))
 
   // From here on reserve may be spent, so nothing can be allowed to skip the ending.
   progress = carry_out(folders, signals, gauge, batch, reserve)
@@ -105,22 +105,6 @@ fn carry_out(
     say("stopped: by a bug in noroom")
     return none
   }
-}
-
-// Removes what killed runs left of these files' drafts, and returns the space of those that went.
-fn remove_drafts(folders: Folders, names: [Text]) -> Int {
-  abandoned = folders.abandoned(names)
-  for name in abandoned.of_files {
-    folders.remove_abandoned(name) catch e { say("note: a draft may be left ({e.unquoted()})") }
-  }
-
-  for draft in abandoned.folders {
-    folders.remove_abandoned_folder(draft) catch e {
-      say("note: a draft may be left ({e.unquoted()})")
-    }
-  }
-
-  if abandoned.is_empty() { 0 } else { abandoned.space - folders.abandoned(names).space }
 }
 
 // A signal stops the run between two files, so that it can still pay the reserve back.

@@ -3,7 +3,7 @@ part of folders
 
 // The skipped names, by where they lead. `by_inode` has the files with one link, since two names
 // for such a file are one name to the disk. `drafts` has the paths below the target that are named
-// like a hidden copy.
+// like a draft.
 data Spared {
   by_path: Map<Text, Text> = Map(),
   by_inode: Map<(Int, Int), Text> = Map(),
@@ -20,7 +20,7 @@ fn find_spared(target: io.Folder, top: Str, skipped: Set<Text>) -> Spared {
     }
 
     below = place.path.strip_prefix(top)?.trim_suffix("/") else continue
-    if file_trees.is_unfinished(split_name(below).1) { spared.drafts.push(below) }
+    if is_named_like_draft(below) { spared.drafts.push(below) }
   }
 
   spared
@@ -62,18 +62,10 @@ fn Folders.spared_for(self, name: Str) -> Text? { @spared.name_for(@real_target 
 // Finds a skipped name whose file or folder would be changed by doing this file.
 pub fn Folders.skipped_in_way(self, name: Str) -> Text? {
   if @spared_for(name) is some(skipped) { return skipped }
-  if not @scope.lists(name) and @skipped_draft(name) is some(skipped) { return skipped }
+  if not @scope.lists(name) and @skip_sparing_draft(name) is some(skipped) { return skipped }
   if @spared.by_inode.is_empty() { return none }
   file = try look_up(@target, name)
   @spared.by_inode.get((file.device, file.inode))
-}
-
-// Finds a skipped name that leads to a hidden copy of this file, which a new draft would remove.
-fn Folders.skipped_draft(self, name: Str) -> Text? {
-  (folder, base) = split_name(name)
-  @spared_for(try @spared.drafts.first_where(draft => {
-    split_name(draft).0 == folder and is_draft_of(split_name(draft).1, base) and @has(draft)
-  }))
 }
 
 // Fails if a skipped name leads to the reserve, which a run may shrink or fill.
