@@ -1,6 +1,6 @@
 // The folder of new versions and the folder of originals. A file is known by its path below both,
 // and no symbolic link below either is followed, except to see what a skipped name leads to.
-part creating, drafts, removing, skipping
+part creating, drafts, listing, removing, skipping
 
 import file_changes
 import file_details
@@ -54,7 +54,7 @@ pub fn Folders.new(
   take scope: Scope,
 ) -> Folders {
   metadata = file_details.metadata_of(target)
-  real_target = io.real_path(target_path).trim_suffix("/") + "/"
+  real_target = real_folder_path(target_path)
   spared = find_spared(target, real_target, scope.skipped)
   var folders = Folders {
     sources,
@@ -93,42 +93,6 @@ fn Folders.files_that_may_go(self) -> Map<(Int, Int), List<Text>> {
   }
 
   files
-}
-
-// Returns the names of the batch's files, which are all those in the source folder or the list.
-pub fn Folders.names(self) -> List<Text> {
-  real_source = io.real_path(@sources.path).trim_suffix("/") + "/"
-  var names = List<Text>()
-  for entry in @sources.entries {
-    if entry.stat.kind is not :file {
-      fail @sources.folder.error(entry.name, why_not_a_file(entry.stat.kind))
-    }
-
-    if is_named_like_draft(entry.name) {
-      fail Refusal {
-        message: "{@sources.folder.name_of(entry.name)} is named like an unfinished copy",
-      }
-    }
-
-    if (@real_target + entry.name).starts_with(real_source) {
-      fail Refusal { message: "{@target.name_of(entry.name)} is inside the folder of new versions" }
-    }
-
-    names.push(entry.name)
-  }
-
-  if @scope.listed is some(listed) {
-    for name in listed {
-      if "{@real_target}{name}/".starts_with(real_source) {
-        fail obsolete.refusal(name, "it leads into the folder of new versions")
-      }
-    }
-
-    @check_obsolete(listed, kept: names)
-    names.append(listed.keys())
-  }
-
-  names.sorted()
 }
 
 spec fn was_opened(file: io.File, folder: io.Folder, name: Str) -> Bool {
@@ -235,33 +199,6 @@ pub fn Folders.confirm(self, name: Str) {
 // on that succeeding, since the room is measured afterward and each file is synced by itself.
 pub fn Folders.hurry_freeing(self) { _ = FileControl.sync_filesystem(@target.handle) }
 
-// Fails unless shrinking this file would make room in the target, and harm none of the batch.
-pub fn Folders.check_reserve(self, reserve: Metadata, names: [Text]) {
-  claim if succeeds {
-    reserve.device == @device and every name in names {
-      is_not_at(@target, name, reserve) and is_not_at(@sources.folder, name, reserve)
-    }
-  }
-
-  if reserve.device != @device { fail Refusal { message: "the reserve is on another disk" } }
-  for name in names {
-    if is_at(@target, name, reserve) or is_at(@sources.folder, name, reserve) {
-      fail Refusal { message: "the reserve is {name}, which is part of the batch" }
-    }
-  }
-}
-
-// Whether this name has been looked up in this folder, and didn't lead to the file.
-spec fn is_not_at(folder: io.Folder, name: Str, file: Metadata) -> Bool {
-  any is_at(looked_in, looked_up, sought) returned false {
-    identical(looked_in, folder) and looked_up == name and sought == file
-  }
-}
-
-fn is_at(folder: io.Folder, name: Str, file: Metadata) -> Bool {
-  look_up(folder, name) is some(metadata) and metadata.is_same_file(file)
-}
-
 // Returns none too for a name that can't be reached, and so can't be changed.
 fn look_up(folder: io.Folder, name: Str) -> Metadata? {
   file_details.metadata_in(folder, name) catch io.Error { reason: :link | :denied | :invalid, .. } {
@@ -297,6 +234,9 @@ table why_not_a_file(kind: FileKind) -> FsError {
   :link   => :link
   else    => :not_file
 }
+
+// A folder's absolute path, with no link in it and a slash at its end.
+fn real_folder_path(path: Path) -> Text { io.real_path(path).trim_suffix("/") + "/" }
 
 // Splits a path into its folder, which is "" for the top one, and its last name.
 fn split_name(path: Str) -> (Str, Str) {

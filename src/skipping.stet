@@ -67,11 +67,3 @@ pub fn Folders.skipped_in_way(self, name: Str) -> Text? {
   file = try look_up(@target, name)
   @spared.by_inode.get((file.device, file.inode))
 }
-
-// Fails if a skipped name leads to the reserve, which a run may shrink or fill.
-pub fn Folders.check_unskipped(self, reserve: Path) {
-  if @spared.by_path.is_empty() { return }
-  if @spared.name_for(io.real_path(reserve)) is some(name) {
-    fail Refusal { message: "using the reserve would change {name}, which is skipped" }
-  }
-}
