@@ -1,6 +1,6 @@
 // The folder of new versions and the folder of originals. A file is known by its path below both,
 // and no symbolic link below either is followed, except to see what a skipped name leads to.
-part creating, drafts, listing, removing, skipping
+part creating, drafts, listing, removing, replacing, skipping
 
 import file_changes
 import file_details
@@ -36,16 +36,6 @@ pub fn Scope.skips(self, name: Str) -> Bool { @skipped.has(name) }
 
 // How a source file is to be copied. `need` is the space that its copy takes.
 pub data NewVersion { layout: Layout, need: Size }
-
-// The space that a new version took, and the space that its original should give back.
-pub data Swap { used: Size, freed: Size }
-
-// A bare draft starts out private. The other kind inherits what it can of the original's rights,
-// even if that's read-only.
-const bare_draft = file_changes.SaveOptions { overwrite: :any_file }
-const inheriting_draft = file_changes.SaveOptions { overwrite: :read_only }
-
-const sticky_and_open_to_all = 0o1002
 
 pub fn Folders.new(
   take sources: Sources,
@@ -95,26 +85,6 @@ fn Folders.files_that_may_go(self) -> Map<(Int, Int), List<Text>> {
   files
 }
 
-spec fn was_opened(file: io.File, folder: io.Folder, name: Str) -> Bool {
-  any io.Folder.open(opened_in, path) returned opened {
-    identical(opened_in, folder) and path == name and identical(opened, file)
-  }
-}
-
-// Measures a file's new version, or returns none if the target has those bytes already.
-pub fn Folders.examine(self, name: Str) -> NewVersion? {
-  claim if succeeds and result is none {
-    any blocks.have_same_bytes(first, second) returned true {
-      was_opened(first, @sources.folder, name) and was_opened(second, @target, name)
-    }
-  }
-
-  _ = @original(name)
-  source = @sources.folder.open(name)
-  if blocks.have_same_bytes(source, @target.open(name)) { return none }
-  @measure(source)
-}
-
 fn Folders.measure(self, source: io.File) -> NewVersion {
   layout = blocks.layout_of(source, @block)
   NewVersion { layout, need: blocks.space_for_copy(source, layout) }
@@ -128,53 +98,6 @@ pub fn Folders.frees(self, name: Str) -> Size {
 
   // Linux only tells of writers, and not to every user. Space that a reader holds fails to appear.
   blocks.freed_by_replacing(@original(name), @target.is_open_for_writing(name) == true)
-}
-
-// Writes the new version beside the original, syncs it, and renames it over the original, which
-// nothing else ever touches. If this fails, the copy is removed.
-pub fn Folders.replace(self, name: Str, version: NewVersion) -> Swap {
-  proved require not @scope.skips(name)
-  claim before file_changes.PendingFile.commit(_) { Folders.fill returned _ }
-  claim if succeeds { file_changes.PendingFile.commit returned _ }
-
-  source = @sources.open(name)
-  kept = Rights(@target.open(name))
-  file_changes.with_uncommitted_file_in(@target, name, @draft_options(name, kept), draft => {
-    original = draft.replaces else fail @target.error(name, :missing)
-    if not original.is_same_file(kept.original) { fail @target.error(name, :changed) }
-    used = @fill(draft.file, source, version.layout, kept) catch FsError(reason) {
-      fail @target.error(name, reason)
-    }
-
-    // The original may have gained or lost a link since it was measured for the plan.
-    freed = @frees(name)
-    draft.commit()
-    Swap { used, freed }
-  })
-}
-
-// Only the library can copy some attributes. And it only refuses a file that may have been planted
-// in a folder such as /tmp if the draft is to inherit from it.
-fn Folders.draft_options(self, name: Str, kept: Rights) -> file_changes.SaveOptions {
-  mode = @target.with_parent(name, (folder, _) => file_details.metadata_of(folder).mode)
-  may_be_planted = (mode & sticky_and_open_to_all) == sticky_and_open_to_all
-    and (kept.original.user != Process.user() or kept.original.links > 1)
-  if may_be_planted or kept.has_opaque_names() { inheriting_draft } else { bare_draft }
-}
-
-fn Folders.fill(self, draft: FileId, source: Source, layout: Layout, kept: Rights) -> Size {
-  claim if succeeds {
-    last FileInfo.stat_of(draft) returned :ok(written) and result == written.blocks * 512
-  }
-
-  claim if succeeds {
-    Sources.write_copy returned _
-      and (not @is_root or rights.give_owner(draft, kept.original) returned _)
-  }
-
-  kept.give_before_writing(draft, @is_root)
-  @sources.write_copy(source, layout, draft)
-  blocks.allocated(kept.give_after_writing(draft, @is_root))
 }
 
 spec fn was_synced(folder: io.Folder, name: Str) -> Bool {
