@@ -9,6 +9,7 @@ import io
 import system { FileId, FileKind, FsError }
 import unix { FileControl, FileInfo, Metadata, Process }
 import ./blocks { BlockSize, Layout }
+import ./identity { Identity }
 import ./links { Destination }
 import ./obsolete
 import ./output { Refusal, say }
@@ -65,21 +66,19 @@ pub fn Folders.new(
   folders
 }
 
-// The originals, listed files and abandoned drafts, by device and inode.
-fn Folders.files_that_may_go(self) -> Map<(Int, Int), List<Text>> {
+// The originals, listed files and abandoned drafts, each with its names.
+fn Folders.files_that_may_go(self) -> Map<Identity, List<Text>> {
   var names = @sources.entries.map(entry => entry.name)
   for folder in Set.of(names.map(name => Text(split_name(name).0))) {
     names.append(drafts_in(@target, folder) catch _ { continue })
   }
 
   if @scope.listed is some(listed) { names.append(listed.keys()) }
-  var files = Map<(Int, Int), List<Text>>()
+  var files = Map<Identity, List<Text>>()
   for name in names {
     // One that can't be looked up will fail, and so stay.
     found = look_up(@target, name) catch _ { continue }
-    if found is some(file) {
-      files.get_or_insert((file.device, file.inode), []).push(name)
-    }
+    if found is some(file) { files.get_or_insert(Identity(file), []).push(name) }
   }
 
   files

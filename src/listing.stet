@@ -40,15 +40,13 @@ fn Folders.check_obsolete(self, listed: Set<Text>, kept: [Text], real_source: St
   }
 
   // Two names for a file with one link are one name to the disk, as when it ignores case.
-  var originals = Set<(Int, Int)>()
+  var originals = Set<Identity>()
   for name in kept {
-    if look_up(@target, name) is some(file) and file.links <= 1 {
-      originals.add((file.device, file.inode))
-    }
+    if look_up(@target, name) is some(file) and file.links <= 1 { originals.add(Identity(file)) }
   }
 
   for name in listed {
-    is_original = look_up(@target, name) is some(file) and originals.has((file.device, file.inode))
+    is_original = look_up(@target, name) is some(file) and originals.has(Identity(file))
     if is_original or look_up(@sources.folder, name.trim_suffix("/")) is not none {
       fail obsolete.refusal(name, "it's in the folder of new versions too")
     }

@@ -1,12 +1,12 @@
 // Keeps what a skipped name leads to from being changed under another name.
 part of folders
 
-// The skipped names, by where they lead. `by_inode` has the files with one link, since two names
+// The skipped names, by where they lead. `by_identity` has the files with one link, since two names
 // for such a file are one name to the disk. `drafts` has the paths below the target that are named
 // like a draft.
 data Spared {
   by_path: Map<Text, Text> = Map(),
-  by_inode: Map<(Int, Int), Text> = Map(),
+  by_identity: Map<Identity, Text> = Map(),
   drafts: List<Text> = [],
 }
 
@@ -16,7 +16,7 @@ fn find_spared(target: io.Folder, top: Str, skipped: Set<Text>) -> Spared {
     place = destination(target, top, name) else continue
     _ = spared.by_path.get_or_insert(place.path, name)
     if place.file is some(file) and file.links <= 1 {
-      _ = spared.by_inode.get_or_insert((file.device, file.inode), name)
+      _ = spared.by_identity.get_or_insert(Identity(file), name)
     }
 
     below = place.path.strip_prefix(top)?.trim_suffix("/") else continue
@@ -63,7 +63,7 @@ fn Folders.spared_for(self, name: Str) -> Text? { @spared.name_for(@real_target 
 pub fn Folders.skipped_in_way(self, name: Str) -> Text? {
   if @spared_for(name) is some(skipped) { return skipped }
   if not @scope.lists(name) and @skip_sparing_draft(name) is some(skipped) { return skipped }
-  if @spared.by_inode.is_empty() { return none }
+  if @spared.by_identity.is_empty() { return none }
   file = try look_up(@target, name)
-  @spared.by_inode.get((file.device, file.inode))
+  @spared.by_identity.get(Identity(file))
 }

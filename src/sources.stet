@@ -6,16 +6,16 @@ import system { FileId, FileTime }
 import unix { Metadata }
 import xxh
 import ./blocks { Layout }
+import ./identity { Identity }
 import ./output { Failure }
 
 // What tells one version of a file from another. A writer can put `modified` back, but not
 // `changed`, which also moves when the file gains or loses a link.
-data Stamp { device: Int, inode: Int, size: Int, modified: FileTime, changed: FileTime }
+data Stamp { identity: Identity, size: Int, modified: FileTime, changed: FileTime }
 
 fn stamp_of(file: Metadata) -> Stamp {
   Stamp {
-    device: file.device,
-    inode: file.inode,
+    identity: Identity(file),
     size: file.size,
     modified: file.modified,
     changed: file.changed,
@@ -50,13 +50,13 @@ pub fn Sources.new(take path: Path) -> Sources {
 
 pub fn Sources.has_hard_links(self) -> Bool { @first_seen.any((_, file) => file.links > 1) }
 
-// Prepares for the run to replace or remove these files of the target, which are given by device
-// and inode with their names. A source that's a link to one will have to be known by its contents.
-pub fn Sources.allow_unlinking(edit self, leaving: Map<(Int, Int), List<Text>>) {
+// Prepares for the run to replace or remove these files of the target, which are given with
+// their names. A source that's a link to one will have to be known by its contents.
+pub fn Sources.allow_unlinking(edit self, leaving: Map<Identity, List<Text>>) {
   var checksums = Map<Text, u64>()
   for name, file in @first_seen {
     // A file that's a link to its own source is new already, and stays.
-    names = leaving.get((file.device, file.inode)) else continue
+    names = leaving.get(Identity(file)) else continue
     if names.all(other => other == name) { continue }
     checksums[name] = @first_checksum(name) catch _ { continue }
   }
