@@ -144,7 +144,7 @@ fn first_state(folders: Folders, name: Str, found: State) -> State {
 // What was found out from a source only counts if it's still the same, and nobody is writing it.
 fn with_steady_source(folders: Folders, name: Str, found: State) -> State {
   if found is :failed(_) or folders.scope.lists(name) { return found }
-  _ = folders.sources.open(name) catch e {
+  _ = folders.open_source(name) catch e {
     return match e {
       io.Error(problem) => :failed(problem.unquoted())
       Failure(failure) => :failed(failure.reason)

@@ -41,7 +41,7 @@ pub fn Folders.create(self, name: Str, version: NewVersion, edit made: Size) -> 
   claim before file_changes.PendingFile.commit(_) { Folders.fill_new returned _ }
   claim if succeeds { file_changes.PendingFile.commit returned _ }
 
-  source = @sources.open(name)
+  source = @open_source(name)
   model = file_details.metadata_of(source.file)
   missing = @folders_to_make(name)
 

@@ -14,10 +14,11 @@ import ./links { Destination }
 import ./obsolete
 import ./output { Refusal, say }
 import ./rights { Rights }
-import ./sources { Source, Sources }
+import ./sources { Fingerprints, Source, Sources }
 
 pub type Folders {
-  pub readonly sources: Sources,
+  sources: Sources,
+  fingerprints: Fingerprints,
   target: io.Folder,
   real_target: Text,  // the target's absolute path, with no link in it and a slash at its end
   is_root: Bool,
@@ -47,8 +48,10 @@ pub fn Folders.new(
   metadata = file_details.metadata_of(target)
   real_target = real_folder_path(target_path)
   spared = find_spared(target, real_target, scope.skipped)
-  var folders = Folders {
+  fingerprints = sources.fingerprints(() => files_that_may_go(target, sources, scope))
+  Folders {
     sources,
+    fingerprints,
     target,
     real_target,
     is_root: Process.user() == 0,
@@ -57,32 +60,32 @@ pub fn Folders.new(
     block: metadata.block_size,
     scope,
   }
-
-  if folders.sources.has_hard_links() {
-    leaving = folders.files_that_may_go()
-    folders.sources.allow_unlinking(leaving)
-  }
-
-  folders
 }
 
 // The originals, listed files and abandoned drafts, each with its names.
-fn Folders.files_that_may_go(self) -> Map<Identity, List<Text>> {
-  var names = @sources.entries.map(entry => entry.name)
+fn files_that_may_go(
+  target: io.Folder,
+  sources: Sources,
+  scope: Scope,
+) -> Map<Identity, List<Text>> {
+  var names = sources.entries.map(entry => entry.name)
   for folder in Set.of(names.map(name => Text(split_name(name).0))) {
-    names.append(drafts_in(@target, folder) catch _ { continue })
+    names.append(drafts_in(target, folder) catch _ { continue })
   }
 
-  if @scope.listed is some(listed) { names.append(listed.keys()) }
+  if scope.listed is some(listed) { names.append(listed.keys()) }
   var files = Map<Identity, List<Text>>()
   for name in names {
     // One that can't be looked up will fail, and so stay.
-    found = look_up(@target, name) catch _ { continue }
+    found = look_up(target, name) catch _ { continue }
     if found is some(file) { files.get_or_insert(Identity(file), []).push(name) }
   }
 
   files
 }
+
+// Fails if this file's source has changed since the run started, or is open for writing.
+pub fn Folders.open_source(self, name: Str) -> Source { @sources.open(name, @fingerprints) }
 
 fn Folders.measure(self, source: io.File) -> NewVersion {
   layout = blocks.layout_of(source, @block)

@@ -38,7 +38,7 @@ pub fn Folders.replace(self, name: Str, version: NewVersion) -> Swap {
   claim before file_changes.PendingFile.commit(_) { Folders.fill returned _ }
   claim if succeeds { file_changes.PendingFile.commit returned _ }
 
-  source = @sources.open(name)
+  source = @open_source(name)
   kept = Rights(@target.open(name))
   file_changes.with_uncommitted_file_in(@target, name, @draft_options(name, kept), draft => {
     original = draft.replaces else fail @target.error(name, :missing)

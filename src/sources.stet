@@ -22,15 +22,17 @@ fn stamp_of(file: Metadata) -> Stamp {
   }
 }
 
-// `entries` has all that was below the folder, apart from folders. `checksums` has the files that
-// the run itself may take a link from.
+// `entries` has all that was below the folder, apart from folders.
 pub type Sources {
   pub readonly path: Path,
   pub readonly folder: io.Folder,
   pub readonly entries: List<io.Entry>,
   first_seen: Map<Text, Metadata>,
-  checksums: Map<Text, u64> = Map(),
 }
+
+// A hash of the first contents of each source that the run itself may take a link from. That would
+// move its change time, so it has to be known by these.
+pub type Fingerprints { by_name: Map<Text, u64> = Map() }
 
 // An open source that was still as the run first saw it.
 pub type Source { pub readonly file: io.File, name: Text, stamp: Stamp }
@@ -48,53 +50,53 @@ pub fn Sources.new(take path: Path) -> Sources {
   Sources { path, folder, entries, first_seen }
 }
 
-pub fn Sources.has_hard_links(self) -> Bool { @first_seen.any((_, file) => file.links > 1) }
-
-// Prepares for the run to replace or remove these files of the target, which are given with
-// their names. A source that's a link to one will have to be known by its contents.
-pub fn Sources.allow_unlinking(edit self, leaving: Map<Identity, List<Text>>) {
-  var checksums = Map<Text, u64>()
+// Takes the fingerprints of the sources that are links to files which the run may replace or
+// remove. `find_leaving` returns those files with their names, and is only called if it's needed.
+pub fn Sources.fingerprints(self, find_leaving: fn() -> Map<Identity, List<Text>>) -> Fingerprints {
+  if @first_seen.all((_, file) => file.links <= 1) { return Fingerprints {} }
+  leaving = find_leaving()
+  var by_name = Map<Text, u64>()
   for name, file in @first_seen {
     // A file that's a link to its own source is new already, and stays.
     names = leaving.get(Identity(file)) else continue
     if names.all(other => other == name) { continue }
-    checksums[name] = @first_checksum(name) catch _ { continue }
+    by_name[name] = @first_fingerprint(name) catch _ { continue }
   }
 
-  @checksums = checksums
+  Fingerprints { by_name }
 }
 
-fn Sources.first_checksum(self, name: Str) -> u64 {
-  source = @open(name)
-  sum = checksum(source.file)
+fn Sources.first_fingerprint(self, name: Str) -> u64 {
+  source = @open(name, Fingerprints {})
+  first = fingerprint(source.file)
   @check(source)
-  sum
+  first
 }
 
-fn checksum(file: io.File) -> u64 {
+fn fingerprint(file: io.File) -> u64 {
   var hash = xxh.Xxh64.new()
   file.read_with(chunk => hash.add(chunk))
   hash.digest()
 }
 
 // Fails if this file has changed since the run started, or is open for writing.
-pub fn Sources.open(self, name: Str) -> Source {
+pub fn Sources.open(self, name: Str, known: Fingerprints) -> Source {
   claim if succeeds {
     last Sources.check(_, source) returned _ and identical(source, result)
   }
 
   file = @folder.open(name)
   source = Source { stamp: stamp_of(file_details.metadata_of(file)), file, name }
-  if not @is_first_version(source) { fail source.file.error(:changed) }
+  if not @is_first_version(source, known) { fail source.file.error(:changed) }
   @check(source)
   source
 }
 
-fn Sources.is_first_version(self, source: Source) -> Bool {
+fn Sources.is_first_version(self, source: Source, known: Fingerprints) -> Bool {
   first = stamp_of(@first_seen.get(source.name) else return false)
   if source.stamp == first { return true }
-  sum = @checksums.get(source.name) else return false
-  Stamp { ..source.stamp, changed: first.changed } == first and checksum(source.file) == sum
+  expected = known.by_name.get(source.name) else return false
+  Stamp { ..source.stamp, changed: first.changed } == first and fingerprint(source.file) == expected
 }
 
 // Fails unless the source's path still leads to what was opened, and nobody can be writing to it.
