@@ -38,7 +38,8 @@ pub fn Folders.create(self, name: Str, version: NewVersion, edit made: Size) -> 
     path == name and options.overwrite is :nothing
   }
 
-  claim before file_changes.PendingFile.commit(_) { Folders.fill_new returned _ }
+  claim before Folders.fill(_, _, _, _, wanted) { wanted is :of_source(_) }
+  claim before file_changes.PendingFile.commit(_) { Folders.fill returned _ }
   claim if succeeds { file_changes.PendingFile.commit returned _ }
 
   source = @open_source(name)
@@ -53,33 +54,10 @@ pub fn Folders.create(self, name: Str, version: NewVersion, edit made: Size) -> 
   }
 
   file_changes.with_uncommitted_file_in(@target, name, creation_options, draft => {
-    used = @fill_new(draft.file, source, version.layout, model) catch FsError(reason) {
-      fail @target.error(name, reason)
-    }
-
+    used = @fill(draft.file, source, version.layout, :of_source(model))
     draft.commit()
     used
   })
-}
-
-fn Folders.fill_new(self, draft: FileId, source: Source, layout: Layout, model: Metadata) -> Size {
-  claim before FileControl.chmod_in(file, _, mode) { file == draft and (mode & 0o6000) == 0 }
-  claim if succeeds {
-    Sources.write_copy returned _ and FileControl.chmod_in returned :done
-  }
-
-  claim if succeeds and @is_root { rights.give_owner(draft, model) returned _ }
-
-  if @is_root { rights.give_owner(draft, model) }
-  @sources.write_copy(source, layout, draft)
-  if FileControl.chmod_in(draft, [], model.mode & rights.all_but_set_id) is :failed(reason) {
-    fail reason
-  }
-
-  match FileInfo.stat_of(draft) {
-    :ok(written) => blocks.allocated(written)
-    :failed(reason) => fail reason
-  }
 }
 
 // Makes a folder like the source's, unless something has just taken the name. It's hidden until it
@@ -94,21 +72,12 @@ fn Folders.make_folder(self, name: Str) -> Bool {
   }
 
   model = file_details.metadata_of(@sources.folder.subfolder(name))
-  mode = (model.mode & rights.all_but_set_id) | 0o700
   @target.with_parent(name, (parent, base) => {
     draft = folder_draft(base)
     if parent.exists(draft) { fail parent.error(draft, :exists) }
     parent.make_folders(draft, mode: 0o700, durable: false)
     {
-      if @is_root {
-        // Root goes by the open folder, so that it can't be tricked into giving away a file.
-        opened = parent.subfolder(draft)
-        rights.give_owner(opened.handle, model)
-        file_details.set_metadata(opened, mode: mode)
-      } else {
-        file_details.set_metadata(parent, draft, mode: mode)
-      }
-
+      rights.give_to_folder(parent, draft, model, @is_root)
       parent.rename_new(draft, base)
       true
     } catch e {

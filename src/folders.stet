@@ -1,6 +1,6 @@
 // The folder of new versions and the folder of originals. A file is known by its path below both,
 // and no symbolic link below either is followed, except to see what a skipped name leads to.
-part creating, drafts, listing, removing, replacing, skipping
+part copying, creating, drafts, listing, removing, replacing, skipping
 
 import file_changes
 import file_details
@@ -13,7 +13,7 @@ import ./identity { Identity }
 import ./links { Destination }
 import ./obsolete
 import ./output { Refusal, say }
-import ./rights { Rights }
+import ./rights { Kept, Rights }
 import ./sources { Fingerprints, Source, Sources }
 
 pub type Folders {
@@ -35,9 +35,6 @@ pub data Scope { may_create: Bool, listed: Set<Text>?, skipped: Set<Text> }
 pub fn Scope.only_replaces(self) -> Bool { not @may_create and @listed is none }
 pub fn Scope.lists(self, name: Str) -> Bool { @listed is some(names) and names.has(name) }
 pub fn Scope.skips(self, name: Str) -> Bool { @skipped.has(name) }
-
-// How a source file is to be copied. `need` is the space that its copy takes.
-pub data NewVersion { layout: Layout, need: Size }
 
 pub fn Folders.new(
   take sources: Sources,
@@ -82,14 +79,6 @@ fn files_that_may_go(
   }
 
   files
-}
-
-// Fails if this file's source has changed since the run started, or is open for writing.
-pub fn Folders.open_source(self, name: Str) -> Source { @sources.open(name, @fingerprints) }
-
-fn Folders.measure(self, source: io.File) -> NewVersion {
-  layout = blocks.layout_of(source, @block)
-  NewVersion { layout, need: blocks.space_for_copy(source, layout) }
 }
 
 // The space that replacing or removing this file should give back, as things stand now.

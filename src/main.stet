@@ -17,7 +17,7 @@ import ./output
 import ./planner
 import ./report { Outcome }
 import ./reserve { Reserve }
-import ./rights { Rights }
+import ./rights { Kept, Rights }
 import ./saver
 import ./sources { Sources }
 import ./blocks
@@ -84,9 +84,9 @@ claim never uses Reserve.set_full_size except [fill_reserve]
 // Apart from what a draft inherits, a mode is only set in these places, which guard the set-ID
 // bits.
 claim never uses unix.FileControl.chmod_in except [
-  Rights.give_before_writing,
+  Kept.give_before_writing,
+  Kept.give_after_writing,
   Rights.give_after_writing,
-  Folders.fill_new,
   Folders.make_folder,
   file_changes.with_uncommitted_file_in,
   file_changes.PendingFile.commit,
@@ -94,7 +94,7 @@ claim never uses unix.FileControl.chmod_in except [
 
 // An attribute is set in just one place.
 claim never uses unix.FileControl.set_attribute except [
-  Rights.give_attribute,
+  Kept.give_attribute,
   file_changes.with_uncommitted_file_in,
   file_changes.PendingFile.commit,
 ]

@@ -35,17 +35,16 @@ pub fn Folders.examine(self, name: Str) -> NewVersion? {
 // nothing else ever touches. If this fails, the copy is removed.
 pub fn Folders.replace(self, name: Str, version: NewVersion) -> Swap {
   proved require not @scope.skips(name)
+  claim before Folders.fill(_, _, _, _, wanted) { wanted is :of_original(_) }
   claim before file_changes.PendingFile.commit(_) { Folders.fill returned _ }
   claim if succeeds { file_changes.PendingFile.commit returned _ }
 
   source = @open_source(name)
-  kept = Rights(@target.open(name))
+  kept = Kept(@target.open(name))
   file_changes.with_uncommitted_file_in(@target, name, @draft_options(name, kept), draft => {
     original = draft.replaces else fail @target.error(name, :missing)
     if not original.is_same_file(kept.original) { fail @target.error(name, :changed) }
-    used = @fill(draft.file, source, version.layout, kept) catch FsError(reason) {
-      fail @target.error(name, reason)
-    }
+    used = @fill(draft.file, source, version.layout, :of_original(kept))
 
     // The original may have gained or lost a link since it was measured for the plan.
     freed = @frees(name)
@@ -56,24 +55,9 @@ pub fn Folders.replace(self, name: Str, version: NewVersion) -> Swap {
 
 // Only the library can copy some attributes. And it only refuses a file that may have been planted
 // in a folder such as /tmp if the draft is to inherit from it.
-fn Folders.draft_options(self, name: Str, kept: Rights) -> file_changes.SaveOptions {
+fn Folders.draft_options(self, name: Str, kept: Kept) -> file_changes.SaveOptions {
   mode = @target.with_parent(name, (folder, _) => file_details.metadata_of(folder).mode)
   may_be_planted = (mode & sticky_and_open_to_all) == sticky_and_open_to_all
     and (kept.original.user != Process.user() or kept.original.links > 1)
   if may_be_planted or kept.has_opaque_names() { inheriting_draft } else { bare_draft }
-}
-
-fn Folders.fill(self, draft: FileId, source: Source, layout: Layout, kept: Rights) -> Size {
-  claim if succeeds {
-    last FileInfo.stat_of(draft) returned :ok(written) and result == written.blocks * 512
-  }
-
-  claim if succeeds {
-    Sources.write_copy returned _
-      and (not @is_root or rights.give_owner(draft, kept.original) returned _)
-  }
-
-  kept.give_before_writing(draft, @is_root)
-  @sources.write_copy(source, layout, draft)
-  blocks.allocated(kept.give_after_writing(draft, @is_root))
 }

@@ -24,18 +24,62 @@ const capabilities = "security.capability"
 // These vouch for the old contents, and the system makes new ones.
 const not_passed_on: List<Text> = ["security.ima", "security.evm"]
 
-pub const all_but_set_id = 0o1777
+const all_but_set_id = 0o1777
+
+// A new version gets all that it can keep of its original's rights. A created file only gets its
+// source's mode, without set-ID bits, and for root its owner and group.
+pub type Rights = of_original(Kept) | of_source(Metadata)
+
+// The file whose owner and group root gives to the draft.
+pub spec fn Rights.model(self) -> Metadata {
+  match self {
+    :of_original(kept) => kept.original
+    :of_source(source) => source
+  }
+}
+
+// Gives an empty draft all but what a write would clear.
+pub fn Rights.give_before_writing(self, draft: FileId, is_root: Bool) {
+  match self {
+    :of_original(kept) => kept.give_before_writing(draft, is_root)
+    :of_source(source) => if is_root { give_owner(draft, source) }
+  }
+}
+
+// Gives a written draft the rest, and returns its metadata.
+pub fn Rights.give_after_writing(self, draft: FileId, is_root: Bool) -> Metadata {
+  match self {
+    :of_original(kept) => kept.give_after_writing(draft, is_root)
+    :of_source(source) => {
+      set_mode(draft, source.mode & all_but_set_id)
+      metadata_of(draft)
+    }
+  }
+}
+
+// Gives a folder's draft the rights of a created file, but lets its owner use it.
+pub fn give_to_folder(parent: io.Folder, draft: Str, source: Metadata, is_root: Bool) {
+  mode = (source.mode & all_but_set_id) | 0o700
+  if is_root {
+    // Root goes by the open folder, so that it can't be tricked into giving away a file.
+    opened = parent.subfolder(draft)
+    give_owner(opened.handle, source)
+    file_details.set_metadata(opened, mode: mode)
+  } else {
+    file_details.set_metadata(parent, draft, mode: mode)
+  }
+}
 
 // What a new version keeps of its original, which is called `name` in messages. `opaque_names` has
 // the attributes whose names aren't UTF-8, which only the library can read or set.
-pub type Rights {
+pub type Kept {
   name: Text,
   pub readonly original: Metadata,
   attributes: Map<Text, List<u8>>,
   opaque_names: List<List<u8>>,
 }
 
-pub fn Rights.new(file: io.File) -> Rights {
+pub fn Kept.new(file: io.File) -> Kept {
   original = file_details.metadata_of(file)
   var attributes = Map<Text, List<u8>>(), opaque_names = List<List<u8>>()
   for raw_name in attribute_names(file.handle) catch reason { fail file.error(reason) } {
@@ -52,14 +96,13 @@ pub fn Rights.new(file: io.File) -> Rights {
     }
   }
 
-  Rights { name: file.name, original, attributes, opaque_names }
+  Kept { name: file.name, original, attributes, opaque_names }
 }
 
-pub fn Rights.has_opaque_names(self) -> Bool { not @opaque_names.is_empty() }
+pub fn Kept.has_opaque_names(self) -> Bool { not @opaque_names.is_empty() }
 
-// Gives an empty draft all but what a write would clear. A lack of room for an attribute fails as
-// `full`, like a lack of room for the contents.
-pub fn Rights.give_before_writing(self, draft: FileId, is_root: Bool) {
+// A lack of room for an attribute fails as `full`, like a lack of room for the contents.
+fn Kept.give_before_writing(self, draft: FileId, is_root: Bool) {
   claim before FileControl.chmod_in(file, _, mode) { file == draft and (mode & 0o6000) == 0 }
   claim if succeeds and is_root { give_owner(draft, @original) returned _ }
 
@@ -84,8 +127,8 @@ pub fn Rights.give_before_writing(self, draft: FileId, is_root: Bool) {
   if metadata_of(draft).mode != mode { _ = FileControl.chmod_in(draft, [], mode) }
 }
 
-// Gives a written draft the rest, and returns its metadata.
-pub fn Rights.give_after_writing(self, draft: FileId, is_root: Bool) -> Metadata {
+// A write clears capabilities and set-ID bits, so they come last.
+fn Kept.give_after_writing(self, draft: FileId, is_root: Bool) -> Metadata {
   // Set-ID bits never pass to another owner or group, whose rights they would hand out.
   claim before FileControl.chmod_in(file, _, mode) {
     last FileInfo.stat_of(draft) returned :ok(written)
@@ -107,11 +150,12 @@ pub fn Rights.give_after_writing(self, draft: FileId, is_root: Bool) -> Metadata
     @original.mode & all_but_set_id
   }
 
-  if written.mode != mode {
-    if FileControl.chmod_in(draft, [], mode) is :failed(reason) { fail reason }
-  }
-
+  if written.mode != mode { set_mode(draft, mode) }
   written
+}
+
+fn set_mode(draft: FileId, mode: Int) {
+  if FileControl.chmod_in(draft, [], mode) is :failed(reason) { fail reason }
 }
 
 fn has_owner_of(file: Metadata, model: Metadata) -> Bool {
@@ -120,7 +164,7 @@ fn has_owner_of(file: Metadata, model: Metadata) -> Bool {
 
 // Has root give a file or a folder the model's owner and group. A refusal never counts as a lack of
 // room, even if it's a quota's.
-pub fn give_owner(file: OpenFile, model: Metadata) {
+fn give_owner(file: OpenFile, model: Metadata) {
   claim if succeeds {
     last FileInfo.stat_of(file) returned :ok(given)
       and given.user == model.user
@@ -137,7 +181,7 @@ pub fn give_owner(file: OpenFile, model: Metadata) {
 }
 
 // Other users can seldom give a file away, and can only give it a group that they're in.
-fn Rights.give_owner_if_allowed(self, draft: FileId) {
+fn Kept.give_owner_if_allowed(self, draft: FileId) {
   made = metadata_of(draft)
   if made.group != @original.group {
     outcome = FileControl.chown_in(draft, [], none, @original.group)
@@ -152,7 +196,7 @@ fn Rights.give_owner_if_allowed(self, draft: FileId) {
   if made.user != @original.user { _ = FileControl.chown_in(draft, [], @original.user, none) }
 }
 
-fn Rights.give_attribute(self, draft: FileId, name: Str, value: [u8], is_root: Bool) {
+fn Kept.give_attribute(self, draft: FileId, name: Str, value: [u8], is_root: Bool) {
   // A draft may start with the right security label, which nobody need then be allowed to set.
   if FileInfo.get_attribute(draft, name) is :ok(found) and found == value { return }
   :failed(reason) = FileControl.set_attribute(draft, name, value) else return

@@ -35,7 +35,7 @@ pub type Sources {
 pub type Fingerprints { by_name: Map<Text, u64> = Map() }
 
 // An open source that was still as the run first saw it.
-pub type Source { pub readonly file: io.File, name: Text, stamp: Stamp }
+pub type Source { pub readonly file: io.File, pub readonly name: Text, stamp: Stamp }
 
 pub fn Sources.new(take path: Path) -> Sources {
   folder = io.Folder.open_to_read(path)
