@@ -2,12 +2,11 @@
 //
 // None of this is saved, since there may be no room for a journal. A run finds out what an earlier
 // one did by comparing each file with its new version, or looking for it if it's obsolete.
-import io
 import ./blocks { BlockSize }
+import ./failure { as_failure }
 import ./folders { Folders, NewVersion, Scope, Swap }
 import ./jobs { Job }
 import ./orderings { Item }
-import ./output { Failure }
 
 const first_margin_blocks = 4
 const last_margin_blocks = 256
@@ -144,13 +143,7 @@ fn first_state(folders: Folders, name: Str, found: State) -> State {
 // What was found out from a source only counts if it's still the same, and nobody is writing it.
 fn with_steady_source(folders: Folders, name: Str, found: State) -> State {
   if found is :failed(_) or folders.scope.lists(name) { return found }
-  _ = folders.open_source(name) catch e {
-    return match e {
-      io.Error(problem) => :failed(problem.unquoted())
-      Failure(failure) => :failed(failure.reason)
-    }
-  }
-
+  _ = as_failure(() => folders.open_source(name)) catch e { return :failed(e.reason) }
   found
 }
 
@@ -280,7 +273,7 @@ pub fn Batch.replace(edit self, folders: Folders, position: Size) -> Swap {
   claim if succeeds { Folders.replace returned _ } else { identical(self, old self) }
 
   :to_replace(version) = @entries[position].state else panic("only a pending file is planned")
-  swap = folders.replace(@entries[position].name, version)
+  swap = as_failure(() => folders.replace(@entries[position].name, version))
   @entries[position].state = :changed(:replace)
   swap
 }
@@ -294,7 +287,7 @@ pub fn Batch.create(edit self, folders: Folders, position: Size, edit made: Size
   claim if succeeds { Folders.create returned _ } else { identical(self, old self) }
 
   :to_create(version, _) = @entries[position].state else panic("only a pending file is planned")
-  used = folders.create(@entries[position].name, version, edit made)
+  used = as_failure(() => folders.create(@entries[position].name, version, edit made))
   @entries[position].state = :changed(:create)
   used
 }

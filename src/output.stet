@@ -5,9 +5,6 @@ import printf
 // Why a command won't start.
 pub data Refusal { message: Text }
 
-// Why a file fails, where more room wouldn't help and no `io.Error` says it.
-pub data Failure { reason: Text }
-
 // Standard output may be a file on the full disk, or a terminal that has gone. That mustn't stop a
 // run partway or hide a debt, so a line that can't be written goes to standard error.
 pub fn say(line: Str) {

@@ -6,7 +6,7 @@ import file_details
 import io
 import system { FileId, FsError, OpenFile }
 import unix { FileControl, FileInfo, Metadata }
-import ./output { Failure }
+import ./failure { Failure }
 
 const acl = "system.posix_acl_access"
 

@@ -4,10 +4,11 @@ import sockets { SignalQueue }
 import tasks
 import ./batch { Batch, Pending, are_in_order, obeys_skips }
 import ./cushions
+import ./failure { Failure }
 import ./folders { Folders }
 import ./gauge { Gauge, patience }
 import ./jobs { Job, ready_removals }
-import ./output { Failure, say, size }
+import ./output { say, size }
 import ./planner { Plan }
 import ./report { Outcome }
 import ./reserve { Reserve }
@@ -267,17 +268,12 @@ fn Saver.replace(edit self, position: Size, job: Job) -> Attempt {
       and gain == freed - used
   }
 
-  claim (result is :refused) == (Batch.replace failed io.Error { reason: :full, .. })
+  claim (result is :refused) == (Folders.replace failed io.Error { reason: :full, .. })
   claim Gauge.record.calls.size == if result is :done { 1 } else { 0 }
 
   name = copy @batch.entries[position].name
   margin = @batch.entries[position].margin
-  swap = @batch.replace(@folders, position) catch e {
-    return match e {
-      io.Error(problem) => @copy_failed(position, problem)
-      Failure(failure) => @give_up(position, failure.reason)
-    }
-  }
+  swap = @batch.replace(@folders, position) catch e { return @copy_failed(position, e) }
 
   @gauge.record(swap.freed - swap.used)
   say("replaced {name} ({report.costs(:replace, job.need - margin, swap.freed)})")
@@ -286,7 +282,7 @@ fn Saver.replace(edit self, position: Size, job: Job) -> Attempt {
 
 fn Saver.create(edit self, position: Size) -> Attempt {
   proved require @batch.is_ready(position)
-  claim (result is :refused) == (Batch.create failed io.Error { reason: :full, .. })
+  claim (result is :refused) == (Folders.create failed io.Error { reason: :full, .. })
 
   // A creation is never credited with any room.
   claim before Gauge.record(_, gain) { gain <= 0 }
@@ -296,10 +292,7 @@ fn Saver.create(edit self, position: Size) -> Attempt {
   var made: Size = 0
   used = @batch.create(@folders, position, edit made) catch e {
     @gauge.record(-made * @folders.block)
-    return match e {
-      io.Error(problem) => @copy_failed(position, problem)
-      Failure(failure) => @give_up(position, failure.reason)
-    }
+    return @copy_failed(position, e)
   }
 
   @gauge.record(-made * @folders.block - used)
@@ -336,13 +329,10 @@ fn Saver.remove(edit self, position: Size) -> Attempt {
   :done
 }
 
-fn Saver.copy_failed(edit self, position: Size, problem: io.Error) -> Attempt {
-  if problem.reason is :full {
-    say("note: the disk had no room for {@batch.entries[position].name} after all")
-    return :refused
-  }
-
-  @give_up(position, problem.unquoted())
+fn Saver.copy_failed(edit self, position: Size, failure: Failure) -> Attempt {
+  if not failure.is_lack_of_room { return @give_up(position, failure.reason) }
+  say("note: the disk had no room for {@batch.entries[position].name} after all")
+  :refused
 }
 
 fn Saver.give_up(edit self, position: Size, reason: Str) -> Attempt {

@@ -6,8 +6,8 @@ import system { FileId, FileTime }
 import unix { Metadata }
 import xxh
 import ./blocks { Layout }
+import ./failure { Failure }
 import ./identity { Identity }
-import ./output { Failure }
 
 // What tells one version of a file from another. A writer can put `modified` back, but not
 // `changed`, which also moves when the file gains or loses a link.
