@@ -14,15 +14,19 @@ const last_margin_blocks = 256
 // What's done to a file.
 pub type Kind = replace | create | remove
 
+// What a file still needs.
+pub type Change =
+  | replace(NewVersion)
+  | create(NewVersion, folder_room: Size)  // That room is for the folders that it lacks.
+  | remove
+
 pub type State =
-  | to_replace(NewVersion)
-  | to_create(NewVersion, folder_room: Size)  // That room is for the folders that it lacks.
-  | to_remove
-  | to_confirm  // It has the new bytes or is gone, but a killed run may not have synced that.
+  | to_do(Change)
+  | to_confirm  // It's new or gone already, but a killed run may not have synced that.
   | changed(Kind)
-  | confirmed
-  | skipped          // It isn't done, so its followers can't go.
-  | confirmed_early  // It's new or gone, and synced, but it follows a skipped file.
+  | confirmed              // It was new or gone already, and has been synced.
+  | confirmed_behind_skip  // The same, but it must follow a skipped file, as must its followers.
+  | skipped
   | failed(reason: Text)
 
 // `after` has the positions of the entries that must be done first, which all come before this one.
@@ -30,28 +34,31 @@ pub type State =
 // `is_in_reach` is whether the file could be examined when the run began.
 pub data Entry { name: Text, after: List<Size>, state: State, is_in_reach: Bool, margin: Size = 0 }
 
+// Only a file that's done lets its followers go.
 pub fn Entry.is_done(self) -> Bool { @state is :changed(_) | :confirmed }
 
-// Whether it counts as done for the exit code.
-pub fn Entry.is_settled(self) -> Bool { @is_done() or @state is :skipped | :confirmed_early }
+// Whether a run that leaves the file like this may exit with 0. Its followers may still be held.
+pub fn Entry.counts_as_success(self) -> Bool {
+  @is_done() or @state is :skipped | :confirmed_behind_skip
+}
 
 // What's still to be done to this file, if anything can be.
 pub fn Entry.kind(self) -> Kind? {
-  match @state {
-    :to_replace(_) => :replace
-    :to_create(_, _) => :create
-    :to_remove => :remove
-    :to_confirm | :changed(_) | :confirmed | :skipped | :confirmed_early | :failed(_) => none
+  :to_do(change) = @state else return none
+  match change {
+    :replace(_) => :replace
+    :create(_, _) => :create
+    :remove => :remove
   }
 }
 
 // The room that it takes to do this file, with its margin.
 pub fn Entry.need(self) -> Size {
-  match @state {
-    :to_replace(version) => version.need + @margin
-    :to_create(version, folder_room) => version.need + folder_room + @margin
-    :to_remove => @margin  // That stays 0, since only a copy is ever refused.
-    :to_confirm | :changed(_) | :confirmed | :skipped | :confirmed_early | :failed(_) => 0
+  :to_do(change) = @state else return 0
+  match change {
+    :replace(version) => version.need + @margin
+    :create(version, folder_room) => version.need + folder_room + @margin
+    :remove => @margin  // That stays 0, since only a copy is ever refused.
   }
 }
 
@@ -157,21 +164,21 @@ fn examine(folders: Folders, name: Str) -> State {
   }
 
   // Only a listed file is to be removed, and only a free name is to be created, with the option.
-  claim if succeeds and result is :to_remove { folders.scope.lists(name) }
-  claim if succeeds and result is :to_create(_, _) {
+  claim if succeeds and result is :to_do(:remove) { folders.scope.lists(name) }
+  claim if succeeds and result is :to_do(:create(_, _)) {
     folders.scope.may_create and Folders.has(_, name) returned false
   }
 
   if folders.scope.lists(name) {
-    return if folders.removal_frees(name) is none { :to_confirm } else { :to_remove }
+    return if folders.removal_frees(name) is none { :to_confirm } else { :to_do(:remove) }
   }
 
   if folders.scope.may_create and not folders.has(name) {
     folder_room = folders.room_for_folders(name)
-    return :to_create(folders.examine_new(name), folder_room)
+    return :to_do(:create(folders.examine_new(name), folder_room))
   }
 
-  if folders.examine(name) is some(version) { :to_replace(version) } else { :to_confirm }
+  if folders.examine(name) is some(version) { :to_do(:replace(version)) } else { :to_confirm }
 }
 
 pub fn Batch.skipped_count(self) -> Size { @entries.count(entry => entry.state is :skipped) }
@@ -186,13 +193,11 @@ pub fn Batch.names_in_reach(self) -> List<Text> {
 // was measured to free, less that copy. So a margin is asked for, but is neither gained nor lost.
 spec fn is_measured(job: Job, entry: Entry) -> Bool {
   freed = job.frees - entry.margin
-  job.is_removal == (entry.state is :to_remove) and match entry.state {
-    :to_replace(version) =>
-      job.need == version.need + entry.margin and was_measured(entry.name, freed)
-    :to_create(version, folder_room) =>
+  entry.state is :to_do(change) and job.is_removal == (change is :remove) and match change {
+    :replace(version) => job.need == version.need + entry.margin and was_measured(entry.name, freed)
+    :create(version, folder_room) =>
       job.need == version.need + folder_room + entry.margin and freed == 0
-    :to_remove => job.need == entry.margin and (freed == 0 or was_measured(entry.name, freed))
-    :to_confirm | :changed(_) | :confirmed | :skipped | :confirmed_early | :failed(_) => false
+    :remove => job.need == entry.margin and (freed == 0 or was_measured(entry.name, freed))
   }
 }
 
@@ -221,14 +226,14 @@ pub fn Batch.pending(edit self, folders: Folders) -> Pending {
     gates.push(none)
     after = all_gates(gates, entry.after) else continue
     match entry.state {
-      :to_replace(_) | :to_create(_, _) | :to_remove => {
+      :to_do(_) => {
         frees = entry.measure(folders) catch e {
           entry.state = :failed(e.unquoted())
           continue
         }
 
         gates[position] = [pending.jobs.size]
-        is_removal = entry.state is :to_remove
+        is_removal = entry.state is :to_do(:remove)
         pending.jobs.push(Job {
           need: entry.need(),
           frees: frees + entry.margin,
@@ -240,7 +245,7 @@ pub fn Batch.pending(edit self, folders: Folders) -> Pending {
       }
       :to_confirm => gates[position] = after
       :changed(_) | :confirmed => gates[position] = []
-      :skipped | :confirmed_early | :failed(_) => {}
+      :skipped | :confirmed_behind_skip | :failed(_) => {}
     }
   }
 
@@ -249,8 +254,8 @@ pub fn Batch.pending(edit self, folders: Folders) -> Pending {
 
 // Checks that a file can still be done, and returns what that would free.
 fn Entry.measure(edit self, folders: Folders) -> Size {
-  if @state is :to_remove { return folders.removal_frees(@name) else 0 }
-  :to_create(_, folder_room) = edit @state else return folders.frees(@name)
+  if @state is :to_do(:remove) { return folders.removal_frees(@name) else 0 }
+  :to_do(:create(_, folder_room)) = edit @state else return folders.frees(@name)
   folder_room = folders.room_for_folders(@name)
   0
 }
@@ -272,7 +277,7 @@ pub fn Batch.replace(edit self, folders: Folders, position: Size) -> Swap {
   claim are_same_done(old @entries, @entries, apart_from: position)
   claim if succeeds { Folders.replace returned _ } else { identical(self, old self) }
 
-  :to_replace(version) = @entries[position].state else panic("only a pending file is planned")
+  :to_do(:replace(version)) = @entries[position].state else panic("only a pending file is planned")
   swap = as_failure(() => folders.replace(@entries[position].name, version))
   @entries[position].state = :changed(:replace)
   swap
@@ -286,7 +291,8 @@ pub fn Batch.create(edit self, folders: Folders, position: Size, edit made: Size
   claim are_same_done(old @entries, @entries, apart_from: position)
   claim if succeeds { Folders.create returned _ } else { identical(self, old self) }
 
-  :to_create(version, _) = @entries[position].state else panic("only a pending file is planned")
+  :to_do(:create(version, _)) =
+    @entries[position].state else panic("only a pending file is planned")
   used = as_failure(() => folders.create(@entries[position].name, version, edit made))
   @entries[position].state = :changed(:create)
   used
@@ -305,7 +311,7 @@ pub fn Batch.remove(edit self, folders: Folders, position: Size, edit freed: Siz
     identical(self, old self)
   }
 
-  if @entries[position].state is not :to_remove { panic("only a pending file is planned") }
+  if @entries[position].state is not :to_do(:remove) { panic("only a pending file is planned") }
   freed = folders.remove(@entries[position].name)
   folders.confirm(@entries[position].name)
   @entries[position].state = if freed is none { :confirmed } else { :changed(:remove) }
@@ -316,7 +322,8 @@ pub fn Batch.remove(edit self, folders: Folders, position: Size, edit freed: Siz
 pub fn Batch.confirm_ready(edit self, folders: Folders) {
   claim every at, entry in @entries {
     if (entry.is_done() and not (old @entries)[at].is_done())
-        or (entry.state is :confirmed_early and (old @entries)[at].state is not :confirmed_early) {
+        or (entry.state is :confirmed_behind_skip
+          and (old @entries)[at].state is not :confirmed_behind_skip) {
       (old @entries)[at].state is :to_confirm
         and any Folders.confirm(_, name) returned _ { name == entry.name }
     }
@@ -324,13 +331,13 @@ pub fn Batch.confirm_ready(edit self, folders: Folders) {
 
   for position in 0..@entries.size {
     if @entries[position].state is not :to_confirm { continue }
-    if not @entries[position].after.all(first => @entries[first].is_settled()) { continue }
+    if not @entries[position].after.all(first => @entries[first].counts_as_success()) { continue }
     folders.confirm(@entries[position].name) catch e {
       @give_up(position, e.unquoted())
       continue
     }
 
-    @entries[position].state = if @is_ready(position) { :confirmed } else { :confirmed_early }
+    @entries[position].state = if @is_ready(position) { :confirmed } else { :confirmed_behind_skip }
   }
 }
 

@@ -125,8 +125,8 @@ fn steps(batch: Batch, pending: Pending, plan: Plan, take room: Int) {
 pub fn leftovers(batch: Batch, positions: [Size], room: Int?) -> Int {
   claim result == range_list(0, batch.entries.size).count(at => match batch.entries[at].state {
     :failed(_) => true
-    :to_replace(_) | :to_create(_, _) | :to_remove => not positions.has(at)
-    :to_confirm | :changed(_) | :confirmed | :skipped | :confirmed_early => false
+    :to_do(_) => not positions.has(at)
+    :to_confirm | :changed(_) | :confirmed | :skipped | :confirmed_behind_skip => false
   })
 
   claim say.calls.size == result + batch.skipped_count()
@@ -138,10 +138,10 @@ pub fn leftovers(batch: Batch, positions: [Size], room: Int?) -> Int {
   for position, entry in batch.entries {
     blocker = entry.after.filter_map(first => blockers[first]).first()
     problem: Text? = match entry.state {
-      :to_confirm | :changed(_) | :confirmed | :confirmed_early => none
+      :to_confirm | :changed(_) | :confirmed | :confirmed_behind_skip => none
       :skipped => "skipped: {entry.name}"
       :failed(reason) => "failed: {entry.name} ({reason})"
-      :to_replace(_) | :to_create(_, _) | :to_remove => if planned.has(position) {
+      :to_do(_) => if planned.has(position) {
         none
       } else if blocker is some(name) {
         "held back: {entry.name} (must follow {name})"

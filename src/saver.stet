@@ -60,7 +60,7 @@ pub fn run(
       and ended.entries.size == batch.entries.size
       and obeys_skips(ended.entries, folders.scope)
       and result.is_all_new == every entry in ended.entries {
-        entry.state is :changed(_) | :confirmed | :skipped | :confirmed_early
+        entry.state is :changed(_) | :confirmed | :skipped | :confirmed_behind_skip
       }
   }
 
@@ -77,7 +77,7 @@ pub fn run(
   files.confirm_ready(folders)
   left = report.leftovers(files, [], progress?.last_room)
   report.ending(folders.scope, files, left)
-  Outcome { is_all_new: files.entries.all(entry => entry.is_settled()), is_reserve_whole }
+  Outcome { is_all_new: files.entries.all(entry => entry.counts_as_success()), is_reserve_whole }
 }
 
 // Does the planning, spending and copying in a task of its own, so that a panic ends only that.
@@ -234,7 +234,8 @@ fn Saver.follow(edit self, pending: Pending, plan: Plan, take room: Int) {
     @batch.confirm_ready(@folders)
     if @should_stop() or not @batch.is_ready(position) { return }
     if step > 0 and not plan.still_holds(pending.jobs, step, room, @gauge.room()) { return }
-    makes_folders = @batch.entries[position].state is :to_create(_, folder_room) and folder_room > 0
+    makes_folders =
+      @batch.entries[position].state is :to_do(:create(_, folder_room)) and folder_room > 0
     attempt = @attempt(position, pending.jobs[id])
     if attempt is :refused { @answer_refusal(position, pending.jobs[id]) }
     if attempt is not :done { return }
@@ -288,7 +289,7 @@ fn Saver.create(edit self, position: Size) -> Attempt {
   claim before Gauge.record(_, gain) { gain <= 0 }
 
   entry = copy @batch.entries[position]
-  :to_create(version, _) = entry.state else panic("this file is to be created")
+  :to_do(:create(version, _)) = entry.state else panic("this file is to be created")
   var made: Size = 0
   used = @batch.create(@folders, position, edit made) catch e {
     @gauge.record(-made * @folders.block)
