@@ -31,8 +31,7 @@ pub type State =
 
 // `after` has the positions of the entries that must be done first, which all come before this one.
 // `margin` is the extra room that's left for a file once the disk has refused it.
-// `is_in_reach` is whether the file could be examined when the run began.
-pub data Entry { name: Text, after: List<Size>, state: State, is_in_reach: Bool, margin: Size = 0 }
+pub data Entry { name: Text, after: List<Size>, state: State, margin: Size = 0 }
 
 // Only a file that's done lets its followers go.
 pub fn Entry.is_done(self) -> Bool { @state is :changed(_) | :confirmed }
@@ -62,7 +61,9 @@ pub fn Entry.need(self) -> Size {
   }
 }
 
-pub type Batch { pub readonly entries: List<Entry> }
+// `examined` has the files whose abandoned drafts a run removes. It includes those that are only
+// left because of a skip or their source, since their drafts would strand space.
+pub type Batch { pub readonly entries: List<Entry>, pub readonly examined: List<Text> }
   claim are_in_order(@entries)
 
   // No step drops a file or an ordering.
@@ -119,18 +120,15 @@ pub fn survey(folders: Folders, items: [Item]) -> Batch {
     entry.name == items[at].name and entry.after == items[at].after and not entry.is_done()
   }
 
-  var entries = List<Entry>()
+  var entries = List<Entry>(), examined = List<Text>()
   for item in items {
-    found = examine(folders, item.name) catch e { State.failed(e.unquoted()) }
-    entries.push(Entry {
-      name: item.name,
-      after: item.after,
-      state: first_state(folders, item.name, found),
-      is_in_reach: found is not :failed(_),
-    })
+    finding = examine(folders, item.name)
+    if finding is not :cant_examine(_) { examined.push(item.name) }
+    state = first_state(folders, item.name, finding)
+    entries.push(Entry { name: item.name, after: item.after, state })
   }
 
-  Batch { entries }
+  Batch { entries, examined }
 }
 
 // Finds out from the disk how far each file has got, as the next run would.
@@ -138,24 +136,35 @@ pub fn Batch.surveyed_again(self, folders: Folders) -> Batch {
   survey(folders, @entries.map(entry => Item { name: entry.name, after: entry.after }))
 }
 
-fn first_state(folders: Folders, name: Str, found: State) -> State {
-  state = with_steady_source(folders, name, found)
-  if state is :to_confirm { return state }
-  if folders.scope.skips(name) { return :skipped }
-  if state is :failed(_) { return state }
-  in_way = folders.skipped_in_way(name) catch e { return :failed(e.unquoted()) }
-  if in_way is some(other) { :failed("that would change {other}, which is skipped") } else { state }
+// What the disk shows of a file when a run begins. No skip has any part in this.
+type Finding =
+  | needs(Change)
+  | new_or_gone
+  | unsteady_source(reason: Text)  // It has changed, or is open for writing.
+  | cant_examine(reason: Text)
+
+// The first row that fits wins. So a file that needs nothing lets its followers go even if it's
+// skipped, and any other that's skipped is no trouble even if it would have failed.
+fn first_state(folders: Folders, name: Str, finding: Finding) -> State {
+  match (finding, folders.scope.skips(name)) {
+    (:new_or_gone, _) => :to_confirm
+    (_, true) => :skipped
+    (:unsteady_source(reason) | :cant_examine(reason), false) => :failed(reason)
+    (:needs(change), false) => match harm_to_skipped(folders, name) {
+      some(reason) => :failed(reason)
+      none => :to_do(change)
+    }
+  }
 }
 
-// What was found out from a source only counts if it's still the same, and nobody is writing it.
-fn with_steady_source(folders: Folders, name: Str, found: State) -> State {
-  if found is :failed(_) or folders.scope.lists(name) { return found }
-  _ = as_failure(() => folders.open_source(name)) catch e { return :failed(e.reason) }
-  found
+// Says why doing this file would, or might, change what a skipped name leads to.
+fn harm_to_skipped(folders: Folders, name: Str) -> Text? {
+  in_way = folders.skipped_in_way(name) catch e { return e.unquoted() }
+  "that would change {try in_way}, which is skipped"
 }
 
-fn examine(folders: Folders, name: Str) -> State {
-  claim if succeeds and result is :to_confirm {
+fn examine(folders: Folders, name: Str) -> Finding {
+  claim if result is :new_or_gone {
     if folders.scope.lists(name) {
       Folders.has(_, name) returned false
     } else {
@@ -164,30 +173,32 @@ fn examine(folders: Folders, name: Str) -> State {
   }
 
   // Only a listed file is to be removed, and only a free name is to be created, with the option.
-  claim if succeeds and result is :to_do(:remove) { folders.scope.lists(name) }
-  claim if succeeds and result is :to_do(:create(_, _)) {
+  claim if result is :needs(:remove) { folders.scope.lists(name) }
+  claim if result is :needs(:create(_, _)) {
     folders.scope.may_create and Folders.has(_, name) returned false
   }
 
-  if folders.scope.lists(name) {
-    return if folders.removal_frees(name) is none { :to_confirm } else { :to_do(:remove) }
+  change = needed_change(folders, name) catch e { return :cant_examine(e.unquoted()) }
+
+  // What was read from a source only counts if that's still the same afterward.
+  if not folders.scope.lists(name) {
+    _ = as_failure(() => folders.open_source(name)) catch e { return :unsteady_source(e.reason) }
   }
 
+  if change is some(needed) { :needs(needed) } else { :new_or_gone }
+}
+
+fn needed_change(folders: Folders, name: Str) -> Change? {
+  if folders.scope.lists(name) { return folders.removal_frees(name).map(_ => Change.remove) }
   if folders.scope.may_create and not folders.has(name) {
     folder_room = folders.room_for_folders(name)
-    return :to_do(:create(folders.examine_new(name), folder_room))
+    return :create(folders.examine_new(name), folder_room)
   }
 
-  if folders.examine(name) is some(version) { :to_do(:replace(version)) } else { :to_confirm }
+  folders.examine(name).map(version => Change.replace(version))
 }
 
 pub fn Batch.skipped_count(self) -> Size { @entries.count(entry => entry.state is :skipped) }
-
-// This includes files that are only left because of a skip or their source, since their drafts
-// would strand space.
-pub fn Batch.names_in_reach(self) -> List<Text> {
-  @entries.filter(entry => entry.is_in_reach).map(entry => entry.name)
-}
 
 // Whether this job asks for the room that the entry's copy needs, and gains just what its original
 // was measured to free, less that copy. So a margin is asked for, but is neither gained nor lost.

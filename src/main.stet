@@ -205,7 +205,7 @@ fn preview(source: Path, target: Path, options: Options) -> Outcome {
 
   // A run begins by removing abandoned drafts, which gives back their space and their inodes. The
   // removals that are ready come next.
-  drafts = folders.abandoned(files.names_in_reach())
+  drafts = folders.abandoned(files.examined)
   has_inodes = not gauge.is_out_of_inodes()
     or not drafts.is_empty()
     or ready_removals(pending.jobs).any(id => {

@@ -64,7 +64,7 @@ pub fn run(
       }
   }
 
-  gauge.record(folders.remove_abandoned(batch.names_in_reach()))
+  gauge.record(folders.remove_abandoned(batch.examined))
 
   // From here on reserve may be spent, so nothing can be allowed to skip the ending.
   progress = carry_out(folders, signals, gauge, batch, reserve)
