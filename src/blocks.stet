@@ -17,7 +17,7 @@ pub fn is_sparse(file: Metadata) -> Bool { allocated(file) < file.size }
 
 // The space that comes back when this name of a file goes. Another name keeps every block in use,
 // and so does a program that has the file open.
-pub fn freed_by_replacing(original: Metadata, is_held_open: Bool) -> Size {
+pub fn freed_by_unlinking(original: Metadata, is_held_open: Bool) -> Size {
   claim if original.links > 1 or is_held_open {
     result == 0
   } else {

@@ -12,9 +12,9 @@ test "an original frees its blocks and not its length, and nothing if it's still
   plain = file_details.metadata_of(file_with("a", "x"))
   sparse = Metadata { ..plain, size: 1 << 30, blocks: 16 }
   expect is_sparse(sparse) and not is_sparse(plain)
-  expect freed_by_replacing(sparse, is_held_open: false) == 8192
-  expect freed_by_replacing(sparse, is_held_open: true) == 0
-  expect freed_by_replacing(Metadata { ..sparse, links: 2 }, is_held_open: false) == 0
+  expect freed_by_unlinking(sparse, is_held_open: false) == 8192
+  expect freed_by_unlinking(sparse, is_held_open: true) == 0
+  expect freed_by_unlinking(Metadata { ..sparse, links: 2 }, is_held_open: false) == 0
 }
 
 type Byte = zero | one

@@ -70,7 +70,7 @@ pub fn Folders.abandoned(self, names: [Text]) -> Abandoned {
       if counted.has(draft) { continue }
       counted.add(draft)
       metadata = file_details.metadata_in(@target, draft) else continue
-      found.space += blocks.freed_by_replacing(metadata, is_held_open: false)
+      found.space += blocks.freed_by_unlinking(metadata, is_held_open: false)
     }
   }
 

@@ -88,7 +88,7 @@ pub fn Folders.frees(self, name: Str) -> Size {
   }
 
   // Linux only tells of writers, and not to every user. Space that a reader holds fails to appear.
-  blocks.freed_by_replacing(@original(name), @target.is_open_for_writing(name) == true)
+  blocks.freed_by_unlinking(@original(name), @target.is_open_for_writing(name) == true)
 }
 
 spec fn was_synced(folder: io.Folder, name: Str) -> Bool {

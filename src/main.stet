@@ -77,7 +77,7 @@ claim never uses system.Disk.resize except [io.File.resize, blocks.write_copy]
 
 // Only a plan or a refusal spends it, and only the reserve command changes its full size.
 claim never uses Reserve.spend except [saver.Saver.make_room, saver.Saver.answer_refusal]
-claim never uses saver.Saver.make_room except [saver.Saver.replace_all]
+claim never uses saver.Saver.make_room except [saver.Saver.do_all]
 claim never uses saver.Saver.answer_refusal except [saver.Saver.follow]
 claim never uses Reserve.set_full_size except [fill_reserve]
 
@@ -112,7 +112,7 @@ claim never uses Folders.remove except [saver.carry_out]
 claim never uses Reserve.spend except [saver.carry_out]
 
 // Only these two plan, and each claims to give the planner the jobs as they were last measured.
-claim never uses planner.plan except [preview, saver.Saver.replace_all]
+claim never uses planner.plan except [preview, saver.Saver.do_all]
 
 // Replaces a batch of files on a nearly full disk. Each file below SOURCE replaces the one with the
 // same name below TARGET, in an order that lets the early ones make room for the later ones. It
@@ -258,7 +258,7 @@ fn fill_reserve(path: Path, full: ByteCount?) -> Outcome {
   reserve.rebuild(Gauge(path, reserve.block).room())
   level = reserve.level()
   report.reserve_level(level)
-  Outcome { is_all_new: true, is_reserve_whole: level.owed() == 0 }
+  Outcome { leaves_no_file: true, is_reserve_whole: level.owed() == 0 }
 }
 
 fn run(command: Command) -> Outcome {

@@ -6,15 +6,15 @@ import ./output { say, size }
 import ./planner { Plan }
 import ./reserve { Level }
 
-// A skipped file doesn't count against `is_all_new`.
-pub data Outcome { is_all_new: Bool, is_reserve_whole: Bool }
+// How a command ended. A skipped file isn't one that's left, and `reserve` has no files to leave.
+pub data Outcome { leaves_no_file: Bool, is_reserve_whole: Bool }
 
 pub fn Outcome.exit_code(self) -> u8 {
-  claim (result == 0) == (@is_all_new and @is_reserve_whole)
+  claim (result == 0) == (@leaves_no_file and @is_reserve_whole)
   claim result != 2  // That one means that the command didn't start.
   claim (result >= 3) == not @is_reserve_whole
 
-  match (@is_all_new, @is_reserve_whole) {
+  match (@leaves_no_file, @is_reserve_whole) {
     (true, true) => 0
     (false, true) => 1
     (true, false) => 3
@@ -84,7 +84,7 @@ pub fn preview(
   left = leftovers(batch, positions, last_room)
   kinds = positions.filter_map(position => batch.entries[position].kind())
   totals(scope, ["to replace", "to create", "to remove"], kinds, batch, left)
-  Outcome { is_all_new: left == 0, is_reserve_whole }
+  Outcome { leaves_no_file: left == 0, is_reserve_whole }
 }
 
 // Prints a run's last line.

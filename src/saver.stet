@@ -29,7 +29,7 @@ type Saver {
 // How an attempt to do a file ended. It's `refused` if the disk had no room for the copy.
 type Attempt = done | refused | failed
 
-// How far a run got. `last_room` is what `Saver.replace_all` returned.
+// How far a run got. `last_room` is what `Saver.do_all` returned.
 data Progress { gauge: Gauge, batch: Batch, last_room: Int? }
 
 // Does all the files that can be done, pays the reserve back, and reports what's left.
@@ -59,7 +59,7 @@ pub fn run(
     last report.leftovers(ended, _, _) returned _
       and ended.entries.size == batch.entries.size
       and obeys_skips(ended.entries, folders.scope)
-      and result.is_all_new == every entry in ended.entries {
+      and result.leaves_no_file == every entry in ended.entries {
         entry.state is :changed(_) | :confirmed | :skipped | :confirmed_behind_skip
       }
   }
@@ -77,7 +77,10 @@ pub fn run(
   files.confirm_ready(folders)
   left = report.leftovers(files, [], progress?.last_room)
   report.ending(folders.scope, files, left)
-  Outcome { is_all_new: files.entries.all(entry => entry.counts_as_success()), is_reserve_whole }
+  Outcome {
+    leaves_no_file: files.entries.all(entry => entry.counts_as_success()),
+    is_reserve_whole,
+  }
 }
 
 // Does the planning, spending and copying in a task of its own, so that a panic ends only that.
@@ -96,7 +99,7 @@ fn carry_out(
 
   tasks.isolated(() => {
     var saver = Saver { folders, signals, gauge, batch, reserve }
-    last_room = saver.replace_all() catch e {
+    last_room = saver.do_all() catch e {
       say("stopped: {e.unquoted()}")
       none
     }
@@ -127,7 +130,7 @@ fn settled_room(folders: Folders, edit gauge: Gauge) -> Int {
 
 // Returns all the room that there is, with the reserve's, once no file fits in it. Returns none if
 // it stops for another reason.
-fn Saver.replace_all(edit self) -> Int? {
+fn Saver.do_all(edit self) -> Int? {
   proved require @cushion == 0
   claim @batch.entries.size == (old @batch).entries.size and are_in_order(@batch.entries)
   claim before io.Folder.remove(_, name, _) { (old @folders).scope.lists(name) }
