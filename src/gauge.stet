@@ -3,6 +3,8 @@ import io
 import tasks
 import unix { DiskSpace, FileInfo, Process }
 import ./blocks { BlockSize }
+import ./folders { Folders }
+import ./output { say, size }
 
 // How long freed space is given to appear, and how often it's looked for.
 pub const patience = 1s
@@ -73,6 +75,13 @@ pub fn Gauge.settle(edit self, hurry: fn()) -> Size {
   }
 
   replace(edit @expected, room) - room
+}
+
+// Waits for any space that's overdue, and returns the room that there is then.
+pub fn Gauge.settled_room(edit self, folders: Folders) -> Int {
+  missing = @settle(() => folders.hurry_freeing())
+  if missing > 0 { say("note: {size(missing)} less is free than expected") }
+  @room()
 }
 
 fn space_at(path: Path) -> DiskSpace {

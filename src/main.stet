@@ -8,6 +8,7 @@ import sockets
 import system
 import unix
 import ./batch { Batch }
+import ./blocks
 import ./folders { Folders, Scope }
 import ./gauge { Gauge }
 import ./jobs { ready_removals }
@@ -20,7 +21,7 @@ import ./reserve { Reserve }
 import ./rights { Kept, Rights }
 import ./saver
 import ./sources { Sources }
-import ./blocks
+import ./spending { Spender }
 
 // Nothing renames or cuts a file by its name. Apart from locking and syncing, the program can only
 // start a draft of a file or a folder, give a draft its name, drop a draft, change a file that it
@@ -76,8 +77,8 @@ claim never uses io.File.resize except [Reserve.spend, Reserve.set_full_size]
 claim never uses system.Disk.resize except [io.File.resize, blocks.write_copy]
 
 // Only a plan or a refusal spends it, and only the reserve command changes its full size.
-claim never uses Reserve.spend except [saver.Saver.make_room, saver.Saver.answer_refusal]
-claim never uses saver.Saver.make_room except [saver.Saver.do_all]
+claim never uses Reserve.spend except [Spender.make_room, saver.Saver.answer_refusal]
+claim never uses Spender.make_room except [saver.Saver.do_all]
 claim never uses saver.Saver.answer_refusal except [saver.Saver.follow]
 claim never uses Reserve.set_full_size except [fill_reserve]
 

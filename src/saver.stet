@@ -3,25 +3,22 @@ import io
 import sockets { SignalQueue }
 import tasks
 import ./batch { Batch, Pending, are_in_order, obeys_skips }
-import ./cushions
 import ./failure { Failure }
 import ./folders { Folders }
-import ./gauge { Gauge, patience }
+import ./gauge { Gauge }
 import ./jobs { Job, ready_removals }
-import ./output { say, size }
+import ./output { say }
 import ./planner { Plan }
 import ./report { Outcome }
 import ./reserve { Reserve }
+import ./spending { Spender, pay_back }
 
 type Saver {
   folders: read Folders,
   signals: read SignalQueue,
   gauge: Gauge,
   batch: Batch,
-  reserve: read Reserve?,
-  trusts_reserve: Bool = true,
-  may_spend_blindly: Bool = true,
-  cushion: Size = 0,  // how much the next spend leaves for other writers
+  spender: Spender,
   is_stopping: Bool = false,
 }
   claim obeys_skips(@batch.entries, @folders.scope)
@@ -98,7 +95,7 @@ fn carry_out(
   claim if result is some(progress) { progress.batch.entries.size == batch.entries.size }
 
   tasks.isolated(() => {
-    var saver = Saver { folders, signals, gauge, batch, reserve }
+    var saver = Saver { folders, signals, gauge, batch, spender: Spender(folders, reserve) }
     last_room = saver.do_all() catch e {
       say("stopped: {e.unquoted()}")
       none
@@ -117,21 +114,10 @@ fn Saver.should_stop(edit self) -> Bool {
   @is_stopping
 }
 
-fn Saver.spendable(self) -> Size {
-  if @trusts_reserve and @reserve is some(reserve) { reserve.level().spendable() } else { 0 }
-}
-
-// Waits for any space that's overdue, and returns the room that there is then.
-fn settled_room(folders: Folders, edit gauge: Gauge) -> Int {
-  missing = gauge.settle(() => folders.hurry_freeing())
-  if missing > 0 { say("note: {size(missing)} less is free than expected") }
-  gauge.room()
-}
-
 // Returns all the room that there is, with the reserve's, once no file fits in it. Returns none if
 // it stops for another reason.
 fn Saver.do_all(edit self) -> Int? {
-  proved require @cushion == 0
+  proved require @spender.cushion == 0
   claim @batch.entries.size == (old @batch).entries.size and are_in_order(@batch.entries)
   claim before io.Folder.remove(_, name, _) { (old @folders).scope.lists(name) }
   claim before planner.plan(planned, _, _) {
@@ -140,19 +126,19 @@ fn Saver.do_all(edit self) -> Int? {
 
   // It makes just the room that the latest plan's first file lacks, of what was last measured. Only
   // after a spend has fallen short is there a cushion, of up to 256 blocks.
-  claim before Saver.make_room(saver, need, room, spendable) {
+  claim before Spender.make_room(spender, _, need, room, spendable) {
     last planner.plan(planned, room, _) returned plan
       and last Gauge.room returned room
       and plan.order.first() is some(first)
       and need == planned[first].need
       and 0 < need - room <= plan.reserve <= spendable
-      and saver.cushion <= 256 * old @folders.block
-      and (saver.cushion == 0 or last Saver.make_room returned false)
+      and spender.cushion <= 256 * old @folders.block
+      and (spender.cushion == 0 or last Spender.make_room returned false)
       and (plan.is_best or report.cut_short called)
   }
 
   // It never spends while a removal is waiting for no other job.
-  claim before Saver.make_room(_, _, _, _) {
+  claim before Spender.make_room(_, _, _, _, _) {
     last planner.plan(planned, _, _) returned _
       and every job in planned { not job.is_removal or not job.after.is_empty() }
   }
@@ -163,8 +149,8 @@ fn Saver.do_all(edit self) -> Int? {
   var hard_plans = 0, last_order = List<Size>()  // That order is of positions in the batch.
   loop {
     invariant hard_plans == 0 or report.cut_short called
-    invariant @cushion <= 256 * old @folders.block
-    invariant @cushion == 0 or last Saver.make_room returned false
+    invariant @spender.cushion <= 256 * old @folders.block
+    invariant @spender.cushion == 0 or last Spender.make_room returned false
 
     @batch.confirm_ready(@folders)
     pending = @batch.pending(@folders)
@@ -186,8 +172,8 @@ fn Saver.do_all(edit self) -> Int? {
       return none
     }
 
-    room = settled_room(@folders, edit @gauge)
-    spendable = @spendable()
+    room = @gauge.settled_room(@folders)
+    spendable = @spender.spendable()
     plan = planner.plan(
       pending.jobs,
       room,
@@ -204,7 +190,7 @@ fn Saver.do_all(edit self) -> Int? {
 
     // A plan only spends for its first step, which is freshly measured.
     need = pending.jobs[first].need
-    if need > room and not @make_room(need, room, spendable) { continue }
+    if need > room and not @spender.make_room(edit @gauge, need, room, spendable) { continue }
     @follow(pending, plan, max(room, need))
   }
 }
@@ -221,7 +207,7 @@ fn Saver.remove_in_turn(edit self, positions: [Size]) {
 // A removed file's inode may come back late, along with its space.
 fn Saver.inodes_come_back(edit self) -> Bool {
   if not @batch.entries.any(entry => entry.state is :changed(:remove)) { return false }
-  _ = settled_room(@folders, edit @gauge)
+  _ = @gauge.settled_room(@folders)
   not @gauge.is_out_of_inodes()
 }
 
@@ -350,104 +336,26 @@ fn Saver.answer_refusal(edit self, position: Size, job: Job) {
   proved require @batch.is_ready(position)
   claim Reserve.spend.calls.size <= 1 and Saver.attempt.calls.size <= 1
   claim before Reserve.spend(_, amount) {
-    old @may_spend_blindly
+    old @spender.may_spend_blindly
       and (old @batch.entries)[position].margin > 64 * old @folders.block
       and 0 < amount <= job.need
   }
 
-  claim @may_spend_blindly == (old @may_spend_blindly and Saver.attempt never returned :refused)
+  claim @spender.may_spend_blindly
+    == (old @spender.may_spend_blindly and Saver.attempt never returned :refused)
 
   if @batch.widen_margin(position, @folders.block) { return }
   if @spend_blindly(job.need) {
     if @attempt(position, job) is not :refused { return }
-    @may_spend_blindly = false
+    @spender.stop_spending_blindly()
   }
 
   @batch.give_up(position, "the disk keeps refusing it for lack of room")
 }
 
-// Spends as much of `need` as it can, as if nothing were free. Returns whether it spent anything.
+// Returns whether anything was spent. No amount of room helps after a signal, or with no inodes.
 fn Saver.spend_blindly(edit self, need: Size) -> Bool {
-  amount = min(need, @spendable())
-  if amount == 0 or not @may_spend_blindly { return false }
-  if @should_stop() or @gauge.is_out_of_inodes() { return false }
-
-  // The run's own gauge shows enough room already, so it can't tell when this space has come.
-  var disk = @gauge.of_whole_disk()
-  released = @spend(amount) else return false
-  disk.record(released)
-  _ = disk.settle(() => @folders.hurry_freeing())
-  true
-}
-
-// Shrinks the reserve to bring `room` up to a file's `need`, and returns whether that worked.
-fn Saver.make_room(edit self, need: Size, room: Int, spendable: Size) -> Bool {
-  claim Reserve.spend.calls.size <= 1
-  claim before Reserve.spend(_, amount) { amount == min(need - room + old @cushion, spendable) }
-
-  released = @spend(min(need - room + @cushion, spendable)) else return false
-  var room_now = @gauge.room()
-  if room_now < need { room_now = settled_room(@folders, edit @gauge) }
-  if room_now >= need {
-    @cushion = 0
-    return true
-  }
-
-  lost = room + released - room_now
-  match cushions.widened(@cushion, lost, spendable - released, @folders.block) {
-    some(wider) => @cushion = wider
-    none => @distrust_reserve("shrinking it keeps making too little room")
-  }
-
-  false
-}
-
-// Returns what the reserve gave up, or none if shrinking it failed.
-fn Saver.spend(edit self, amount: Size) -> Int? {
-  reserve = @reserve else panic("nothing is spent if there's no reserve")
-  held = reserve.level().held
-
-  // This comes first, so that it's been said even if the run is killed.
-  say("spending {size(amount)} of the reserve")
-  released = reserve.spend(amount) catch e {
-    // It may have been cut before it failed, and the rebuild needs to know of that room.
-    @gauge.record(held - reserve.level().held)
-    @distrust_reserve(e.unquoted())
-    return none
-  }
-
-  @gauge.record(released)
-  released
-}
-
-fn Saver.distrust_reserve(edit self, reason: Str) {
-  say("note: going on without the reserve ({reason})")
-  @trusts_reserve = false
-}
-
-// Rebuilds the reserve, whichever run spent it, and returns whether it's whole.
-fn pay_back(folders: Folders, take gauge: Gauge, spare: Reserve?) -> Bool {
-  claim if succeeds and spare is not none {
-    Reserve.rebuild returned _
-      and last report.reserve_level(level) returned _
-      and result == (level.held >= level.full)
-  }
-
-  reserve = spare else return true
-  owed = reserve.level().owed()
-  var room = gauge.room()
-  if room < owed { room = settled_room(folders, edit gauge) }
-  reserve.rebuild(room)
-
-  // If the disk refused room that was measured, as under a quota, no gauge can show what's late.
-  taken = owed - reserve.level().owed()
-  if min(room, owed) - taken >= reserve.block {
-    folders.hurry_freeing()
-    _ = tasks.sleep(patience)
-    reserve.rebuild(room - taken)
-  }
-
-  level = reserve.level()
-  report.reserve_level(level)
-  level.owed() == 0
+  amount = @spender.blind_amount(need)
+  if amount == 0 or @should_stop() or @gauge.is_out_of_inodes() { return false }
+  @spender.spend_blindly(edit @gauge, amount)
 }
