@@ -9,6 +9,7 @@ import ./gauge { Gauge }
 import ./jobs { Job, ready_removals }
 import ./output { say }
 import ./planner { Plan }
+import ./replanning { Replanner }
 import ./report { Outcome }
 import ./reserve { Reserve }
 import ./spending { Spender, pay_back }
@@ -146,12 +147,29 @@ fn Saver.do_all(edit self) -> Int? {
   // No file is copied by a plan that may not be the best, unless the user has been told.
   claim before Saver.follow(_, _, plan, _) { plan.is_best or report.cut_short called }
 
-  var hard_plans = 0, last_order = List<Size>()  // That order is of positions in the batch.
+  var replanner = Replanner()
   loop {
-    invariant hard_plans == 0 or report.cut_short called
+    invariant replanner.hard_plans == 0 or report.cut_short called
     invariant @spender.cushion <= 256 * old @folders.block
     invariant @spender.cushion == 0 or last Spender.make_room returned false
 
+    pending = try @advance_to_copy()
+    room = @gauge.settled_room(@folders)
+    spendable = @spender.spendable()
+    plan = replanner.plan(pending, room, spendable)
+    first = plan.order.first() else return room + spendable
+
+    // A plan only spends for its first step, which is freshly measured.
+    need = pending.jobs[first].need
+    if need > room and not @spender.make_room(edit @gauge, need, room, spendable) { continue }
+    @follow(pending, plan, max(room, need))
+  }
+}
+
+// Does all that needs no room, until a copy has to come next, and returns the jobs that are left.
+// Returns none if there are no more, or the run has to stop.
+fn Saver.advance_to_copy(edit self) -> Pending? {
+  loop {
     @batch.confirm_ready(@folders)
     pending = @batch.pending(@folders)
     if pending.jobs.is_empty() { return none }
@@ -162,36 +180,11 @@ fn Saver.do_all(edit self) -> Int? {
 
     // These need neither room nor an inode, and only afterward is it known what they freed.
     removals = ready_removals(pending.jobs)
-    if not removals.is_empty() {
-      @remove_in_turn(removals.map(id => pending.positions[id]))
-      continue
+    if removals.is_empty() {
+      return if @check_inodes() { pending } else { none }
     }
 
-    if @gauge.is_out_of_inodes() and not @inodes_come_back() {
-      report.no_inodes()
-      return none
-    }
-
-    room = @gauge.settled_room(@folders)
-    spendable = @spender.spendable()
-    plan = planner.plan(
-      pending.jobs,
-      room,
-      spendable,
-      pending.ids_of(last_order),
-      planner.effort_after(hard_plans),
-    )
-    last_order = plan.order.map(id => pending.positions[id])
-    first = plan.order.first() else return room + spendable
-    if not plan.is_best {
-      if hard_plans == 0 { report.cut_short() }
-      hard_plans += 1
-    }
-
-    // A plan only spends for its first step, which is freshly measured.
-    need = pending.jobs[first].need
-    if need > room and not @spender.make_room(edit @gauge, need, room, spendable) { continue }
-    @follow(pending, plan, max(room, need))
+    @remove_in_turn(removals.map(id => pending.positions[id]))
   }
 }
 
@@ -204,11 +197,18 @@ fn Saver.remove_in_turn(edit self, positions: [Size]) {
   }
 }
 
-// A removed file's inode may come back late, along with its space.
-fn Saver.inodes_come_back(edit self) -> Bool {
-  if not @batch.entries.any(entry => entry.state is :changed(:remove)) { return false }
-  _ = @gauge.settled_room(@folders)
-  not @gauge.is_out_of_inodes()
+// Returns whether there's an inode for a copy, and says so if there isn't.
+fn Saver.check_inodes(edit self) -> Bool {
+  if not @gauge.is_out_of_inodes() { return true }
+
+  // A removed file's inode may come back late, along with its space.
+  if @batch.entries.any(entry => entry.state is :changed(:remove)) {
+    _ = @gauge.settled_room(@folders)
+    if not @gauge.is_out_of_inodes() { return true }
+  }
+
+  report.no_inodes()
+  false
 }
 
 // Takes the plan's steps until one fails, or it's time for a new plan.
