@@ -11,11 +11,11 @@ import ./batch { Batch }
 import ./blocks
 import ./folders { Folders, Scope }
 import ./gauge { Gauge }
-import ./jobs { ready_removals }
 import ./obsolete
 import ./orderings
 import ./output
 import ./planner
+import ./preview
 import ./report { Outcome }
 import ./reserve { Reserve }
 import ./rights { Kept, Rights }
@@ -113,7 +113,7 @@ claim never uses Folders.remove except [saver.carry_out]
 claim never uses Reserve.spend except [saver.carry_out]
 
 // Only these two plan, and each claims to give the planner the jobs as they were last measured.
-claim never uses planner.plan except [preview, saver.Saver.do_all]
+claim never uses planner.plan except [preview.run, saver.Saver.do_all]
 
 // Replaces a batch of files on a nearly full disk. Each file below SOURCE replaces the one with the
 // same name below TARGET, in an order that lets the early ones make room for the later ones. It
@@ -192,35 +192,13 @@ fn survey(folders: Folders, options: Options, reserve: Reserve?) -> Batch {
   batch.survey(folders, orderings.arrange(names, required))
 }
 
-fn preview(source: Path, target: Path, options: Options) -> Outcome {
+fn plan(source: Path, target: Path, options: Options) -> Outcome {
   claim never uses files except [files.read]
-  claim before planner.plan(planned, _, _) {
-    last Batch.pending returned pending and planned == pending.jobs
-  }
 
   folders = Folders(Sources(source), target, io.Folder.open_to_read(target), scope_of(options))
   reserve = options.reserve.map(file => Reserve(io.open(file.path())))
-  var files = survey(folders, options, reserve)
-  pending = files.pending(folders)
-  var gauge = Gauge(target, folders.block, options.room?.bytes)
-
-  // A run begins by removing abandoned drafts, which gives back their space and their inodes. The
-  // removals that are ready come next.
-  drafts = folders.abandoned(files.examined)
-  has_inodes = not gauge.is_out_of_inodes()
-    or not drafts.is_empty()
-    or ready_removals(pending.jobs).any(id => {
-      folders.is_only_name(files.entries[pending.positions[id]].name)
-    })
-
-  report.preview(
-    folders.scope,
-    files,
-    pending,
-    gauge.room() + drafts.space,
-    has_inodes,
-    reserve?.level(),
-  )
+  files = survey(folders, options, reserve)
+  preview.run(folders, Gauge(target, folders.block, options.room?.bytes), files, reserve)
 }
 
 fn apply(source: Path, target: Path, options: Options) -> Outcome {
@@ -267,7 +245,7 @@ fn run(command: Command) -> Outcome {
   claim if fails { saver.carry_out never called }
 
   match command {
-    :plan(source, target, options) => preview(source.path(), target.path(), options)
+    :plan(source, target, options) => plan(source.path(), target.path(), options)
     :apply(source, target, options) => apply(source.path(), target.path(), options)
     :reserve(file, full) => fill_reserve(file.path(), full)
   }

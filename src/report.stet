@@ -1,9 +1,8 @@
 // Words a plan, and what's left of a batch.
-import ./batch { Batch, Entry, Kind, Pending }
+import ./batch { Batch, Entry, Kind }
 import ./folders { Scope }
-import ./jobs { ready_removals }
+import ./jobs { Job }
 import ./output { say, size }
-import ./planner { Plan }
 import ./reserve { Level }
 
 // How a command ended. A skipped file isn't one that's left, and `reserve` has no files to leave.
@@ -46,77 +45,41 @@ pub fn no_inodes() {
   say("stopped: the disk has no free inodes, and each copy needs one")
 }
 
-// Prints what a run would do if the disk behaved as measured, and returns how it would end.
-pub fn preview(
-  scope: Scope,
-  batch: Batch,
-  pending: Pending,
-  room: Int,
-  has_inodes: Bool,
-  reserve: Level?,
-) -> Outcome {
-  claim if has_inodes {
-    last planner.plan returned plan and (plan.is_best or cut_short called)
-  }
+pub fn free_room(room: Int) { say("free: {size(room)}") }
 
-  spendable = reserve?.spendable() else 0
-  plan = if has_inodes {
-    planner.plan(pending.jobs, room, spendable)
-  } else {
-    Plan { order: ready_removals(pending.jobs), reserve: 0, is_best: true }
-  }
+pub fn planned_spend(amount: Int) { say("spend {size(amount)} of the reserve") }
 
-  say("free: {size(room)}")
-  steps(batch, pending, plan, room)
-  if not has_inodes and plan.order.size < pending.jobs.size { no_inodes() }
+pub fn planned_step(entry: Entry, job: Job) {
+  kind = entry.kind() else panic("only a pending file is planned")
+  say("{kind.name} {entry.name} ({costs(kind, job.need, job.frees)})")
+}
 
-  // This is negative if the batch keeps some of the reserve.
-  room_after = room + plan.order.sum(id => pending.jobs[id].gain())
-  var is_reserve_whole = true
-  if reserve is some(level) {
-    held = min(level.full, level.held + room_after.floor_div(level.block) * level.block)
-    reserve_level(Level { ..level, held })
-    is_reserve_whole = held == level.full
-  }
-
-  last_room: Int? = if has_inodes { room_after + spendable } else { none }
-  positions = plan.order.map(id => pending.positions[id])
-  left = leftovers(batch, positions, last_room)
+// Prints the last line of a plan that does the entries at `positions`.
+pub fn planned_ending(scope: Scope, batch: Batch, positions: [Size], left: Int) {
   kinds = positions.filter_map(position => batch.entries[position].kind())
-  totals(scope, ["to replace", "to create", "to remove"], kinds, batch, left)
-  Outcome { leaves_no_file: left == 0, is_reserve_whole }
+  totals(scope, batch, kinds, left, kind => "to {kind.name}")
 }
 
 // Prints a run's last line.
 pub fn ending(scope: Scope, batch: Batch, left: Int) {
   kinds = batch.entries.filter_map(entry => if entry.state is :changed(kind) { kind } else { none })
-  totals(scope, ["replaced", "created", "removed"], kinds, batch, left)
+  totals(scope, batch, kinds, left, kind => past_tense(kind))
 }
 
-// `kinds` has an item for each file that this run changes, and `words` has one for each kind.
-fn totals(scope: Scope, words: [Str; 3], kinds: [Kind], batch: Batch, left: Int) {
-  counts = List.filled_by(3, at => "{kinds.count(kind => Int(kind) == at)} {words[at]}")
+table past_tense(kind: Kind) -> Text {
+  :replace => "replaced"
+  :create  => "created"
+  :remove  => "removed"
+}
+
+// `kinds` has an item for each file that this run changes.
+fn totals(scope: Scope, batch: Batch, kinds: [Kind], left: Int, word_for: fn(Kind) -> Text) {
+  shown: List<Kind> = if scope.only_replaces() { [:replace] } else { [:replace, :create, :remove] }
+  counts = shown.map(kind => "{kinds.count(other => other == kind)} {word_for(kind)}").join(", ")
   skipped = batch.skipped_count()
   already = batch.entries.size - kinds.size - skipped - left
   rest = if scope.skipped.is_empty() { "{left} left" } else { "{skipped} skipped, {left} left" }
-  if scope.only_replaces() {
-    say("{counts[0]}, {already} already new, {rest}")
-  } else {
-    say("{counts.join(", ")}, {already} already done, {rest}")
-  }
-}
-
-fn steps(batch: Batch, pending: Pending, plan: Plan, take room: Int) {
-  for id in plan.order {
-    job = pending.jobs[id]
-    if job.need > room { say("spend {size(job.need - room)} of the reserve") }
-    entry = batch.entries[pending.positions[id]]
-    kind = entry.kind() else panic("only a pending file is planned")
-    say("{kind.name} {entry.name} ({costs(kind, job.need, job.frees)})")
-    room = max(room, job.need) + job.gain()
-  }
-
-  if not plan.is_best { cut_short() }
+  say("{counts}, {already} already {if scope.only_replaces() { "new" } else { "done" }}, {rest}")
 }
 
 // Prints why each file is left once the entries at `positions` are done too, and returns how many
