@@ -41,6 +41,7 @@ pub fn Folders.create(self, name: Str, version: NewVersion, edit made: Size) -> 
   claim before Folders.fill(_, _, _, _, wanted) { wanted is :of_source(_) }
   claim before file_changes.PendingFile.commit(_) { Folders.fill returned _ }
   claim if succeeds { file_changes.PendingFile.commit returned _ }
+  claim never fails Failure { is_lack_of_room: true, .. }
 
   source = @open_source(name)
   model = file_details.metadata_of(source.file)

@@ -9,6 +9,7 @@ import io
 import system { FileId, FileKind, FsError }
 import unix { FileControl, FileInfo, Metadata, Process }
 import ./blocks { BlockSize, Layout }
+import ./failure { Failure }
 import ./identity { Identity }
 import ./links { Destination }
 import ./obsolete

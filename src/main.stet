@@ -18,7 +18,7 @@ import ./planner
 import ./preview
 import ./report { Outcome }
 import ./reserve { Reserve }
-import ./rights { Kept, Rights }
+import ./rights { Kept }
 import ./saver
 import ./sources { Sources }
 import ./spending { Spender }
@@ -87,7 +87,7 @@ claim never uses Reserve.set_full_size except [fill_reserve]
 claim never uses unix.FileControl.chmod_in except [
   Kept.give_before_writing,
   Kept.give_after_writing,
-  Rights.give_after_writing,
+  rights.give_source_mode,
   Folders.make_folder,
   file_changes.with_uncommitted_file_in,
   file_changes.PendingFile.commit,

@@ -38,6 +38,7 @@ pub fn Folders.replace(self, name: Str, version: NewVersion) -> Swap {
   claim before Folders.fill(_, _, _, _, wanted) { wanted is :of_original(_) }
   claim before file_changes.PendingFile.commit(_) { Folders.fill returned _ }
   claim if succeeds { file_changes.PendingFile.commit returned _ }
+  claim never fails Failure { is_lack_of_room: true, .. }
 
   source = @open_source(name)
   kept = Kept(@target.open(name))

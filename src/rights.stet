@@ -50,11 +50,13 @@ pub fn Rights.give_before_writing(self, draft: FileId, is_root: Bool) {
 pub fn Rights.give_after_writing(self, draft: FileId, is_root: Bool) -> Metadata {
   match self {
     :of_original(kept) => kept.give_after_writing(draft, is_root)
-    :of_source(source) => {
-      set_mode(draft, source.mode & all_but_set_id)
-      metadata_of(draft)
-    }
+    :of_source(source) => give_source_mode(draft, source)
   }
+}
+
+fn give_source_mode(draft: FileId, source: Metadata) -> Metadata {
+  set_mode(draft, source.mode & all_but_set_id)
+  metadata_of(draft)
 }
 
 // Gives a folder's draft the rights of a created file, but lets its owner use it.

@@ -23,6 +23,7 @@ type Saver {
   is_stopping: Bool = false,
 }
   claim obeys_skips(@batch.entries, @folders.scope)
+  claim @spender.folders.block == @folders.block
 
 // How an attempt to do a file ended. It's `refused` if the disk had no room for the copy.
 type Attempt = done | refused | failed

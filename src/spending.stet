@@ -10,7 +10,7 @@ import ./reserve { Reserve }
 // A run spends either for a plan, which knows just what's lacking, or blindly, for a file that the
 // disk keeps refusing though the room seems to be there.
 pub type Spender {
-  folders: read Folders,
+  pub readonly folders: read Folders,
   reserve: read Reserve?,
   // This ends once shrinking the reserve fails, or falls short with the widest cushion.
   trusts_reserve: Bool = true,
