@@ -55,6 +55,8 @@ pub fn Rights.give_after_writing(self, draft: FileId, is_root: Bool) -> Metadata
 }
 
 fn give_source_mode(draft: FileId, source: Metadata) -> Metadata {
+  claim before FileControl.chmod_in(file, _, mode) { file == draft and (mode & 0o6000) == 0 }
+
   set_mode(draft, source.mode & all_but_set_id)
   metadata_of(draft)
 }
