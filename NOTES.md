@@ -17,7 +17,7 @@ README.md's limits say more about each exception here.
 ## Other rules
 
 ### What comes first
-- When not everything fits, the most files come first. No file or kind of file matters more than another, apart from the required orderings.
+- When not everything fits, the most files come first. No file or kind of file matters more than another, apart from the required orderings. README.md names the cases in which a run may do fewer than it could.
 - So the reserve is necessary when it lets more files be done, even if the whole batch still won't fit, and even if it can't all be paid back.
 - Rebuilding the reserve comes before leaving space free, even if that leaves the disk with nothing.
 
@@ -26,7 +26,7 @@ README.md's limits say more about each exception here.
 - The batch is refused if SOURCE holds anything but regular files and folders, or a name like a hidden copy's, or if an original is inside SOURCE.
 - Only regular files on TARGET's disk are replaced or removed, and no link is followed on the way to any file. Anything else fails and stays, as does an original that's unreadable, or missing without `--create`. So does a file to create whose path has a link or a file in place of a folder, or leads to another disk.
 - A file that fails holds back only the files that must follow it. The exception is a lookup error with `--reserve` or `--remove`, which refuses the batch.
-- A file that has its new bytes already counts as done, whoever wrote them, and so does a listed file that isn't there. It's synced, or its folder is if it's gone, and it fails if that can't be done. An ordering through it still holds. It isn't rewritten, or looked at again during that run.
+- A file that has its new bytes already counts as done, whoever wrote them, and so does a listed file that isn't there. It's synced along with its folder, as far as they exist, and it fails if that can't be done. An ordering through it still holds. It isn't rewritten, or looked at again during that run.
 - An original's other hard links keep the old contents.
 
 ### Sources that change

@@ -96,7 +96,8 @@ spec fn was_synced(folder: io.Folder, name: Str) -> Bool {
   any io.Folder.sync(synced_in, path) returned _ { identical(synced_in, folder) and path == name }
 }
 
-// Makes sure that a file which is new or gone already will stay so through a power cut.
+// Makes sure that a file which is new or gone already will stay so through a power cut. If its
+// folder is gone too, this syncs nothing, which README.md gives as a limit.
 pub fn Folders.confirm(self, name: Str) {
   claim if succeeds {
     io.Folder.sync.calls.size == 2 and io.Folder.sync never failed
